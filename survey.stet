@@ -1,0 +1,1 @@
+// Closes the loops of a village's field survey, and compares each field with its old record.
