@@ -1,3 +1,3 @@
 // Closes the loops of a village's field survey, and compares each field with its old record.
 
-import ./src/grid
+import ./src/book

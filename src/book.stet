@@ -1,0 +1,66 @@
+// The field book: all that the survey team brings to the office. It has no old areas in it.
+//
+// Its numbers are plain Ints that `validate` tests, and not ranged types, because a C caller's
+// process would be aborted for a value that broke a range.
+
+import ./grid { Coordinate }
+import ./problem { Problem }
+
+// No line of a flat survey is this long: it's 1,000 km.
+export const max_distance_mm = 1_000_000_000
+
+// A numbered point and its place on the grid. It needn't be on any field's boundary.
+pub data Corner { id: Int, east_mm: Int, north_mm: Int }
+
+// A direction clockwise from grid north, from 0 to 360 degrees.
+pub data Bearing { degrees: Int, minutes: Int = 0, seconds: Int = 0 }
+
+// One measurement of the direction and the horizontal distance from one corner to another.
+pub data Observation { from: Int, to: Int, bearing: Bearing, distance_mm: Int }
+
+// A field's corners, in order around it in either direction, without repeating the first.
+pub data Boundary { field: Int, corners: List<Int> }
+
+// A loop may fail to close by `base_mm`, plus 1 mm for each whole `ratio` mm of its length.
+pub data Tolerance { base_mm: Int, ratio: Int }
+
+pub data FieldBook {
+  markers: List<Corner>,  // These are fixed, and never move.
+  observations: List<Observation>,
+  boundaries: List<Boundary>,
+  tolerance: Tolerance,
+}
+
+pub fn FieldBook.validate(self) fails Problem {
+  if not (0 <= @tolerance.base_mm <= max_distance_mm and @tolerance.ratio >= 1) {
+    fail :bad_tolerance
+  }
+
+  var markers = Set<Int>()
+  for marker in @markers {
+    if not markers.add(marker.id) { fail :duplicate_marker(marker.id) }
+    if Coordinate.of(marker.east_mm) is none or Coordinate.of(marker.north_mm) is none {
+      fail :off_grid(marker.id)
+    }
+  }
+
+  for index, observation in @observations {
+    if observation.from == observation.to { fail :same_ends(index) }
+    if not observation.bearing.is_valid() { fail :bad_bearing(index) }
+    if not 1 <= observation.distance_mm <= max_distance_mm { fail :bad_distance(index) }
+  }
+
+  var fields = Set<Int>()
+  for boundary in @boundaries {
+    if not fields.add(boundary.field) { fail :duplicate_field(boundary.field) }
+    if boundary.corners.size < 3 or Set.of(boundary.corners).size < boundary.corners.size {
+      fail :bad_boundary(boundary.field)
+    }
+  }
+}
+
+// Surveyors write north as either 0 or 360 degrees.
+fn Bearing.is_valid(self) -> Bool {
+  (0 <= @degrees < 360 and 0 <= @minutes < 60 and 0 <= @seconds < 60)
+    or self == Bearing { degrees: 360 }
+}

@@ -1,0 +1,45 @@
+import ./samples { corner, observe, three_fields }
+
+test "a sound book is accepted" { expect three_fields().validate() succeeds }
+
+test "a bearing is from 0 to 360 degrees" {
+  expect Bearing { degrees: 359, minutes: 59, seconds: 59 }.is_valid()
+  expect Bearing { degrees: 360 }.is_valid()
+  (degrees, minutes, seconds) =
+    each((-1, 0, 0), (360, 0, 1), (9, 60, 0), (9, 0, 60), (9, -1, 0), (9, 0, -1))
+  expect not Bearing { degrees, minutes, seconds }.is_valid()
+}
+
+test "a bad observation is refused by its index" {
+  var book = three_fields()
+  book.observations[3] = observe(5, 5, 90, 1)
+  expect book.validate() fails :same_ends(3)
+  book.observations[3] = observe(5, 6, 361, 1)
+  expect book.validate() fails :bad_bearing(3)
+  book.observations[3] = observe(5, 6, 90, each(0, -1, max_distance_mm + 1))
+  expect book.validate() fails :bad_distance(3)
+}
+
+test "a marker is given once, and is on the grid" {
+  var book = three_fields()
+  book.markers.push(corner(1, 5, 5))
+  expect book.validate() fails :duplicate_marker(1)
+  book.markers[1] = each(corner(4, Int.min_value(), 0), corner(4, 0, 100_000_000_001))
+  expect book.validate() fails :off_grid(4)
+}
+
+test "a field has one boundary, of three or more different corners" {
+  var book = three_fields()
+  book.boundaries[1].corners = [2, 3]
+  expect book.validate() fails :bad_boundary(12)
+  book.boundaries[1].corners = [2, 3, 7, 2]
+  expect book.validate() fails :bad_boundary(12)
+  book.boundaries[1] = book.boundaries[0]
+  expect book.validate() fails :duplicate_field(11)
+}
+
+test "a tolerance that's out of range is refused" {
+  (base_mm, ratio) = each((0, 0), (-1, 1000), (Int.max_value(), 1000))
+  book = FieldBook { ..three_fields(), tolerance: Tolerance { base_mm, ratio } }
+  expect book.validate() fails :bad_tolerance
+}

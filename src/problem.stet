@@ -1,0 +1,27 @@
+// The mistakes in a caller's input that stop a whole call. A bad measurement isn't one of them: it
+// comes back in the report, as lines to measure again.
+
+pub type Problem =
+  | bad_tolerance
+  | duplicate_marker(Int)  // This holds a corner's number.
+  | off_grid(Int)          // This holds a corner's number.
+  | bad_bearing(Int)       // This holds an observation's index, from 0.
+  | bad_distance(Int)      // This holds an observation's index, from 0.
+  | same_ends(Int)         // This holds an observation's index, from 0.
+  | duplicate_field(Int)   // This holds a field's number.
+  | bad_boundary(Int)      // This holds a field's number.
+
+pub Problem is Shown {
+  fn text(self) -> Text {
+    match self {
+      :bad_tolerance => "the tolerance needs a base from 0 to 1,000 km, and a ratio of 1 or more"
+      :duplicate_marker(corner) => "marker {corner} is given twice"
+      :off_grid(corner) => "corner {corner} has a coordinate beyond 100,000 km"
+      :bad_bearing(index) => "the observation at index {index} has an impossible bearing"
+      :bad_distance(index) => "the observation at index {index} isn't from 1 mm to 1,000 km long"
+      :same_ends(index) => "the observation at index {index} starts and ends at the same corner"
+      :duplicate_field(field) => "field {field} has two boundaries"
+      :bad_boundary(field) => "field {field} needs at least three corners, each listed once"
+    }
+  }
+}
