@@ -1,0 +1,67 @@
+// Gathers a book's observations into one measurement for each line.
+
+import vectors { Vec2, vec2 }
+import ./book { Observation }
+
+// A displacement in millimeters, where x is east and y is north.
+pub type Offset = Vec2<F64>
+
+// The line between two corners. `from` is the lower number, whichever way the line was walked.
+pub data Line { from: Int, to: Int }
+pub Line is Ordered
+
+pub fn Line.between(a: Int, b: Int) -> Line {
+  claim result.from <= result.to
+  claim (result.from, result.to) == (a, b) or (result.from, result.to) == (b, a)
+
+  Line { from: min(a, b), to: max(a, b) }
+}
+
+// Returns the lines that lead from each of these corners to the next.
+pub fn along(corners: [Int]) -> List<Line> {
+  require corners.size >= 1
+  claim result.size == corners.size - 1
+  claim every i, line in result { line == Line.between(corners[i], corners[i + 1]) }
+
+  List.filled_by(corners.size - 1, i => Line.between(corners[i], corners[i + 1]))
+}
+
+// What was observed of a line. Each offset leads from the line's `from` to its `to`.
+pub data Measurement { offsets: List<Offset>, mean: Offset, length_mm: Int }
+
+pub type Measurements = Map<Line, Measurement>
+
+// Returns the measurements of a valid book's observations, in order of their lines.
+pub fn measure(observations: [Observation]) -> Measurements {
+  // Float sums depend on their order, and the order of the book's pages mustn't move a corner.
+  in_order = observations.sorted_by(seen => (line_of(seen), offset_of(seen).x, offset_of(seen).y))
+
+  var measurements = Measurements()
+  for line, group in in_order.group_by(line_of) {
+    offsets = group.map(offset_of)
+    total = vec2(offsets.sum(offset => offset.x), offsets.sum(offset => offset.y))
+    length_mm = (group.sum(seen => seen.distance_mm) + group.size / 2) / group.size
+    measurements[line] = Measurement { offsets, mean: total / F64(group.size), length_mm }
+  }
+
+  measurements
+}
+
+pub fn line_of(observation: Observation) -> Line { Line.between(observation.from, observation.to) }
+
+// Returns the displacement that was observed, in the direction that it was observed.
+pub fn observed_offset(observation: Observation) -> Offset {
+  bearing = observation.bearing
+  seconds = (bearing.degrees * 60 + bearing.minutes) * 60 + bearing.seconds
+  angle = (F64(seconds) / 3600.0).to_radians()
+  vec2(angle.sin(), angle.cos()) * F64(observation.distance_mm)
+}
+
+fn offset_of(observation: Observation) -> Offset {
+  offset = observed_offset(observation)
+  if observation.from < observation.to { offset } else { -offset }
+}
+
+pub fn nearest_mm(mm: F64) -> Int {
+  mm.round().to_int() else panic("a valid book's lengths add up to less than an Int holds")
+}

@@ -1,0 +1,26 @@
+import ./book { Bearing }
+import ./samples { observe }
+
+fn in_mm(offset: Offset) -> (Int, Int) { (nearest_mm(offset.x), nearest_mm(offset.y)) }
+
+fn kilometer_toward(degrees: Int, minutes: Int, seconds: Int) -> (Int, Int) {
+  bearing = Bearing { degrees, minutes, seconds }
+  in_mm(observed_offset(Observation { from: 1, to: 2, bearing, distance_mm: 1_000_000 }))
+}
+
+test kilometer_toward {
+  0, 0, 0   => (0, 1_000_000)
+  0, 0, 1   => (5, 1_000_000)
+  0, 1, 0   => (291, 1_000_000)
+  30, 0, 0  => (500_000, 866_025)
+  90, 0, 0  => (1_000_000, 0)
+  225, 0, 0 => (-707_107, -707_107)
+  360, 0, 0 => (0, 1_000_000)
+}
+
+test "a line that's observed from both ends has one measurement, which is their mean" {
+  measurements = measure([observe(7, 3, 270, 1010), observe(3, 7, 90, 1000), observe(2, 1, 0, 5)])
+  expect measurements.keys() == [Line { from: 1, to: 2 }, Line { from: 3, to: 7 }]
+  expect measurements.map((_, measured) => in_mm(measured.mean)) == [(0, -5), (1005, 0)]
+  expect measurements[Line.between(7, 3)].length_mm == 1005
+}
