@@ -21,6 +21,9 @@ pub data Observation { from: Int, to: Int, bearing: Bearing, distance_mm: Int }
 // A field's corners, in order around it in either direction, without repeating the first.
 pub data Boundary { field: Int, corners: List<Int> }
 
+// Returns the corners that a walk around the field passes, ending where it began.
+pub fn Boundary.walk(self) -> List<Int> { @corners + [@corners[0]] }
+
 // A loop may fail to close by `base_mm`, plus 1 mm for each whole `ratio` mm of its length.
 pub data Tolerance { base_mm: Int, ratio: Int }
 

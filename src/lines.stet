@@ -1,7 +1,7 @@
 // Gathers a book's observations into one measurement for each line.
 
 import vectors { Vec2, vec2 }
-import ./book { Observation }
+import ./book { Corner, Observation }
 
 // A displacement in millimeters, where x is east and y is north.
 pub type Offset = Vec2<F64>
@@ -60,6 +60,10 @@ pub fn observed_offset(observation: Observation) -> Offset {
 fn offset_of(observation: Observation) -> Offset {
   offset = observed_offset(observation)
   if observation.from < observation.to { offset } else { -offset }
+}
+
+pub fn offset_between(from: Corner, to: Corner) -> Offset {
+  vec2(F64(to.east_mm - from.east_mm), F64(to.north_mm - from.north_mm))
 }
 
 pub fn nearest_mm(mm: F64) -> Int {
