@@ -47,6 +47,19 @@ pub fn measure(observations: [Observation]) -> Measurements {
   measurements
 }
 
+// Numbers the corners from 0, by their positions in the set, and gives each line's ends that way.
+pub fn number_corners(measurements: Measurements) -> (Set<Int>, List<(Int, Int)>) {
+  var corners = Set<Int>()
+  ends =
+    measurements.map((line, _) => (number(edit corners, line.from), number(edit corners, line.to)))
+  (corners, ends)
+}
+
+fn number(edit corners: Set<Int>, corner: Int) -> Int {
+  corners.add(corner)
+  corners.position(corner) else panic("it was just added")
+}
+
 pub fn line_of(observation: Observation) -> Line { Line.between(observation.from, observation.to) }
 
 // Returns the displacement that was observed, in the direction that it was observed.

@@ -1,0 +1,130 @@
+// Finds the loops that no field's boundary checks: routes between markers, and other circuits.
+//
+// A survey has far too many loops to try them all, so this finds short ones from which, with the
+// fields, all the others can be made. It starts from each corner's shortest path to a marker, and
+// calls those lines covered. Each other line closes one independent loop. If it's the last
+// uncovered side of a field, that field is its loop. Otherwise it gets a route of its own, along
+// covered lines.
+
+import graph
+import ./lines { Line, Measurements }
+
+// Returns each route's corners. `fields` has each field's sides, whether or not they're measured.
+pub fn find(measured: Measurements, markers: [Int], fields: [List<Line>]) -> List<List<Int>> {
+  mesh = Mesh(measured, markers)
+  var coverage = Coverage(measured, fields), search = graph.Search.new(mesh.corners.size)
+  for node in 0..mesh.corners.size {
+    if mesh.forest.last_step(node) is some((_, edge)) { coverage.cover(edge) }
+  }
+
+  // Working outward from the markers keeps the routes short, and so their tolerances tight.
+  var routes = List<List<Int>>()
+  for edge in List.filled_by(measured.size, edge => edge).sorted_by(edge => mesh.reach(edge)) {
+    if coverage.is_covered[edge] { continue }
+    nodes = mesh.circuit(edge, coverage.is_covered, edit search) else mesh.between_markers(edge)
+    routes.push(nodes.map(node => mesh.corners.key_at(node)))
+    coverage.cover(edge)
+  }
+
+  routes
+}
+
+// The survey as a graph, whose nodes are positions in `corners` and whose edges are the lines.
+type Mesh {
+  corners: Set<Int>,
+  ends: List<(Int, Int)>,
+  lengths: List<u32>,
+  network: graph.Network,
+  forest: graph.ShortestPaths,
+}
+
+fn Mesh.new(measured: Measurements, markers: [Int]) -> Mesh {
+  (corners, ends) = lines.number_corners(measured)
+  lengths = measured.map((_, measurement) => u32(measurement.length_mm))
+  network = graph.Network.undirected(corners.size, ends) else panic("there are under 2^30 lines")
+
+  // A part of the survey that reaches no marker still has loops, so one of its corners is a root.
+  parts = network.graph.connected_components()
+  var roots = markers.filter_map(marker => corners.position(marker))
+  tied = Set.of(roots.map(node => Int(parts.labels[node])))
+  for part in 0..parts.count {
+    if not tied.has(part) { roots.push(parts.members(part)[0]) }
+  }
+
+  forest = network.shortest_paths(roots, lengths)
+  Mesh { corners, ends, lengths, network, forest }
+}
+
+// Returns the length of the way from a root, across this edge, and on to a root.
+fn Mesh.reach(self, edge: Int) -> Int {
+  (from, to) = @ends[edge]
+  @depth(from) + @lengths[edge] + @depth(to)
+}
+
+fn Mesh.depth(self, node: Int) -> Int { @forest.cost(node) else panic("each part has a root") }
+
+fn Mesh.path_from_root(self, node: Int) -> List<u32> {
+  @forest.path(node)?.nodes else panic("each part has a root")
+}
+
+// Returns the shortest circuit of this edge and covered ones, unless it's longer than the edge's
+// reach. That only happens if its ends have different roots, which are then both markers.
+fn Mesh.circuit(self, edge: Int, is_covered: [Bool], edit search: graph.Search) -> List<u32>? {
+  (from, to) = @ends[edge]
+  limit = @reach(edge)
+
+  // allow(slow-guard): The list has one item.
+  search.start([graph.Step { to: from, cost: @lengths[edge] }])
+  while search.next() is some((node, length)) and length <= limit {
+    if node == to {
+      return search.paths.path(to).map(path => path.nodes + [u32(from)])
+    }
+
+    for i, next in @network.successors(node) {
+      step = @network.out_edges(node)[i]
+      if is_covered[step] {
+        _ = search.relax(graph.Step { to: next, cost: @lengths[step] })
+      }
+    }
+  }
+
+  none
+}
+
+fn Mesh.between_markers(self, edge: Int) -> List<u32> {
+  (from, to) = @ends[edge]
+  @path_from_root(from) + @path_from_root(to).reversed()
+}
+
+type Coverage {
+  is_covered: List<Bool>,           // By edge.
+  fields_beside: List<List<Int>>,   // By edge.
+  uncovered_sides: List<Set<Int>>,  // By field.
+}
+
+fn Coverage.new(measured: Measurements, fields: [List<Line>]) -> Coverage {
+  uncovered_sides = fields
+    .filter(sides => sides.all(side => measured.has(side)))
+    .map(sides => Set.of(sides.filter_map(side => measured.position(side))))
+
+  var fields_beside = List.filled(measured.size, List<Int>())
+  for field, edges in uncovered_sides {
+    for edge in edges { fields_beside[edge].push(field) }
+  }
+
+  Coverage { is_covered: List.filled(measured.size, false), fields_beside, uncovered_sides }
+}
+
+// Covers an edge, and then each edge that's left as the last uncovered side of a field.
+fn Coverage.cover(edit self, first: Int) {
+  var due: List<Int> = [first]
+  while due.pop() is some(edge) {
+    if @is_covered[edge] { continue }
+    @is_covered[edge] = true
+    for field in @fields_beside[edge] {
+      edit sides = @uncovered_sides[field]
+      sides.swap_remove(edge)
+      if sides.size == 1 { due.push(sides.key_at(0)) }
+    }
+  }
+}
