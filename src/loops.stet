@@ -27,6 +27,14 @@ pub spec fn Loop.exceeds(self, tolerance: Tolerance) -> Bool {
   (@error_mm - tolerance.base_mm) * tolerance.ratio > @length_mm
 }
 
+pub spec fn Loop.has(self, line: Line) -> Bool {
+  any i in 0..@corners.size - 1 { line == Line.between(@corners[i], @corners[i + 1]) }
+}
+
+pub spec fn is_in_failed_loop(line: Line, all: [Loop]) -> Bool {
+  any checked in all { not checked.is_accepted and checked.has(line) }
+}
+
 // Checks a field's boundary, or returns none if one of its sides wasn't measured.
 pub fn check_field(boundary: Boundary, measurements: Measurements, tolerance: Tolerance) -> Loop? {
   claim if result is some(checked) { checked.is_accepted != checked.exceeds(tolerance) }

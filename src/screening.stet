@@ -1,0 +1,76 @@
+// Checks all of a survey's loops, and keeps the lines of those that fail out of the adjustment.
+
+import ./book { FieldBook, Tolerance }
+import ./lines { Line, Measurements }
+import ./loops { Loop }
+import ./routes
+
+pub type Screening {
+  pub readonly tolerance: Tolerance,
+  pub readonly loops: List<Loop> = [],
+  pub readonly sent_back: Set<Line> = Set(),
+}
+  claim every checked in @loops { checked.is_accepted != checked.exceeds(@tolerance) }
+  claim every line: Line {
+    @sent_back.has(line) == loops.is_in_failed_loop(line, @loops)
+  }
+
+pub fn screen(book: FieldBook, measured: Measurements) -> Screening {
+  claim result.tolerance == book.tolerance
+
+  var screening = Screening { tolerance: book.tolerance }
+  for boundary in book.boundaries {
+    if loops.check_field(boundary, measured, book.tolerance) is some(checked) {
+      screening.record(checked)
+    }
+  }
+
+  for line, measurement in measured {
+    if loops.check_repeats(line, measurement, book.tolerance) is some(checked) {
+      screening.record(checked)
+    }
+  }
+
+  screening.check_routes(book, measured)
+  screening
+}
+
+// Returns the measurements that may place corners.
+pub fn Screening.accepted(self, measured: Measurements) -> Measurements {
+  claim every line: Line {
+    result.has(line) == (measured.has(line) and not @sent_back.has(line))
+  }
+
+  measured.filter((line, _) => not @sent_back.has(line))
+}
+
+// Taking out a failed route doesn't always take out its error. If a marker is wrong, every other
+// route to it is too. So the lines that are left are checked again, until none of their loops fail.
+fn Screening.check_routes(edit self, book: FieldBook, measured: Measurements) {
+  claim @tolerance == old @tolerance
+
+  markers = Map.of(book.markers, marker => (marker.id, marker))
+  fields = book.boundaries.map(boundary => lines.along(boundary.walk()))
+  var seen = Set<List<Line>>()
+  loop {
+    sent_back_before = @sent_back.size
+    found = routes.find(@accepted(measured), markers.keys(), fields)
+      .map(corners => loops.check_route(corners, markers, measured, @tolerance))
+
+    // When a short loop has failed, a longer one that shares a line with it proves nothing more.
+    for checked in found.sorted_by(route => route.length_mm) {
+      sides = lines.along(checked.corners).sorted()
+      if not sides.any(line => @sent_back.has(line)) and seen.add(sides) { @record(checked) }
+    }
+
+    if @sent_back.size == sent_back_before { return }
+  }
+}
+
+fn Screening.record(edit self, checked: Loop) {
+  proved require checked.is_accepted != checked.exceeds(@tolerance)
+  claim @tolerance == old @tolerance
+
+  if not checked.is_accepted { @sent_back.extend(lines.along(checked.corners)) }
+  @loops.push(checked)
+}

@@ -1,0 +1,53 @@
+import ./loops { LoopKind }
+import ./samples { corner, observe, three_fields }
+
+fn screened(book: FieldBook) -> Screening { screen(book, lines.measure(book.observations)) }
+
+fn Screening.failed(self) -> List<LoopKind> {
+  @loops.filter(checked => not checked.is_accepted).map(checked => checked.kind)
+}
+
+test "a sound survey keeps all of its lines" {
+  screening = screened(three_fields())
+  expect screening.loops.size == 3 and screening.failed().is_empty()
+  expect screening.sent_back.is_empty()
+}
+
+test "a blunder fails its field, and not the route between markers that passes it" {
+  var book = three_fields()
+  book.markers.push(corner(4, 300_000, 0))
+  book.observations[0].distance_mm += 1000
+  screening = screened(book)
+  expect screening.failed() == [:field(11)] and screening.sent_back.size == 4
+}
+
+test "observations that disagree are caught, though their mean closes the field" {
+  var book = three_fields()
+  book.observations[0].distance_mm = 101_000
+  book.observations.push(observe(2, 1, 270, 99_000))
+  screening = screened(book)
+  expect screening.failed() == [:repeated_line]
+    and screening.sent_back.keys() == [Line.between(1, 2)]
+}
+
+test "a bad diagonal fails its triangle, and not the longer route that takes it" {
+  var book = three_fields()
+  book.markers.push(corner(8, 300_000, 50_000))
+  book.observations.push(observe(1, 6, 63, 101_803))
+  expect screened(book).failed() == [:circuit]
+}
+
+test "a wrong marker fails every route to it, though each field closes" {
+  var book = three_fields()
+  book.markers.push(corner(4, 303_000, 0))
+  screening = screened(book)
+  expect screening.failed() == [:between_markers, :between_markers]
+  expect screening.accepted(lines.measure(book.observations)).keys()
+    == [Line.between(2, 6), Line.between(3, 7)]
+}
+
+test "a route that passes in two rounds is reported once" {
+  var book = three_fields()
+  book.markers.extend([corner(5, 0, 50_000), corner(4, 303_000, 0)])
+  expect screened(book).loops.count(checked => checked.corners == [1, 5]) == 1
+}
