@@ -34,7 +34,17 @@ pub data FieldBook {
   tolerance: Tolerance,
 }
 
+pub spec fn has_one_place_each(corners: [Corner]) -> Bool {
+  every a in corners {
+    every b in corners {
+      if a.id == b.id { a == b }
+    }
+  }
+}
+
 pub fn FieldBook.validate(self) fails Problem {
+  claim if succeeds { has_one_place_each(@markers) }
+
   if not (0 <= @tolerance.base_mm <= max_distance_mm and @tolerance.ratio >= 1) {
     fail :bad_tolerance
   }

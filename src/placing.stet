@@ -1,0 +1,108 @@
+// Spreads the accepted lines' error over the whole survey at once, to give each corner one place.
+//
+// A line's weight is its number of observations over its length. For a single loop that's the
+// compass (Bowditch) rule, under which each line takes a share in proportion to its length.
+
+import vectors { vec2 }
+import ./book { Corner, Observation }
+import ./grid { Coordinate }
+import ./lines { Measurements, Offset, nearest_mm, offset_between }
+import ./problem { Problem }
+import ./solver { Solver }
+
+// The corners that have a place, by their numbers.
+pub type Places = Map<Int, Corner>
+
+// What to add to an observation so that it agrees with the corners that were placed.
+pub data Correction {
+  observation: Int,  // Its index in the book, from 0.
+  east_mm: Int,
+  north_mm: Int,
+  distance_mm: Int,
+  bearing_seconds: Int,  // Clockwise.
+}
+
+// Returns the markers, and each corner that the accepted lines join to one.
+pub fn place(markers: [Corner], accepted: Measurements) -> Places fails Problem {
+  proved require book.has_one_place_each(markers)
+  claim if succeeds {
+    every marker in markers { result.get(marker.id) == marker }
+  }
+
+  claim if succeeds {
+    every id, corner in result { corner.id == id }
+  }
+
+  // Working from a marker keeps a distant grid origin from costing any precision.
+  origin = markers.min_by(marker => marker.id) else return Places()
+
+  var places = Places()
+  for (id, offset) in fit(accepted, Map.of(markers, marker => (marker.id, marker)), origin) {
+    east_mm = Coordinate.of(origin.east_mm + nearest_mm(offset.x)) else fail :off_grid(id)
+    north_mm = Coordinate.of(origin.north_mm + nearest_mm(offset.y)) else fail :off_grid(id)
+    places[id] = Corner { id, east_mm, north_mm }
+  }
+
+  for marker in markers { places[marker.id] = marker }
+  places
+}
+
+// Returns the best offset from `origin` for each corner that's joined to a marker and isn't one.
+fn fit(accepted: Measurements, markers: Places, origin: Corner) -> List<(Int, Offset)> {
+  (corners, ends) = lines.number_corners(accepted)
+  var solver = Solver(corners.size)
+  for edge, (from, to) in ends {
+    (line, measurement) = (accepted.key_at(edge), accepted.value_at(edge))
+    weight = F64(measurement.offsets.size) / F64(measurement.length_mm)
+    match (markers.get(line.from), markers.get(line.to)) {
+      (none, none) => solver.join(from, to, measurement.mean, weight)
+      (some(start), none) =>
+        solver.anchor(to, offset_between(origin, start) + measurement.mean, weight)
+      (none, some(end)) =>
+        solver.anchor(from, offset_between(origin, end) - measurement.mean, weight)
+      (some(_), some(_)) => {}
+    }
+  }
+
+  var fitted = List<(Int, Offset)>()
+  for node, position in solver.solve() {
+    if position is some(offset) { fitted.push((corners.key_at(node), offset)) }
+  }
+
+  fitted
+}
+
+// Returns a correction for each observation of an accepted line whose corners were placed.
+pub fn corrections(
+  observations: [Observation],
+  accepted: Measurements,
+  places: Places,
+) -> List<Correction> {
+  claim every correction in result {
+    observations.get(correction.observation) is some(seen) and accepted.has(lines.line_of(seen))
+  }
+
+  var found = List<Correction>()
+  for index, observation in observations {
+    if not accepted.has(lines.line_of(observation)) { continue }
+    from = places.get(observation.from) else continue
+    to = places.get(observation.to) else continue
+    (observed, adjusted) = (lines.observed_offset(observation), offset_between(from, to))
+    found.push(Correction {
+      observation: index,
+      east_mm: nearest_mm(adjusted.x - observed.x),
+      north_mm: nearest_mm(adjusted.y - observed.y),
+      distance_mm: nearest_mm(adjusted.length()) - observation.distance_mm,
+      bearing_seconds: seconds_clockwise(observed, adjusted),
+    })
+  }
+
+  found
+}
+
+fn seconds_clockwise(from: Offset, to: Offset) -> Int {
+  if to == vec2(0.0, 0.0) { return 0 }  // Any bearing fits two corners that are in the same place.
+
+  seconds = to.cross(from).atan2(to.dot(from)).to_degrees() * 3600.0
+  seconds.round().to_int() else panic("it's at most half a turn")
+}
