@@ -10,6 +10,12 @@ pub type Problem =
   | same_ends(Int)         // This holds an observation's index, from 0.
   | duplicate_field(Int)   // This holds a field's number.
   | bad_boundary(Int)      // This holds a field's number.
+  | duplicate_unit(Int)    // This holds a unit's number.
+  | bad_unit(Int)          // This holds a unit's number.
+  | unknown_unit(Int)      // This holds a unit's number.
+  | duplicate_record(Int)  // This holds a field's number.
+  | bad_record(Int)        // This holds a field's number.
+  | area_too_large(Int)    // This holds a field's number.
 
 pub Problem is Shown {
   fn text(self) -> Text {
@@ -22,6 +28,13 @@ pub Problem is Shown {
       :same_ends(index) => "the observation at index {index} starts and ends at the same corner"
       :duplicate_field(field) => "field {field} has two boundaries"
       :bad_boundary(field) => "field {field} needs at least three corners, each listed once"
+      :duplicate_unit(unit) => "unit {unit} is given twice"
+      :bad_unit(unit) => "unit {unit} needs a count and an area of 1 or more"
+      :unknown_unit(unit) => "a record uses unit {unit}, which has no conversion"
+      :duplicate_record(field) => "field {field} has two records"
+      :bad_record(field) => "the record of field {field} has no amount, or a negative one"
+      :area_too_large(field) =>
+        "an area of field {field} doesn't fit in 64 bits of square millimeters"
     }
   }
 }
