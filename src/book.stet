@@ -3,14 +3,11 @@
 // Its numbers are plain Ints that `validate` tests, and not ranged types, because a C caller's
 // process would be aborted for a value that broke a range.
 
-import ./grid { Coordinate }
+import ./grid { Corner }
 import ./problem { Problem }
 
 // No line of a flat survey is this long: it's 1,000 km.
 export const max_distance_mm = 1_000_000_000
-
-// A numbered point and its place on the grid. It needn't be on any field's boundary.
-pub data Corner { id: Int, east_mm: Int, north_mm: Int }
 
 // A direction clockwise from grid north, from 0 to 360 degrees.
 pub data Bearing { degrees: Int, minutes: Int = 0, seconds: Int = 0 }
@@ -52,9 +49,7 @@ pub fn FieldBook.validate(self) fails Problem {
   var markers = Set<Int>()
   for marker in @markers {
     if not markers.add(marker.id) { fail :duplicate_marker(marker.id) }
-    if Coordinate.of(marker.east_mm) is none or Coordinate.of(marker.north_mm) is none {
-      fail :off_grid(marker.id)
-    }
+    if not marker.is_on_grid() { fail :off_grid(marker.id) }
   }
 
   for index, observation in @observations {

@@ -3,16 +3,18 @@
 // No map grid reaches this far from its origin: it's 100,000 km.
 export const max_coordinate_mm = 100_000_000_000
 
-pub type Coordinate = Int where -max_coordinate_mm <= it <= max_coordinate_mm
+// A numbered point and its place on the grid. It needn't be on any field's boundary.
+pub data Corner { id: Int, east_mm: Int, north_mm: Int }
 
-pub data Point { east_mm: Coordinate, north_mm: Coordinate }
+pub fn Corner.is_on_grid(self) -> Bool {
+  [@east_mm, @north_mm].all(mm => -max_coordinate_mm <= mm <= max_coordinate_mm)
+}
 
 // Returns the area inside a simple polygon, in square millimeters with a half rounded up, or none
 // if that's too large for an Int.
-pub fn area(ring: [Point]) -> Int? {
-  spec doubled = doubled_area(ring, ring.size).abs()
-  claim if result is some(area_mm2) { doubled <= 2 * area_mm2 <= doubled + 1 }
-  claim (result is none) == (doubled > 2 * Int.max_value())
+pub fn area(ring: [Corner]) -> Int? {
+  claim if result is some(area_mm2) { is_area(area_mm2, ring) }
+  claim (result is none) == (doubled_area(ring, ring.size).abs() > 2 * Int.max_value())
 
   var total: i128 = 0
   for i, point in ring {
@@ -25,8 +27,12 @@ pub fn area(ring: [Point]) -> Int? {
   Int.of((total.abs() + 1) / 2)
 }
 
+pub spec fn is_area(area_mm2: Int, ring: [Corner]) -> Bool {
+  0 <= 2 * area_mm2 - doubled_area(ring, ring.size).abs() <= 1
+}
+
 // The shoelace formula, over a polygon's first `sides` sides.
-spec fn doubled_area(ring: [Point], sides: Int) -> Int {
+spec fn doubled_area(ring: [Corner], sides: Int) -> Int {
   if not 0 < sides <= ring.size { return 0 }
   (a, b) = (ring[sides - 1], if sides == ring.size { ring[0] } else { ring[sides] })
   doubled_area(ring, sides - 1) + a.east_mm * b.north_mm - b.east_mm * a.north_mm
@@ -34,7 +40,7 @@ spec fn doubled_area(ring: [Point], sides: Int) -> Int {
 
 // Whether a polygon neither crosses nor touches itself. Otherwise it has no one inside, and its
 // area would mean nothing.
-pub fn is_simple(ring: [Point]) -> Bool {
+pub fn is_simple(ring: [Corner]) -> Bool {
   if ring.size < 3 { return false }
 
   var sides = List<Side>()
@@ -58,19 +64,19 @@ pub fn is_simple(ring: [Point]) -> Bool {
   true
 }
 
-data Side { index: Size, start: Point, end: Point }
+data Side { index: Size, start: Corner, end: Corner }
 
 fn Side.west_end(self) -> Int { min(@start.east_mm, @end.east_mm) }
 fn Side.east_end(self) -> Int { max(@start.east_mm, @end.east_mm) }
 
 // Returns 1 if the point is to the side's left, -1 if it's to the right, and 0 if it's in line.
-fn Side.turn_to(self, point: Point) -> i128 {
+fn Side.turn_to(self, point: Corner) -> i128 {
   left = i128(@end.east_mm - @start.east_mm) * (point.north_mm - @start.north_mm)
   right = i128(@end.north_mm - @start.north_mm) * (point.east_mm - @start.east_mm)
   (left - right).sign()
 }
 
-fn Side.has(self, point: Point) -> Bool {
+fn Side.has(self, point: Corner) -> Bool {
   @turn_to(point) == 0
     and @west_end() <= point.east_mm <= @east_end()
     and min(@start.north_mm, @end.north_mm) <= point.north_mm <= max(@start.north_mm, @end.north_mm)

@@ -1,5 +1,5 @@
-fn ring(points: [(Int, Int)]) -> List<Point> {
-  points.map(((east_mm, north_mm)) => Point { east_mm, north_mm })
+fn ring(points: [(Int, Int)]) -> List<Corner> {
+  points.map(((east_mm, north_mm)) => Corner { id: 0, east_mm, north_mm })
 }
 
 test "an L-shaped field has the same area whichever way it's walked" {
@@ -31,7 +31,7 @@ test "a boundary that crosses, touches or retraces itself isn't simple" {
 type Small = Int where 0 <= it <= 4
 
 test "a mirror image is simple if the original is" (points: [(Small, Small); 5]) {
-  original = points.map(((x, y)) => Point { east_mm: x, north_mm: y })
-  mirrored = points.map(((x, y)) => Point { east_mm: y, north_mm: x })
+  original = points.map(((x, y)) => Corner { id: 0, east_mm: x, north_mm: y })
+  mirrored = points.map(((x, y)) => Corner { id: 0, east_mm: y, north_mm: x })
   expect is_simple(mirrored) == is_simple(original)
 }

@@ -1,7 +1,8 @@
 // Gathers a book's observations into one measurement for each line.
 
 import vectors { Vec2, vec2 }
-import ./book { Corner, Observation }
+import ./book { Observation }
+import ./grid { Corner }
 
 // A displacement in millimeters, where x is east and y is north.
 pub type Offset = Vec2<F64>

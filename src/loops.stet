@@ -1,7 +1,8 @@
 // Checks how nearly a loop closes, and whether the tolerance allows that.
 
 import vectors { vec2 }
-import ./book { Boundary, Corner, Tolerance }
+import ./book { Boundary, Tolerance }
+import ./grid { Corner }
 import ./lines { Line, Measurement, Measurements, Offset, nearest_mm }
 
 pub type LoopKind =

@@ -4,8 +4,8 @@
 // compass (Bowditch) rule, under which each line takes a share in proportion to its length.
 
 import vectors { vec2 }
-import ./book { Corner, Observation }
-import ./grid { Coordinate }
+import ./book { Observation }
+import ./grid { Corner }
 import ./lines { Measurements, Offset, nearest_mm, offset_between }
 import ./problem { Problem }
 import ./solver { Solver }
@@ -38,9 +38,11 @@ pub fn place(markers: [Corner], accepted: Measurements) -> Places fails Problem 
 
   var places = Places()
   for (id, offset) in fit(accepted, Map.of(markers, marker => (marker.id, marker)), origin) {
-    east_mm = Coordinate.of(origin.east_mm + nearest_mm(offset.x)) else fail :off_grid(id)
-    north_mm = Coordinate.of(origin.north_mm + nearest_mm(offset.y)) else fail :off_grid(id)
-    places[id] = Corner { id, east_mm, north_mm }
+    east_mm = origin.east_mm + nearest_mm(offset.x)
+    north_mm = origin.north_mm + nearest_mm(offset.y)
+    corner = Corner { id, east_mm, north_mm }
+    if not corner.is_on_grid() { fail :off_grid(id) }
+    places[id] = corner
   }
 
   for marker in markers { places[marker.id] = marker }

@@ -1,6 +1,7 @@
 // Surveys that the tests share.
 
-import ./book { Bearing, Boundary, Corner, FieldBook, Observation, Tolerance }
+import ./book { Bearing, Boundary, FieldBook, Observation, Tolerance }
+import ./grid { Corner }
 
 pub fn observe(from: Int, to: Int, degrees: Int, distance_mm: Int) -> Observation {
   Observation { from, to, bearing: Bearing { degrees }, distance_mm }
