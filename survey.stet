@@ -1,3 +1,51 @@
 // Closes the loops of a village's field survey, and compares each field with its old record.
 
-import ./src/book
+import ./src/book { FieldBook }
+import ./src/fields { Field }
+import ./src/grid { Corner }
+import ./src/lines
+import ./src/loops { Loop }
+import ./src/placing { Correction }
+import ./src/problem { Problem }
+import ./src/register { Register }
+import ./src/remeasuring { Remeasure }
+import ./src/screening
+
+pub data Report {
+  loops: List<Loop>,  // Each loop that was checked, with the fields' own first.
+  corners: List<Corner>,  // The markers, and each corner that could be placed, in order of number.
+  corrections: List<Correction>,  // One for each observation that was used, in the book's order.
+  fields: List<Field>,  // One for each boundary, in the book's order.
+  remeasure: List<Remeasure>,  // Until this is empty, the corners and the areas are provisional.
+}
+
+// Checks the book's loops, spreads the acceptable error, and compares each field's area with the
+// register's. It keeps nothing between calls, so call it again with the whole book after
+// remeasuring.
+export fn close(book: FieldBook, register: Register) -> Report fails Problem {
+  recorded = register.areas()
+  report = adjust(book)
+  Report {
+    ..report,
+    fields: report.fields.map(field => field.compared_with(recorded.get(field.id))),
+  }
+}
+
+// Returns a problem as a line of English.
+export fn explain(problem: Problem) -> Text { "{problem}" }
+
+// Does all but the comparison. It isn't given the register, so no old area can move a corner.
+fn adjust(book: FieldBook) -> Report fails Problem {
+  book.validate()
+  measured = lines.measure(book.observations)
+  screened = screening.screen(book, measured)
+  accepted = screened.accepted(measured)
+  places = placing.place(book.markers, accepted)
+  Report {
+    loops: screened.loops,
+    corners: places.values().sorted_by(corner => corner.id),
+    corrections: placing.corrections(book.observations, accepted, places),
+    fields: fields.draw_all(book.boundaries, screened, places),
+    remeasure: remeasuring.list(book.boundaries, measured, screened),
+  }
+}
