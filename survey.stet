@@ -1,5 +1,7 @@
 // Closes the loops of a village's field survey, and compares each field with its old record.
 
+part rules
+
 import ./src/book { FieldBook }
 import ./src/fields { Field }
 import ./src/grid { Corner }
@@ -23,6 +25,14 @@ pub data Report {
 // register's. It keeps nothing between calls, so call it again with the whole book after
 // remeasuring.
 export fn close(book: FieldBook, register: Register) -> Report fails Problem {
+  claim if succeeds { result.keeps_markers(book) and result.shares_corners() }
+  claim if succeeds {
+    result.sends_back_failed_loops(book) and result.has_true_areas(book)
+  }
+
+  claim if succeeds { result.has_true_differences() }
+  claim if succeeds { result.has_same_map(adjust(book)) }
+
   recorded = register.areas()
   report = adjust(book)
   Report {
@@ -36,6 +46,11 @@ export fn explain(problem: Problem) -> Text { "{problem}" }
 
 // Does all but the comparison. It isn't given the register, so no old area can move a corner.
 fn adjust(book: FieldBook) -> Report fails Problem {
+  claim if succeeds { result.keeps_markers(book) and result.shares_corners() }
+  claim if succeeds {
+    result.sends_back_failed_loops(book) and result.has_true_areas(book)
+  }
+
   book.validate()
   measured = lines.measure(book.observations)
   screened = screening.screen(book, measured)

@@ -26,8 +26,32 @@ pub data Field {
   difference_mm2: Int? = none,  // The area less the recorded area, if it has both.
 }
 
+// Whether this is the boundary's field, and if it's adjusted, has its corners and the area inside
+// them.
+pub spec fn Field.is_true_to(self, boundary: Boundary) -> Bool {
+  if @id != boundary.field { return false }
+  area_mm2 = @area_mm2 else return @status is not :adjusted
+  @status is :adjusted
+    and grid.is_area(area_mm2, @outline)
+    and @outline.size == boundary.corners.size
+    and every i, corner in @outline { corner.id == boundary.corners[i] }
+}
+
+pub spec fn Field.is_drawn_from(self, places: Places) -> Bool {
+  every corner in @outline { places.get(corner.id) == corner }
+}
+
 pub fn draw_all(boundaries: [Boundary], screening: Screening, places: Places) -> List<Field>
     fails Problem {
+  proved require every id, corner in places { corner.id == id }
+  claim if succeeds {
+    every field in result { field.is_drawn_from(places) }
+  }
+
+  claim if succeeds {
+    result.size == boundaries.size and every i, field in result { field.is_true_to(boundaries[i]) }
+  }
+
   verdicts = Map.of(screening.loops, checked => (checked.kind, checked.is_accepted))
   boundaries.map(boundary => {
     match obstacle(boundary, verdicts.get(:field(boundary.field)), screening.sent_back) {
@@ -48,6 +72,9 @@ fn obstacle(boundary: Boundary, verdict: Bool?, sent_back: Set<Line>) -> FieldSt
 
 // Draws a field whose sides were all accepted.
 fn draw(boundary: Boundary, places: Places) -> Field fails Problem {
+  proved require every id, corner in places { corner.id == id }
+  claim if succeeds { result.is_drawn_from(places) and result.is_true_to(boundary) }
+
   id = boundary.field
   if not boundary.corners.all(corner => places.has(corner)) {
     return Field { id, status: :no_marker }

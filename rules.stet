@@ -1,0 +1,56 @@
+// The rules of NOTES.md, as `close` claims them of every report.
+
+part of survey
+
+// Rule 1. With `shares_corners`, a marker has no other place either.
+spec fn Report.keeps_markers(self, given: FieldBook) -> Bool {
+  every marker in given.markers { @corners.has(marker) }
+}
+
+// Rule 2. A corner has one place, and every outline uses that.
+spec fn Report.shares_corners(self) -> Bool {
+  book.has_one_place_each(@corners) and every field in @fields {
+    every corner in field.outline { @corners.has(corner) }
+  }
+}
+
+// Rule 3, and the part of rule 4 that a report shows: what's sent back isn't also corrected.
+spec fn Report.sends_back_failed_loops(self, given: FieldBook) -> Bool {
+  (every checked in @loops { checked.is_accepted != checked.exceeds(given.tolerance) })
+    and (every line: lines.Line {
+      remeasuring.is_sent_back(line, @remeasure) == loops.is_in_failed_loop(line, @loops)
+    })
+    and every correction in @corrections {
+      given.observations.get(correction.observation) is some(seen)
+        and not loops.is_in_failed_loop(lines.line_of(seen), @loops)
+    }
+}
+
+// Rule 5.
+pub proof fn old_records_move_nothing(given: FieldBook, one: Register, other: Register) {
+  claim if close(given, one) succeeds and close(given, other) succeeds {
+    close(given, one).has_same_map(close(given, other))
+  }
+}
+
+spec fn Report.has_same_map(self, other: Report) -> Bool {
+  @corners == other.corners and @fields.size == other.fields.size and every i, field in @fields {
+    field.outline == other.fields[i].outline and field.area_mm2 == other.fields[i].area_mm2
+  }
+}
+
+// Rule 7.
+spec fn Report.has_true_areas(self, given: FieldBook) -> Bool {
+  @fields.size == given.boundaries.size
+    and every i, field in @fields { field.is_true_to(given.boundaries[i]) }
+}
+
+spec fn Report.has_true_differences(self) -> Bool {
+  every field in @fields {
+    if field.area_mm2 is some(area) and field.recorded_mm2 is some(recorded) {
+      field.difference_mm2 is some(difference) and recorded + difference == area
+    } else {
+      field.difference_mm2 is none
+    }
+  }
+}
