@@ -1,0 +1,74 @@
+"""Runs the office program that OFFICE names, and so the library as C calls it."""
+
+import os
+import re
+import subprocess
+import unittest
+from pathlib import Path
+
+HERE = Path(__file__).parent
+VILLAGE = (HERE / "village.txt").read_text()
+REMEASURED = VILLAGE.replace("65801", "64901")
+
+
+def office(survey):
+    done = subprocess.run(
+        os.environ["OFFICE"], input=survey, text=True, capture_output=True, timeout=60
+    )
+    return done.returncode, done.stdout, done.stderr
+
+
+def corners(report):
+    found = re.findall(r"^  (\d+): E (-?\d+) N (-?\d+)$", report, re.MULTILINE)
+    return {int(corner): (int(east), int(north)) for corner, east, north in found}
+
+
+class OfficeTest(unittest.TestCase):
+    def test_the_sample_is_sent_back(self):
+        self.assertEqual(office(VILLAGE), (1, (HERE / "village.report").read_text(), ""))
+
+    def test_remeasuring_finishes_it(self):
+        status, report, _ = office(REMEASURED)
+        self.assertEqual((status, report.count(": adjusted")), (0, 3))
+        self.assertEqual(corners(report)[1], (412000000, 2051000000))
+        self.assertEqual(corners(report)[7], (412176300, 2051064900))
+
+    def test_another_record_changes_only_the_comparison(self):
+        before = office(REMEASURED)[1].splitlines()
+        after = office(REMEASURED.replace("record 42  1 1", "record 42  9 1"))[1].splitlines()
+        [(old, new)] = [pair for pair in zip(before, after) if pair[0] != pair[1]]
+        self.assertEqual(old.split("recorded")[0], new.split("recorded")[0])
+        self.assertIn("recorded 38040.45", new)
+
+    def test_bad_input_is_explained(self):
+        for entry, why in [
+            ("line 1 2 90 60 0 5", "the observation at index 0 has an impossible bearing"),
+            ("field 5 1 2", "field 5 needs at least three corners, each listed once"),
+            ("record 5 1.5 9", "a record uses unit 9, which has no conversion"),
+            ("record 5 1.23456 9", "line 2: an amount has at most four digits after its point"),
+            ("marker 1 2", "line 2: a number is missing"),
+            ("marker 1 2 3 4", "line 2: there are too many numbers"),
+            ("marker 1 2 3.5", "line 2: a number is malformed or too large"),
+        ]:
+            with self.subTest(entry):
+                self.assertEqual(office(f"tolerance 30 2000\n{entry}\n"), (2, "", why + "\n"))
+
+    def test_forty_thousand_fields(self):
+        # The tape reads 10 mm long on every 50 m side, and markers around the edge take that out.
+        side = 201
+        truth = {n: (n % side * 50000, n // side * 50000) for n in range(side * side)}
+        entries = ["tolerance 30 2000"]
+        for n, (east, north) in truth.items():
+            row, column = divmod(n, side)
+            if {row, column} & {0, side - 1}:
+                entries.append(f"marker {n} {east} {north}")
+            if column < side - 1:
+                entries.append(f"line {n} {n + 1} 90 0 0 50010")
+            if row < side - 1:
+                entries.append(f"line {n} {n + side} 0 0 0 50010")
+            if max(row, column) < side - 1:
+                entries.append(f"field {n} {n} {n + 1} {n + side + 1} {n + side}")
+
+        status, report, _ = office("\n".join(entries))
+        self.assertEqual((status, report.count("area 2500.00")), (0, 40000))
+        self.assertTrue(corners(report) == truth)
