@@ -7,6 +7,7 @@
 // covered lines.
 
 import graph
+import ./book { Boundary }
 import ./lines { Line, Measurements }
 
 // Returns each route's corners. `fields` has each field's sides, whether or not they're measured.
@@ -27,6 +28,23 @@ pub fn find(measured: Measurements, markers: [Int], fields: [List<Line>]) -> Lis
   }
 
   routes
+}
+
+// Returns the stretches of a boundary from each marker on it to the next, if it has two or more.
+// Markers don't move, so a stretch has to absorb its own error, however well the field closes.
+pub fn stretches(boundary: Boundary, is_marker: fn(Int) -> Bool) -> List<List<Int>> {
+  if boundary.corners.count(is_marker) < 2 { return [] }
+
+  first = boundary.corners.find_where(is_marker) else panic("it has two markers")
+  walk = boundary.corners[first..] + boundary.corners[..first + 1]
+  var found = List<List<Int>>(), start = 0
+  for end in 1..walk.size {
+    if not is_marker(walk[end]) { continue }
+    found.push(walk[start..end + 1])
+    start = end
+  }
+
+  found
 }
 
 // The survey as a graph, whose nodes are positions in `corners` and whose edges are the lines.

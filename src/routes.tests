@@ -29,6 +29,12 @@ test "a diagonal is checked by a triangle, with or without a marker" {
   expect routes_in(book) is [route] and route.size == 4 and route.has(3) and route.has(8)
 }
 
+test "a boundary is cut at each of its markers" {
+  boundary = Boundary { field: 1, corners: [1, 2, 3, 4, 5] }
+  expect stretches(boundary, id => id == 2).is_empty()
+  expect stretches(boundary, id => id is 2 | 4 | 5) == [[2, 3, 4], [4, 5], [5, 1, 2]]
+}
+
 type Id = Int where 1 <= it <= 10
 
 // Returns how many of these loops are independent. Each has a bit for each of its lines.

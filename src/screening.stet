@@ -51,14 +51,19 @@ fn Screening.check_routes(edit self, book: FieldBook, measured: Measurements) {
 
   markers = Map.of(book.markers, marker => (marker.id, marker))
   fields = book.boundaries.map(boundary => lines.along(boundary.walk()))
+  stretches = book.boundaries
+    .flat_map(boundary => routes.stretches(boundary, corner => markers.has(corner)))
+    .filter(corners => lines.along(corners).all(line => measured.has(line)))
+
   var seen = Set<List<Line>>()
   loop {
     sent_back_before = @sent_back.size
-    found = routes.find(@accepted(measured), markers.keys(), fields)
-      .map(corners => loops.check_route(corners, markers, measured, @tolerance))
+    found = (routes.find(@accepted(measured), markers.keys(), fields) + copy stretches).map(
+      corners => loops.check_route(corners, markers, measured, @tolerance)
+    )
 
     // When a short loop has failed, a longer one that shares a line with it proves nothing more.
-    for checked in found.sorted_by(route => route.length_mm) {
+    for checked in found.sorted_by(route => (route.length_mm, route.corners[..])) {
       sides = lines.along(checked.corners).sorted()
       if not sides.any(line => @sent_back.has(line)) and seen.add(sides) { @record(checked) }
     }

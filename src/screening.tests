@@ -51,3 +51,12 @@ test "a route that passes in two rounds is reported once" {
   book.markers.extend([corner(5, 0, 50_000), corner(4, 303_000, 0)])
   expect screened(book).loops.count(checked => checked.corners == [1, 5]) == 1
 }
+
+test "each way round a field from one marker to another has to close by itself" {
+  var book = three_fields()
+  book.markers.push(corner(6, 100_000, 50_000))
+  book.observations[0].distance_mm += 250  // The field allows 300 mm, and half of it only 150.
+  screening = screened(book)
+  expect screening.failed() == [:between_markers]
+  expect screening.sent_back == Set.of([Line.between(1, 2), Line.between(2, 6)])
+}
