@@ -1,3 +1,78 @@
 # survey
 
-A library for C programs that closes the loops of a village's field survey. SPEC.md describes it.
+A library for a village resurvey's C office program. Give it bearings and distances, fixed markers, field boundaries and the old recorded areas. It checks each loop, spreads the acceptable error, and returns whole-millimeter corners, a correction for each observation that it used, each field's area and difference from the record, and the lines to measure again. Maps and ownership stay with the caller.
+
+## Try it
+```sh
+stet build --lib c survey.stet -o dist/c
+cc -O2 -iquote dist/c hosts/c/office.c dist/c/libsurvey.a -o dist/office
+dist/office < hosts/c/village.txt                       # Field 43 is sent back.
+sed s/65801/64901/ hosts/c/village.txt | dist/office    # With its bad line remeasured, all three close.
+```
+hosts/c/office.c is a small caller, and village.txt explains its input.
+
+## Call it
+There's one call, `survey_close`. It keeps no state, and only reads what you pass. dist/c/survey.h describes each struct. Leave the `capacity` of your own lists at 0.
+```c
+#include "survey.h"
+#include <stdio.h>
+
+#define LIST(array) {.data = (array), .size = sizeof(array) / sizeof *(array)}
+
+int main(void) {
+  survey_Corner markers[] = {{.id = 1, .east_mm = 0, .north_mm = 0}};
+  survey_Observation observations[] = {
+      {.from = 1, .to = 2, .bearing = {.degrees = 90}, .distance_mm = 80020},
+      {.from = 2, .to = 3, .bearing = {.degrees = 0}, .distance_mm = 60000},
+      {.from = 3, .to = 1, .bearing = {.degrees = 233, .minutes = 8}, .distance_mm = 99990},
+  };
+  int64_t corners[] = {1, 2, 3};
+  survey_Boundary boundaries[] = {{.field = 41, .corners = LIST(corners)}};
+  survey_FieldBook book = {
+      .markers = LIST(markers),
+      .observations = LIST(observations),
+      .boundaries = LIST(boundaries),
+      .tolerance = {.base_mm = 30, .ratio = 2000},  // 30 mm, plus 1 in 2,000 of the loop's length
+  };
+
+  survey_Unit units[] = {{.id = 1, .count = 25, .area_mm2 = 2529285264}};  // 25 gunthas
+  survey_Part parts[] = {{.amount = 235000, .unit = 1}};                   // 23.5 gunthas
+  survey_Record records[] = {{.field = 41, .parts = LIST(parts)}};
+  survey_Register old = {.units = LIST(units), .records = LIST(records)};
+
+  survey_ReportOrProblem result = survey_close(&book, &old);
+  if (result.kind == survey_ReportOrProblem_failed) {
+    survey_Text why = survey_explain(&result.failed);
+    fprintf(stderr, "%.*s\n", (int)why.size, why.data);
+    survey_drop_Text(&why);
+    return 1;
+  }
+
+  printf("%zu lines to measure again\n", result.ok.remeasure.size);
+  survey_IntOrNone difference = result.ok.fields.data[0].difference_mm2;
+  if (difference.is_some) printf("%+.2f square meters from the record\n", difference.value / 1e6);
+  survey_drop_Report(&result.ok);
+}
+```
+Bearings are clockwise from grid north, and distances are horizontal. Malformed input fails the call with a `survey_Problem`. A bad measurement doesn't: its loop comes back in the report, and the rest of the village goes ahead. **Until `remeasure` is empty, the corners and areas are provisional.** Replace the bad observations, and call again.
+
+The whole village is adjusted at once by least squares, which for a single loop is the compass (Bowditch) rule. The office program takes about 0.1 s and 20 MB for 10,000 fields, and 3 s and 190 MB for 90,000. NOTES.md has the finer rules.
+
+## What's proved
+Of every report that the call returns (rules.stet):
+- Each fixed marker is exactly where you gave it.
+- A corner has one pair of coordinates, which every field's outline uses.
+- A reported loop fails just when its reported error exceeds the tolerance for its reported length. The lines that are sent back are exactly those of the failed loops, and none of them gets a correction.
+- With any other old record, the corners, outlines and areas are the same.
+- An adjusted field's outline has its boundary's corners, and its area is that outline's shoelace area, to the nearest square millimeter. Its difference is that area less the recorded area that's reported beside it.
+
+## What's only tested
+- That well-formed input gets a report, and malformed input the right problem.
+- Finding the loops, and working out their lengths and errors.
+- That lines which are sent back move no corner, and that their fields get no area.
+- The least-squares positions, against cases worked by hand and a plain model, and the corrections.
+- Spotting an outline that crosses itself, and listing unmeasured and unchecked lines.
+- Finding a field's record and adding up its parts. The rounding of each part is proved.
+- The C caller, on up to 40,000 fields.
+
+Indexes and sums that aren't proved safe are checked at run time. If one fails, or memory runs out, the process aborts, unless you make the call inside `survey_TRY` (see survey_rt.h).
