@@ -78,3 +78,16 @@ test "a malformed book is refused, with a reason that can be shown" {
   expect close(book, no_records) fails :duplicate_marker(1)
   expect explain(:duplicate_marker(1)) == "marker 1 is given twice"
 }
+
+test "the longest lines still close, and an area that's too large is refused" {
+  expect close(square_of_longest_lines(3), no_records).fields[0].area_mm2
+    == 9_000_000_000_000_000_000
+  expect close(square_of_longest_lines(4), no_records) fails :area_too_large(1)
+}
+
+fn square_of_longest_lines(per_side: Int) -> FieldBook {
+  corners = List.filled_by(4 * per_side, id => id)
+  observations =
+    corners.map(id => observe(id, (id + 1) % corners.size, id / per_side * 90, 1_000_000_000))
+  FieldBook { ..three_fields(), observations, boundaries: [Boundary { field: 1, corners }] }
+}
