@@ -2,8 +2,8 @@
 
 import random
 import ../survey { Report, close }
-import ../src/book { Boundary, FieldBook, Tolerance }
-import ../src/lines { Line }
+import ../src/book { Boundary, FieldBook, Observation, Tolerance }
+import ../src/grid { Corner }
 import ../src/loops { Loop }
 import ../src/register { Register }
 import ../src/samples { corner, observe }
@@ -93,4 +93,122 @@ test "the shortest route that's left is checked too, in any order of the book" (
   expect report.sent_back() == [(2, 4), (2, 7), (3, 4), (3, 9), (7, 8), (8, 9)]
   expect report.remeasure.size == 6
   expect report.corners[3..] == [corner(4, 0, 0), corner(8, 0, -5000)]
+}
+
+// Markers and lines that are drawn from a grid of 5 by 4 corners, numbered at random. The errors
+// are near the tolerance, so a route can fail where its parts pass, and few, so routes often tie.
+fn patchwork(edit rng: random.Rng) -> FieldBook {
+  var ids = List.filled_by(20, id => id)
+  rng.shuffle(edit ids)
+  truth = List.filled_by(20, at => corner(ids[at], at % 5 * 50_000, at / 5 * 50_000))
+
+  var observations = List<Observation>(), boundaries = List<Boundary>()
+  for at, id in ids {
+    (has_east, has_north) = (at % 5 < 4, at < 15)
+    if has_east and rng.below(6) > 0 {
+      observations.push(observe(id, ids[at + 1], 90, 50_000 + 25 * rng.between(0, 3)))
+    }
+
+    if has_north and rng.below(6) > 0 {
+      observations.push(observe(id, ids[at + 5], 0, 50_000 + 25 * rng.between(-1, 2)))
+    }
+
+    if has_east and has_north and rng.below(2) == 0 {
+      boundaries.push(Boundary { field: at, corners: [id, ids[at + 1], ids[at + 6], ids[at + 5]] })
+    }
+  }
+
+  markers = rng.sample(truth, 3 + rng.below(5))
+  FieldBook { markers, observations, boundaries, tolerance: Tolerance { base_mm: 30, ratio: 2000 } }
+}
+
+// A plain model of a route in a patchwork, where each line is observed once, due east or north.
+data Walk { corners: List<Int>, east_mm: Int, north_mm: Int, length_mm: Int }
+
+fn Walk.last(self) -> Int { @corners[@corners.size - 1] }
+
+// Returns the walk with this line added, if the line leads on to a new corner.
+fn Walk.extended(self, seen: Observation) -> Walk? {
+  if seen.from != @last() and seen.to != @last() { return none }
+  (next, mm) = if seen.from == @last() {
+    (seen.to, seen.distance_mm)
+  } else {
+    (seen.from, -seen.distance_mm)
+  }
+
+  if @corners.has(next) { return none }
+
+  Walk {
+    corners: @corners + [next],
+    east_mm: @east_mm + if seen.bearing.degrees == 90 { mm } else { 0 },
+    north_mm: @north_mm + if seen.bearing.degrees == 0 { mm } else { 0 },
+    length_mm: @length_mm + seen.distance_mm,
+  }
+}
+
+// Returns every route from a marker to another that passes no third.
+fn every_route(start: Corner, book: FieldBook) -> List<Walk> {
+  Corner { id, east_mm, north_mm } = start
+  var found = List<Walk>()
+  var due: List<Walk> = [Walk { corners: [id], east_mm, north_mm, length_mm: 0 }]
+  while due.pop() is some(walk) {
+    for longer in book.observations.filter_map(seen => walk.extended(seen)) {
+      is_at_marker = book.markers.any(marker => marker.id == longer.last())
+      if is_at_marker { found.push(longer) } else { due.push(longer) }
+    }
+  }
+
+  found
+}
+
+fn Walk.closes_on(self, marker: Corner) -> Bool {
+  error_mm = F64(@east_mm - marker.east_mm).hypot(F64(@north_mm - marker.north_mm)).round()
+  error_mm <= 30.0 + F64(@length_mm) / 2000.0
+}
+
+fn without_sent_back(book: FieldBook, report: Report) -> FieldBook {
+  sent_back = report.sent_back()
+  observations = book.observations.filter(
+    seen => not sent_back.has((min(seen.from, seen.to), max(seen.from, seen.to)))
+  )
+  FieldBook { ..book, observations }
+}
+
+test "among the lines that are kept, a shortest route between any two markers closes" (seed: u32) {
+  var rng = random.new(seed)
+  book = patchwork(edit rng)
+  kept = without_sent_back(book, close(book, no_records))
+  for start in book.markers {
+    routes = every_route(start, kept)
+    for end in book.markers {
+      joining = routes.filter(route => route.last() == end.id)
+      least_mm = joining.map(route => route.length_mm).min() else continue
+      expect joining.any(route => route.length_mm == least_mm and route.closes_on(end))
+    }
+  }
+}
+
+test "a failed route is over the tolerance, and its lines move no corner" (seed: u32) {
+  var rng = random.new(seed)
+  book = patchwork(edit rng)
+  report = close(book, no_records)
+  markers = Map.of(book.markers, marker => (marker.id, marker))
+  for failed in report.failed().filter(checked => checked.kind is :between_markers) {
+    routes = every_route(markers[failed.corners[0]], book)
+    expect routes.first_where(route => route.corners == failed.corners) is some(route)
+      and not route.closes_on(markers[route.last()])
+  }
+
+  again = close(without_sent_back(book, report), no_records)
+  expect again.failed().is_empty() and again.corners == report.corners
+}
+
+test "the book's order doesn't choose between routes that tie" (seed: u32) {
+  var rng = random.new(seed), book = patchwork(edit rng)
+  before = close(book, no_records)
+  rng.shuffle(edit book.markers)
+  rng.shuffle(edit book.observations)
+  rng.shuffle(edit book.boundaries)
+  after = close(book, no_records)
+  expect after.corners == before.corners and after.remeasure == before.remeasure
 }
