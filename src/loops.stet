@@ -82,6 +82,11 @@ pub fn check_route(
   judge(:between_markers, corners, length_mm, gap, tolerance)
 }
 
+// Whether a loop of this length would be accepted, if its measurements ended this far out.
+pub fn closes(gap: Offset, length_mm: Int, tolerance: Tolerance) -> Bool {
+  judge(:between_markers, [], length_mm, gap, tolerance).is_accepted
+}
+
 // Returns where the measurements lead from the first corner, and how long the way is.
 fn follow(corners: [Int], measurements: Measurements) -> (Offset, Int) {
   var travel = vec2(0.0, 0.0), length_mm = 0

@@ -1,9 +1,11 @@
 // Checks all of a survey's loops, and keeps the lines of those that fail out of the adjustment.
 
 import ./book { FieldBook, Tolerance }
+import ./grid { Corner }
 import ./lines { Line, Measurements }
 import ./loops { Loop }
 import ./routes
+import ./traverses
 
 pub type Screening {
   pub readonly tolerance: Tolerance,
@@ -58,17 +60,37 @@ fn Screening.check_routes(edit self, book: FieldBook, measured: Measurements) {
   var seen = Set<List<Line>>()
   loop {
     sent_back_before = @sent_back.size
-    found = (routes.find(@accepted(measured), markers.keys(), fields) + copy stretches).map(
-      corners => loops.check_route(corners, markers, measured, @tolerance)
+    left = @accepted(measured)
+    @check_each(
+      routes.find(left, markers.keys(), fields) + copy stretches,
+      markers,
+      measured,
+      edit seen,
     )
+    if @sent_back.size > sent_back_before { continue }
 
-    // When a short loop has failed, a longer one that shares a line with it proves nothing more.
-    for checked in found.sorted_by(route => (route.length_mm, route.corners[..])) {
-      sides = lines.along(checked.corners).sorted()
-      if not sides.any(line => @sent_back.has(line)) and seen.add(sides) { @record(checked) }
-    }
-
+    // Traverses come last, since the loops above are shorter, and pin an error on fewer lines.
+    @check_each(traverses.find_failing(left, markers, @tolerance), markers, measured, edit seen)
     if @sent_back.size == sent_back_before { return }
+  }
+}
+
+// `seen` has the sides of each route that's been recorded, so that none is reported twice.
+fn Screening.check_each(
+  edit self,
+  walks: [List<Int>],
+  markers: Map<Int, Corner>,
+  measured: Measurements,
+  edit seen: Set<List<Line>>,
+) {
+  claim @tolerance == old @tolerance
+
+  found = walks.map(corners => loops.check_route(corners, markers, measured, @tolerance))
+
+  // When a short loop has failed, a longer one that shares a line with it proves nothing more.
+  for checked in found.sorted_by(route => (route.length_mm, route.corners[..])) {
+    sides = lines.along(checked.corners).sorted()
+    if not sides.any(line => @sent_back.has(line)) and seen.add(sides) { @record(checked) }
   }
 }
 
