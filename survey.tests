@@ -48,6 +48,13 @@ test "a blunder holds up its field and the neighbor, and the rest go ahead" {
   expect report.remeasure.size == 4
 }
 
+test "two neighbors can each pass, though the ring round both wouldn't" {
+  var book = three_fields()
+  book.observations[0].distance_mm += 290  // Each field allows 300 mm, and the ring only 500.
+  book.observations[1].distance_mm += 290
+  expect close(book, no_records).remeasure.is_empty()
+}
+
 test "a field needs all of its sides, and a way to a marker" {
   var book = three_fields()
   book.observations.remove(0)

@@ -1,6 +1,8 @@
 """Runs the office program that OFFICE names, and so the library as C calls it."""
 
+import hashlib
 import os
+import random
 import re
 import subprocess
 import unittest
@@ -11,9 +13,9 @@ VILLAGE = (HERE / "village.txt").read_text()
 REMEASURED = VILLAGE.replace("65801", "64901")
 
 
-def office(survey):
+def office(survey, seconds=60):
     done = subprocess.run(
-        os.environ["OFFICE"], input=survey, text=True, capture_output=True, timeout=60
+        os.environ["OFFICE"], input=survey, text=True, capture_output=True, timeout=seconds
     )
     return done.returncode, done.stdout, done.stderr
 
@@ -72,3 +74,24 @@ class OfficeTest(unittest.TestCase):
         status, report, _ = office("\n".join(entries))
         self.assertEqual((status, report.count("area 2500.00")), (0, 40000))
         self.assertTrue(corners(report) == truth)
+
+    def test_three_hundred_markers_in_a_careful_village(self):
+        # Each line is within 5 mm and 20 seconds, so the traverses add nothing to the report.
+        side, draw = 101, random.Random(7).random
+        entries = ["tolerance 30 2000"]
+        for n in sorted(range(side * side), key=lambda _: draw())[:300]:
+            entries.append(f"marker {n} {n % side * 50000} {n // side * 50000}")
+        for n in range(side * side):
+            row, column = divmod(n, side)
+            for to, degrees, position in [(n + 1, 90, column), (n + side, 0, row)]:
+                if position < side - 1:
+                    seconds, distance = int(21 * draw()), 49995 + int(11 * draw())
+                    entries.append(f"line {n} {to} {degrees} 0 {seconds} {distance}")
+            if max(row, column) < side - 1:
+                entries.append(f"field {n} {n} {n + 1} {n + side + 1} {n + side}")
+
+        status, report, _ = office("\n".join(entries), seconds=5)
+        self.assertEqual((status, report.count(": adjusted")), (0, 10000))
+
+        # This digest is of the report from a build that checked no traverses.
+        self.assertEqual(hashlib.sha256(report.encode()).hexdigest()[:16], "b3d0f009c844d4d6")
