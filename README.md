@@ -1,6 +1,6 @@
 # survey
 
-A library for a village resurvey's C office program. Give it bearings and distances, fixed markers, field boundaries and the old recorded areas. It checks each loop, spreads the acceptable error, and returns whole-millimeter corners, a correction for each observation that it used, each field's area and difference from the record, and the lines to measure again. Maps and ownership stay with the caller.
+A library for a village resurvey's C office program. Give it bearings and distances, fixed markers, field boundaries and the old recorded areas. It checks the loops, spreads the acceptable error, and returns whole-millimeter corners, a correction for each observation that it used, each field's area and difference from the record, and the lines to measure again. Maps and ownership stay with the caller.
 
 ## Try it
 ```sh
@@ -56,7 +56,12 @@ int main(void) {
 ```
 Bearings are clockwise from grid north, and distances are horizontal. Malformed input fails the call with a `survey_Problem`. A bad measurement doesn't: its loop comes back in the report, and the rest of the village goes ahead. **Until `remeasure` is empty, the corners and areas are provisional.** Replace the bad observations, and call again.
 
-The whole village is adjusted at once by least squares, which for a single loop is the compass (Bowditch) rule. The office program takes about 0.1 s and 20 MB for 10,000 fields, and 3 s and 190 MB for 90,000. NOTES.md has the finer rules.
+The whole village is adjusted at once by least squares, which for a single loop is the compass (Bowditch) rule. With a few markers, the office program takes about 0.1 s and 20 MB for 10,000 fields, and 5 s and 200 MB for 90,000. Each marker adds a search of the village, so with 300 of them those take about 0.3 s and 12 s, or two to three times that if many routes between them fail.
+
+## Which loops are checked
+It checks each fully measured field, each repeated line, each stretch of a boundary between markers, and enough other short routes and circuits that every loop can be made from them. For every two markers, it also checks their *traverse*: the shortest route between them that passes no third marker and uses no line that was sent back. A traverse that fails is reported as a loop between markers, and one that passes needn't be listed.
+
+**Not every possible loop is checked.** Two neighboring fields can each pass while the ring round both wouldn't. A longer route between two markers can be over the tolerance while their traverse passes, and where routes tie for shortest, only one is checked. NOTES.md has the finer rules.
 
 ## What's proved
 Of every report that the call returns (rules.stet):
@@ -69,10 +74,11 @@ Of every report that the call returns (rules.stet):
 ## What's only tested
 - That well-formed input gets a report, and malformed input the right problem.
 - Finding the loops, and working out their lengths and errors.
+- That no traverse among the lines that are kept exceeds the tolerance, against a plain model that walks every route.
 - That lines which are sent back move no corner, and that their fields get no area.
 - The least-squares positions, against cases worked by hand and a plain model, and the corrections.
 - Spotting an outline that crosses itself, and listing unmeasured and unchecked lines.
 - Finding a field's record and adding up its parts. The rounding of each part is proved.
-- The C caller, on up to 40,000 fields.
+- The C caller, on up to 40,000 fields and 800 markers.
 
 Indexes and sums that aren't proved safe are checked at run time. If one fails, or memory runs out, the process aborts, unless you make the call inside `survey_TRY` (see survey_rt.h).
