@@ -4,7 +4,7 @@ A library for a village resurvey's C office program. Give it bearings and distan
 
 ## Try it
 ```sh
-stet build --lib c survey.stet -o dist/c
+stet release --lib c survey.stet -o dist/c              # This proves the claims, and runs the tests.
 cc -O2 -iquote dist/c hosts/c/office.c dist/c/libsurvey.a -o dist/office
 dist/office < hosts/c/village.txt                       # Field 43 is sent back.
 sed s/65801/64901/ hosts/c/village.txt | dist/office    # With its bad line remeasured, all three close.
@@ -12,7 +12,7 @@ sed s/65801/64901/ hosts/c/village.txt | dist/office    # With its bad line reme
 hosts/c/office.c is a small caller, and village.txt explains its input.
 
 ## Call it
-There's one call, `survey_close`. It keeps no state, and only reads what you pass. dist/c/survey.h describes each struct. Leave the `capacity` of your own lists at 0.
+There's one call, `survey_close`. It keeps no state, and only reads what you pass. dist/c/survey.h describes each struct, and lists the claims that were proved. Leave the `capacity` of your own lists at 0.
 ```c
 #include "survey.h"
 #include <stdio.h>
