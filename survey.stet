@@ -25,6 +25,11 @@ pub data Report {
 // register's. It keeps nothing between calls, so call it again with the whole book after
 // remeasuring.
 export fn close(book: FieldBook, register: Register) -> Report fails Problem {
+  claim if succeeds { book.is_well_formed() and register.is_well_formed() }
+  claim if book.is_well_formed() and register.is_well_formed() {
+    succeeds or fails :off_grid(_) or fails :area_too_large(_)
+  }
+
   claim if succeeds { result.keeps_markers(book) and result.shares_corners() }
   claim if succeeds {
     result.sends_back_failed_loops(book) and result.has_true_areas(book)
@@ -46,6 +51,8 @@ export fn explain(problem: Problem) -> Text { "{problem}" }
 
 // Does all but the comparison. It isn't given the register, so no old area can move a corner.
 fn adjust(book: FieldBook) -> Report fails Problem {
+  claim if succeeds { book.is_well_formed() }
+  claim if book.is_well_formed() { succeeds or fails :off_grid(_) or fails :area_too_large(_) }
   claim if succeeds { result.keeps_markers(book) and result.shares_corners() }
   claim if succeeds {
     result.sends_back_failed_loops(book) and result.has_true_areas(book)

@@ -39,7 +39,31 @@ pub spec fn has_one_place_each(corners: [Corner]) -> Bool {
   }
 }
 
+// The limits here are those of NOTES.md, and are written out so that a slip in a constant shows.
+pub spec fn FieldBook.is_well_formed(self) -> Bool {
+  0 <= @tolerance.base_mm <= 1_000_000_000
+    and @tolerance.ratio >= 1
+    and @markers.all_distinct(marker => marker.id)
+    and (every marker in @markers {
+      max(marker.east_mm.abs(), marker.north_mm.abs()) <= 100_000_000_000
+    })
+    and (every seen in @observations { seen.is_well_formed() })
+    and @boundaries.all_distinct(boundary => boundary.field)
+    and every boundary in @boundaries {
+      boundary.corners.size >= 3 and boundary.corners.all_distinct(corner => corner)
+    }
+}
+
+pub spec fn Observation.is_well_formed(self) -> Bool {
+  Bearing { degrees, minutes, seconds } = @bearing
+  @from != @to
+    and 1 <= @distance_mm <= 1_000_000_000
+    and (degrees >= 0 and 0 <= minutes < 60 and 0 <= seconds < 60)
+    and (degrees * 60 + minutes) * 60 + seconds <= 360 * 3600
+}
+
 pub fn FieldBook.validate(self) fails Problem {
+  claim succeeds == @is_well_formed()
   claim if succeeds { has_one_place_each(@markers) }
 
   if not (0 <= @tolerance.base_mm <= max_distance_mm and @tolerance.ratio >= 1) {

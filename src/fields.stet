@@ -44,6 +44,7 @@ pub spec fn Field.is_drawn_from(self, places: Places) -> Bool {
 pub fn draw_all(boundaries: [Boundary], screening: Screening, places: Places) -> List<Field>
     fails Problem {
   proved require every id, corner in places { corner.id == id }
+  claim succeeds or fails :area_too_large(_)
   claim if succeeds {
     every field in result { field.is_drawn_from(places) }
   }
@@ -73,6 +74,7 @@ fn obstacle(boundary: Boundary, verdict: Bool?, sent_back: Set<Line>) -> FieldSt
 // Draws a field whose sides were all accepted.
 fn draw(boundary: Boundary, places: Places) -> Field fails Problem {
   proved require every id, corner in places { corner.id == id }
+  claim succeeds or fails :area_too_large(_)
   claim if succeeds { result.is_drawn_from(places) and result.is_true_to(boundary) }
 
   id = boundary.field

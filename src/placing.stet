@@ -25,6 +25,7 @@ pub data Correction {
 // Returns the markers, and each corner that the accepted lines join to one.
 pub fn place(markers: [Corner], accepted: Measurements) -> Places fails Problem {
   proved require book.has_one_place_each(markers)
+  claim succeeds or fails :off_grid(_)
   claim if succeeds {
     every marker in markers { result.get(marker.id) == marker }
   }

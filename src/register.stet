@@ -16,17 +16,38 @@ pub data Record { field: Int, parts: List<Part> }
 
 pub data Register { units: List<Unit>, records: List<Record> }
 
+pub spec fn Register.is_well_formed(self) -> Bool {
+  are_well_formed(@units)
+    and @records.all_distinct(record => record.field)
+    and every record in @records { record.is_well_formed(@units) }
+}
+
+spec fn are_well_formed(units: [Unit]) -> Bool {
+  units.all_distinct(unit => unit.id)
+    and every unit in units { unit.count >= 1 and unit.area_mm2 >= 1 }
+}
+
+spec fn Record.is_well_formed(self, units: [Unit]) -> Bool {
+  @parts.size >= 1 and every part in @parts {
+    part.amount >= 0 and any unit in units { unit.id == part.unit }
+  }
+}
+
 // Returns each recorded field's area in square millimeters, by the field's number.
 pub fn Register.areas(self) -> Map<Int, Int> fails Problem {
-  var units = Map<Int, Unit>()
-  for unit in @units {
-    if unit.count < 1 or unit.area_mm2 < 1 { fail :bad_unit(unit.id) }
-    if units.has(unit.id) { fail :duplicate_unit(unit.id) }
-    units[unit.id] = unit
-  }
+  claim if succeeds { @is_well_formed() }
+  claim if @is_well_formed() { succeeds or fails :area_too_large(_) }
 
+  units = @units_by_id()
   var areas = Map<Int, Int>()
-  for record in @records {
+  for at, record in @records {
+    invariant every field: Int {
+      areas.has(field) == any i in 0..at { @records[i].field == field }
+    }
+
+    invariant @records[..at].all_distinct(done => done.field)
+    invariant every i in 0..at { @records[i].is_well_formed(@units) }
+
     if areas.has(record.field) { fail :duplicate_record(record.field) }
     areas[record.field] = record.area(units)
   }
@@ -34,7 +55,30 @@ pub fn Register.areas(self) -> Map<Int, Int> fails Problem {
   areas
 }
 
+fn Register.units_by_id(self) -> Map<Int, Unit> fails Problem {
+  claim succeeds == are_well_formed(@units)
+  claim if succeeds {
+    (every unit in @units { result.get(unit.id) == unit })
+      and every id, unit in result { unit.id == id and @units.has(unit) }
+  }
+
+  var units = Map<Int, Unit>()
+  for at, unit in @units {
+    invariant every id, known in units { known.id == id and @units[..at].has(known) }
+
+    if unit.count < 1 or unit.area_mm2 < 1 { fail :bad_unit(unit.id) }
+    if units.has(unit.id) { fail :duplicate_unit(unit.id) }
+    units[unit.id] = unit
+  }
+
+  units
+}
+
 fn Record.area(self, units: Map<Int, Unit>) -> Int fails Problem {
+  spec is_usable = @parts.size >= 1
+    and every part in @parts { part.amount >= 0 and units.has(part.unit) }
+  claim if is_usable { succeeds or fails :area_too_large(_) } else { fails }
+
   if @parts.is_empty() or @parts.any(part => part.amount < 0) { fail :bad_record(@field) }
 
   var total = 0
