@@ -45,6 +45,10 @@ spec fn Report.has_true_areas(self, given: FieldBook) -> Bool {
     and every i, field in @fields { field.is_true_to(given.boundaries[i]) }
 }
 
+spec fn Report.has_own_records(self, given: Register) -> Bool {
+  every field in @fields { given.gives(field.id, field.recorded_mm2) }
+}
+
 spec fn Report.has_true_differences(self) -> Bool {
   every field in @fields {
     if field.area_mm2 is some(area) and field.recorded_mm2 is some(recorded) {

@@ -35,7 +35,10 @@ export fn close(book: FieldBook, register: Register) -> Report fails Problem {
     result.sends_back_failed_loops(book) and result.has_true_areas(book)
   }
 
-  claim if succeeds { result.has_true_differences() }
+  claim if succeeds {
+    result.has_own_records(register) and result.has_true_differences()
+  }
+
   claim if succeeds { result.has_same_map(adjust(book)) }
 
   recorded = register.areas()

@@ -33,10 +33,34 @@ spec fn Record.is_well_formed(self, units: [Unit]) -> Bool {
   }
 }
 
+// Whether this is the area of the field's own record, or is none and the field has no record.
+pub spec fn Register.gives(self, field: Int, recorded_mm2: Int?) -> Bool {
+  (recorded_mm2 is not none) == (any record in @records { record.field == field })
+    and every record in @records {
+      if record.field == field {
+        recorded_mm2 is some(total) and total == record.parts.sum(part => part.area_in(@units))
+      }
+    }
+}
+
+// A part's area in its own unit, to the nearest square millimeter with a half rounded up.
+spec fn Part.area_in(self, units: [Unit]) -> Int {
+  unit = units.first_where(known => known.id == @unit) else return 0
+  unit.nearest_area(@amount)
+}
+
+spec fn Unit.nearest_area(self, amount: Amount) -> Int {
+  if @count < 1 { return 0 }
+  (amount.units * @area_mm2 + @count * 5000) / (@count * 10_000)
+}
+
 // Returns each recorded field's area in square millimeters, by the field's number.
 pub fn Register.areas(self) -> Map<Int, Int> fails Problem {
   claim if succeeds { @is_well_formed() }
   claim if @is_well_formed() { succeeds or fails :area_too_large(_) }
+  claim if succeeds {
+    every field: Int { @gives(field, result.get(field)) }
+  }
 
   units = @units_by_id()
   var areas = Map<Int, Int>()
@@ -47,6 +71,16 @@ pub fn Register.areas(self) -> Map<Int, Int> fails Problem {
 
     invariant @records[..at].all_distinct(done => done.field)
     invariant every i in 0..at { @records[i].is_well_formed(@units) }
+    invariant every i in 0..at {
+      areas.get(@records[i].field) is some(total)
+        and total == @records[i].parts.sum(part => part.area_in(@units))
+    }
+
+    prove every part in record.parts {
+      if units.get(part.unit) is some(unit) {
+        part.area_in(@units) == unit.nearest_area(part.amount)
+      }
+    }
 
     if areas.has(record.field) { fail :duplicate_record(record.field) }
     areas[record.field] = record.area(units)
@@ -78,6 +112,13 @@ fn Record.area(self, units: Map<Int, Unit>) -> Int fails Problem {
   spec is_usable = @parts.size >= 1
     and every part in @parts { part.amount >= 0 and units.has(part.unit) }
   claim if is_usable { succeeds or fails :area_too_large(_) } else { fails }
+  claim if succeeds {
+    result == @parts.sum(part => if units.get(part.unit) is some(unit) {
+      unit.nearest_area(part.amount)
+    } else {
+      0
+    })
+  }
 
   if @parts.is_empty() or @parts.any(part => part.amount < 0) { fail :bad_record(@field) }
 
@@ -94,6 +135,7 @@ fn Record.area(self, units: Map<Int, Unit>) -> Int fails Problem {
 fn Unit.convert(self, amount: Amount) -> i128 {
   require amount >= 0, @count >= 1, @area_mm2 >= 1
   claim (result * @count * 10_000 - amount.units * @area_mm2).abs() <= @count * 5000
+  claim result == @nearest_area(amount)
 
   divisor = i128(@count) * 10_000
   (i128(amount.units) * @area_mm2 + divisor / 2) / divisor
