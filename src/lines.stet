@@ -32,20 +32,77 @@ pub data Measurement { offsets: List<Offset>, mean: Offset, length_mm: Int }
 
 pub type Measurements = Map<Line, Measurement>
 
+pub spec fn is_observed(line: Line, observations: [Observation]) -> Bool {
+  any seen in observations { line_of(seen) == line }
+}
+
+// Whether this has an offset for each of these observations, and their mean offset and distance.
+pub spec fn Measurement.is_mean_of(self, own: [Observation]) -> Bool {
+  total = vec2(@offsets.sum(offset => offset.x), @offsets.sum(offset => offset.y))
+  @offsets.size == own.size
+    and is_permutation(@offsets, own.map(offset_of))
+    and identical(@mean, total / F64(@offsets.size))
+    and 2 * (@length_mm * own.size - own.sum(seen => seen.distance_mm)).abs() <= own.size
+}
+
+// Whether each line that was observed, and no other, is measured by its own observations.
+pub spec fn are_means(measurements: Measurements, observations: [Observation]) -> Bool {
+  (every line: Line { measurements.has(line) == is_observed(line, observations) })
+    and every line, measurement in measurements {
+      measurement.is_mean_of(observations.filter(seen => line_of(seen) == line))
+    }
+}
+
 // Returns the measurements of a valid book's observations, in order of their lines.
 pub fn measure(observations: [Observation]) -> Measurements {
+  proved require every seen in observations { seen.is_well_formed() }
+  claim are_means(result, observations)
+
   // Float sums depend on their order, and the order of the book's pages mustn't move a corner.
   in_order = observations.sorted_by(seen => (line_of(seen), offset_of(seen).x, offset_of(seen).y))
 
+  groups = in_order.group_by(line_of)
+  prove every line: Line { groups.has(line) == is_observed(line, observations) }
+  prove every line, group in groups {
+    is_permutation(group, observations.filter(seen => line_of(seen) == line))
+  } by {
+    permutation_filter(in_order, observations, seen => line_of(seen) == line)
+  }
+
   var measurements = Measurements()
-  for line, group in in_order.group_by(line_of) {
-    offsets = group.map(offset_of)
-    total = vec2(offsets.sum(offset => offset.x), offsets.sum(offset => offset.y))
-    length_mm = (group.sum(seen => seen.distance_mm) + group.size / 2) / group.size
-    measurements[line] = Measurement { offsets, mean: total / F64(group.size), length_mm }
+  for line, group in groups {
+    invariant every key: Line {
+      measurements.has(key) == (groups.has(key) and not _rest.has(key))
+    }
+
+    invariant every key, measurement in measurements {
+      measurement.is_mean_of(observations.filter(seen => line_of(seen) == key))
+    }
+
+    measurements[line] = mean_of(group)
+    proof mean_ignores_order(
+      measurements[line],
+      group,
+      observations.filter(seen => line_of(seen) == line),
+    )
   }
 
   measurements
+}
+
+proof fn mean_ignores_order(measurement: Measurement, one: [Observation], other: [Observation]) {
+  require measurement.is_mean_of(one), is_permutation(one, other)
+  claim measurement.is_mean_of(other)
+}
+
+fn mean_of(group: [Observation]) -> Measurement {
+  proved require group.size >= 1 and every seen in group { seen.distance_mm >= 1 }
+  claim result.is_mean_of(group)
+
+  offsets = group.map(offset_of)
+  total = vec2(offsets.sum(offset => offset.x), offsets.sum(offset => offset.y))
+  length_mm = (group.sum(seen => seen.distance_mm) + group.size / 2) / group.size
+  Measurement { offsets, mean: total / F64(group.size), length_mm }
 }
 
 // Numbers the corners from 0, by their positions in the set, and gives each line's ends that way.
@@ -61,7 +118,12 @@ fn number(edit corners: Set<Int>, corner: Int) -> Int {
   corners.position(corner) else panic("it was just added")
 }
 
-pub fn line_of(observation: Observation) -> Line { Line.between(observation.from, observation.to) }
+pub fn line_of(observation: Observation) -> Line {
+  claim result.from == min(observation.from, observation.to)
+  claim result.to == max(observation.from, observation.to)
+
+  Line.between(observation.from, observation.to)
+}
 
 // Returns the displacement that was observed, in the direction that it was observed.
 pub fn observed_offset(observation: Observation) -> Offset {
