@@ -16,7 +16,7 @@ spec fn Report.shares_corners(self) -> Bool {
 
 // Rule 3, and the part of rule 4 that a report shows: what's sent back isn't also corrected.
 spec fn Report.sends_back_failed_loops(self, given: FieldBook) -> Bool {
-  (every checked in @loops { checked.is_accepted != checked.exceeds(given.tolerance) })
+  (every checked in @loops { checked.is_judged_by(given.tolerance) })
     and (every line: lines.Line {
       remeasuring.is_sent_back(line, @remeasure) == loops.is_in_failed_loop(line, @loops)
     })
@@ -24,6 +24,15 @@ spec fn Report.sends_back_failed_loops(self, given: FieldBook) -> Bool {
       given.observations.get(correction.observation) is some(seen)
         and not loops.is_in_failed_loop(lines.line_of(seen), @loops)
     }
+}
+
+// Rule 3. With `lines.measure`'s claim, a loop's figures are those of the book's observations.
+spec fn Report.has_true_loops(
+  self,
+  markers: Map<Int, Corner>,
+  measured: lines.Measurements,
+) -> Bool {
+  every checked in @loops { checked.is_true_to(markers, measured) }
 }
 
 // Rule 5.

@@ -36,6 +36,10 @@ export fn close(book: FieldBook, register: Register) -> Report fails Problem {
   }
 
   claim if succeeds {
+    result.has_true_loops(book.markers_by_id(), lines.measure(book.observations))
+  }
+
+  claim if succeeds {
     result.has_own_records(register) and result.has_true_differences()
   }
 
@@ -59,6 +63,10 @@ fn adjust(book: FieldBook) -> Report fails Problem {
   claim if succeeds { result.keeps_markers(book) and result.shares_corners() }
   claim if succeeds {
     result.sends_back_failed_loops(book) and result.has_true_areas(book)
+  }
+
+  claim if succeeds {
+    result.has_true_loops(book.markers_by_id(), lines.measure(book.observations))
   }
 
   book.validate()

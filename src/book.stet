@@ -39,6 +39,13 @@ pub spec fn has_one_place_each(corners: [Corner]) -> Bool {
   }
 }
 
+pub fn FieldBook.markers_by_id(self) -> Map<Int, Corner> {
+  claim every id, marker in result { marker.id == id and @markers.has(marker) }
+  claim every marker in @markers { result.has(marker.id) }
+
+  Map.of(@markers, marker => (marker.id, marker))
+}
+
 // The limits here are those of NOTES.md, and are written out so that a slip in a constant shows.
 pub spec fn FieldBook.is_well_formed(self) -> Bool {
   0 <= @tolerance.base_mm <= 1_000_000_000

@@ -3,7 +3,7 @@
 import vectors { vec2 }
 import ./book { Boundary, Tolerance }
 import ./grid { Corner }
-import ./lines { Line, Measurement, Measurements, Offset, nearest_mm }
+import ./lines { Line, Measurements, Offset, nearest_mm }
 
 pub type LoopKind =
   | field(Int)  // The boundary of the field that has this number.
@@ -28,6 +28,11 @@ pub spec fn Loop.exceeds(self, tolerance: Tolerance) -> Bool {
   (@error_mm - tolerance.base_mm) * tolerance.ratio > @length_mm
 }
 
+pub spec fn Loop.is_judged_by(self, tolerance: Tolerance) -> Bool {
+  @is_accepted != @exceeds(tolerance)
+    and 0 <= @length_mm - (@allowed_mm - tolerance.base_mm) * tolerance.ratio < tolerance.ratio
+}
+
 pub spec fn Loop.has(self, line: Line) -> Bool {
   any i in 0..@corners.size - 1 { line == Line.between(@corners[i], @corners[i + 1]) }
 }
@@ -36,9 +41,73 @@ pub spec fn is_in_failed_loop(line: Line, all: [Loop]) -> Bool {
   any checked in all { not checked.is_accepted and checked.has(line) }
 }
 
+// Whether a loop runs along measured lines, and has the length and the error that they give it.
+pub spec fn Loop.is_true_to(self, markers: Map<Int, Corner>, measurements: Measurements) -> Bool {
+  opaque
+  if @corners.size < 1 { return false }
+  (first, last, sides) = (@corners[0], @corners[@corners.size - 1], @corners.size - 1)
+  travel = travel_along(@corners, sides, measurements)
+  is_measured(@corners, measurements)
+    and @length_mm == length_along(@corners, sides, measurements)
+    and match @kind {
+      :field(_) | :circuit => first == last and @is_out_by(travel)
+      :between_markers => markers.get(first) is some(start)
+        and markers.get(last) is some(end)
+        and @is_out_by(travel - lines.offset_between(start, end))
+      :repeated_line => sides == 2
+        and first == last
+        and measurements.get(Line.between(first, @corners[1])) is some(measurement)
+        and any gap: Offset { is_widest_gap(gap, measurement.offsets) and @is_out_by(gap) }
+    }
+}
+
+spec fn Loop.is_out_by(self, gap: Offset) -> Bool {
+  gap.x.round().to_int() == @east_mm
+    and gap.y.round().to_int() == @north_mm
+    and gap.length().round().to_int() == @error_mm
+}
+
+pub spec fn is_measured(corners: [Int], measurements: Measurements) -> Bool {
+  every i in 0..corners.size - 1 { measurements.has(Line.between(corners[i], corners[i + 1])) }
+}
+
+// The length of a walk's first `sides` sides.
+pub spec fn length_along(corners: [Int], sides: Int, measurements: Measurements) -> Int {
+  if not 0 < sides < corners.size { return 0 }
+  measurement = measurements.get(Line.between(corners[sides - 1], corners[sides])) else return 0
+  length_along(corners, sides - 1, measurements) + measurement.length_mm
+}
+
+// Where a walk's first `sides` sides lead. A line's mean leads toward its higher number.
+pub spec fn travel_along(corners: [Int], sides: Int, measurements: Measurements) -> Offset {
+  if not 0 < sides < corners.size { return vec2(0.0, 0.0) }
+  (from, to) = (corners[sides - 1], corners[sides])
+  measurement = measurements.get(Line.between(from, to)) else return vec2(0.0, 0.0)
+  travel_along(corners, sides - 1, measurements)
+    + if from <= to { measurement.mean } else { -measurement.mean }
+}
+
+// Whether no two of these offsets are further apart than this gap, which is zero or one of theirs.
+spec fn is_widest_gap(gap: Offset, offsets: [Offset]) -> Bool {
+  is_gap(gap, offsets) and every i in 0..offsets.size {
+    every j in 0..i { not is_wider(offsets[i] - offsets[j], gap) }
+  }
+}
+
+spec fn is_gap(gap: Offset, offsets: [Offset]) -> Bool {
+  identical(gap, vec2(0.0, 0.0)) or any i in 0..offsets.size {
+    any j in 0..i { identical(gap, offsets[i] - offsets[j]) }
+  }
+}
+
+spec fn is_wider(a: Offset, b: Offset) -> Bool { a.length_squared() > b.length_squared() }
+
 // Checks a field's boundary, or returns none if one of its sides wasn't measured.
 pub fn check_field(boundary: Boundary, measurements: Measurements, tolerance: Tolerance) -> Loop? {
-  claim if result is some(checked) { checked.is_accepted != checked.exceeds(tolerance) }
+  claim if result is some(checked) { checked.is_judged_by(tolerance) }
+  claim if result is some(checked) {
+    every markers: Map<Int, Corner> { checked.is_true_to(markers, measurements) }
+  }
 
   corners = boundary.walk()
   if not lines.along(corners).all(line => measurements.has(line)) { return none }
@@ -47,20 +116,43 @@ pub fn check_field(boundary: Boundary, measurements: Measurements, tolerance: To
 }
 
 // Checks a line's observations against each other, or returns none if it has only one.
-pub fn check_repeats(line: Line, measurement: Measurement, tolerance: Tolerance) -> Loop? {
-  claim if result is some(checked) { checked.is_accepted != checked.exceeds(tolerance) }
+pub fn check_repeats(line: Line, measurements: Measurements, tolerance: Tolerance) -> Loop? {
+  claim if result is some(checked) { checked.is_judged_by(tolerance) }
+  claim if result is some(checked) and line.from <= line.to {
+    every markers: Map<Int, Corner> { checked.is_true_to(markers, measurements) }
+  }
 
+  measurement = measurements[line]
   if measurement.offsets.size < 2 { return none }
 
+  corners = [line.from, line.to, line.from]
+  gap = widest_gap(measurement.offsets)
+  judge(:repeated_line, corners, 2 * measurement.length_mm, gap, tolerance)
+}
+
+fn widest_gap(offsets: [Offset]) -> Offset {
+  claim is_widest_gap(result, offsets)
+
   var widest = vec2(0.0, 0.0)
-  for i, outward in measurement.offsets {
-    for back in measurement.offsets[..i] {
+  for i, outward in offsets {
+    invariant is_gap(widest, offsets)
+    invariant every a in 0..i {
+      every b in 0..a { not is_wider(offsets[a] - offsets[b], widest) }
+    }
+
+    for j, back in offsets[..i] {
+      invariant is_gap(widest, offsets)
+      invariant every a in 0..i {
+        every b in 0..a { not is_wider(offsets[a] - offsets[b], widest) }
+      }
+
+      invariant every b in 0..j { not is_wider(outward - offsets[b], widest) }
+
       if (outward - back).length_squared() > widest.length_squared() { widest = outward - back }
     }
   }
 
-  corners = [line.from, line.to, line.from]
-  judge(:repeated_line, corners, 2 * measurement.length_mm, widest, tolerance)
+  widest
 }
 
 // Checks a route along measured lines, which either returns to its start or joins two markers.
@@ -70,7 +162,8 @@ pub fn check_route(
   measurements: Measurements,
   tolerance: Tolerance,
 ) -> Loop {
-  claim result.is_accepted != result.exceeds(tolerance)
+  claim result.is_judged_by(tolerance)
+  claim result.is_true_to(markers, measurements)
 
   (travel, length_mm) = follow(corners, measurements)
   (first, last) = (corners[0], corners[corners.size - 1])
@@ -89,8 +182,16 @@ pub fn closes(gap: Offset, length_mm: Int, tolerance: Tolerance) -> Bool {
 
 // Returns where the measurements lead from the first corner, and how long the way is.
 fn follow(corners: [Int], measurements: Measurements) -> (Offset, Int) {
+  claim corners.size >= 1 and is_measured(corners, measurements)
+  claim identical(result.0, travel_along(corners, corners.size - 1, measurements))
+  claim result.1 == length_along(corners, corners.size - 1, measurements)
+
   var travel = vec2(0.0, 0.0), length_mm = 0
   for i, line in lines.along(corners) {
+    invariant every j in 0..i { measurements.has(Line.between(corners[j], corners[j + 1])) }
+    invariant identical(travel, travel_along(corners, i, measurements))
+    invariant length_mm == length_along(corners, i, measurements)
+
     measurement = measurements[line]
     travel += if corners[i] == line.from { measurement.mean } else { -measurement.mean }
     length_mm += measurement.length_mm
@@ -107,7 +208,9 @@ fn judge(
   tolerance: Tolerance,
 ) -> Loop {
   require length_mm >= 0, tolerance.ratio >= 1
-  claim result.is_accepted != result.exceeds(tolerance)
+  claim result.is_judged_by(tolerance)
+  claim result.kind == kind and result.corners == corners
+  claim result.length_mm == length_mm and result.is_out_by(gap)
 
   // Nobody is sent back to the field for a loop that closes exactly.
   claim if result.error_mm == 0 and tolerance.base_mm >= 0 { result.is_accepted }

@@ -39,7 +39,7 @@ test "a field with an unmeasured side has no loop" {
 test "a repeated line is judged by its two observations that differ most" {
   seen = [observe(1, 2, 90, 100_000), observe(2, 1, 270, 100_150), observe(1, 2, 90, 99_850)]
   line = Line.between(1, 2)
-  checked = check_repeats(line, lines.measure(seen)[line], three_fields().tolerance)
+  checked = check_repeats(line, lines.measure(seen), three_fields().tolerance)
   expect checked is some(Loop { error_mm: 300, allowed_mm: 200, is_accepted: false, .. })
 }
 

@@ -1,6 +1,6 @@
 // Checks all of a survey's loops, and keeps the lines of those that fail out of the adjustment.
 
-import ./book { FieldBook, Tolerance }
+import ./book { Boundary, FieldBook, Tolerance }
 import ./grid { Corner }
 import ./lines { Line, Measurements }
 import ./loops { Loop }
@@ -12,14 +12,21 @@ pub type Screening {
   pub readonly loops: List<Loop> = [],
   pub readonly sent_back: Set<Line> = Set(),
 }
-  claim every checked in @loops { checked.is_accepted != checked.exceeds(@tolerance) }
+  claim every checked in @loops { checked.is_judged_by(@tolerance) }
   claim every line: Line {
     @sent_back.has(line) == loops.is_in_failed_loop(line, @loops)
   }
 
-pub fn screen(book: FieldBook, measured: Measurements) -> Screening {
-  claim result.tolerance == book.tolerance
+pub spec fn Screening.is_true_to(self, markers: Map<Int, Corner>, measured: Measurements) -> Bool {
+  every checked in @loops { checked.is_true_to(markers, measured) }
+}
 
+pub fn screen(book: FieldBook, measured: Measurements) -> Screening {
+  proved require every line, _ in measured { line.from <= line.to }
+  claim result.tolerance == book.tolerance
+  claim result.is_true_to(book.markers_by_id(), measured)
+
+  markers = book.markers_by_id()
   var screening = Screening { tolerance: book.tolerance }
   for boundary in book.boundaries {
     if loops.check_field(boundary, measured, book.tolerance) is some(checked) {
@@ -27,13 +34,13 @@ pub fn screen(book: FieldBook, measured: Measurements) -> Screening {
     }
   }
 
-  for line, measurement in measured {
-    if loops.check_repeats(line, measurement, book.tolerance) is some(checked) {
+  for line, _ in measured {
+    if loops.check_repeats(line, measured, book.tolerance) is some(checked) {
       screening.record(checked)
     }
   }
 
-  screening.check_routes(book, measured)
+  screening.check_routes(book.boundaries, markers, measured)
   screening
 }
 
@@ -48,12 +55,17 @@ pub fn Screening.accepted(self, measured: Measurements) -> Measurements {
 
 // Taking out a failed route doesn't always take out its error. If a marker is wrong, every other
 // route to it is too. So the lines that are left are checked again, until none of their loops fail.
-fn Screening.check_routes(edit self, book: FieldBook, measured: Measurements) {
-  claim @tolerance == old @tolerance
+fn Screening.check_routes(
+  edit self,
+  boundaries: [Boundary],
+  markers: Map<Int, Corner>,
+  measured: Measurements,
+) {
+  proved require @is_true_to(markers, measured)
+  claim @tolerance == old @tolerance and @is_true_to(markers, measured)
 
-  markers = Map.of(book.markers, marker => (marker.id, marker))
-  fields = book.boundaries.map(boundary => lines.along(boundary.walk()))
-  stretches = book.boundaries
+  fields = boundaries.map(boundary => lines.along(boundary.walk()))
+  stretches = boundaries
     .flat_map(boundary => routes.stretches(boundary, corner => markers.has(corner)))
     .filter(corners => lines.along(corners).all(line => measured.has(line)))
 
@@ -83,7 +95,8 @@ fn Screening.check_each(
   measured: Measurements,
   edit seen: Set<List<Line>>,
 ) {
-  claim @tolerance == old @tolerance
+  proved require @is_true_to(markers, measured)
+  claim @tolerance == old @tolerance and @is_true_to(markers, measured)
 
   found = walks.map(corners => loops.check_route(corners, markers, measured, @tolerance))
 
@@ -95,8 +108,8 @@ fn Screening.check_each(
 }
 
 fn Screening.record(edit self, checked: Loop) {
-  proved require checked.is_accepted != checked.exceeds(@tolerance)
-  claim @tolerance == old @tolerance
+  proved require checked.is_judged_by(@tolerance)
+  claim @tolerance == old @tolerance and @loops == old @loops + [checked]
 
   if not checked.is_accepted { @sent_back.extend(lines.along(checked.corners)) }
   @loops.push(checked)
