@@ -35,6 +35,15 @@ spec fn Report.has_true_loops(
   every checked in @loops { checked.is_true_to(markers, measured) }
 }
 
+// Rule 3. Without this, a report could keep the rule by checking nothing.
+spec fn Report.checks_fields_and_repeats(
+  self,
+  given: FieldBook,
+  measured: lines.Measurements,
+) -> Bool {
+  loops.cover_fields(@loops, given.boundaries, measured) and loops.cover_repeats(@loops, measured)
+}
+
 // Rule 5.
 pub proof fn old_records_move_nothing(given: FieldBook, one: Register, other: Register) {
   claim if close(given, one) succeeds and close(given, other) succeeds {

@@ -19,7 +19,15 @@ pub data Observation { from: Int, to: Int, bearing: Bearing, distance_mm: Int }
 pub data Boundary { field: Int, corners: List<Int> }
 
 // Returns the corners that a walk around the field passes, ending where it began.
-pub fn Boundary.walk(self) -> List<Int> { @corners + [@corners[0]] }
+pub fn Boundary.walk(self) -> List<Int> {
+  claim result == @ring()
+
+  @corners + [@corners[0]]
+}
+
+pub spec fn Boundary.ring(self) -> [Int] {
+  if @corners.first() is some(first) { @corners + [first] } else { [] }
+}
 
 // A loop may fail to close by `base_mm`, plus 1 mm for each whole `ratio` mm of its length.
 pub data Tolerance { base_mm: Int, ratio: Int }

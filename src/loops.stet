@@ -41,6 +41,35 @@ pub spec fn is_in_failed_loop(line: Line, all: [Loop]) -> Bool {
   any checked in all { not checked.is_accepted and checked.has(line) }
 }
 
+pub spec fn Loop.is_around(self, boundary: Boundary) -> Bool {
+  @kind is :field(id) and id == boundary.field and @corners == boundary.ring()
+}
+
+pub spec fn Loop.repeats(self, line: Line) -> Bool {
+  @kind is :repeated_line and @corners == [line.from, line.to, line.from]
+}
+
+// Whether each fully measured field has a loop, and each field's loop is around its boundary.
+pub spec fn cover_fields(all: [Loop], boundaries: [Boundary], measurements: Measurements) -> Bool {
+  (every boundary in boundaries {
+    is_measured(boundary.ring(), measurements) == any checked in all { checked.is_around(boundary) }
+  })
+    and every checked in all {
+      if checked.kind is :field(_) {
+        any boundary in boundaries { checked.is_around(boundary) }
+      }
+    }
+}
+
+// Whether each line that was observed more than once has a loop.
+pub spec fn cover_repeats(all: [Loop], measurements: Measurements) -> Bool {
+  every line, measurement in measurements {
+    if measurement.offsets.size >= 2 {
+      any checked in all { checked.repeats(line) }
+    }
+  }
+}
+
 // Whether a loop runs along measured lines, and has the length and the error that they give it.
 pub spec fn Loop.is_true_to(self, markers: Map<Int, Corner>, measurements: Measurements) -> Bool {
   opaque
@@ -104,7 +133,11 @@ spec fn is_wider(a: Offset, b: Offset) -> Bool { a.length_squared() > b.length_s
 
 // Checks a field's boundary, or returns none if one of its sides wasn't measured.
 pub fn check_field(boundary: Boundary, measurements: Measurements, tolerance: Tolerance) -> Loop? {
-  claim if result is some(checked) { checked.is_judged_by(tolerance) }
+  claim (result is not none) == is_measured(boundary.ring(), measurements)
+  claim if result is some(checked) {
+    checked.is_around(boundary) and checked.is_judged_by(tolerance)
+  }
+
   claim if result is some(checked) {
     every markers: Map<Int, Corner> { checked.is_true_to(markers, measurements) }
   }
@@ -117,7 +150,8 @@ pub fn check_field(boundary: Boundary, measurements: Measurements, tolerance: To
 
 // Checks a line's observations against each other, or returns none if it has only one.
 pub fn check_repeats(line: Line, measurements: Measurements, tolerance: Tolerance) -> Loop? {
-  claim if result is some(checked) { checked.is_judged_by(tolerance) }
+  claim measurements.get(line) is some(known) and (result is not none) == (known.offsets.size >= 2)
+  claim if result is some(checked) { checked.repeats(line) and checked.is_judged_by(tolerance) }
   claim if result is some(checked) and line.from <= line.to {
     every markers: Map<Int, Corner> { checked.is_true_to(markers, measurements) }
   }
@@ -164,6 +198,7 @@ pub fn check_route(
 ) -> Loop {
   claim result.is_judged_by(tolerance)
   claim result.is_true_to(markers, measurements)
+  claim result.kind is :circuit | :between_markers
 
   (travel, length_mm) = follow(corners, measurements)
   (first, last) = (corners[0], corners[corners.size - 1])

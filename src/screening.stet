@@ -21,27 +21,74 @@ pub spec fn Screening.is_true_to(self, markers: Map<Int, Corner>, measured: Meas
   every checked in @loops { checked.is_true_to(markers, measured) }
 }
 
+pub spec fn Screening.covers(self, boundaries: [Boundary], measured: Measurements) -> Bool {
+  loops.cover_fields(@loops, boundaries, measured) and loops.cover_repeats(@loops, measured)
+}
+
+// Whether this has the loops of an earlier screening, and after them none of a field's.
+spec fn Screening.follows(self, earlier: Screening) -> Bool {
+  @tolerance == earlier.tolerance
+    and @loops.size >= earlier.loops.size
+    and every i, checked in @loops {
+      if i < earlier.loops.size {
+        checked == earlier.loops[i]
+      } else {
+        checked.kind is not :field(_)
+      }
+    }
+}
+
 pub fn screen(book: FieldBook, measured: Measurements) -> Screening {
   proved require every line, _ in measured { line.from <= line.to }
   claim result.tolerance == book.tolerance
   claim result.is_true_to(book.markers_by_id(), measured)
+  claim result.covers(book.boundaries, measured)
 
   markers = book.markers_by_id()
   var screening = Screening { tolerance: book.tolerance }
-  for boundary in book.boundaries {
+  for at, boundary in book.boundaries {
+    invariant loops.cover_fields(screening.loops, book.boundaries[..at], measured)
+    invariant every checked in screening.loops { loops.is_measured(checked.corners, measured) }
+
     if loops.check_field(boundary, measured, book.tolerance) is some(checked) {
       screening.record(checked)
     }
   }
 
+  spec of_fields = screening
   for line, _ in measured {
+    invariant screening.follows(of_fields)
+    invariant every done, measurement in measured {
+      if not _rest.has(done) and measurement.offsets.size >= 2 {
+        any checked in screening.loops { checked.repeats(done) }
+      }
+    }
+
     if loops.check_repeats(line, measured, book.tolerance) is some(checked) {
       screening.record(checked)
     }
   }
 
+  spec of_repeats = screening
   screening.check_routes(book.boundaries, markers, measured)
+  proof still_covers(screening, of_repeats, of_fields, book.boundaries, measured)
   screening
+}
+
+proof fn still_covers(
+  last: Screening,
+  of_repeats: Screening,
+  of_fields: Screening,
+  boundaries: [Boundary],
+  measured: Measurements,
+) {
+  require last.follows(of_repeats), of_repeats.follows(of_fields)
+  require loops.cover_fields(of_fields.loops, boundaries, measured),
+    loops.cover_repeats(of_repeats.loops, measured)
+  claim last.covers(boundaries, measured)
+
+  prove every i, checked in of_repeats.loops { last.loops[i] == checked }
+  prove every i, checked in of_fields.loops { last.loops[i] == checked }
 }
 
 // Returns the measurements that may place corners.
@@ -62,7 +109,7 @@ fn Screening.check_routes(
   measured: Measurements,
 ) {
   proved require @is_true_to(markers, measured)
-  claim @tolerance == old @tolerance and @is_true_to(markers, measured)
+  claim @follows(old self) and @is_true_to(markers, measured)
 
   fields = boundaries.map(boundary => lines.along(boundary.walk()))
   stretches = boundaries
@@ -96,7 +143,7 @@ fn Screening.check_each(
   edit seen: Set<List<Line>>,
 ) {
   proved require @is_true_to(markers, measured)
-  claim @tolerance == old @tolerance and @is_true_to(markers, measured)
+  claim @follows(old self) and @is_true_to(markers, measured)
 
   found = walks.map(corners => loops.check_route(corners, markers, measured, @tolerance))
 
