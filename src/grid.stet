@@ -1,5 +1,7 @@
 // Whole-millimeter points on the survey's flat grid, and the polygons that they make.
 
+part proofs/grid
+
 // No map grid reaches this far from its origin: it's 100,000 km.
 export const max_coordinate_mm = 100_000_000_000
 
@@ -38,51 +40,151 @@ spec fn doubled_area(ring: [Corner], sides: Int) -> Int {
   doubled_area(ring, sides - 1) + a.east_mm * b.north_mm - b.east_mm * a.north_mm
 }
 
+// Whether no side of a polygon doubles back along the last, or meets any but its two neighbors.
+pub spec fn is_simple_ring(ring: [Corner]) -> Bool {
+  opaque
+  ring.size >= 3 and every i in 0..ring.size {
+    not doubles_back(ring, i) and every j in 0..ring.size { not sides_clash(ring, i, j) }
+  }
+}
+
+spec fn doubles_back(ring: [Corner], i: Int) -> Bool {
+  opaque
+  if not 0 <= i < ring.size { return false }
+  (a, b, c) = (ring[i], ring[(i + 1) % ring.size], ring[(i + 2) % ring.size])
+  lies_on(c, a, b) or lies_on(a, b, c)
+}
+
+spec fn sides_clash(ring: [Corner], i: Int, j: Int) -> Bool {
+  opaque
+  0 <= i < ring.size
+    and 0 <= j < ring.size
+    and 1 < (i - j).abs() < ring.size - 1
+    and segments_meet(ring[i], ring[(i + 1) % ring.size], ring[j], ring[(j + 1) % ring.size])
+}
+
+// Whether the segment from a to b has a point in common with the one from c to d.
+spec fn segments_meet(a: Corner, b: Corner, c: Corner, d: Corner) -> Bool {
+  opaque
+  (turn(a, b, c).sign() != turn(a, b, d).sign() and turn(c, d, a).sign() != turn(c, d, b).sign())
+    or lies_on(c, a, b)
+    or lies_on(d, a, b)
+    or lies_on(a, c, d)
+    or lies_on(b, c, d)
+}
+
+spec fn lies_on(point: Corner, a: Corner, b: Corner) -> Bool {
+  turn(a, b, point) == 0
+    and min(a.east_mm, b.east_mm) <= point.east_mm <= max(a.east_mm, b.east_mm)
+    and min(a.north_mm, b.north_mm) <= point.north_mm <= max(a.north_mm, b.north_mm)
+}
+
+// Twice the area of a triangle, which is negative if its corners run clockwise.
+spec fn turn(a: Corner, b: Corner, c: Corner) -> Int {
+  opaque
+  (b.east_mm - a.east_mm) * (c.north_mm - a.north_mm)
+    - (b.north_mm - a.north_mm) * (c.east_mm - a.east_mm)
+}
+
 // Whether a polygon neither crosses nor touches itself. Otherwise it has no one inside, and its
 // area would mean nothing.
 pub fn is_simple(ring: [Corner]) -> Bool {
+  claim result == is_simple_ring(ring)
+
   if ring.size < 3 { return false }
 
   var sides = List<Side>()
   for index, start in ring {
+    invariant sides.size == index
+    invariant every i, done in sides {
+      done.index == i and done.is_of(ring) and not doubles_back(ring, i)
+    }
+
     side = Side { index, start, end: ring[(index + 1) % ring.size] }
     next = Side { index: index + 1, start: side.end, end: ring[(index + 2) % ring.size] }
+    prove doubles_back(ring, index)
+      == (lies_on(next.end, side.start, side.end) or lies_on(side.start, next.start, next.end))
     if side.has(next.end) or next.has(side.start) { return false }  // It doubles back.
     sides.push(side)
   }
 
-  // In this order, a side need only be tried against those that begin before it ends.
+  prove every i in 0..ring.size { sides[i].index == i and not doubles_back(ring, i) }
   sides.sort_by_int(side => side.west_end())
+  not any_clash(sides, ring)
+}
+
+// The sides are in order from the west, so each need only be tried against those that begin before
+// it ends.
+fn any_clash(sides: [Side], ring: [Corner]) -> Bool {
+  proved require every side in sides { side.is_of(ring) }
+  proved require sides.all_distinct(side => side.index)
+  proved require every i in 0..sides.size {
+    every j in i..sides.size { sides[i].west_end() <= sides[j].west_end() }
+  }
+
+  claim result == any a in sides {
+    any b in sides { sides_clash(ring, a.index, b.index) }
+  }
+
+  proof clashes_are_mutual(ring)
   for i, side in sides {
-    for other in sides[i + 1..] {
-      if other.west_end() > side.east_end() { break }
+    invariant every a in 0..i {
+      every b in a..sides.size { not sides_clash(ring, sides[a].index, sides[b].index) }
+    }
+
+    for j in i + 1..sides.size {
+      invariant every b in i..j { not sides_clash(ring, side.index, sides[b].index) }
+
+      other = sides[j]
+      if other.west_end() > side.east_end() {
+        prove every b in j..sides.size { not sides_clash(ring, side.index, sides[b].index) } by {
+          apart_dont_meet(side.start, side.end, sides[b].start, sides[b].end)
+        }
+
+        break
+      }
+
       gap = (side.index - other.index).abs()
-      if gap != 1 and gap != ring.size - 1 and side.meets(other) { return false }
+      prove sides_clash(ring, side.index, other.index)
+        == (gap != 1
+          and gap != ring.size - 1
+          and segments_meet(side.start, side.end, other.start, other.end))
+      if gap != 1 and gap != ring.size - 1 and side.meets(other) { return true }
     }
   }
 
-  true
+  false
 }
 
 data Side { index: Size, start: Corner, end: Corner }
+
+spec fn Side.is_of(self, ring: [Corner]) -> Bool {
+  @index < ring.size and @start == ring[@index] and @end == ring[(@index + 1) % ring.size]
+}
 
 fn Side.west_end(self) -> Int { min(@start.east_mm, @end.east_mm) }
 fn Side.east_end(self) -> Int { max(@start.east_mm, @end.east_mm) }
 
 // Returns 1 if the point is to the side's left, -1 if it's to the right, and 0 if it's in line.
 fn Side.turn_to(self, point: Corner) -> i128 {
+  claim result == turn(@start, @end, point).sign()
+
   left = i128(@end.east_mm - @start.east_mm) * (point.north_mm - @start.north_mm)
   right = i128(@end.north_mm - @start.north_mm) * (point.east_mm - @start.east_mm)
   (left - right).sign()
 }
 
 fn Side.has(self, point: Corner) -> Bool {
+  claim result == lies_on(point, @start, @end)
+
   @turn_to(point) == 0
     and @west_end() <= point.east_mm <= @east_end()
     and min(@start.north_mm, @end.north_mm) <= point.north_mm <= max(@start.north_mm, @end.north_mm)
 }
 
 fn Side.meets(self, other: Side) -> Bool {
+  claim result == segments_meet(@start, @end, other.start, other.end)
+
   crosses =
     @turn_to(other.start) != @turn_to(other.end) and other.turn_to(@start) != other.turn_to(@end)
 

@@ -35,3 +35,34 @@ test "a mirror image is simple if the original is" (points: [(Small, Small); 5])
   mirrored = points.map(((x, y)) => Corner { id: 0, east_mm: y, north_mm: x })
   expect is_simple(mirrored) == is_simple(original)
 }
+
+// A plain model, which solves for how far along each side the two lines cross.
+fn share_a_point(a: Corner, b: Corner, c: Corner, d: Corner) -> Bool {
+  (x1, y1) = (b.east_mm - a.east_mm, b.north_mm - a.north_mm)
+  (x2, y2) = (d.east_mm - c.east_mm, d.north_mm - c.north_mm)
+  (x, y) = (c.east_mm - a.east_mm, c.north_mm - a.north_mm)
+  whole = x1 * y2 - y1 * x2
+  if whole == 0 {
+    return points_along(a, b).any(point => points_along(c, d).has(point))
+  }
+
+  [x * y2 - y * x2, x * y1 - y * x1].all(share => 0 <= share * whole <= whole * whole)
+}
+
+// On a grid of 4 by 4, a side's sixths include each grid point that it passes.
+fn points_along(a: Corner, b: Corner) -> List<(Int, Int)> {
+  List.filled_by(
+    7,
+    k => ((6 - k) * a.east_mm + k * b.east_mm, (6 - k) * a.north_mm + k * b.north_mm),
+  )
+}
+
+test "two sides on a small grid meet just when they share a point" {
+  points = ring(List.filled_by(16, at => (at % 4, at / 4)))
+  sides = points.flat_map(start => points.map(end => Side { index: 0, start, end }))
+  for one in sides {
+    for other in sides {
+      expect one.meets(other) == share_a_point(one.start, one.end, other.start, other.end)
+    }
+  }
+}
