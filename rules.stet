@@ -63,6 +63,14 @@ spec fn Report.has_true_areas(self, given: FieldBook) -> Bool {
     and every i, field in @fields { field.is_true_to(given.boundaries[i]) }
 }
 
+// Rules 4 and 7. A field with a side that's sent back has no area, and a sound field has one.
+spec fn Report.has_due_statuses(self, given: FieldBook) -> Bool {
+  @fields.size == given.boundaries.size and every i, field in @fields {
+    boundary = given.boundaries[i]
+    field.has_due_status(boundary, @loops, boundary.corners.all(id => grid.has_place(id, @corners)))
+  }
+}
+
 spec fn Report.has_own_records(self, given: Register) -> Bool {
   every field in @fields { given.gives(field.id, field.recorded_mm2) }
 }

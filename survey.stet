@@ -35,6 +35,7 @@ export fn close(book: FieldBook, register: Register) -> Report fails Problem {
     result.sends_back_failed_loops(book) and result.has_true_areas(book)
   }
 
+  claim if succeeds { result.has_due_statuses(book) }
   claim if succeeds {
     result.has_true_loops(book.markers_by_id(), lines.measure(book.observations))
       and result.checks_fields_and_repeats(book, lines.measure(book.observations))
@@ -66,6 +67,7 @@ fn adjust(book: FieldBook) -> Report fails Problem {
     result.sends_back_failed_loops(book) and result.has_true_areas(book)
   }
 
+  claim if succeeds { result.has_due_statuses(book) }
   claim if succeeds {
     result.has_true_loops(book.markers_by_id(), lines.measure(book.observations))
       and result.checks_fields_and_repeats(book, lines.measure(book.observations))

@@ -3,6 +3,7 @@
 import ./book { Boundary }
 import ./grid { Corner }
 import ./lines { Line }
+import ./loops { Loop }
 import ./placing { Places }
 import ./problem { Problem }
 import ./screening { Screening }
@@ -31,10 +32,48 @@ pub data Field {
 pub spec fn Field.is_true_to(self, boundary: Boundary) -> Bool {
   if @id != boundary.field { return false }
   area_mm2 = @area_mm2 else return @status is not :adjusted
-  @status is :adjusted
-    and grid.is_area(area_mm2, @outline)
-    and @outline.size == boundary.corners.size
+  @status is :adjusted and grid.is_area(area_mm2, @outline) and @follows(boundary)
+}
+
+spec fn Field.follows(self, boundary: Boundary) -> Bool {
+  @outline.size == boundary.corners.size
     and every i, corner in @outline { corner.id == boundary.corners[i] }
+}
+
+// Whether a field is held up by the first thing that's wrong with it, and is adjusted if nothing
+// is.
+pub spec fn Field.has_due_status(
+  self,
+  boundary: Boundary,
+  checked: [Loop],
+  is_placed: Bool,
+) -> Bool {
+  if not any own in checked { own.is_around(boundary) } { return @is_held_up(:unmeasured_side) }
+  if has_side_in_failed_loop(boundary, checked) {
+    return any own in checked {
+      own.is_around(boundary)
+        and @is_held_up(if own.is_accepted { :side_sent_back } else { :failed_loop })
+    }
+  }
+
+  @is_drawn_if(is_placed, boundary)
+}
+
+spec fn Field.is_drawn_if(self, is_placed: Bool, boundary: Boundary) -> Bool {
+  if not is_placed { return @is_held_up(:no_marker) }
+  @follows(boundary)
+    and @status == if grid.is_simple_ring(@outline) { :adjusted } else { :crosses_itself }
+}
+
+spec fn Field.is_held_up(self, reason: FieldStatus) -> Bool {
+  @status == reason and @outline.size == 0 and @area_mm2 is none
+}
+
+pub spec fn has_side_in_failed_loop(boundary: Boundary, checked: [Loop]) -> Bool {
+  ring = boundary.ring()
+  any i in 0..ring.size - 1 {
+    loops.is_in_failed_loop(Line.between(ring[i], ring[i + 1]), checked)
+  }
 }
 
 pub spec fn Field.is_drawn_from(self, places: Places) -> Bool {
@@ -44,6 +83,9 @@ pub spec fn Field.is_drawn_from(self, places: Places) -> Bool {
 pub fn draw_all(boundaries: [Boundary], screening: Screening, places: Places) -> List<Field>
     fails Problem {
   proved require every id, corner in places { corner.id == id }
+  proved require boundaries.all_distinct(boundary => boundary.field)
+  proved require every boundary in boundaries { boundary.corners.size >= 3 }
+  proved require loops.have_boundaries(screening.loops, boundaries)
   claim succeeds or fails :area_too_large(_)
   claim if succeeds {
     every field in result { field.is_drawn_from(places) }
@@ -53,18 +95,62 @@ pub fn draw_all(boundaries: [Boundary], screening: Screening, places: Places) ->
     result.size == boundaries.size and every i, field in result { field.is_true_to(boundaries[i]) }
   }
 
+  claim if succeeds {
+    every i, field in result {
+      field.has_due_status(
+        boundaries[i],
+        screening.loops,
+        boundaries[i].corners.all(id => places.has(id)),
+      )
+    }
+  }
+
   verdicts = Map.of(screening.loops, checked => (checked.kind, checked.is_accepted))
   boundaries.map(boundary => {
-    match obstacle(boundary, verdicts.get(:field(boundary.field)), screening.sent_back) {
+    verdict = verdicts.get(:field(boundary.field))
+    prove every own in screening.loops {
+      own.is_around(boundary) == (own.kind == :field(boundary.field))
+    }
+
+    prove match verdict {
+      some(is_accepted) => any own in screening.loops {
+        own.is_around(boundary) and own.is_accepted == is_accepted
+      }
+      none => not any own in screening.loops { own.is_around(boundary) }
+    }
+
+    prove has_side_in_failed_loop(boundary, screening.loops)
+      == has_side_in(boundary, screening.sent_back)
+    prove if verdict == false { has_side_in_failed_loop(boundary, screening.loops) } by {
+      prove every own in screening.loops {
+        if own.is_around(boundary) {
+          own.has(Line.between(boundary.ring()[0], boundary.ring()[1]))
+        }
+      }
+    }
+
+    match obstacle(boundary, verdict, screening.sent_back) {
       some(status) => Field { id: boundary.field, status }
       none => draw(boundary, places)
     }
   })
 }
 
+spec fn has_side_in(boundary: Boundary, sides: Set<Line>) -> Bool {
+  ring = boundary.ring()
+  any i in 0..ring.size - 1 { sides.has(Line.between(ring[i], ring[i + 1])) }
+}
+
 // Returns why a field's sides can't be used yet, if they can't. It has no verdict if it has no
 // loop.
 fn obstacle(boundary: Boundary, verdict: Bool?, sent_back: Set<Line>) -> FieldStatus? {
+  claim if verdict == true {
+    result == if has_side_in(boundary, sent_back) { some(:side_sent_back) } else { none }
+  }
+
+  claim if verdict == false { result == :failed_loop }
+  claim if verdict is none { result == :unmeasured_side }
+
   is_accepted = verdict else return :unmeasured_side
   if not is_accepted { return :failed_loop }
   if lines.along(boundary.walk()).any(side => sent_back.has(side)) { return :side_sent_back }
@@ -76,6 +162,9 @@ fn draw(boundary: Boundary, places: Places) -> Field fails Problem {
   proved require every id, corner in places { corner.id == id }
   claim succeeds or fails :area_too_large(_)
   claim if succeeds { result.is_drawn_from(places) and result.is_true_to(boundary) }
+  claim if succeeds {
+    result.is_drawn_if(boundary.corners.all(id => places.has(id)), boundary)
+  }
 
   id = boundary.field
   if not boundary.corners.all(corner => places.has(corner)) {

@@ -12,6 +12,10 @@ pub fn Corner.is_on_grid(self) -> Bool {
   [@east_mm, @north_mm].all(mm => -max_coordinate_mm <= mm <= max_coordinate_mm)
 }
 
+pub spec fn has_place(id: Int, corners: [Corner]) -> Bool {
+  any corner in corners { corner.id == id }
+}
+
 // Returns the area inside a simple polygon, in square millimeters with a half rounded up, or none
 // if that's too large for an Int.
 pub fn area(ring: [Corner]) -> Int? {

@@ -49,16 +49,19 @@ pub spec fn Loop.repeats(self, line: Line) -> Bool {
   @kind is :repeated_line and @corners == [line.from, line.to, line.from]
 }
 
-// Whether each fully measured field has a loop, and each field's loop is around its boundary.
+// Whether each fully measured field has a loop, and no other field does.
 pub spec fn cover_fields(all: [Loop], boundaries: [Boundary], measurements: Measurements) -> Bool {
-  (every boundary in boundaries {
+  have_boundaries(all, boundaries) and every boundary in boundaries {
     is_measured(boundary.ring(), measurements) == any checked in all { checked.is_around(boundary) }
-  })
-    and every checked in all {
-      if checked.kind is :field(_) {
-        any boundary in boundaries { checked.is_around(boundary) }
-      }
+  }
+}
+
+pub spec fn have_boundaries(all: [Loop], boundaries: [Boundary]) -> Bool {
+  every checked in all {
+    if checked.kind is :field(_) {
+      any boundary in boundaries { checked.is_around(boundary) }
     }
+  }
 }
 
 // Whether each line that was observed more than once has a loop.
