@@ -44,6 +44,28 @@ spec fn Report.checks_fields_and_repeats(
   loops.cover_fields(@loops, given.boundaries, measured) and loops.cover_repeats(@loops, measured)
 }
 
+// Rule 4. Whatever was observed of the lines that are sent back, the corners are the same.
+pub proof fn sent_back_lines_move_nothing(one: FieldBook, other: FieldBook, register: Register) {
+  claim if close(one, register) returns first and close(other, register) returns second {
+    if one.markers == other.markers and first.kept_from(one) == second.kept_from(other) {
+      first.corners == second.corners
+    }
+  }
+}
+
+// The observations of the lines that aren't sent back.
+spec fn Report.kept_from(self, given: FieldBook) -> [book.Observation] {
+  given.observations.filter(seen => not loops.is_in_failed_loop(lines.line_of(seen), @loops))
+}
+
+// The corners that these markers and observations give, with nothing else to go on.
+fn corners_from(markers: [Corner], observations: [book.Observation]) -> List<Corner> fails Problem {
+  proved require book.has_one_place_each(markers)
+  proved require every seen in observations { seen.is_well_formed() }
+
+  in_order(placing.place(markers, lines.measure(observations)))
+}
+
 // Rule 5.
 pub proof fn old_records_move_nothing(given: FieldBook, one: Register, other: Register) {
   claim if close(given, one) succeeds and close(given, other) succeeds {

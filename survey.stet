@@ -35,6 +35,10 @@ export fn close(book: FieldBook, register: Register) -> Report fails Problem {
     result.sends_back_failed_loops(book) and result.has_true_areas(book)
   }
 
+  claim if succeeds {
+    result.corners == corners_from(book.markers, result.kept_from(book))
+  }
+
   claim if succeeds { result.has_due_statuses(book) }
   claim if succeeds {
     result.has_true_loops(book.markers_by_id(), lines.measure(book.observations))
@@ -67,6 +71,10 @@ fn adjust(book: FieldBook) -> Report fails Problem {
     result.sends_back_failed_loops(book) and result.has_true_areas(book)
   }
 
+  claim if succeeds {
+    result.corners == corners_from(book.markers, result.kept_from(book))
+  }
+
   claim if succeeds { result.has_due_statuses(book) }
   claim if succeeds {
     result.has_true_loops(book.markers_by_id(), lines.measure(book.observations))
@@ -76,13 +84,25 @@ fn adjust(book: FieldBook) -> Report fails Problem {
   book.validate()
   measured = lines.measure(book.observations)
   screened = screening.screen(book, measured)
-  accepted = screened.accepted(measured)
+
+  // The corners are placed from a book that has no trace of the lines that were sent back.
+  kept = book.observations.filter(seen => not screened.sent_back.has(lines.line_of(seen)))
+  proof filter_same(
+    book.observations,
+    seen => not screened.sent_back.has(lines.line_of(seen)),
+    seen => not loops.is_in_failed_loop(lines.line_of(seen), screened.loops),
+  )
+  accepted = if kept == book.observations { copy measured } else { lines.measure(kept) }
   places = placing.place(book.markers, accepted)
   Report {
     loops: screened.loops,
-    corners: places.values().sorted_by(corner => corner.id),
+    corners: in_order(places),
     corrections: placing.corrections(book.observations, accepted, places),
     fields: fields.draw_all(book.boundaries, screened, places),
     remeasure: remeasuring.list(book.boundaries, measured, screened),
   }
+}
+
+fn in_order(places: placing.Places) -> List<Corner> {
+  places.values().sorted_by(corner => corner.id)
 }
