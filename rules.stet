@@ -93,6 +93,20 @@ spec fn Report.has_due_statuses(self, given: FieldBook) -> Bool {
   }
 }
 
+// Rule 7. A kept line has both ends placed or neither, so with rule 1, each corner that kept lines
+// join to a marker has a place. If its ends are placed, each observation of it has a correction.
+spec fn Report.uses_kept_lines(self, given: FieldBook) -> Bool {
+  every index, seen in given.observations {
+    is_placed = grid.has_place(seen.from, @corners)
+    if not loops.is_in_failed_loop(lines.line_of(seen), @loops) {
+      is_placed == grid.has_place(seen.to, @corners)
+        and if is_placed {
+          any correction in @corrections { correction.observation == index }
+        }
+    }
+  }
+}
+
 spec fn Report.has_own_records(self, given: Register) -> Bool {
   every field in @fields { given.gives(field.id, field.recorded_mm2) }
 }

@@ -39,7 +39,10 @@ export fn close(book: FieldBook, register: Register) -> Report fails Problem {
     result.corners == corners_from(book.markers, result.kept_from(book))
   }
 
-  claim if succeeds { result.has_due_statuses(book) }
+  claim if succeeds {
+    result.has_due_statuses(book) and result.uses_kept_lines(book)
+  }
+
   claim if succeeds {
     result.has_true_loops(book.markers_by_id(), lines.measure(book.observations))
       and result.checks_fields_and_repeats(book, lines.measure(book.observations))
@@ -75,7 +78,10 @@ fn adjust(book: FieldBook) -> Report fails Problem {
     result.corners == corners_from(book.markers, result.kept_from(book))
   }
 
-  claim if succeeds { result.has_due_statuses(book) }
+  claim if succeeds {
+    result.has_due_statuses(book) and result.uses_kept_lines(book)
+  }
+
   claim if succeeds {
     result.has_true_loops(book.markers_by_id(), lines.measure(book.observations))
       and result.checks_fields_and_repeats(book, lines.measure(book.observations))
@@ -94,6 +100,14 @@ fn adjust(book: FieldBook) -> Report fails Problem {
   )
   accepted = if kept == book.observations { copy measured } else { lines.measure(kept) }
   places = placing.place(book.markers, accepted)
+  prove every seen in book.observations {
+    if not loops.is_in_failed_loop(lines.line_of(seen), screened.loops) {
+      kept.has(seen)
+        and accepted.has(lines.line_of(seen))
+        and places.has(seen.from) == places.has(seen.to)
+    }
+  }
+
   Report {
     loops: screened.loops,
     corners: in_order(places),
@@ -104,5 +118,9 @@ fn adjust(book: FieldBook) -> Report fails Problem {
 }
 
 fn in_order(places: placing.Places) -> List<Corner> {
+  proved require every id, corner in places { corner.id == id }
+  claim every corner: Corner { result.has(corner) == (places.get(corner.id) == corner) }
+  claim every id: Int { grid.has_place(id, result) == places.has(id) }
+
   places.values().sorted_by(corner => corner.id)
 }

@@ -34,6 +34,10 @@ pub fn place(markers: [Corner], accepted: Measurements) -> Places fails Problem 
     every id, corner in result { corner.id == id }
   }
 
+  claim if succeeds {
+    every line, _ in accepted { result.has(line.from) == result.has(line.to) }
+  }
+
   // Working from a marker keeps a distant grid origin from costing any precision.
   origin = markers.min_by(marker => marker.id) else return Places()
 
@@ -47,6 +51,12 @@ pub fn place(markers: [Corner], accepted: Measurements) -> Places fails Problem 
   }
 
   for marker in markers { places[marker.id] = marker }
+
+  // The solver isn't proved, and a corner that it dropped would cost a sound field its area.
+  if accepted.any((line, _) => places.has(line.from) != places.has(line.to)) {
+    panic("a line that leads from a placed corner places its other end")
+  }
+
   places
 }
 
@@ -83,6 +93,12 @@ pub fn corrections(
 ) -> List<Correction> {
   claim every correction in result {
     observations.get(correction.observation) is some(seen) and accepted.has(lines.line_of(seen))
+  }
+
+  claim every index, seen in observations {
+    if accepted.has(lines.line_of(seen)) and places.has(seen.from) and places.has(seen.to) {
+      any correction in result { correction.observation == index }
+    }
   }
 
   var found = List<Correction>()
