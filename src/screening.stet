@@ -134,7 +134,8 @@ fn Screening.check_routes(
   }
 }
 
-// `seen` has the sides of each route that's been recorded, so that none is reported twice.
+// `seen` has the sides of each route that's been recorded, so that none passes twice. One that
+// has passed can still fail from its other end, where its error may round the other way.
 fn Screening.check_each(
   edit self,
   walks: [List<Int>],
@@ -150,7 +151,8 @@ fn Screening.check_each(
   // When a short loop has failed, a longer one that shares a line with it proves nothing more.
   for checked in found.sorted_by(route => (route.length_mm, route.corners[..])) {
     sides = lines.along(checked.corners).sorted()
-    if not sides.any(line => @sent_back.has(line)) and seen.add(sides) { @record(checked) }
+    if sides.any(line => @sent_back.has(line)) { continue }
+    if seen.add(sides) or not checked.is_accepted { @record(checked) }
   }
 }
 

@@ -95,6 +95,24 @@ test "the shortest route that's left is checked too, in any order of the book" (
   expect report.corners[3..] == [corner(4, 0, 0), corner(8, 0, -5000)]
 }
 
+// The route between markers 1 and 2 is out by 126.5 mm, where 126 is allowed. Its sum rounds down
+// from one end and up from the other.
+test "a route that passes from only one end doesn't hide a traverse that shares a line with it" {
+  book = FieldBook {
+    markers: [corner(1, 0, 60_000), corner(2, -130_000, 0), corner(3, 130_000, 0)],
+    observations: [1138, 1138, 1137].map(mm => observe(1, 5, 90, mm))
+      + [1145, 1144, 1144, 1144, 1144, 1144].map(mm => observe(6, 4, 270, mm))
+      + [observe(5, 6, 180, 60_000), observe(2, 4, 90, 130_120), observe(4, 3, 90, 130_120)],
+    boundaries: [],
+    tolerance: Tolerance { base_mm: 30, ratio: 2000 },
+  }
+
+  report = close(book, no_records)
+  expect report.failed().map(route => (route.corners, route.error_mm, route.allowed_mm))
+    == [([1, 5, 6, 4, 2], 127, 126)]
+  expect report.sent_back() == [(1, 5), (2, 4), (4, 6), (5, 6)]
+}
+
 // Markers and lines that are drawn from a grid of 5 by 4 corners, numbered at random. The errors
 // are near the tolerance, so a route can fail where its parts pass, and few, so routes often tie.
 fn patchwork(edit rng: random.Rng) -> FieldBook {
