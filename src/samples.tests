@@ -1,5 +1,6 @@
 // Surveys that the tests share.
 
+import random
 import ./book { Bearing, Boundary, FieldBook, Observation, Tolerance }
 import ./grid { Corner }
 
@@ -8,6 +9,18 @@ pub fn observe(from: Int, to: Int, degrees: Int, distance_mm: Int) -> Observatio
 }
 
 pub fn corner(id: Int, east_mm: Int, north_mm: Int) -> Corner { Corner { id, east_mm, north_mm } }
+
+// Measures a line to within 10 mm and 20 seconds.
+pub fn sight(from: Corner, to: Corner, edit rng: random.Rng) -> Observation {
+  (east, north) = (F64(to.east_mm - from.east_mm), F64(to.north_mm - from.north_mm))
+  turn =
+    (whole(east.atan2(north).to_degrees() * 3600.0) + rng.between(-20, 20)).floor_mod(1_296_000)
+  bearing = Bearing { degrees: turn / 3600, minutes: turn / 60 % 60, seconds: turn % 60 }
+  distance_mm = whole(east.hypot(north)) + rng.between(-10, 10)
+  Observation { from: from.id, to: to.id, bearing, distance_mm }
+}
+
+pub fn whole(x: F64) -> Int { x.round().to_int() else panic("a village is small") }
 
 // Three fields of 100 m by 50 m, measured without error. Each may be out by 300 mm. Corner 1 is the
 // marker, at the origin, and the first observation is of the line from there to corner 2.

@@ -2,11 +2,11 @@
 
 import random
 import ../survey { Report, close }
-import ../src/book { Boundary, FieldBook, Observation, Tolerance }
+import ../src/book { Bearing, Boundary, FieldBook, Observation, Tolerance }
 import ../src/grid { Corner }
 import ../src/loops { Loop }
 import ../src/register { Register }
-import ../src/samples { corner, observe }
+import ../src/samples { corner, observe, sight, whole }
 
 const no_records = Register { units: [], records: [] }
 
@@ -140,48 +140,132 @@ fn patchwork(edit rng: random.Rng) -> FieldBook {
   FieldBook { markers, observations, boundaries, tolerance: Tolerance { base_mm: 30, ratio: 2000 } }
 }
 
-// A plain model of a route in a patchwork, where each line is observed once, due east or north.
-data Walk { corners: List<Int>, east_mm: Int, north_mm: Int, length_mm: Int }
+// Markers and lines that are drawn from an uneven grid of 4 by 4 corners and its diagonals. Each
+// line is observed up to three times from either end, by a tape that's near the tolerance.
+fn ramble(edit rng: random.Rng) -> FieldBook {
+  var ids = List.filled_by(16, id => id - 8)
+  rng.shuffle(edit ids)
+  truth = List.filled_by(
+    16,
+    at => corner(ids[at], at % 4 * 70_000 + rng.below(40_000), at / 4 * 50_000 + rng.below(30_000)),
+  )
+
+  stretch = rng.between(-90, 90)  // In millimeters for each 100 m.
+  var observations = List<Observation>(), boundaries = List<Boundary>()
+  for at, here in truth {
+    (has_east, has_north) = (at % 4 < 3, at < 12)
+    is_field = has_east and has_north and rng.below(2) == 0
+    for (step, is_line) in [
+      (1, has_east),
+      (4, has_north),
+      (5, has_east and has_north and rng.below(4) == 0),
+    ] {
+      if not is_line or rng.below(7) == 0 { continue }
+      there = truth[at + step]
+      for _ in 0..1 + rng.below(3) {
+        var seen = if rng.below(2) == 0 {
+          sight(here, there, edit rng)
+        } else {
+          sight(there, here, edit rng)
+        }
+
+        seen.distance_mm += seen.distance_mm * stretch / 100_000
+        if rng.below(60) == 0 { seen.distance_mm += rng.between(-300, 300) }
+        observations.push(seen)
+      }
+    }
+
+    if is_field {
+      boundaries.push(Boundary { field: at, corners: [0, 1, 5, 4].map(step => ids[at + step]) })
+    }
+  }
+
+  markers = rng.sample(truth, 3 + rng.below(4))
+  FieldBook { markers, observations, boundaries, tolerance: Tolerance { base_mm: 30, ratio: 2000 } }
+}
+
+type Layout = patchwork | ramble
+
+fn Layout.draw(self, edit rng: random.Rng) -> FieldBook {
+  match self {
+    :patchwork => patchwork(edit rng)
+    :ramble => ramble(edit rng)
+  }
+}
+
+// A plain model of a route, and of where its observations lead.
+data Walk { corners: List<Int>, east_mm: F64, north_mm: F64, length_mm: Int }
+
+fn Walk.new(start: Corner) -> Walk {
+  Walk {
+    corners: [start.id],
+    east_mm: F64(start.east_mm),
+    north_mm: F64(start.north_mm),
+    length_mm: 0,
+  }
+}
 
 fn Walk.last(self) -> Int { @corners[@corners.size - 1] }
 
-// Returns the walk with this line added, if the line leads on to a new corner.
-fn Walk.extended(self, seen: Observation) -> Walk? {
-  if seen.from != @last() and seen.to != @last() { return none }
-  (next, mm) = if seen.from == @last() {
-    (seen.to, seen.distance_mm)
-  } else {
-    (seen.from, -seen.distance_mm)
+// Returns the walk with the mean of its observations of the line to `next` added, if it has any.
+fn Walk.extended(self, next: Int, book: FieldBook) -> Walk? {
+  var east_mm = 0.0, north_mm = 0.0, length_mm = 0.0, count = 0.0
+  for seen in book.observations {
+    is_outward = (seen.from, seen.to) == (@last(), next)
+    if not is_outward and (seen.from, seen.to) != (next, @last()) { continue }
+
+    Bearing { degrees, minutes, seconds } = seen.bearing
+    angle = (F64(degrees) + F64(minutes) / 60.0 + F64(seconds) / 3600.0).to_radians()
+    mm = F64(if is_outward { seen.distance_mm } else { -seen.distance_mm })
+    east_mm += mm * angle.sin()
+    north_mm += mm * angle.cos()
+    length_mm += mm.abs()
+    count += 1.0
   }
 
-  if @corners.has(next) { return none }
+  if count == 0.0 { return none }
 
   Walk {
     corners: @corners + [next],
-    east_mm: @east_mm + if seen.bearing.degrees == 90 { mm } else { 0 },
-    north_mm: @north_mm + if seen.bearing.degrees == 0 { mm } else { 0 },
-    length_mm: @length_mm + seen.distance_mm,
+    east_mm: @east_mm + east_mm / count,
+    north_mm: @north_mm + north_mm / count,
+    length_mm: @length_mm + whole(length_mm / count),
   }
+}
+
+// Returns the walk from a corner through each of these in turn, if all of its lines were observed.
+fn walk_from(start: Corner, through: [Int], book: FieldBook) -> Walk? {
+  var walk = Walk(start)
+  for next in through { walk = try walk.extended(next, book) }
+  walk
 }
 
 // Returns every route from a marker to another that passes no third.
 fn every_route(start: Corner, book: FieldBook) -> List<Walk> {
-  Corner { id, east_mm, north_mm } = start
+  ids = Set.of(book.observations.flat_map(seen => [seen.from, seen.to]))
   var found = List<Walk>()
-  var due: List<Walk> = [Walk { corners: [id], east_mm, north_mm, length_mm: 0 }]
+  var due: List<Walk> = [Walk(start)]
   while due.pop() is some(walk) {
-    for longer in book.observations.filter_map(seen => walk.extended(seen)) {
-      is_at_marker = book.markers.any(marker => marker.id == longer.last())
-      if is_at_marker { found.push(longer) } else { due.push(longer) }
+    for next in ids {
+      if walk.corners.has(next) { continue }
+      longer = walk.extended(next, book) else continue
+      if book.markers.any(marker => marker.id == next) {
+        found.push(longer)
+      } else {
+        due.push(longer)
+      }
     }
   }
 
   found
 }
 
+fn Walk.error_from(self, end: Corner) -> Int {
+  whole((@east_mm - F64(end.east_mm)).hypot(@north_mm - F64(end.north_mm)))
+}
+
 fn Walk.closes_on(self, marker: Corner) -> Bool {
-  error_mm = F64(@east_mm - marker.east_mm).hypot(F64(@north_mm - marker.north_mm)).round()
-  error_mm <= 30.0 + F64(@length_mm) / 2000.0
+  F64(@error_from(marker)) <= 30.0 + F64(@length_mm) / 2000.0
 }
 
 fn without_sent_back(book: FieldBook, report: Report) -> FieldBook {
@@ -194,7 +278,7 @@ fn without_sent_back(book: FieldBook, report: Report) -> FieldBook {
 
 test "among the lines that are kept, a shortest route between any two markers closes" (seed: u32) {
   var rng = random.new(seed)
-  book = patchwork(edit rng)
+  book = each(Layout.all).draw(edit rng)
   kept = without_sent_back(book, close(book, no_records))
   for start in book.markers {
     routes = every_route(start, kept)
@@ -208,7 +292,7 @@ test "among the lines that are kept, a shortest route between any two markers cl
 
 test "a failed route is over the tolerance, and its lines move no corner" (seed: u32) {
   var rng = random.new(seed)
-  book = patchwork(edit rng)
+  book = each(Layout.all).draw(edit rng)
   report = close(book, no_records)
   markers = Map.of(book.markers, marker => (marker.id, marker))
   for failed in report.failed().filter(checked => checked.kind is :between_markers) {
@@ -221,8 +305,41 @@ test "a failed route is over the tolerance, and its lines move no corner" (seed:
   expect again.failed().is_empty() and again.corners == report.corners
 }
 
+test "each loop but a repeated line has the plain model's length and error" (seed: u32) {
+  var rng = random.new(seed)
+  book = each(Layout.all).draw(edit rng)
+  markers = Map.of(book.markers, marker => (marker.id, marker))
+  for checked in close(book, no_records).loops {
+    if checked.kind is :repeated_line { continue }
+    ends = [checked.corners[0], checked.corners[checked.corners.size - 1]].map(
+      id => if checked.kind is :between_markers { markers[id] } else { corner(id, 0, 0) }
+    )
+
+    expect walk_from(ends[0], checked.corners[1..], book) is some(walk)
+      and (walk.length_mm, walk.error_from(ends[1])) == (checked.length_mm, checked.error_mm)
+  }
+}
+
+test "among the lines that are kept, each stretch of a boundary between markers closes" (
+  seed: u32,
+) {
+  var rng = random.new(seed)
+  book = each(Layout.all).draw(edit rng)
+  kept = without_sent_back(book, close(book, no_records))
+  markers = Map.of(book.markers, marker => (marker.id, marker))
+  for boundary in book.boundaries {
+    for at, id in boundary.corners {
+      start = markers.get(id) else continue
+      onward = boundary.corners[at + 1..] + boundary.corners[..at]
+      stop = onward.find_where(next => markers.has(next)) else continue
+      walk = walk_from(start, onward[..stop + 1], kept) else continue
+      expect walk.closes_on(markers[walk.last()])
+    }
+  }
+}
+
 test "the book's order doesn't choose between routes that tie" (seed: u32) {
-  var rng = random.new(seed), book = patchwork(edit rng)
+  var rng = random.new(seed), book = each(Layout.all).draw(edit rng)
   before = close(book, no_records)
   rng.shuffle(edit book.markers)
   rng.shuffle(edit book.observations)

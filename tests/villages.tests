@@ -6,6 +6,7 @@ import ../src/book { Bearing, Boundary, FieldBook, Observation, Tolerance }
 import ../src/grid { Corner }
 import ../src/lines { Line }
 import ../src/register { Register }
+import ../src/samples { sight }
 
 const no_records = Register { units: [], records: [] }
 
@@ -13,18 +14,6 @@ const no_records = Register { units: [], records: [] }
 const side = 5
 
 data Village { truth: List<Corner>, book: FieldBook }
-
-// Measures a line to within 10 mm and 20 seconds.
-fn sight(from: Corner, to: Corner, edit rng: random.Rng) -> Observation {
-  (east, north) = (F64(to.east_mm - from.east_mm), F64(to.north_mm - from.north_mm))
-  turn =
-    (whole(east.atan2(north).to_degrees() * 3600.0) + rng.between(-20, 20)).floor_mod(1_296_000)
-  bearing = Bearing { degrees: turn / 3600, minutes: turn / 60 % 60, seconds: turn % 60 }
-  distance_mm = whole(east.hypot(north)) + rng.between(-10, 10)
-  Observation { from: from.id, to: to.id, bearing, distance_mm }
-}
-
-fn whole(x: F64) -> Int { x.round().to_int() else panic("a village is small") }
 
 // Sixteen uneven fields, each walked by itself, so that a shared side is measured twice.
 fn village(edit rng: random.Rng) -> Village {
