@@ -4,12 +4,11 @@
 // It can fail though the routes that it's made from all pass, so every pair of markers is tried.
 // One search from a marker measures all of its traverses, and only one that fails is written out.
 
-import graph
-import vectors { vec2 }
 import ./book { Tolerance }
 import ./grid { Corner }
 import ./lines { Measurements, Offset }
 import ./loops
+import ./search { Search, Way }
 
 // Returns the corners of failing traverses that share no line. It takes the shortest first, and
 // looks for the next among the lines that are left. That can reroute a traverse which had passed,
@@ -46,31 +45,38 @@ fn is_before(a: Traverse, b: Traverse) -> Bool {
 type Finder {
   tolerance: Tolerance,
   corners: Set<Int>,
-  network: graph.Network,
   markers: List<Corner?>,  // By node.
-  legs: List<Leg>,         // By edge.
+  legs: List<List<Leg>>,   // By the node that they lead from.
   is_left: List<Bool>,     // By edge.
-  search: graph.Search,
-  travel: List<Offset>,  // By node: where the measurements lead from the search's start.
+  search: Search,
 }
 
-data Leg { from: Int, mean: Offset, length_mm: u32 }
+// A line, as it's walked from one of its ends.
+data Leg { to: Int, edge: u32, length_mm: u32, offset: Offset }
 
 fn Finder.new(measured: Measurements, markers: Map<Int, Corner>, tolerance: Tolerance) -> Finder {
   (corners, ends) = lines.number_corners(measured)
+  var legs = List.filled(corners.size, List<Leg>())
+  for edge, (from, to) in ends {
+    measurement = measured.value_at(edge)
+    leg = Leg {
+      to,
+      edge: u32(edge),
+      length_mm: u32(measurement.length_mm),
+      offset: measurement.mean,
+    }
+
+    legs[from].push(leg)
+    legs[to].push(Leg { ..leg, to: from, offset: -leg.offset })
+  }
+
   Finder {
     tolerance,
     corners,
-    network: graph.Network.undirected(corners.size, ends) else panic("there are under 2^30 lines"),
     markers: corners.map(id => markers.get(id)),
-    legs: List.filled_by(measured.size, edge => Leg {
-      from: ends[edge].0,
-      mean: measured.value_at(edge).mean,
-      length_mm: u32(measured.value_at(edge).length_mm),
-    }),
+    legs,
     is_left: List.filled(measured.size, true),
-    search: graph.Search.new(corners.size),
-    travel: List.filled(corners.size, vec2(0.0, 0.0)),
+    search: Search(corners.size),
   }
 }
 
@@ -78,26 +84,25 @@ fn Finder.new(measured: Measurements, markers: Map<Int, Corner>, tolerance: Tole
 // pair of markers has just one traverse.
 fn Finder.first_failing(edit self, start: Corner) -> Traverse? {
   first = try @corners.position(start.id)
-  @travel[first] = vec2(0.0, 0.0)
-
-  // allow(slow-guard): The list has one item.
-  @search.start([graph.Step { to: first, cost: 0 }])
-  while @search.next() is some((node, length_mm)) {
+  @search.start(first)
+  while @search.next() is some((node, way)) {
     if @markers[node] is some(end) and node != first {
-      gap = @travel[node] - lines.offset_between(start, end)
-      if end.id < start.id or loops.closes(gap, length_mm, @tolerance) { continue }
+      gap = way.travel - lines.offset_between(start, end)
+      if end.id < start.id or loops.closes(gap, way.length_mm, @tolerance) { continue }
 
-      path = @search.paths.path(node) else panic("the search has reached it")
-      corners = path.nodes.map(step => @corners.key_at(step))
-      return Traverse { length_mm, corners, edges: path.edges }
+      (nodes, edges) = @search.path(node)
+      corners = nodes.map(step => @corners.key_at(step))
+      return Traverse { length_mm: way.length_mm, corners, edges }
     }
 
-    for i, next in @network.successors(node) {
-      edge = @network.out_edges(node)[i]
-      leg = @legs[edge]
-      if @is_left[edge] and @search.relax(graph.Step { to: next, cost: leg.length_mm, edge }) {
-        @travel[next] = @travel[node] + if leg.from == node { leg.mean } else { -leg.mean }
-      }
+    for leg in @legs[node] {
+      if not @is_left[leg.edge] { continue }
+      @search.offer(leg.to, Way {
+        length_mm: way.length_mm + leg.length_mm,
+        travel: way.travel + leg.offset,
+        from: u32(node),
+        edge: leg.edge,
+      })
     }
   }
 
