@@ -32,6 +32,10 @@ pub data Measurement { offsets: List<Offset>, mean: Offset, length_mm: Int }
 
 pub type Measurements = Map<Line, Measurement>
 
+pub spec fn are_ordered(measurements: Measurements) -> Bool {
+  every line, _ in measurements { line.from < line.to }
+}
+
 pub spec fn is_observed(line: Line, observations: [Observation]) -> Bool {
   any seen in observations { line_of(seen) == line }
 }
@@ -56,7 +60,7 @@ pub spec fn are_means(measurements: Measurements, observations: [Observation]) -
 // Returns the measurements of a valid book's observations, in order of their lines.
 pub fn measure(observations: [Observation]) -> Measurements {
   proved require every seen in observations { seen.is_well_formed() }
-  claim are_means(result, observations)
+  claim are_means(result, observations) and are_ordered(result)
 
   // Float sums depend on their order, and the order of the book's pages mustn't move a corner.
   in_order = observations.sorted_by(seen => (line_of(seen), offset_of(seen).x, offset_of(seen).y))
@@ -107,13 +111,32 @@ fn mean_of(group: [Observation]) -> Measurement {
 
 // Numbers the corners from 0, by their positions in the set, and gives each line's ends that way.
 pub fn number_corners(measurements: Measurements) -> (Set<Int>, List<(Int, Int)>) {
-  var corners = Set<Int>()
-  ends =
-    measurements.map((line, _) => (number(edit corners, line.from), number(edit corners, line.to)))
+  claim result.1.size == measurements.size
+  claim every edge, pair in result.1 {
+    numbers_line(pair, measurements.key_at(edge), result.0.keys())
+  }
+
+  var corners = Set<Int>(), ends = List<(Int, Int)>()
+  for edge in 0..measurements.size {
+    invariant ends.size == edge
+    invariant every done, pair in ends {
+      numbers_line(pair, measurements.key_at(done), corners.keys())
+    }
+
+    line = measurements.key_at(edge)
+    ends.push((number(edit corners, line.from), number(edit corners, line.to)))
+  }
+
   (corners, ends)
 }
 
+pub spec fn numbers_line(ends: (Int, Int), line: Line, ids: [Int]) -> Bool {
+  ids.get(ends.0) == line.from and ids.get(ends.1) == line.to
+}
+
 fn number(edit corners: Set<Int>, corner: Int) -> Int {
+  claim (old corners).keys().is_prefix_of(corners.keys()) and corners.keys().get(result) == corner
+
   corners.add(corner)
   corners.position(corner) else panic("it was just added")
 }

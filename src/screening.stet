@@ -39,7 +39,7 @@ spec fn Screening.follows(self, earlier: Screening) -> Bool {
 }
 
 pub fn screen(book: FieldBook, measured: Measurements) -> Screening {
-  proved require every line, _ in measured { line.from <= line.to }
+  proved require lines.are_ordered(measured)
   claim result.tolerance == book.tolerance
   claim result.is_true_to(book.markers_by_id(), measured)
   claim result.covers(book.boundaries, measured)
@@ -108,7 +108,7 @@ fn Screening.check_routes(
   markers: Map<Int, Corner>,
   measured: Measurements,
 ) {
-  proved require @is_true_to(markers, measured)
+  proved require @is_true_to(markers, measured), lines.are_ordered(measured)
   claim @follows(old self) and @is_true_to(markers, measured)
 
   fields = boundaries.map(boundary => lines.along(boundary.walk()))

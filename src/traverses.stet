@@ -6,8 +6,9 @@
 
 import ./book { Tolerance }
 import ./grid { Corner }
-import ./lines { Measurements, Offset }
+import ./lines { Measurements }
 import ./loops
+import ./mesh { Mesh }
 import ./search { Search, Way }
 
 // Returns the corners of failing traverses that share no line. It takes the shortest first, and
@@ -18,6 +19,8 @@ pub fn find_failing(
   markers: Map<Int, Corner>,
   tolerance: Tolerance,
 ) -> List<List<Int>> {
+  proved require lines.are_ordered(measured)
+
   var finder = Finder(measured, markers, tolerance), failing = List<List<Int>>()
   var due = Heap.of(markers.filter_map((_, marker) => finder.first_failing(marker)), is_before)
   while due.pop(is_before) is some(traverse) {
@@ -40,50 +43,31 @@ fn is_before(a: Traverse, b: Traverse) -> Bool {
   (a.length_mm, a.corners[..]) < (b.length_mm, b.corners[..])
 }
 
-// The survey as a graph, whose nodes are positions in `corners` and whose edges are the lines. Both
-// are numbered in order of the lines, so the book's order can't choose between routes that tie.
 type Finder {
   tolerance: Tolerance,
-  corners: Set<Int>,
+  mesh: Mesh,
   markers: List<Corner?>,  // By node.
-  legs: List<List<Leg>>,   // By the node that they lead from.
   is_left: List<Bool>,     // By edge.
   search: Search,
 }
 
-// A line, as it's walked from one of its ends.
-data Leg { to: Int, edge: u32, length_mm: u32, offset: Offset }
-
 fn Finder.new(measured: Measurements, markers: Map<Int, Corner>, tolerance: Tolerance) -> Finder {
-  (corners, ends) = lines.number_corners(measured)
-  var legs = List.filled(corners.size, List<Leg>())
-  for edge, (from, to) in ends {
-    measurement = measured.value_at(edge)
-    leg = Leg {
-      to,
-      edge: u32(edge),
-      length_mm: u32(measurement.length_mm),
-      offset: measurement.mean,
-    }
+  proved require lines.are_ordered(measured)
 
-    legs[from].push(leg)
-    legs[to].push(Leg { ..leg, to: from, offset: -leg.offset })
-  }
-
+  mesh = Mesh(measured)
   Finder {
     tolerance,
-    corners,
-    markers: corners.map(id => markers.get(id)),
-    legs,
+    markers: mesh.corners.map(id => markers.get(id)),
     is_left: List.filled(measured.size, true),
-    search: Search(corners.size),
+    search: Search(mesh.corners.size),
+    mesh,
   }
 }
 
 // Returns the shortest failing traverse from this marker to one with a higher number, so that each
 // pair of markers has just one traverse.
 fn Finder.first_failing(edit self, start: Corner) -> Traverse? {
-  first = try @corners.position(start.id)
+  first = try @mesh.corners.position(start.id)
   @search.start(first)
   while @search.next() is some((node, way)) {
     if @markers[node] is some(end) and node != first {
@@ -91,11 +75,11 @@ fn Finder.first_failing(edit self, start: Corner) -> Traverse? {
       if end.id < start.id or loops.closes(gap, way.length_mm, @tolerance) { continue }
 
       (nodes, edges) = @search.path(node)
-      corners = nodes.map(step => @corners.key_at(step))
+      corners = nodes.map(step => @mesh.corners.key_at(step))
       return Traverse { length_mm: way.length_mm, corners, edges }
     }
 
-    for leg in @legs[node] {
+    for leg in @mesh.legs[node] {
       if not @is_left[leg.edge] { continue }
       @search.offer(leg.to, Way {
         length_mm: way.length_mm + leg.length_mm,
