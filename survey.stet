@@ -46,6 +46,11 @@ export fn close(book: FieldBook, register: Register) -> Report fails Problem {
   claim if succeeds {
     result.has_true_loops(book.markers_by_id(), lines.measure(book.observations))
       and result.checks_fields_and_repeats(book, lines.measure(book.observations))
+      and result.keeps_only_closing_traverses(
+        book,
+        book.markers_by_id(),
+        lines.measure(book.observations),
+      )
   }
 
   claim if succeeds {
@@ -85,6 +90,11 @@ fn adjust(book: FieldBook) -> Report fails Problem {
   claim if succeeds {
     result.has_true_loops(book.markers_by_id(), lines.measure(book.observations))
       and result.checks_fields_and_repeats(book, lines.measure(book.observations))
+      and result.keeps_only_closing_traverses(
+        book,
+        book.markers_by_id(),
+        lines.measure(book.observations),
+      )
   }
 
   book.validate()

@@ -213,8 +213,15 @@ pub fn check_route(
   judge(:between_markers, corners, length_mm, gap, tolerance)
 }
 
+pub spec fn is_within(gap: Offset, length_mm: Int, tolerance: Tolerance) -> Bool {
+  gap.length().round().to_int() is some(error_mm)
+    and (error_mm - tolerance.base_mm) * tolerance.ratio <= length_mm
+}
+
 // Whether a loop of this length would be accepted, if its measurements ended this far out.
 pub fn closes(gap: Offset, length_mm: Int, tolerance: Tolerance) -> Bool {
+  claim result == is_within(gap, length_mm, tolerance)
+
   judge(:between_markers, [], length_mm, gap, tolerance).is_accepted
 }
 

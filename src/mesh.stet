@@ -44,6 +44,15 @@ spec fn has_leg(legs: [List<Leg>], ids: [Int], from: Int, to: Int) -> Bool {
   }
 }
 
+pub proof fn line_has_leg(mesh: Mesh, measured: Measurements, from: Int, to: Int) {
+  require mesh.is_of(measured), measured.has(Line.between(from, to))
+  claim mesh.corners.position(from) is some(node) and any leg in mesh.legs[node] {
+    mesh.corners.position(to) == leg.to and leg.is_between(from, to, measured)
+  }
+
+  prove has_leg(mesh.legs, mesh.corners.keys(), from, to)
+}
+
 pub fn Mesh.new(measured: Measurements) -> Mesh {
   proved require lines.are_ordered(measured)
   claim result.is_of(measured)

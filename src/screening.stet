@@ -25,6 +25,29 @@ pub spec fn Screening.covers(self, boundaries: [Boundary], measured: Measurement
   loops.cover_fields(@loops, boundaries, measured) and loops.cover_repeats(@loops, measured)
 }
 
+// Whether the traverses close, among the measured lines that are in none of these loops that
+// failed.
+pub spec fn kept_traverses_close(
+  checked: [Loop],
+  markers: Map<Int, Corner>,
+  measured: Measurements,
+  tolerance: Tolerance,
+) -> Bool {
+  opaque
+  any kept: Measurements {
+    are_kept(kept, measured, checked) and traverses.all_close(markers, kept, tolerance)
+  }
+}
+
+spec fn are_kept(kept: Measurements, measured: Measurements, checked: [Loop]) -> Bool {
+  every line: Line {
+    identical(
+      kept.get(line),
+      if loops.is_in_failed_loop(line, checked) { none } else { measured.get(line) },
+    )
+  }
+}
+
 // Whether this has the loops of an earlier screening, and after them none of a field's.
 spec fn Screening.follows(self, earlier: Screening) -> Bool {
   @tolerance == earlier.tolerance
@@ -43,6 +66,7 @@ pub fn screen(book: FieldBook, measured: Measurements) -> Screening {
   claim result.tolerance == book.tolerance
   claim result.is_true_to(book.markers_by_id(), measured)
   claim result.covers(book.boundaries, measured)
+  claim kept_traverses_close(result.loops, book.markers_by_id(), measured, book.tolerance)
 
   markers = book.markers_by_id()
   var screening = Screening { tolerance: book.tolerance }
@@ -91,11 +115,13 @@ proof fn still_covers(
   prove every i, checked in of_fields.loops { last.loops[i] == checked }
 }
 
-// Returns the measurements that may place corners.
-pub fn Screening.accepted(self, measured: Measurements) -> Measurements {
+// Returns the measurements of the lines that haven't been sent back.
+fn Screening.accepted(self, measured: Measurements) -> Measurements {
   claim every line: Line {
     result.has(line) == (measured.has(line) and not @sent_back.has(line))
   }
+
+  claim are_kept(result, measured, @loops)
 
   measured.filter((line, _) => not @sent_back.has(line))
 }
@@ -109,7 +135,9 @@ fn Screening.check_routes(
   measured: Measurements,
 ) {
   proved require @is_true_to(markers, measured), lines.are_ordered(measured)
+  proved require every id, marker in markers { marker.id == id }
   claim @follows(old self) and @is_true_to(markers, measured)
+  claim kept_traverses_close(@loops, markers, measured, @tolerance)
 
   fields = boundaries.map(boundary => lines.along(boundary.walk()))
   stretches = boundaries
@@ -118,22 +146,22 @@ fn Screening.check_routes(
 
   var seen = Set<List<Line>>()
   loop {
-    sent_back_before = @sent_back.size
     left = @accepted(measured)
-    @check_each(
-      routes.find(left, markers.keys(), fields) + copy stretches,
-      markers,
-      measured,
-      edit seen,
-    )
-    if @sent_back.size > sent_back_before { continue }
+    walks = routes.find(left, markers.keys(), fields) + copy stretches
+    if not @check_each(walks, markers, measured, edit seen) { continue }
 
     // Traverses come last, since the loops above are shorter, and pin an error on fewer lines.
-    @check_each(traverses.find_failing(left, markers, @tolerance), markers, measured, edit seen)
-    if @sent_back.size == sent_back_before { return }
+    failing = traverses.find_failing(left, markers, @tolerance)
+    prove are_kept(left, measured, @loops)
+    if failing.is_empty() { return }
+    if @check_each(failing, markers, measured, edit seen) {
+      panic("a traverse that failed in the search fails as a route")
+    }
   }
 }
 
+// Returns true if it sent nothing back.
+//
 // `seen` has the sides of each route that's been recorded, so that none passes twice. One that
 // has passed can still fail from its other end, where its error may round the other way.
 fn Screening.check_each(
@@ -142,23 +170,29 @@ fn Screening.check_each(
   markers: Map<Int, Corner>,
   measured: Measurements,
   edit seen: Set<List<Line>>,
-) {
+) -> Bool {
   proved require @is_true_to(markers, measured)
   claim @follows(old self) and @is_true_to(markers, measured)
+  claim if result { identical(@sent_back, old @sent_back) }
 
   found = walks.map(corners => loops.check_route(corners, markers, measured, @tolerance))
 
   // When a short loop has failed, a longer one that shares a line with it proves nothing more.
+  var all_passed = true
   for checked in found.sorted_by(route => (route.length_mm, route.corners[..])) {
     sides = lines.along(checked.corners).sorted()
     if sides.any(line => @sent_back.has(line)) { continue }
     if seen.add(sides) or not checked.is_accepted { @record(checked) }
+    if not checked.is_accepted { all_passed = false }
   }
+
+  all_passed
 }
 
 fn Screening.record(edit self, checked: Loop) {
   proved require checked.is_judged_by(@tolerance)
   claim @tolerance == old @tolerance and @loops == old @loops + [checked]
+  claim if checked.is_accepted { identical(@sent_back, old @sent_back) }
 
   if not checked.is_accepted { @sent_back.extend(lines.along(checked.corners)) }
   @loops.push(checked)
