@@ -108,9 +108,6 @@ pub fn draw_all(boundaries: [Boundary], screening: Screening, places: Places) ->
   verdicts = Map.of(screening.loops, checked => (checked.kind, checked.is_accepted))
   boundaries.map(boundary => {
     verdict = verdicts.get(:field(boundary.field))
-    prove every own in screening.loops {
-      own.is_around(boundary) == (own.kind == :field(boundary.field))
-    }
 
     prove match verdict {
       some(is_accepted) => any own in screening.loops {

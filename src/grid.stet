@@ -112,7 +112,6 @@ pub fn is_simple(ring: [Corner]) -> Bool {
     sides.push(side)
   }
 
-  prove every i in 0..ring.size { sides[i].index == i and not doubles_back(ring, i) }
   sides.sort_by_int(side => side.west_end())
   not any_clash(sides, ring)
 }
@@ -130,12 +129,7 @@ fn any_clash(sides: [Side], ring: [Corner]) -> Bool {
     any b in sides { sides_clash(ring, a.index, b.index) }
   }
 
-  proof clashes_are_mutual(ring)
   for i, side in sides {
-    invariant every a in 0..i {
-      every b in a..sides.size { not sides_clash(ring, sides[a].index, sides[b].index) }
-    }
-
     for j in i + 1..sides.size {
       invariant every b in i..j { not sides_clash(ring, side.index, sides[b].index) }
 
@@ -149,10 +143,6 @@ fn any_clash(sides: [Side], ring: [Corner]) -> Bool {
       }
 
       gap = (side.index - other.index).abs()
-      prove sides_clash(ring, side.index, other.index)
-        == (gap != 1
-          and gap != ring.size - 1
-          and segments_meet(side.start, side.end, other.start, other.end))
       if gap != 1 and gap != ring.size - 1 and side.meets(other) { return true }
     }
   }

@@ -69,8 +69,6 @@ pub fn measure(observations: [Observation]) -> Measurements {
   prove every line: Line { groups.has(line) == is_observed(line, observations) }
   prove every line, group in groups {
     is_permutation(group, observations.filter(seen => line_of(seen) == line))
-  } by {
-    permutation_filter(in_order, observations, seen => line_of(seen) == line)
   }
 
   var measurements = Measurements()
@@ -119,9 +117,6 @@ pub fn number_corners(measurements: Measurements) -> (Set<Int>, List<(Int, Int)>
   var corners = Set<Int>(), ends = List<(Int, Int)>()
   for edge in 0..measurements.size {
     invariant ends.size == edge
-    invariant every done, pair in ends {
-      numbers_line(pair, measurements.key_at(done), corners.keys())
-    }
 
     line = measurements.key_at(edge)
     ends.push((number(edit corners, line.from), number(edit corners, line.to)))

@@ -173,12 +173,8 @@ fn widest_gap(offsets: [Offset]) -> Offset {
   var widest = vec2(0.0, 0.0)
   for i, outward in offsets {
     invariant is_gap(widest, offsets)
-    invariant every a in 0..i {
-      every b in 0..a { not is_wider(offsets[a] - offsets[b], widest) }
-    }
 
     for j, back in offsets[..i] {
-      invariant is_gap(widest, offsets)
       invariant every a in 0..i {
         every b in 0..a { not is_wider(offsets[a] - offsets[b], widest) }
       }

@@ -49,8 +49,6 @@ pub proof fn line_has_leg(mesh: Mesh, measured: Measurements, from: Int, to: Int
   claim mesh.corners.position(from) is some(node) and any leg in mesh.legs[node] {
     mesh.corners.position(to) == leg.to and leg.is_between(from, to, measured)
   }
-
-  prove has_leg(mesh.legs, mesh.corners.keys(), from, to)
 }
 
 pub fn Mesh.new(measured: Measurements) -> Mesh {

@@ -95,6 +95,11 @@ pub fn screen(book: FieldBook, measured: Measurements) -> Screening {
 
   spec of_repeats = screening
   screening.check_routes(book.boundaries, markers, measured)
+
+  // Without these two steps, the proof of rule 8 needs a long search.
+  prove screening.tolerance == book.tolerance and identical(markers, book.markers_by_id())
+  prove kept_traverses_close(screening.loops, markers, measured, book.tolerance)
+
   proof still_covers(screening, of_repeats, of_fields, book.boundaries, measured)
   screening
 }
@@ -110,9 +115,6 @@ proof fn still_covers(
   require loops.cover_fields(of_fields.loops, boundaries, measured),
     loops.cover_repeats(of_repeats.loops, measured)
   claim last.covers(boundaries, measured)
-
-  prove every i, checked in of_repeats.loops { last.loops[i] == checked }
-  prove every i, checked in of_fields.loops { last.loops[i] == checked }
 }
 
 // Returns the measurements of the lines that haven't been sent back.

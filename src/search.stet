@@ -59,7 +59,6 @@ pub fn Search.next(edit self) -> (Int, Way)? {
   }
 
   while @due.pop(is_before) is some((length_mm, node)) {
-    invariant identical(@labels, old @labels) and @round == old @round
     invariant every other: Int {
       if (old self).is_due(other) { @is_due(other) }
     }

@@ -101,13 +101,14 @@ proof fn leg_extends_way(sweep: Sweep, node: Int, at: Int, length_mm: Int, trave
 
   survey = sweep.survey
   if sweep.id_at(node) is some(from) and sweep.id_at(leg.to) is some(to) {
-    prove leg.is_between(from, to, survey.measured)
     prove every route: Route {
       if survey.joins(route, sweep.start.id, from) {
         sweep.reaches(to, survey.length(route) + leg.length_mm, survey.travel(route) + leg.offset)
       }
     } by {
       same_start_same_sums(route.corners, to, route.corners.size - 1, survey.measured)
+
+      // The new way is that of the old route, with the leg's far end added.
       route_reaches(sweep, Route { corners: route.corners + [to] }, to)
     }
   }
@@ -129,15 +130,6 @@ proof fn unreached_marker_closes(sweep: Sweep) {
 
   prove every to: Int {
     not sweep.survey.measured.has(Line.between(sweep.start.id, to))
-  }
-
-  prove every route: Route {
-    every to: Int {
-      if sweep.survey.joins(route, sweep.start.id, to) { to == sweep.start.id }
-    }
-  } by {
-    prove route.corners.size == 1
-      or sweep.survey.measured.has(Line.between(route.corners[0], route.corners[1]))
   }
 }
 
@@ -174,7 +166,6 @@ proof fn ways_are_shortest(
     (from, to) = (route.corners[sides - 1], route.corners[sides])
     mesh.line_has_leg(sweep.mesh, sweep.survey.measured, from, to)
     if sweep.mesh.corners.position(from) is some(node) and search.best(node) is some(way) {
-      prove sweep.id_at(node) == from and sweep.end_at(node) is none
       prove sweep.is_settled(node, way, search)
     }
   }
