@@ -122,11 +122,6 @@ spec fn Report.has_true_differences(self) -> Bool {
 }
 
 // Rule 8.
-spec fn Report.keeps_only_closing_traverses(
-  self,
-  given: FieldBook,
-  markers: Map<Int, Corner>,
-  measured: lines.Measurements,
-) -> Bool {
-  screening.kept_traverses_close(@loops, markers, measured, given.tolerance)
+spec fn Report.has_closing_traverses(self, given: FieldBook, measured: lines.Measurements) -> Bool {
+  screening.kept_traverses_close(@loops, given, measured)
 }

@@ -46,11 +46,7 @@ export fn close(book: FieldBook, register: Register) -> Report fails Problem {
   claim if succeeds {
     result.has_true_loops(book.markers_by_id(), lines.measure(book.observations))
       and result.checks_fields_and_repeats(book, lines.measure(book.observations))
-      and result.keeps_only_closing_traverses(
-        book,
-        book.markers_by_id(),
-        lines.measure(book.observations),
-      )
+      and result.has_closing_traverses(book, lines.measure(book.observations))
   }
 
   claim if succeeds {
@@ -90,11 +86,7 @@ fn adjust(book: FieldBook) -> Report fails Problem {
   claim if succeeds {
     result.has_true_loops(book.markers_by_id(), lines.measure(book.observations))
       and result.checks_fields_and_repeats(book, lines.measure(book.observations))
-      and result.keeps_only_closing_traverses(
-        book,
-        book.markers_by_id(),
-        lines.measure(book.observations),
-      )
+      and result.has_closing_traverses(book, lines.measure(book.observations))
   }
 
   book.validate()

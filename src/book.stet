@@ -48,10 +48,14 @@ pub spec fn has_one_place_each(corners: [Corner]) -> Bool {
 }
 
 pub fn FieldBook.markers_by_id(self) -> Map<Int, Corner> {
-  claim every id, marker in result { marker.id == id and @markers.has(marker) }
-  claim every marker in @markers { result.has(marker.id) }
+  claim @has_markers(result)
 
   Map.of(@markers, marker => (marker.id, marker))
+}
+
+pub spec fn FieldBook.has_markers(self, by_id: Map<Int, Corner>) -> Bool {
+  (every id, marker in by_id { marker.id == id and @markers.has(marker) })
+    and every marker in @markers { by_id.has(marker.id) }
 }
 
 // The limits here are those of NOTES.md, and are written out so that a slip in a constant shows.

@@ -27,15 +27,12 @@ pub spec fn Screening.covers(self, boundaries: [Boundary], measured: Measurement
 
 // Whether the traverses close, among the measured lines that are in none of these loops that
 // failed.
-pub spec fn kept_traverses_close(
-  checked: [Loop],
-  markers: Map<Int, Corner>,
-  measured: Measurements,
-  tolerance: Tolerance,
-) -> Bool {
+pub spec fn kept_traverses_close(checked: [Loop], book: FieldBook, measured: Measurements) -> Bool {
   opaque
-  any kept: Measurements {
-    are_kept(kept, measured, checked) and traverses.all_close(markers, kept, tolerance)
+  any markers: Map<Int, Corner> {
+    book.has_markers(markers) and any kept: Measurements {
+      are_kept(kept, measured, checked) and traverses.all_close(markers, kept, book.tolerance)
+    }
   }
 }
 
@@ -66,9 +63,21 @@ pub fn screen(book: FieldBook, measured: Measurements) -> Screening {
   claim result.tolerance == book.tolerance
   claim result.is_true_to(book.markers_by_id(), measured)
   claim result.covers(book.boundaries, measured)
-  claim kept_traverses_close(result.loops, book.markers_by_id(), measured, book.tolerance)
+  claim kept_traverses_close(result.loops, book, measured)
 
   markers = book.markers_by_id()
+  var screening = screen_fields_and_repeats(book, measured)
+  spec earlier = screening
+  screening.check_routes(book.boundaries, markers, measured)
+  proof still_covers(screening, earlier, book.boundaries, measured)
+  screening
+}
+
+fn screen_fields_and_repeats(book: FieldBook, measured: Measurements) -> Screening {
+  proved require lines.are_ordered(measured)
+  claim result.tolerance == book.tolerance and result.covers(book.boundaries, measured)
+  claim every markers: Map<Int, Corner> { result.is_true_to(markers, measured) }
+
   var screening = Screening { tolerance: book.tolerance }
   for at, boundary in book.boundaries {
     invariant loops.cover_fields(screening.loops, book.boundaries[..at], measured)
@@ -93,28 +102,17 @@ pub fn screen(book: FieldBook, measured: Measurements) -> Screening {
     }
   }
 
-  spec of_repeats = screening
-  screening.check_routes(book.boundaries, markers, measured)
-
-  // Without these two steps, the proof of rule 8 needs a long search.
-  prove screening.tolerance == book.tolerance and identical(markers, book.markers_by_id())
-  prove kept_traverses_close(screening.loops, markers, measured, book.tolerance)
-
-  proof still_covers(screening, of_repeats, of_fields, book.boundaries, measured)
   screening
 }
 
 proof fn still_covers(
-  last: Screening,
-  of_repeats: Screening,
-  of_fields: Screening,
+  later: Screening,
+  earlier: Screening,
   boundaries: [Boundary],
   measured: Measurements,
 ) {
-  require last.follows(of_repeats), of_repeats.follows(of_fields)
-  require loops.cover_fields(of_fields.loops, boundaries, measured),
-    loops.cover_repeats(of_repeats.loops, measured)
-  claim last.covers(boundaries, measured)
+  require later.follows(earlier), earlier.covers(boundaries, measured)
+  claim later.covers(boundaries, measured)
 }
 
 // Returns the measurements of the lines that haven't been sent back.
@@ -139,7 +137,9 @@ fn Screening.check_routes(
   proved require @is_true_to(markers, measured), lines.are_ordered(measured)
   proved require every id, marker in markers { marker.id == id }
   claim @follows(old self) and @is_true_to(markers, measured)
-  claim kept_traverses_close(@loops, markers, measured, @tolerance)
+  claim any kept: Measurements {
+    are_kept(kept, measured, @loops) and traverses.all_close(markers, kept, @tolerance)
+  }
 
   fields = boundaries.map(boundary => lines.along(boundary.walk()))
   stretches = boundaries

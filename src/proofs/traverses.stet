@@ -106,22 +106,10 @@ proof fn leg_extends_way(sweep: Sweep, node: Int, at: Int, length_mm: Int, trave
         sweep.reaches(to, survey.length(route) + leg.length_mm, survey.travel(route) + leg.offset)
       }
     } by {
-      same_start_same_sums(route.corners, to, route.corners.size - 1, survey.measured)
-
       // The new way is that of the old route, with the leg's far end added.
       route_reaches(sweep, Route { corners: route.corners + [to] }, to)
     }
   }
-}
-
-proof fn same_start_same_sums(corners: [Id], next: Id, sides: Int, measured: Measurements) {
-  require sides < corners.size
-  claim loops.length_along(corners + [next], sides, measured)
-    == loops.length_along(corners, sides, measured)
-  claim identical(
-    loops.travel_along(corners + [next], sides, measured),
-    loops.travel_along(corners, sides, measured),
-  )
 }
 
 proof fn unreached_marker_closes(sweep: Sweep) {
