@@ -24,3 +24,11 @@ test "a line that's observed from both ends has one measurement, which is their 
   expect measurements.map((_, measured) => in_mm(measured.mean)) == [(0, -5), (1005, 0)]
   expect measurements[Line.between(7, 3)].length_mm == 1005
 }
+
+test "the order of a line's observations doesn't change the last bit of its mean" (
+  sights: List<(u8, u16)>,
+) {
+  seen = sights.map(((degrees, mm)) => observe(1, 2, degrees, 1 + Int(mm)))
+  means = measure(seen).map((_, measured) => measured.mean)
+  expect measure(seen.reversed()).map((_, measured) => measured.mean) == means
+}

@@ -39,3 +39,10 @@ test "corners that reach no marker have no place, and their lines no correction"
 test "a corner that falls off the grid is refused" {
   expect place([corner(1, grid.max_coordinate_mm, 0)], lines.measure(oblong)) fails :off_grid(2)
 }
+
+test "a line between two corners in the same place keeps its bearing" {
+  seen = [observe(1, 2, each(45, 135, 225, 315), 10)]
+  measured = lines.measure(seen)
+  found = corrections(seen, measured, place([corner(1, 0, 0), corner(2, 0, 0)], measured))
+  expect found is [Correction { distance_mm: -10, bearing_seconds: 0, .. }]
+}

@@ -6,7 +6,7 @@ import ../src/book { Bearing, Boundary, FieldBook, Observation, Tolerance }
 import ../src/grid { Corner }
 import ../src/loops { Loop }
 import ../src/register { Register }
-import ../src/samples { corner, observe, sight, whole }
+import ../src/samples { corner, observe, ramble, whole }
 
 const no_records = Register { units: [], records: [] }
 
@@ -137,50 +137,6 @@ fn patchwork(edit rng: random.Rng) -> FieldBook {
   }
 
   markers = rng.sample(truth, 3 + rng.below(5))
-  FieldBook { markers, observations, boundaries, tolerance: Tolerance { base_mm: 30, ratio: 2000 } }
-}
-
-// Markers and lines that are drawn from an uneven grid of 4 by 4 corners and its diagonals. Each
-// line is observed up to three times from either end, by a tape that's near the tolerance.
-fn ramble(edit rng: random.Rng) -> FieldBook {
-  var ids = List.filled_by(16, id => id - 8)
-  rng.shuffle(edit ids)
-  truth = List.filled_by(
-    16,
-    at => corner(ids[at], at % 4 * 70_000 + rng.below(40_000), at / 4 * 50_000 + rng.below(30_000)),
-  )
-
-  stretch = rng.between(-90, 90)  // In millimeters for each 100 m.
-  var observations = List<Observation>(), boundaries = List<Boundary>()
-  for at, here in truth {
-    (has_east, has_north) = (at % 4 < 3, at < 12)
-    is_field = has_east and has_north and rng.below(2) == 0
-    for (step, is_line) in [
-      (1, has_east),
-      (4, has_north),
-      (5, has_east and has_north and rng.below(4) == 0),
-    ] {
-      if not is_line or rng.below(7) == 0 { continue }
-      there = truth[at + step]
-      for _ in 0..1 + rng.below(3) {
-        var seen = if rng.below(2) == 0 {
-          sight(here, there, edit rng)
-        } else {
-          sight(there, here, edit rng)
-        }
-
-        seen.distance_mm += seen.distance_mm * stretch / 100_000
-        if rng.below(60) == 0 { seen.distance_mm += rng.between(-300, 300) }
-        observations.push(seen)
-      }
-    }
-
-    if is_field {
-      boundaries.push(Boundary { field: at, corners: [0, 1, 5, 4].map(step => ids[at + step]) })
-    }
-  }
-
-  markers = rng.sample(truth, 3 + rng.below(4))
   FieldBook { markers, observations, boundaries, tolerance: Tolerance { base_mm: 30, ratio: 2000 } }
 }
 
