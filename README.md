@@ -64,21 +64,32 @@ It checks each fully measured field, each repeated line, each stretch of a bound
 **Not every possible loop is checked.** Two neighboring fields can each pass while the ring round both wouldn't. A longer route between two markers can be over the tolerance while their traverse passes, and where routes tie for shortest, only one is checked. NOTES.md has the finer rules.
 
 ## What's proved
-Of every report that the call returns (rules.stet):
-- Each fixed marker is exactly where you gave it.
-- A corner has one pair of coordinates, which every field's outline uses.
-- A reported loop fails just when its reported error exceeds the tolerance for its reported length. The lines that are sent back are exactly those of the failed loops, and none of them gets a correction.
-- With any other old record, the corners, outlines and areas are the same.
-- An adjusted field's outline has its boundary's corners, and its area is that outline's shoelace area, to the nearest square millimeter. Its difference is that area less the recorded area that's reported beside it.
+The rules are numbered as in NOTES.md, and rules.stet has their claims. Of every report that the call returns:
+- **Markers (1).** Each fixed marker is exactly where you gave it.
+- **Shared corners (2).** A corner has one pair of coordinates, which every field's outline uses.
+- **Loops (3).** Each fully measured field and each repeated line has a loop. Every reported loop runs along observed lines, and has the length and error that the means of their observations give it. A repeated line's error is the widest gap between two of its observations. A loop fails just when its error exceeds the tolerance, and the lines that are sent back are exactly those of the failed loops.
+- **Lines that are sent back (4).** They move no corner: two books with the same markers and the same kept observations, in the same order, get the same corners. Such a line gets no correction, and a field that has it as a side gets no outline and no area.
+- **The old record (5).** With any other old record, the corners, outlines and areas are the same.
+- **Areas (7).** A field has an area just when its sides are all measured and kept, its corners are placed, and its outline doesn't cross or touch itself. Otherwise its status gives the first of those that's lacking. The outline has the boundary's corners, and the area is its shoelace area, to the nearest square millimeter.
+- **Differences (7).** A field has a recorded area just when it has a record, and that's the sum of its own record's parts, each converted by its own unit. Its difference is its area less that.
+- **Traverses (8).** If kept lines join two markers without passing a third, then a shortest such route is within the tolerance.
+
+A malformed book or register is always refused. A well-formed one can only be refused with `off_grid` or `area_too_large`.
+
+The proofs say nothing of a call that aborts or never ends. They start from each observation's east and north offsets, and a loop's error is as 64-bit floats work it out, with no bound on their rounding. They cover the Stet source, and not the code that passes values to and from C.
+
+## What's checked on every call
+- That a kept line has both ends placed or neither, so each corner that kept lines join to a marker has a place. Each kept observation between placed corners is then proved to get a correction.
+- That the search for traverses and the loop that's reported agree that a traverse has failed.
+- Indexes and sums that aren't proved safe.
+
+If one of these fails, or memory runs out, the process aborts, unless you make the call inside `survey_TRY` (see survey_rt.h).
 
 ## What's only tested
-- That well-formed input gets a report, and malformed input the right problem.
-- Finding the loops, and working out their lengths and errors.
-- That no traverse among the lines that are kept exceeds the tolerance, against a plain model that walks every route.
-- That lines which are sent back move no corner, and that their fields get no area.
-- The least-squares positions, against cases worked by hand and a plain model, and the corrections.
-- Spotting an outline that crosses itself, and listing unmeasured and unchecked lines.
-- Finding a field's record and adding up its parts. The rounding of each part is proved.
+- Turning a bearing and a distance, or two markers, into east and north offsets.
+- That the error is spread fairly (6): the least-squares positions, against cases worked by hand and a plain model, and the corrections' values.
+- Finding the stretches of a boundary, and the other routes and circuits. That the shorter of two failing routes is sent back first.
+- That the book's order changes no corner, and doesn't choose between routes that tie.
+- Listing unmeasured and unchecked lines, and the counts and the order in `remeasure`.
+- Which problem a malformed input gets, and that `off_grid` and `area_too_large` are only given beyond their limits.
 - The C caller, on up to 40,000 fields and 800 markers.
-
-Indexes and sums that aren't proved safe are checked at run time. If one fails, or memory runs out, the process aborts, unless you make the call inside `survey_TRY` (see survey_rt.h).
