@@ -4,7 +4,7 @@ A library for a village resurvey's C office program. Give it bearings and distan
 
 ## Try it
 ```sh
-stet release --lib c survey.stet -o dist/c              # This proves the claims, and runs the tests.
+stet release --lib c survey.stet -o dist/c              # Its proofs take about a minute at first.
 cc -O2 -iquote dist/c hosts/c/office.c dist/c/libsurvey.a -o dist/office
 dist/office < hosts/c/village.txt                       # Field 43 is sent back.
 sed s/65801/64901/ hosts/c/village.txt | dist/office    # With its bad line remeasured, all three close.
@@ -90,6 +90,7 @@ If one of these fails, or memory runs out, the process aborts, unless you make t
 - That the error is spread fairly (6): the least-squares positions, against cases worked by hand and a plain model, and the corrections' values.
 - Finding the stretches of a boundary, and the other routes and circuits. That the shorter of two failing routes is sent back first.
 - That the book's order changes no corner, and doesn't choose between routes that tie.
+- That the claims' formula for two sides meeting is right, against a plain model on a small grid.
 - Listing unmeasured and unchecked lines, and the counts and the order in `remeasure`.
 - Which problem a malformed input gets, and that `off_grid` and `area_too_large` are only given beyond their limits.
 - The C caller, on up to 40,000 fields and 800 markers.
