@@ -95,9 +95,8 @@ test "the shortest route that's left is checked too, in any order of the book" (
   expect report.corners[3..] == [corner(4, 0, 0), corner(8, 0, -5000)]
 }
 
-// The route between markers 1 and 2 is out by 126.5 mm, where 126 is allowed. Its sum rounds down
-// from one end and up from the other.
-test "a route that passes from only one end doesn't hide a traverse that shares a line with it" {
+// The route between markers 1 and 2 is out by 126.5 mm, where 126 is allowed.
+test "a route that's half a millimeter over isn't accepted, and doesn't hide a traverse" {
   book = FieldBook {
     markers: [corner(1, 0, 60_000), corner(2, -130_000, 0), corner(3, 130_000, 0)],
     observations: [1138, 1138, 1137].map(mm => observe(1, 5, 90, mm))
@@ -111,6 +110,7 @@ test "a route that passes from only one end doesn't hide a traverse that shares 
   expect report.failed().map(route => (route.corners, route.error_mm, route.allowed_mm))
     == [([1, 5, 6, 4, 2], 127, 126)]
   expect report.sent_back() == [(1, 5), (2, 4), (4, 6), (5, 6)]
+  expect report.loops.count(checked => checked.corners.has(1) and checked.corners.has(2)) == 1
 }
 
 // Markers and lines that are drawn from a grid of 5 by 4 corners, numbered at random. The errors

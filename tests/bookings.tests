@@ -1,0 +1,28 @@
+// The same measurements can be written down in many ways, which all have to get the same answer.
+
+import ../survey { close }
+import ../src/book { Boundary, FieldBook, Tolerance }
+import ../src/loops { Loop }
+import ../src/register { Register }
+import ../src/samples { corner, observe }
+
+const no_records = Register { units: [], records: [] }
+
+// One side was measured twice, and the field is out by 240.5 mm.
+test "a field that's half a millimeter over is sent back, wherever its boundary begins" {
+  book = FieldBook {
+    markers: [corner(1, 0, 0)],
+    observations: [
+      observe(1, 2, 90, 130_240),
+      observe(1, 2, 90, 130_241),
+      observe(2, 3, each(0, 360), 80_000),
+      observe(3, 4, 270, 130_000),
+      observe(4, 1, 180, 80_000),
+    ],
+    boundaries: [Boundary { field: 1, corners: each([1, 2, 3, 4], [2, 3, 4, 1], [4, 3, 2, 1]) }],
+    tolerance: Tolerance { base_mm: 30, ratio: 2000 },
+  }
+
+  expect close(book, no_records).loops[0]
+    is Loop { error_mm: 241, allowed_mm: 240, is_accepted: false, .. }
+}
