@@ -32,3 +32,19 @@ test "the order of a line's observations doesn't change the last bit of its mean
   means = measure(seen).map((_, measured) => measured.mean)
   expect measure(seen.reversed()).map((_, measured) => measured.mean) == means
 }
+
+fn toward(seconds: Int) -> Bearing {
+  Bearing { degrees: seconds / 3600, minutes: seconds / 60 % 60, seconds: seconds % 60 }
+}
+
+type UpToHalfATurn = Int where 0 <= it <= 180 * 3600
+type Distance = Int where 1 <= it <= 1_000_000_000
+
+test "the end that a line is booked from doesn't change the last bit of its measurement" (
+  seconds: UpToHalfATurn,
+  distance_mm: Distance,
+) {
+  outward = Observation { from: 1, to: 2, bearing: toward(seconds), distance_mm }
+  back = Observation { from: 2, to: 1, bearing: toward(seconds + 180 * 3600), distance_mm }
+  expect measure([back]) == measure([outward])
+}

@@ -1,4 +1,5 @@
-import ./book { FieldBook }
+import random
+import ./book { FieldBook, Observation }
 import ./samples { corner, observe, three_fields }
 
 fn check_first_field(book: FieldBook) -> Loop? {
@@ -48,4 +49,26 @@ test "a route between markers has to end at the second one" {
   markers = Map.of_pairs([(1, corner(1, 0, 0)), (3, corner(3, 200_000, 70))])
   checked = check_route([3, 2, 1], markers, lines.measure(book.observations), book.tolerance)
   expect checked is Loop { kind: :between_markers, east_mm: 0, north_mm: 70, allowed_mm: 200, .. }
+}
+
+// Lines that run due east or north keep their means' halves, thirds and sixths of a millimeter, so
+// the loop's error is often midway between two whole ones.
+test "a loop has the same error from any corner, and in either direction" (seed: u32) {
+  var rng = random.new(seed), seen = List<Observation>()
+  for from, degrees in [90, 0, 90, 0, 270, 270, 180, 180] {
+    for _ in 0..rng.between(1, 6) {
+      seen.push(observe(from, (from + 1) % 8, degrees, 50_000 + rng.between(-1, 1)))
+    }
+  }
+
+  (measured, tolerance) = (lines.measure(seen), three_fields().tolerance)
+  first = check_route([0, 1, 2, 3, 4, 5, 6, 7, 0], Map(), measured, tolerance)
+  for start in 0..8 {
+    corners = List.filled_by(9, step => (start + step) % 8)
+    for (walk, sign) in [(corners, 1), (corners.reversed(), -1)] {
+      checked = check_route(walk, Map(), measured, tolerance)
+      expect (checked.error_mm, sign * checked.east_mm, sign * checked.north_mm)
+        == (first.error_mm, first.east_mm, first.north_mm)
+    }
+  }
 }
