@@ -19,7 +19,7 @@ None.
 - The loops checked are each fully measured field, each repeated line, each stretch of a boundary between markers, enough other short routes that every possible loop can be made from them, and every two markers' traverse. No other loop is checked.
 - Traverses are checked once the other loops pass, and the shorter of two that fail is sent back first. One that passes is only listed if it's also one of those other loops.
 - Whenever lines are sent back, the routes, circuits and traverses of the lines that are left are checked again.
-- A route that's half a millimeter over the tolerance can round down from one end and up from the other. If it's checked from both, it may be listed as accepted and again as failed, and it's sent back.
+- It makes no difference which end a line is booked from, or whether north is 0 or 360 degrees. A loop that's under 8,000 km across has the same error from any corner, and in either direction.
 - A route or circuit isn't reported if one of its lines was already sent back.
 - A field gets no area while one of its sides is sent back, even if its own loop closes.
 - Every marker is taken as true. The routes between markers that disagree are sent back, and what's left is placed from whichever marker it still reaches. If those routes fail again after remeasuring, the office has to suspect a marker.

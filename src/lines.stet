@@ -43,9 +43,10 @@ pub spec fn is_observed(line: Line, observations: [Observation]) -> Bool {
 // Whether this has an offset for each of these observations, and their mean offset and distance.
 pub spec fn Measurement.is_mean_of(self, own: [Observation]) -> Bool {
   total = vec2(@offsets.sum(offset => offset.x), @offsets.sum(offset => offset.y))
+  steps = total / F64(@offsets.size) * 1_048_576.0
   @offsets.size == own.size
     and is_permutation(@offsets, own.map(offset_of))
-    and identical(@mean, total / F64(@offsets.size))
+    and identical(@mean, vec2(steps.x.round(), steps.y.round()) / 1_048_576.0)
     and 2 * (@length_mm * own.size - own.sum(seen => seen.distance_mm)).abs() <= own.size
 }
 
@@ -97,6 +98,10 @@ proof fn mean_ignores_order(measurement: Measurement, one: [Observation], other:
   claim measurement.is_mean_of(other)
 }
 
+// A mean is a whole number of these steps, of about a nanometer. Floats add those exactly, within
+// 8,000 km of a walk's start, so a loop has one error wherever it begins and whichever way it goes.
+const steps_per_mm = 1_048_576.0
+
 fn mean_of(group: [Observation]) -> Measurement {
   proved require group.size >= 1 and every seen in group { seen.distance_mm >= 1 }
   claim result.is_mean_of(group)
@@ -104,7 +109,8 @@ fn mean_of(group: [Observation]) -> Measurement {
   offsets = group.map(offset_of)
   total = vec2(offsets.sum(offset => offset.x), offsets.sum(offset => offset.y))
   length_mm = (group.sum(seen => seen.distance_mm) + group.size / 2) / group.size
-  Measurement { offsets, mean: total / F64(group.size), length_mm }
+  steps = total / F64(group.size) * steps_per_mm
+  Measurement { offsets, mean: vec2(steps.x.round(), steps.y.round()) / steps_per_mm, length_mm }
 }
 
 // Numbers the corners from 0, by their positions in the set, and gives each line's ends that way.
@@ -147,8 +153,12 @@ pub fn line_of(observation: Observation) -> Line {
 pub fn observed_offset(observation: Observation) -> Offset {
   bearing = observation.bearing
   seconds = (bearing.degrees * 60 + bearing.minutes) * 60 + bearing.seconds
-  angle = (F64(seconds) / 3600.0).to_radians()
-  vec2(angle.sin(), angle.cos()) * F64(observation.distance_mm)
+
+  // A back bearing has to give exactly the opposite offset, and 360 degrees the same one as 0.
+  half_turn = 180 * 3600
+  angle = (F64(seconds % half_turn) / 3600.0).to_radians()
+  offset = vec2(angle.sin(), angle.cos()) * F64(observation.distance_mm)
+  if seconds / half_turn == 1 { -offset } else { offset }
 }
 
 fn offset_of(observation: Observation) -> Offset {

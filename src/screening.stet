@@ -165,7 +165,7 @@ fn Screening.check_routes(
 // Returns true if it sent nothing back.
 //
 // `seen` has the sides of each route that's been recorded, so that none passes twice. One that
-// has passed can still fail from its other end, where its error may round the other way.
+// fails is always recorded, so a round that returns false leaves fewer lines for the next.
 fn Screening.check_each(
   edit self,
   walks: [List<Int>],

@@ -108,7 +108,7 @@ test "a route that's half a millimeter over isn't accepted, and doesn't hide a t
 
   report = close(book, no_records)
   expect report.failed().map(route => (route.corners, route.error_mm, route.allowed_mm))
-    == [([1, 5, 6, 4, 2], 127, 126)]
+    == [([2, 4, 6, 5, 1], 127, 126)]
   expect report.sent_back() == [(1, 5), (2, 4), (4, 6), (5, 6)]
   expect report.loops.count(checked => checked.corners.has(1) and checked.corners.has(2)) == 1
 }
