@@ -26,3 +26,30 @@ test "a field that's half a millimeter over is sent back, wherever its boundary 
   expect close(book, no_records).loops[0]
     is Loop { error_mm: 241, allowed_mm: 240, is_accepted: false, .. }
 }
+
+// The line from marker 2 is 100 mm too long. The fields close, but both stretches along it fail.
+//
+//            2
+//         /  |  \
+//     3 ---- 1 ---- 4
+test "which way a boundary is listed doesn't choose between failing routes that tie" {
+  book = FieldBook {
+    markers: [corner(2, 0, 50_000), corner(3, -50_000, 0), corner(4, 50_000, 0)],
+    observations: [
+      observe(2, 1, 180, 50_100),
+      observe(3, 1, 90, 50_030),
+      observe(1, 4, 90, 50_030),
+      observe(3, 2, 45, 70_711),
+      observe(2, 4, 135, 70_711),
+    ],
+    boundaries: [
+      Boundary { field: 1, corners: each([2, 1, 3], [3, 1, 2]) },
+      Boundary { field: 2, corners: each([4, 1, 2], [2, 1, 4]) },
+    ],
+    tolerance: Tolerance { base_mm: 30, ratio: 2000 },
+  }
+
+  report = close(book, no_records)
+  expect report.corners[0] == corner(1, -30, 0)
+  expect report.remeasure.map(item => (item.line.from, item.line.to)) == [(1, 3), (1, 2)]
+}
