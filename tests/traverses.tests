@@ -115,7 +115,7 @@ test "a route that's half a millimeter over isn't accepted, and doesn't hide a t
 
 // Markers and lines that are drawn from a grid of 5 by 4 corners, numbered at random. The errors
 // are near the tolerance, so a route can fail where its parts pass, and few, so routes often tie.
-fn patchwork(edit rng: random.Rng) -> FieldBook {
+fn patchwork(edit rng: random.Rng, least_markers: Int = 3) -> FieldBook {
   var ids = List.filled_by(20, id => id)
   rng.shuffle(edit ids)
   truth = List.filled_by(20, at => corner(ids[at], at % 5 * 50_000, at / 5 * 50_000))
@@ -136,7 +136,7 @@ fn patchwork(edit rng: random.Rng) -> FieldBook {
     }
   }
 
-  markers = rng.sample(truth, 3 + rng.below(5))
+  markers = rng.sample(truth, least_markers + rng.below(5))
   FieldBook { markers, observations, boundaries, tolerance: Tolerance { base_mm: 30, ratio: 2000 } }
 }
 
@@ -302,4 +302,21 @@ test "the book's order doesn't choose between routes that tie" (seed: u32) {
   rng.shuffle(edit book.boundaries)
   after = close(book, no_records)
   expect after.corners == before.corners and after.remeasure == before.remeasure
+}
+
+// With many markers, failing stretches often tie.
+test "where a boundary begins and which way it goes change no corner or line" (seed: u32) {
+  var rng = random.new(seed)
+  for _ in 0..20 {
+    var book = patchwork(edit rng, least_markers: 9)
+    before = close(book, no_records)
+    for edit boundary in book.boundaries {
+      start = rng.below(boundary.corners.size)
+      boundary.corners = boundary.corners[start..] + boundary.corners[..start]
+      if rng.below(2) == 0 { boundary.corners.reverse() }
+    }
+
+    after = close(book, no_records)
+    expect after.corners == before.corners and after.remeasure == before.remeasure
+  }
 }
