@@ -27,7 +27,7 @@ None.
 - Each side of a field has to be observed directly, from either end.
 - A line that's observed more than once counts as its mean, and weighs that many times as much. Its two observations that differ most are checked as a loop, so a bad one has to be replaced, and not just added to.
 - A line that's in no loop, such as a lone tie to a marker, is used as measured, and listed as unchecked.
-- The order of the markers, observations and fields never changes a corner.
+- The order of the markers, observations and fields never changes a corner or the lines to measure again. Nor does the corner that a boundary begins at, or its direction.
 - A field may have no record. A record with no boundary is validated and otherwise ignored, so the whole register can be passed with part of a survey.
 - Each part of a record is rounded to the nearest square millimeter before the parts are added.
 - So that the arithmetic fits, a line or a tolerance's base is at most 1,000 km, a coordinate is within 100,000 km of the origin, and an area fits in 64 bits of square millimeters.

@@ -181,7 +181,7 @@ fn Screening.check_each(
 
   // When a short loop has failed, a longer one that shares a line with it proves nothing more.
   var all_passed = true
-  for checked in found.sorted_by(route => (route.length_mm, route.corners[..])) {
+  for checked in found.sorted_by(precedence) {
     sides = lines.along(checked.corners).sorted()
     if sides.any(line => @sent_back.has(line)) { continue }
     if seen.add(sides) or not checked.is_accepted { @record(checked) }
@@ -189,6 +189,14 @@ fn Screening.check_each(
   }
 
   all_passed
+}
+
+// Of routes that are equally long, those that pass come first. Those that fail are in order of
+// their lines, and not their corners, since the way that a boundary is listed mustn't choose among
+// them.
+fn precedence(route: Loop) -> (Int, List<Line>, List<Int>) {
+  failed_lines = if route.is_accepted { List<Line>() } else { lines.along(route.corners).sorted() }
+  (route.length_mm, failed_lines, route.corners)
 }
 
 fn Screening.record(edit self, checked: Loop) {
