@@ -55,6 +55,12 @@ class OfficeTest(unittest.TestCase):
             with self.subTest(entry):
                 self.assertEqual(office(f"tolerance 30 2000\n{entry}\n"), (2, "", why + "\n"))
 
+    def test_a_second_tolerance_is_refused(self):
+        self.assertEqual(
+            office(VILLAGE + "tolerance 3000 2000\n"),
+            (2, "", "line 40: the tolerance is given twice\n"),
+        )
+
     def test_forty_thousand_fields(self):
         # The tape reads 10 mm long on every 50 m side, and markers around the edge take that out.
         side = 201
