@@ -61,6 +61,12 @@ class OfficeTest(unittest.TestCase):
             (2, "", "line 40: the tolerance is given twice\n"),
         )
 
+    def test_only_a_line_may_be_given_twice(self):
+        for entry in re.findall(r"^[a-z].*", REMEASURED, re.MULTILINE):
+            with self.subTest(entry):
+                status = office(REMEASURED + entry)[0]
+                self.assertEqual(status, 0 if entry.startswith("line") else 2)
+
     def test_forty_thousand_fields(self):
         # The tape reads 10 mm long on every 50 m side, and markers around the edge take that out.
         side = 201
