@@ -74,6 +74,9 @@ static void read_entry(char *rest, survey_FieldBook *book, survey_Register *old)
 
   const char *kind = read_word(&rest);
   if (!strcmp(kind, "tolerance")) {
+    static bool has_tolerance;
+    if (has_tolerance) refuse("the tolerance is given twice");
+    has_tolerance = true;
     book->tolerance.base_mm = read_int(&rest);
     book->tolerance.ratio = read_int(&rest);
   } else if (!strcmp(kind, "marker")) {
