@@ -67,6 +67,12 @@ class OfficeTest(unittest.TestCase):
                 status = office(REMEASURED + entry)[0]
                 self.assertEqual(status, 0 if entry.startswith("line") else 2)
 
+    def test_a_zero_byte_does_not_cut_a_record_short(self):
+        self.assertEqual(
+            office(REMEASURED.replace("record 43  1 1 ", "record 43  1 1\0")),
+            (2, "", "line 39: there's a zero byte, so the file is damaged or isn't plain text\n"),
+        )
+
     def test_forty_thousand_fields(self):
         # The tape reads 10 mm long on every 50 m side, and markers around the edge take that out.
         side = 201
