@@ -73,6 +73,12 @@ class OfficeTest(unittest.TestCase):
             (2, "", "line 39: there's a zero byte, so the file is damaged or isn't plain text\n"),
         )
 
+    def test_a_file_that_is_zeroed_anywhere_is_refused(self):
+        for at in range(len(REMEASURED)):
+            for size in 1, 64:
+                damaged = REMEASURED[:at] + "\0" * size + REMEASURED[at + size :]
+                self.assertEqual(office(damaged)[0], 2, f"{size} at byte {at}")
+
     def test_forty_thousand_fields(self):
         # The tape reads 10 mm long on every 50 m side, and markers around the edge take that out.
         side = 201
