@@ -202,8 +202,12 @@ int main(void) {
 
   char *line = NULL;
   size_t room = 0;
-  for (line_number = 1; getline(&line, &room, stdin) >= 0; line_number++)
+  ssize_t size;
+  for (line_number = 1; (size = getline(&line, &room, stdin)) >= 0; line_number++) {
+    if (memchr(line, '\0', size))
+      refuse("there's a zero byte, so the file is damaged or isn't plain text");
     read_entry(line, &book, &old);
+  }
   if (!feof(stdin)) refuse(strerror(errno));
   free(line);
 
