@@ -12,6 +12,7 @@ None.
 6. Acceptable error is spread fairly: a longer line takes a larger share.
 7. A field's area is the area inside its reported corners, and its difference is that area less the old record.
 8. Among the lines that aren't sent back, no two markers have a traverse that exceeds the tolerance. Their traverse is the shortest route between them that passes no third marker. Where routes tie, one is checked, and the book's order doesn't choose it.
+9. Nothing is left to measure only when every field's sides are measured, every observed line is in a loop, and no reported loop has failed.
 
 ## Other rules
 - The caller gives the tolerance, and it's the same for fields, routes, repeated lines and circuits.

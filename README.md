@@ -73,6 +73,7 @@ The rules are numbered as in NOTES.md, and rules.stet has their claims. Of every
 - **Areas (7).** A field has an area just when its sides are all measured and kept, its corners are placed, and its outline doesn't cross or touch itself. Otherwise its status gives the first of those that's lacking. The outline has the boundary's corners, and the area is its shoelace area, to the nearest square millimeter.
 - **Differences (7).** A field has a recorded area just when it has a record, and that's the sum of its own record's parts, each converted by its own unit. Its difference is its area less that.
 - **Traverses (8).** If kept lines join two markers without passing a third, then a shortest such route is within the tolerance.
+- **Signing off (9).** `remeasure` has exactly the lines of the failed loops, the fields' sides that weren't observed, and the observed lines that are in no reported loop. So if it's empty, every side was measured and every line is in a loop that passed.
 
 A malformed book or register is always refused. A well-formed one can only be refused with `off_grid` or `area_too_large`.
 
@@ -91,6 +92,6 @@ If one of these fails, or memory runs out, the process aborts, unless you make t
 - Finding the stretches of a boundary, and the other routes and circuits. That the shorter of two failing routes is sent back first.
 - That the book's order changes no corner, and doesn't choose between routes that tie.
 - That the claims' formula for two sides meeting is right, against a plain model on a small grid.
-- Listing unmeasured and unchecked lines, and the counts and the order in `remeasure`.
+- Whether a line in `remeasure` is called unmeasured or unchecked, and that list's counts and order.
 - Which problem a malformed input gets, and that `off_grid` and `area_too_large` are only given beyond their limits.
 - The C caller, on up to 40,000 fields and 800 markers.

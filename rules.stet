@@ -125,3 +125,11 @@ spec fn Report.has_true_differences(self) -> Bool {
 spec fn Report.has_closing_traverses(self, given: FieldBook, measured: lines.Measurements) -> Bool {
   screening.kept_traverses_close(@loops, given, measured)
 }
+
+// Rule 9. An office signs off when nothing is listed, so no line that's in doubt may be left out.
+spec fn Report.lists_lines_in_doubt(self, given: FieldBook, measured: lines.Measurements) -> Bool {
+  every line: lines.Line {
+    remeasuring.is_listed(line, @remeasure)
+      == remeasuring.is_in_doubt(line, given.boundaries, measured, @loops)
+  }
+}

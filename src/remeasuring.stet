@@ -20,6 +20,9 @@ pub fn list(
   screening: Screening,
 ) -> List<Remeasure> {
   claim every line: Line { is_sent_back(line, result) == screening.sent_back.has(line) }
+  claim every line: Line {
+    is_listed(line, result) == is_in_doubt(line, boundaries, measured, screening.loops)
+  }
 
   failed = count_by_line(screening.loops.filter(checked => not checked.is_accepted))
   accepted = count_by_line(screening.loops.filter(checked => checked.is_accepted))
@@ -38,6 +41,31 @@ pub spec fn is_sent_back(line: Line, items: [Remeasure]) -> Bool {
   any item in items { item.line == line and item.reason is :failed_loop }
 }
 
+pub spec fn is_listed(line: Line, items: [Remeasure]) -> Bool {
+  any item in items { item.line == line }
+}
+
+// Whether a line is in a loop that failed, or was measured and is in no loop, or is a side that
+// wasn't measured.
+pub spec fn is_in_doubt(
+  line: Line,
+  boundaries: [Boundary],
+  measured: Measurements,
+  all: [Loop],
+) -> Bool {
+  loops.is_in_failed_loop(line, all)
+    or if measured.has(line) {
+      not any checked in all { checked.has(line) }
+    } else {
+      any boundary in boundaries { is_side_of(line, boundary) }
+    }
+}
+
+spec fn is_side_of(line: Line, boundary: Boundary) -> Bool {
+  ring = boundary.ring()
+  any i in 0..ring.size - 1 { line == Line.between(ring[i], ring[i + 1]) }
+}
+
 fn find_reasons(
   boundaries: [Boundary],
   measured: Measurements,
@@ -47,18 +75,58 @@ fn find_reasons(
     (result.get(line) == :failed_loop) == screening.sent_back.has(line)
   }
 
+  claim every line: Line {
+    result.has(line) == is_in_doubt(line, boundaries, measured, screening.loops)
+  }
+
   var reasons = Map<Line, Reason>()
-  for side in boundaries.flat_map(boundary => lines.along(boundary.walk())) {
+  sides = sides_of(boundaries)
+  for at, side in sides {
+    invariant every key: Line {
+      reasons.has(key) == (sides[..at].has(key) and not measured.has(key))
+    }
+
     if not measured.has(side) { reasons[side] = :unmeasured }
   }
 
-  in_loops = Set.of(screening.loops.flat_map(checked => lines.along(checked.corners)))
+  in_loops = lines_of(screening.loops)
+  spec unmeasured = reasons
   for line, _ in measured {
+    invariant every key: Line {
+      reasons.has(key)
+        == (unmeasured.has(key)
+          or (measured.has(key) and not _rest.has(key) and not in_loops.has(key)))
+    }
+
     if not in_loops.has(line) { reasons[line] = :unchecked }
   }
 
-  for line in screening.sent_back { reasons[line] = :failed_loop }
+  spec others = reasons
+  for line in screening.sent_back {
+    invariant every key: Line {
+      reasons.has(key) == (others.has(key) or (screening.sent_back.has(key) and not _rest.has(key)))
+    }
+
+    reasons[line] = :failed_loop
+  }
+
   reasons
+}
+
+fn sides_of(boundaries: [Boundary]) -> List<Line> {
+  claim every line: Line {
+    result.has(line) == any boundary in boundaries { is_side_of(line, boundary) }
+  }
+
+  boundaries.flat_map(boundary => lines.along(boundary.walk()))
+}
+
+fn lines_of(all: [Loop]) -> Set<Line> {
+  claim every line: Line {
+    result.has(line) == any checked in all { checked.has(line) }
+  }
+
+  Set.of(all.flat_map(checked => lines.along(checked.corners)))
 }
 
 fn count_by_line(checked_loops: [Loop]) -> Map<Line, Int> {
