@@ -101,14 +101,7 @@ fn find_reasons(
     if not in_loops.has(line) { reasons[line] = :unchecked }
   }
 
-  spec others = reasons
-  for line in screening.sent_back {
-    invariant every key: Line {
-      reasons.has(key) == (others.has(key) or (screening.sent_back.has(key) and not _rest.has(key)))
-    }
-
-    reasons[line] = :failed_loop
-  }
+  for line in screening.sent_back { reasons[line] = :failed_loop }
 
   reasons
 }
