@@ -1,7 +1,9 @@
 # Notes
 
 ## Open questions
-None.
+- **Should a marker that no line reaches be reported?** We ignore it, so that all of a village's markers can be passed with part of a survey. But if one of two markers has a mistyped number, nothing checks the scale: with a tape that reads 1% short, every area is 2% low and nothing is to be measured again. The report could list such markers, or flag a survey that hangs from just one.
+- **Should the team be able to name the traverses that it ran?** We check one shortest route between two markers, as asked. So a good tie can still hide a route that's out by 240 mm of 130 allowed, if its markers also have a sound route that's shorter. If the two are equally long, the corners' numbers decide. A named traverse, or every route that ties, could always be checked.
+- **Should an observation that's entered twice, digit for digit, count as a check?** We count it, since two real readings can agree. So a lone tie that's copied by mistake is no longer listed as unchecked. Exact copies could count once.
 
 ## Rules that must always hold
 1. A fixed marker never moves.
@@ -26,7 +28,7 @@ None.
 - Every marker is taken as true. The routes between markers that disagree are sent back, and what's left is placed from whichever marker it still reaches. If those routes fail again after remeasuring, the office has to suspect a marker.
 - A field is one ring, with no holes. Overlaps between fields are left to the caller's maps.
 - Each side of a field has to be observed directly, from either end.
-- A line that's observed more than once counts as its mean, and weighs that many times as much. Its two observations that differ most are checked as a loop, so a bad one has to be replaced, and not just added to.
+- A line that's observed more than once counts as its mean, with its length to the nearest millimeter, and weighs that many times as much. Its two observations that differ most are checked as a loop, so a bad one has to be replaced, and not just added to.
 - A line that's in no loop, such as a lone tie to a marker, is used as measured, and listed as unchecked.
 - The order of the markers, observations and fields never changes a corner or the lines to measure again. Nor does the corner that a boundary begins at, or its direction.
 - A field may have no record. A record with no boundary is validated and otherwise ignored, so the whole register can be passed with part of a survey.

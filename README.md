@@ -54,14 +54,14 @@ int main(void) {
   survey_drop_Report(&result.ok);
 }
 ```
-Bearings are clockwise from grid north, and distances are horizontal. Malformed input fails the call with a `survey_Problem`. A bad measurement doesn't: its loop comes back in the report, and the rest of the village goes ahead. **Until `remeasure` is empty, the corners and areas are provisional.** Replace the bad observations, and call again.
+Bearings are clockwise from grid north, and distances are horizontal. Malformed input fails the call with a `survey_Problem`. A bad measurement doesn't: its loop comes back in the report, and the rest of the village goes ahead. **Until `remeasure` is empty, the corners and areas are provisional.** Replace the bad observations, and call again. Look at each field's `status` too: one that reaches no marker or crosses itself has no area, even when `remeasure` is empty.
 
-The whole village is adjusted at once by least squares, which for a single loop is the compass (Bowditch) rule. With a few markers, the office program takes about 0.1 s and 20 MB for 10,000 fields, and 5 s and 200 MB for 90,000. Each marker adds a search of the village, so with 300 of them those take about 0.3 s and 12 s, or two to three times that if many routes between them fail.
+The whole village is adjusted at once by least squares, which for a single loop is the compass (Bowditch) rule. With a few markers, the office program takes about 0.1 s and 20 MB for 10,000 fields, and 5 s and 200 MB for 90,000. Each marker adds a search of the village, so with 300 of them those take about 0.3 s and 12 s, or two to three times that if many routes between them fail. Two shapes take time that grows with the square of their size: a station that sights every corner of the village (0.2 s for 2,500 fields, and 5 s for 10,000), and one long field that runs north and south (2 s for 20,000 corners, and 30 s for 80,000).
 
 ## Which loops are checked
 It checks each fully measured field, each repeated line, each stretch of a boundary between markers, and enough other short routes and circuits that every loop can be made from them. For every two markers, it also checks their *traverse*: the shortest route between them that passes no third marker and uses no line that was sent back. A traverse that fails is reported as a loop between markers, and one that passes needn't be listed.
 
-**Not every possible loop is checked.** Two neighboring fields can each pass while the ring round both wouldn't. A longer route between two markers can be over the tolerance while their traverse passes, and where routes tie for shortest, only one is checked. NOTES.md has the finer rules.
+**Not every possible loop is checked.** Two neighboring fields can each pass while the ring round both wouldn't. To have a ring checked, such as the village's own boundary, pass it as one more field. A longer route between two markers can be over the tolerance while their traverse passes, and where routes tie for shortest, only one is checked. NOTES.md has the finer rules.
 
 ## What's proved
 The rules are numbered as in NOTES.md, and rules.stet has their claims. Of every report that the call returns:
@@ -77,7 +77,7 @@ The rules are numbered as in NOTES.md, and rules.stet has their claims. Of every
 
 A malformed book or register is always refused. A well-formed one can only be refused with `off_grid` or `area_too_large`.
 
-The proofs say nothing of a call that aborts or never ends. They start from each observation's east and north offsets, and a loop's error is as 64-bit floats work it out, with no bound on their rounding. They cover the Stet source, and not the code that passes values to and from C.
+The proofs say nothing of a call that aborts or never ends. They start from each observation's east and north offsets. A line's mean is taken to about a nanometer, and a loop's error is as 64-bit floats work it out, with no bound on their rounding. They cover the Stet source, and not the code that passes values to and from C.
 
 ## What's checked on every call
 - That a kept line has both ends placed or neither, so each corner that kept lines join to a marker has a place. Each kept observation between placed corners is then proved to get a correction.
@@ -90,7 +90,7 @@ If one of these fails, or memory runs out, the process aborts, unless you make t
 - Turning a bearing and a distance, or two markers, into east and north offsets.
 - That the error is spread fairly (6): the least-squares positions, against cases worked by hand and a plain model, and the corrections' values.
 - Finding the stretches of a boundary, and the other routes and circuits. That the shorter of two failing routes is sent back first.
-- That the book's order changes no corner, and doesn't choose between routes that tie.
+- That the book's order changes no corner, and doesn't choose between routes that tie. The same goes for where a boundary begins, its direction, and the end that a line is booked from.
 - That the claims' formula for two sides meeting is right, against a plain model on a small grid.
 - Whether a line in `remeasure` is called unmeasured or unchecked, and that list's counts and order.
 - Which problem a malformed input gets, and that `off_grid` and `area_too_large` are only given beyond their limits.

@@ -14,7 +14,9 @@ import ./src/remeasuring { Remeasure }
 import ./src/screening
 
 pub data Report {
-  loops: List<Loop>,  // Each loop that was checked, with the fields' own first.
+  // The loops that were checked, with the fields' own first. It leaves out most traverses that
+  // pass, and any route along a line that had already been sent back.
+  loops: List<Loop>,
   corners: List<Corner>,  // The markers, and each corner that could be placed, in order of number.
   corrections: List<Correction>,  // One for each observation that was used, in the book's order.
   fields: List<Field>,  // One for each boundary, in the book's order.
