@@ -1,9 +1,7 @@
 # Notes
 
 ## Open questions
-- **Should a marker that no line reaches be reported?** We ignore it, so that all of a village's markers can be passed with part of a survey. But if one of two markers has a mistyped number, nothing checks the scale: with a tape that reads 1% short, every area is 2% low and nothing is to be measured again. The report could list such markers, or flag a survey that hangs from just one.
-- **Should the team be able to name the traverses that it ran?** We check one shortest route between two markers, as asked. So a good tie can still hide a route that's out by 240 mm of 130 allowed, if its markers also have a sound route that's shorter. If the two are equally long, the corners' numbers decide. A named traverse, or every route that ties, could always be checked.
-- **Should an observation that's entered twice, digit for digit, count as a check?** We count it, since two real readings can agree. So a lone tie that's copied by mistake is no longer listed as unchecked. Exact copies could count once.
+None.
 
 ## Rules that must always hold
 1. A fixed marker never moves.
@@ -15,22 +13,29 @@
 7. A field's area is the area inside its reported corners, and its difference is that area less the old record.
 8. Among the lines that aren't sent back, no two markers have a traverse that exceeds the tolerance. Their traverse is the shortest route between them that passes no third marker. Where routes tie, one is checked, and the book's order doesn't choose it.
 9. Nothing is left to measure only when every field's sides are measured, every observed line is in a loop, and no reported loop has failed.
+10. When nothing is left to measure again, every named traverse is fully measured and within the tolerance.
+11. Naming a traverse that passes moves no corner, changes no area, and sends back no line.
+12. A marker is listed as untied exactly when no kept lines join it to another marker. Kept lines are those that were observed and not sent back.
 
 ## Other rules
 - The caller gives the tolerance, and it's the same for fields, routes, repeated lines and circuits.
 - A loop's error is taken to the nearest millimeter, and one that equals the tolerance is accepted.
-- The loops checked are each fully measured field, each repeated line, each stretch of a boundary between markers, enough other short routes that every possible loop can be made from them, and every two markers' traverse. No other loop is checked.
-- Traverses are checked once the other loops pass, and the shorter of two that fail is sent back first. One that passes is only listed if it's also one of those other loops.
+- The loops checked are each fully measured field, each repeated line, each fully measured named traverse, each stretch of a boundary between markers, enough other short routes that every possible loop can be made from them, and every two markers' traverse. No other loop is checked.
+- A named traverse begins at one marker, ends at another, and has no corner twice. Any other shape, or a number that's given twice, refuses the call. Its number is separate from the fields'.
+- A named traverse is checked along with the fields, before any other route or circuit, and only from end to end. It's always reported, with its number and in the direction given, even if one of its lines is sent back. Its route may be reported again, as one between markers or under another number.
+- A named traverse with a leg that wasn't observed has no loop, and that leg is listed as unmeasured.
+- The traverses of rule 8 are checked once the other loops pass, and the shorter of two that fail is sent back first. One that passes is only listed if it's also one of those other loops.
 - Whenever lines are sent back, the routes, circuits and traverses of the lines that are left are checked again.
 - It makes no difference which end a line is booked from, or whether north is 0 or 360 degrees. A loop that's under 8,000 km across has the same error from any corner, and in either direction.
-- A route or circuit isn't reported if one of its lines was already sent back.
+- A route or circuit that wasn't named isn't reported if one of its lines was already sent back.
 - A field gets no area while one of its sides is sent back, even if its own loop closes.
 - Every marker is taken as true. The routes between markers that disagree are sent back, and what's left is placed from whichever marker it still reaches. If those routes fail again after remeasuring, the office has to suspect a marker.
 - A field is one ring, with no holes. Overlaps between fields are left to the caller's maps.
 - Each side of a field has to be observed directly, from either end.
 - A line that's observed more than once counts as its mean, with its length to the nearest millimeter, and weighs that many times as much. Its two observations that differ most are checked as a loop, so a bad one has to be replaced, and not just added to.
 - A line that's in no loop, such as a lone tie to a marker, is used as measured, and listed as unchecked.
-- The order of the markers, observations and fields never changes a corner or the lines to measure again. Nor does the corner that a boundary begins at, or its direction.
+- Untied markers are listed in order of number, each with whether any observation begins or ends at it, sent back or not. That's only a warning, which adds no line to measure again and changes no status or exit code. The office program prints the list last, and only if it isn't empty.
+- The order of the markers, observations, fields and named traverses never changes a corner or the lines to measure again. Nor does the corner that a boundary begins at, or the direction of a boundary or a named traverse.
 - A field may have no record. A record with no boundary is validated and otherwise ignored, so the whole register can be passed with part of a survey.
 - Each part of a record is rounded to the nearest square millimeter before the parts are added.
 - So that the arithmetic fits, a line or a tolerance's base is at most 1,000 km, a coordinate is within 100,000 km of the origin, and an area fits in 64 bits of square millimeters.
