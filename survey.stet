@@ -12,6 +12,7 @@ import ./src/problem { Problem }
 import ./src/register { Register }
 import ./src/remeasuring { Remeasure }
 import ./src/screening
+import ./src/ties { UntiedMarker }
 
 pub data Report {
   // The loops that were checked, with the fields' own first. It leaves out most traverses that
@@ -21,6 +22,7 @@ pub data Report {
   corrections: List<Correction>,  // One for each observation that was used, in the book's order.
   fields: List<Field>,  // One for each boundary, in the book's order.
   remeasure: List<Remeasure>,  // Until this is empty, the corners and the areas are provisional.
+  untied: List<UntiedMarker>,  // In order of number. This is only a warning.
 }
 
 // Checks the book's loops, spreads the acceptable error, and compares each field's area with the
@@ -120,6 +122,7 @@ fn adjust(book: FieldBook) -> Report fails Problem {
     corrections: placing.corrections(book.observations, accepted, places),
     fields: fields.draw_all(book.boundaries, screened, places),
     remeasure: remeasuring.list(book.boundaries, measured, screened),
+    untied: ties.find_untied(book, accepted),
   }
 }
 

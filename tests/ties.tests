@@ -1,0 +1,82 @@
+// Tries the whole library on markers that check nothing.
+
+import random
+import ../survey { Report, close }
+import ../src/book { Boundary, FieldBook, Tolerance }
+import ../src/lines { Line }
+import ../src/register { Register }
+import ../src/samples { corner, observe, ramble }
+
+const no_records = Register { units: [], records: [] }
+
+fn Report.warnings(self) -> List<(Int, Bool)> {
+  @untied.map(marker => (marker.id, marker.is_observed))
+}
+
+// A field of 100 m by 100 m, with markers at corners 1 and 3. The second is booked as `far_marker`.
+fn square(far_marker: Int, side_mm: Int) -> FieldBook {
+  FieldBook {
+    markers: [corner(1, 0, 0), corner(far_marker, 100_000, 100_000)],
+    observations: [(1, 2, 90), (2, 3, 0), (3, 4, 270), (4, 1, 180)].map(
+      ((from, to, degrees)) => observe(from, to, degrees, side_mm)
+    ),
+    boundaries: [Boundary { field: 9, corners: [1, 2, 3, 4] }],
+    tolerance: Tolerance { base_mm: 30, ratio: 2000 },
+  }
+}
+
+test "a mistyped marker leaves both untied, which is only a warning" {
+  report = close(square(33, 99_000), no_records)
+  expect report.warnings() == [(1, true), (33, false)]
+  expect report.fields[0].status == :adjusted and report.fields[0].area_mm2 == 9_801_000_000
+  expect report.remeasure.is_empty()
+}
+
+test "lines that are sent back tie nothing, and still count as observed" {
+  report = close(square(3, 99_000), no_records)
+  expect report.remeasure.size == 4 and report.remeasure.all(item => item.reason is :failed_loop)
+  expect report.warnings() == [(1, true), (3, true)]
+}
+
+test "only the untied markers are listed, in order of number" {
+  var book = square(3, 100_000)
+  expect close(book, no_records).warnings().is_empty()
+  book.markers.extend([corner(20, 900_000, 0), corner(10, 500_000, 0)])
+  book.observations.push(observe(10, 11, 90, 50_000))
+  expect close(book, no_records).warnings() == [(10, true), (20, false)]
+}
+
+test "a survey's only marker is untied, and one with no markers lists none" {
+  var book = square(3, 100_000)
+  book.markers.truncate(1)
+  expect close(book, no_records).warnings() == [(1, true)]
+  book.markers.clear()
+  expect close(book, no_records).warnings().is_empty()
+}
+
+// A plain model of the corners that these lines join to one, which is among them.
+fn joined_to(start: Int, kept: [Line]) -> Set<Int> {
+  var reached = Set.of([start])
+  while kept.first_where(line => reached.has(line.from) != reached.has(line.to)) is some(line) {
+    reached.extend([line.from, line.to])
+  }
+
+  reached
+}
+
+// Rule 12. Lines are dropped at random, so that the survey falls into parts.
+test "the untied markers are those of the plain model" (seed: u32) {
+  var rng = random.new(seed), book = ramble(edit rng)
+  one_in = 1 + rng.below(4)
+  book.observations.retain(_ => rng.below(one_in) == 0)
+  report = close(book, no_records)
+  kept = book.observations.map(lines.line_of).filter(
+    line => not report.remeasure.any(item => item.line == line and item.reason is :failed_loop)
+  )
+
+  ids = book.markers.map(marker => marker.id).sorted()
+  expect report.warnings()
+    == ids
+      .filter(id => joined_to(id, kept).count(other => ids.has(other)) == 1)
+      .map(id => (id, book.observations.any(seen => seen.from == id or seen.to == id)))
+}
