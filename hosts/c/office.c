@@ -175,6 +175,10 @@ static void print_remeasure(const survey_Remeasure *item) {
          item->accepted_loops);
 }
 
+static void print_untied(const survey_UntiedMarker *marker) {
+  printf("  %" PRId64 ": %s\n", marker->id, marker->is_observed ? "observed" : "not observed");
+}
+
 static void print_report(const survey_Report *report, const survey_FieldBook *book) {
   puts("Loops");
   for (size_t i = 0; i < report->loops.size; i++) print_loop(&report->loops.data[i]);
@@ -187,6 +191,8 @@ static void print_report(const survey_Report *report, const survey_FieldBook *bo
   for (size_t i = 0; i < report->fields.size; i++) print_field(&report->fields.data[i]);
   puts(report->remeasure.size ? "Measure again" : "Nothing to measure again");
   for (size_t i = 0; i < report->remeasure.size; i++) print_remeasure(&report->remeasure.data[i]);
+  if (report->untied.size) puts("Untied markers");
+  for (size_t i = 0; i < report->untied.size; i++) print_untied(&report->untied.data[i]);
 }
 
 static bool is_finished(const survey_Report *report) {

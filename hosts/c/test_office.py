@@ -25,6 +25,20 @@ def corners(report):
     return {int(corner): (int(east), int(north)) for corner, east, north in found}
 
 
+def square(far_marker, side_mm):
+    """A field of 100 m by 100 m, whose marker at corner 3 is booked as far_marker."""
+    entries = ["tolerance 30 2000", "marker 1 0 0", f"marker {far_marker} 100000 100000"]
+    entries += [f"line {way} 0 0 {side_mm}" for way in ["1 2 90", "2 3 0", "3 4 270", "4 1 180"]]
+    return "\n".join(entries + ["field 9 1 2 3 4\n"])
+
+
+def ending(survey, heading):
+    """The exit status, and the report's lines from this heading on."""
+    status, report, _ = office(survey)
+    printed = report.splitlines()
+    return status, printed[printed.index(heading) :]
+
+
 class OfficeTest(unittest.TestCase):
     def test_the_sample_is_sent_back(self):
         self.assertEqual(office(VILLAGE), (1, (HERE / "village.report").read_text(), ""))
@@ -78,6 +92,29 @@ class OfficeTest(unittest.TestCase):
             for size in 1, 64:
                 damaged = REMEASURED[:at] + "\0" * size + REMEASURED[at + size :]
                 self.assertEqual(office(damaged)[0], 2, f"{size} at byte {at}")
+
+    def test_a_mistyped_marker_is_only_a_warning(self):
+        status, printed = ending(square(33, 99000), "Fields (square meters)")
+        self.assertEqual((status, printed[1]), (0, "  9: adjusted, area 9801.00"))
+        self.assertEqual(
+            printed[2:],
+            ["Nothing to measure again", "Untied markers", "  1: observed", "  33: not observed"],
+        )
+
+    def test_markers_are_untied_when_their_lines_are_sent_back(self):
+        self.assertEqual(
+            ending(square(3, 99000), "Untied markers"),
+            (1, ["Untied markers", "  1: observed", "  3: observed"]),
+        )
+
+    def test_the_untied_markers_are_only_printed_if_there_are_any(self):
+        done = "Nothing to measure again"
+        self.assertEqual(ending(square(3, 100000), done), (0, [done]))
+        more = "marker 20 900000 0\nmarker 10 500000 0\nline 10 11 90 0 0 50000\n"
+        self.assertEqual(
+            ending(square(3, 100000) + more, "Untied markers"),
+            (1, ["Untied markers", "  10: observed", "  20: not observed"]),
+        )
 
     def test_forty_thousand_fields(self):
         # The tape reads 10 mm long on every 50 m side, and markers around the edge take that out.
