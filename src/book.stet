@@ -29,6 +29,10 @@ pub spec fn Boundary.ring(self) -> [Int] {
   if @corners.first() is some(first) { @corners + [first] } else { [] }
 }
 
+// A route that the team ran from one marker to another, with its corners in order. It may pass
+// other markers. Its number is separate from the fields'.
+pub data NamedTraverse { id: Int, corners: List<Int> }
+
 // A loop may fail to close by `base_mm`, plus 1 mm for each whole `ratio` mm of its length.
 pub data Tolerance { base_mm: Int, ratio: Int }
 
@@ -37,6 +41,7 @@ pub data FieldBook {
   observations: List<Observation>,
   boundaries: List<Boundary>,
   tolerance: Tolerance,
+  traverses: List<NamedTraverse> = [],  // Leave this zeroed to name none.
 }
 
 pub spec fn has_one_place_each(corners: [Corner]) -> Bool {
@@ -68,9 +73,18 @@ pub spec fn FieldBook.is_well_formed(self) -> Bool {
     })
     and (every seen in @observations { seen.is_well_formed() })
     and @boundaries.all_distinct(boundary => boundary.field)
-    and every boundary in @boundaries {
+    and (every boundary in @boundaries {
       boundary.corners.size >= 3 and boundary.corners.all_distinct(corner => corner)
-    }
+    })
+    and @traverses.all_distinct(traverse => traverse.id)
+    and every traverse in @traverses { traverse.is_well_formed(@markers) }
+}
+
+pub spec fn NamedTraverse.is_well_formed(self, markers: [Corner]) -> Bool {
+  @corners.size >= 2
+    and @corners.all_distinct(corner => corner)
+    and grid.has_place(@corners[0], markers)
+    and grid.has_place(@corners[@corners.size - 1], markers)
 }
 
 pub spec fn Observation.is_well_formed(self) -> Bool {
@@ -108,6 +122,19 @@ pub fn FieldBook.validate(self) fails Problem {
       fail :bad_boundary(boundary.field)
     }
   }
+
+  var traverses = Set<Int>()
+  for traverse in @traverses {
+    if not traverses.add(traverse.id) { fail :duplicate_traverse(traverse.id) }
+    if not traverse.is_valid(markers) { fail :bad_traverse(traverse.id) }
+  }
+}
+
+fn NamedTraverse.is_valid(self, markers: Set<Int>) -> Bool {
+  @corners.size >= 2
+    and Set.of(@corners).size == @corners.size
+    and markers.has(@corners[0])
+    and markers.has(@corners[@corners.size - 1])
 }
 
 // Surveyors write north as either 0 or 360 degrees.

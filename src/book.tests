@@ -38,6 +38,27 @@ test "a field has one boundary, of three or more different corners" {
   expect book.validate() fails :duplicate_field(11)
 }
 
+fn naming(traverses: [NamedTraverse]) -> FieldBook {
+  markers = [corner(1, 0, 90_000), corner(2, -100_000, 0), corner(3, 100_000, 0)]
+  FieldBook { ..three_fields(), markers, traverses }
+}
+
+test "a named traverse runs from one marker to another, and has no corner twice" {
+  corners: List<Int> = each([], [2], [2, 2], [2, 4], [4, 3], [2, 4, 3, 2], [2, 4, 5, 4, 3])
+  expect naming([NamedTraverse { id: 7, corners }]).validate() fails :bad_traverse(7)
+}
+
+test "a named traverse may be one leg, pass a marker, or have a field's number" {
+  corners: List<Int> = each([2, 3], [1, 4, 2, 3])
+  expect naming([NamedTraverse { id: each(7, 11), corners }]).validate() succeeds
+}
+
+test "a named traverse's number is given once" {
+  first = NamedTraverse { id: 7, corners: [2, 4, 3] }
+  second = NamedTraverse { id: 7, corners: each([2, 4, 3], [1, 4, 2]) }
+  expect naming([first, second]).validate() fails :duplicate_traverse(7)
+}
+
 test "a tolerance that's out of range is refused" {
   (base_mm, ratio) = each((0, 0), (-1, 1000), (Int.max_value(), 1000))
   book = FieldBook { ..three_fields(), tolerance: Tolerance { base_mm, ratio } }

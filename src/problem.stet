@@ -3,19 +3,21 @@
 
 pub type Problem =
   | bad_tolerance
-  | duplicate_marker(Int)  // This holds a corner's number.
-  | off_grid(Int)          // This holds a corner's number.
-  | bad_bearing(Int)       // This holds an observation's index, from 0.
-  | bad_distance(Int)      // This holds an observation's index, from 0.
-  | same_ends(Int)         // This holds an observation's index, from 0.
-  | duplicate_field(Int)   // This holds a field's number.
-  | bad_boundary(Int)      // This holds a field's number.
-  | duplicate_unit(Int)    // This holds a unit's number.
-  | bad_unit(Int)          // This holds a unit's number.
-  | unknown_unit(Int)      // This holds a unit's number.
-  | duplicate_record(Int)  // This holds a field's number.
-  | bad_record(Int)        // This holds a field's number.
-  | area_too_large(Int)    // This holds a field's number.
+  | duplicate_marker(Int)    // This holds a corner's number.
+  | off_grid(Int)            // This holds a corner's number.
+  | bad_bearing(Int)         // This holds an observation's index, from 0.
+  | bad_distance(Int)        // This holds an observation's index, from 0.
+  | same_ends(Int)           // This holds an observation's index, from 0.
+  | duplicate_field(Int)     // This holds a field's number.
+  | bad_boundary(Int)        // This holds a field's number.
+  | duplicate_unit(Int)      // This holds a unit's number.
+  | bad_unit(Int)            // This holds a unit's number.
+  | unknown_unit(Int)        // This holds a unit's number.
+  | duplicate_record(Int)    // This holds a field's number.
+  | bad_record(Int)          // This holds a field's number.
+  | area_too_large(Int)      // This holds a field's number.
+  | duplicate_traverse(Int)  // This holds a named traverse's number.
+  | bad_traverse(Int)        // This holds a named traverse's number.
 
 pub Problem is Shown {
   fn text(self) -> Text {
@@ -35,6 +37,9 @@ pub Problem is Shown {
       :bad_record(field) => "the record of field {field} has no amount, or a negative one"
       :area_too_large(field) =>
         "an area of field {field} doesn't fit in 64 bits of square millimeters"
+      :duplicate_traverse(traverse) => "traverse {traverse} is given twice"
+      :bad_traverse(traverse) =>
+        "traverse {traverse} needs to run from one marker to another, with each corner listed once"
     }
   }
 }
