@@ -15,8 +15,8 @@ import ./src/screening
 import ./src/ties { UntiedMarker }
 
 pub data Report {
-  // The loops that were checked, with the fields' own first. It leaves out most traverses that
-  // pass, and any route along a line that had already been sent back.
+  // The loops that were checked, with the fields' own first. Of the routes that weren't named, it
+  // leaves out most traverses that pass, and any along a line that had already been sent back.
   loops: List<Loop>,
   corners: List<Corner>,  // The markers, and each corner that could be placed, in order of number.
   corrections: List<Correction>,  // One for each observation that was used, in the book's order.

@@ -1,7 +1,7 @@
 // Checks how nearly a loop closes, and whether the tolerance allows that.
 
 import vectors { vec2 }
-import ./book { Boundary, Tolerance }
+import ./book { Boundary, NamedTraverse, Tolerance }
 import ./grid { Corner }
 import ./lines { Line, Measurements, Offset, nearest_mm }
 
@@ -9,8 +9,9 @@ pub type LoopKind =
   | field(Int)  // The boundary of the field that has this number.
   // Out by one observation of a line and back by another: the two that differ most.
   | repeated_line
-  | between_markers  // A route from one fixed marker to another.
-  | circuit          // Any other ring of lines, as around a pond or along a field's diagonal.
+  | between_markers      // A route from one fixed marker to another.
+  | circuit              // Any other ring of lines, as around a pond or along a field's diagonal.
+  | named_traverse(Int)  // The book's traverse that has this number, from end to end.
 
 pub data Loop {
   kind: LoopKind,
@@ -83,7 +84,7 @@ pub spec fn Loop.is_true_to(self, markers: Map<Int, Corner>, measurements: Measu
     and @length_mm == length_along(@corners, sides, measurements)
     and match @kind {
       :field(_) | :circuit => first == last and @is_out_by(travel)
-      :between_markers => markers.get(first) is some(start)
+      :between_markers | :named_traverse(_) => markers.get(first) is some(start)
         and markers.get(last) is some(end)
         and @is_out_by(travel - lines.offset_between(start, end))
       :repeated_line => sides == 2
@@ -149,6 +150,20 @@ pub fn check_field(boundary: Boundary, measurements: Measurements, tolerance: To
   if not lines.along(corners).all(line => measurements.has(line)) { return none }
   (travel, length_mm) = follow(corners, measurements)
   judge(:field(boundary.field), corners, length_mm, travel, tolerance)
+}
+
+// Checks a named traverse from end to end, or returns none if one of its legs wasn't measured.
+pub fn check_traverse(
+  traverse: NamedTraverse,
+  markers: Map<Int, Corner>,
+  measurements: Measurements,
+  tolerance: Tolerance,
+) -> Loop? {
+  corners = traverse.corners
+  if not lines.along(corners).all(line => measurements.has(line)) { return none }
+  (travel, length_mm) = follow(corners, measurements)
+  gap = travel - lines.offset_between(markers[corners[0]], markers[corners[corners.size - 1]])
+  judge(:named_traverse(traverse.id), corners, length_mm, gap, tolerance)
 }
 
 // Checks a line's observations against each other, or returns none if it has only one.

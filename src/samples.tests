@@ -39,6 +39,24 @@ pub fn three_fields() -> FieldBook {
   }
 }
 
+// A traverse between markers 2 and 3, which are 200 m apart, with a good tie from marker 1.
+//
+//            1
+//            |
+//     2 ---- 4 ---- 3
+pub fn tied_traverse(west_mm: Int, east_mm: Int) -> FieldBook {
+  FieldBook {
+    markers: [corner(1, 0, 90_000), corner(2, -100_000, 0), corner(3, 100_000, 0)],
+    observations: [
+      observe(1, 4, 180, 90_000),
+      observe(2, 4, 90, west_mm),
+      observe(4, 3, 90, east_mm),
+    ],
+    boundaries: [],
+    tolerance: Tolerance { base_mm: 30, ratio: 2000 },
+  }
+}
+
 // Markers and lines that are drawn from an uneven grid of 4 by 4 corners and its diagonals. Each
 // line is observed up to three times from either end, by a tape that's near the tolerance.
 pub fn ramble(edit rng: random.Rng) -> FieldBook {

@@ -1,6 +1,6 @@
 // Checks all of a survey's loops, and keeps the lines of those that fail out of the adjustment.
 
-import ./book { Boundary, FieldBook, Tolerance }
+import ./book { Boundary, FieldBook, NamedTraverse, Tolerance }
 import ./grid { Corner }
 import ./lines { Line, Measurements }
 import ./loops { Loop }
@@ -68,6 +68,7 @@ pub fn screen(book: FieldBook, measured: Measurements) -> Screening {
   markers = book.markers_by_id()
   var screening = screen_fields_and_repeats(book, measured)
   spec earlier = screening
+  screening.check_named(book.traverses, markers, measured)
   screening.check_routes(book.boundaries, markers, measured)
   proof still_covers(screening, earlier, book.boundaries, measured)
   screening
@@ -103,6 +104,20 @@ fn screen_fields_and_repeats(book: FieldBook, measured: Measurements) -> Screeni
   }
 
   screening
+}
+
+// Like a field, each is checked whatever else has failed, so their order makes no difference.
+fn Screening.check_named(
+  edit self,
+  named: [NamedTraverse],
+  markers: Map<Int, Corner>,
+  measured: Measurements,
+) {
+  for traverse in named {
+    if loops.check_traverse(traverse, markers, measured, @tolerance) is some(checked) {
+      @record(checked)
+    }
+  }
 }
 
 proof fn still_covers(

@@ -6,7 +6,7 @@ import ../src/book { Bearing, Boundary, FieldBook, Observation, Tolerance }
 import ../src/grid { Corner }
 import ../src/loops { Loop }
 import ../src/register { Register }
-import ../src/samples { corner, observe, ramble, whole }
+import ../src/samples { corner, observe, ramble, tied_traverse, whole }
 
 const no_records = Register { units: [], records: [] }
 
@@ -17,24 +17,6 @@ fn Report.sent_back(self) -> List<(Int, Int)> {
     .filter(item => item.reason is :failed_loop)
     .map(item => (item.line.from, item.line.to))
     .sorted()
-}
-
-// A traverse between markers 2 and 3, which are 200 m apart, with a good tie from marker 1.
-//
-//            1
-//            |
-//     2 ---- 4 ---- 3
-fn tied_traverse(west_mm: Int, east_mm: Int) -> FieldBook {
-  FieldBook {
-    markers: [corner(1, 0, 90_000), corner(2, -100_000, 0), corner(3, 100_000, 0)],
-    observations: [
-      observe(1, 4, 180, 90_000),
-      observe(2, 4, 90, west_mm),
-      observe(4, 3, 90, east_mm),
-    ],
-    boundaries: [],
-    tolerance: Tolerance { base_mm: 30, ratio: 2000 },
-  }
 }
 
 test "a good tie doesn't hide a traverse that's over the tolerance" {

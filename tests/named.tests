@@ -1,0 +1,90 @@
+// Tries the whole library on the traverses that a book names.
+
+import ../survey { Report, close }
+import ../src/book { Boundary, FieldBook, NamedTraverse }
+import ../src/loops { Loop }
+import ../src/register { Register }
+import ../src/remeasuring { Reason }
+import ../src/samples { corner, observe, tied_traverse }
+
+const no_records = Register { units: [], records: [] }
+
+fn Report.loop_of(self, id: Int) -> Loop? {
+  @loops.first_where(checked => checked.kind == :named_traverse(id))
+}
+
+fn Report.listed(self) -> List<(Int, Int, Reason)> {
+  @remeasure
+    .map(item => (item.line.from, item.line.to, item.reason))
+    .sorted_by(item => (item.0, item.1))
+}
+
+fn Report.warnings(self) -> List<(Int, Bool)> {
+  @untied.map(marker => (marker.id, marker.is_observed))
+}
+
+// Markers 2 and 3 also have a sound line between them, which is shorter than the way through 4.
+fn with_short_cut(west_mm: Int, east_mm: Int, traverses: [NamedTraverse]) -> FieldBook {
+  book = tied_traverse(west_mm, east_mm)
+  FieldBook { ..book, observations: book.observations + [observe(2, 3, 90, 200_000)], traverses }
+}
+
+const seventh = NamedTraverse { id: 7, corners: [2, 4, 3] }
+
+test "a shorter sound route only hides a traverse that isn't named" {
+  expect close(with_short_cut(100_120, 100_120, []), no_records).remeasure.is_empty()
+
+  corners: List<Int> = each([2, 4, 3], [3, 4, 2])
+  report = close(with_short_cut(100_120, 100_120, [NamedTraverse { id: 7, corners }]), no_records)
+  expect report.loop_of(7)
+    is some(Loop { length_mm: 200_240, error_mm: 240, allowed_mm: 130, is_accepted: false, .. })
+  expect report.loop_of(7)?.corners == corners
+  expect report.listed() == [(1, 4, :unchecked), (2, 4, :failed_loop), (3, 4, :failed_loop)]
+  expect report.corrections.map(correction => correction.observation) == [0, 3]
+  expect report.corners.has(corner(4, 0, 0)) and report.warnings() == [(1, true)]
+}
+
+test "a named traverse at the tolerance is reported, and changes nothing" {
+  report = close(with_short_cut(100_065, 100_065, [seventh]), no_records)
+  expect report.loop_of(7) is some(Loop { error_mm: 130, allowed_mm: 130, is_accepted: true, .. })
+  expect report.remeasure.is_empty() and report.untied.is_empty()
+
+  unnamed = close(with_short_cut(100_065, 100_065, []), no_records)
+  expect report.corners == unnamed.corners and report.corrections == unnamed.corrections
+}
+
+test "a named traverse that's one millimeter over is sent back" {
+  report = close(with_short_cut(100_065, 100_066, [seventh]), no_records)
+  expect report.loop_of(7) is some(Loop { error_mm: 131, allowed_mm: 130, is_accepted: false, .. })
+  expect report.listed() == [(1, 4, :unchecked), (2, 4, :failed_loop), (3, 4, :failed_loop)]
+}
+
+test "a named traverse is judged from end to end, though one of its lines is sent back" {
+  eighth = NamedTraverse { id: 8, corners: [1, 4, 2, 3] }
+  book = with_short_cut(100_120, 100_120, each([seventh, eighth], [eighth, seventh]))
+  report = close(book, no_records)
+  expect report.loop_of(7) is some(Loop { error_mm: 240, is_accepted: false, .. })
+  expect report.loop_of(8)
+    is some(Loop { length_mm: 390_120, error_mm: 120, allowed_mm: 225, is_accepted: true, .. })
+  expect report.listed() == [(2, 4, :failed_loop), (3, 4, :failed_loop)]
+  expect report.warnings() == [(1, true)]
+}
+
+test "a field that closes waits for a named traverse, which may have the same number" {
+  var book = with_short_cut(100_120, 100_120, [seventh])
+  book.observations.extend([
+    observe(3, 5, 180, 50_000),
+    observe(5, 6, 270, 100_120),
+    observe(6, 4, 0, 50_000),
+  ])
+
+  book.boundaries.push(Boundary { field: 7, corners: [4, 3, 5, 6] })
+  field = close(book, no_records).fields[0]
+  expect field.status == :side_sent_back and field.area_mm2 is none
+}
+
+test "a long traverse that passes doesn't hide a route between the markers along it" {
+  book = with_short_cut(100_120, 100_000, [NamedTraverse { id: 7, corners: [3, 2, 4, 1] }])
+  report = close(FieldBook { ..book, markers: book.markers + [corner(4, 0, 0)] }, no_records)
+  expect report.loop_of(7)?.is_accepted == true and report.listed() == [(2, 4, :failed_loop)]
+}
