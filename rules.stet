@@ -130,6 +130,6 @@ spec fn Report.has_closing_traverses(self, given: FieldBook, measured: lines.Mea
 spec fn Report.lists_lines_in_doubt(self, given: FieldBook, measured: lines.Measurements) -> Bool {
   every line: lines.Line {
     remeasuring.is_listed(line, @remeasure)
-      == remeasuring.is_in_doubt(line, given.boundaries, measured, @loops)
+      == remeasuring.is_in_doubt(line, given, measured, @loops)
   }
 }

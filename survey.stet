@@ -121,7 +121,7 @@ fn adjust(book: FieldBook) -> Report fails Problem {
     corners: in_order(places),
     corrections: placing.corrections(book.observations, accepted, places),
     fields: fields.draw_all(book.boundaries, screened, places),
-    remeasure: remeasuring.list(book.boundaries, measured, screened),
+    remeasure: remeasuring.list(book, measured, screened),
     untied: ties.find_untied(book, accepted),
   }
 }

@@ -1,33 +1,29 @@
 // Lists the lines that the team has to go back to.
 
-import ./book { Boundary }
+import ./book { Boundary, FieldBook, NamedTraverse }
 import ./lines { Line, Measurements }
 import ./loops { Loop }
 import ./screening { Screening }
 
 pub type Reason =
   | failed_loop  // It's in a loop that exceeds the tolerance, so it placed no corner.
-  | unmeasured   // It's a side of a field, and has no observation.
+  | unmeasured   // It's a side of a field or a leg of a named traverse, and has no observation.
   | unchecked    // It's in no loop, so a blunder in it wouldn't show. It's used as it was measured.
 
 // A line to measure. The likeliest to be wrong are in many failed loops and few accepted ones.
 pub data Remeasure { line: Line, reason: Reason, failed_loops: Int, accepted_loops: Int }
 
 // Returns each such line once, with the likeliest to be wrong first.
-pub fn list(
-  boundaries: [Boundary],
-  measured: Measurements,
-  screening: Screening,
-) -> List<Remeasure> {
+pub fn list(book: FieldBook, measured: Measurements, screening: Screening) -> List<Remeasure> {
   claim every line: Line { is_sent_back(line, result) == screening.sent_back.has(line) }
   claim every line: Line {
-    is_listed(line, result) == is_in_doubt(line, boundaries, measured, screening.loops)
+    is_listed(line, result) == is_in_doubt(line, book, measured, screening.loops)
   }
 
   failed = count_by_line(screening.loops.filter(checked => not checked.is_accepted))
   accepted = count_by_line(screening.loops.filter(checked => checked.is_accepted))
 
-  found = find_reasons(boundaries, measured, screening).map((line, reason) => Remeasure {
+  found = find_reasons(book, measured, screening).map((line, reason) => Remeasure {
     line,
     reason,
     failed_loops: failed.get(line) else 0,
@@ -45,20 +41,20 @@ pub spec fn is_listed(line: Line, items: [Remeasure]) -> Bool {
   any item in items { item.line == line }
 }
 
-// Whether a line is in a loop that failed, or was measured and is in no loop, or is a side that
-// wasn't measured.
-pub spec fn is_in_doubt(
-  line: Line,
-  boundaries: [Boundary],
-  measured: Measurements,
-  all: [Loop],
-) -> Bool {
+// Whether a line is in a loop that failed, or was measured and is in no loop, or is a side or a leg
+// that wasn't measured.
+pub spec fn is_in_doubt(line: Line, book: FieldBook, measured: Measurements, all: [Loop]) -> Bool {
   loops.is_in_failed_loop(line, all)
     or if measured.has(line) {
       not any checked in all { checked.has(line) }
     } else {
-      any boundary in boundaries { is_side_of(line, boundary) }
+      is_needed(line, book)
     }
+}
+
+spec fn is_needed(line: Line, book: FieldBook) -> Bool {
+  (any boundary in book.boundaries { is_side_of(line, boundary) })
+    or any traverse in book.traverses { is_leg_of(line, traverse) }
 }
 
 spec fn is_side_of(line: Line, boundary: Boundary) -> Bool {
@@ -66,8 +62,13 @@ spec fn is_side_of(line: Line, boundary: Boundary) -> Bool {
   any i in 0..ring.size - 1 { line == Line.between(ring[i], ring[i + 1]) }
 }
 
+spec fn is_leg_of(line: Line, traverse: NamedTraverse) -> Bool {
+  corners = traverse.corners
+  any i in 0..corners.size - 1 { line == Line.between(corners[i], corners[i + 1]) }
+}
+
 fn find_reasons(
-  boundaries: [Boundary],
+  book: FieldBook,
   measured: Measurements,
   screening: Screening,
 ) -> Map<Line, Reason> {
@@ -76,17 +77,17 @@ fn find_reasons(
   }
 
   claim every line: Line {
-    result.has(line) == is_in_doubt(line, boundaries, measured, screening.loops)
+    result.has(line) == is_in_doubt(line, book, measured, screening.loops)
   }
 
   var reasons = Map<Line, Reason>()
-  sides = sides_of(boundaries)
-  for at, side in sides {
+  needed = sides_of(book.boundaries) + legs_of(book.traverses)
+  for at, line in needed {
     invariant every key: Line {
-      reasons.has(key) == (sides[..at].has(key) and not measured.has(key))
+      reasons.has(key) == (needed[..at].has(key) and not measured.has(key))
     }
 
-    if not measured.has(side) { reasons[side] = :unmeasured }
+    if not measured.has(line) { reasons[line] = :unmeasured }
   }
 
   in_loops = lines_of(screening.loops)
@@ -112,6 +113,14 @@ fn sides_of(boundaries: [Boundary]) -> List<Line> {
   }
 
   boundaries.flat_map(boundary => lines.along(boundary.walk()))
+}
+
+fn legs_of(traverses: [NamedTraverse]) -> List<Line> {
+  claim every line: Line {
+    result.has(line) == any traverse in traverses { is_leg_of(line, traverse) }
+  }
+
+  traverses.flat_map(traverse => lines.along(traverse.corners))
 }
 
 fn lines_of(all: [Loop]) -> Set<Line> {

@@ -1,9 +1,8 @@
-import ./book { FieldBook }
 import ./samples { observe, three_fields }
 
 fn listed(book: FieldBook) -> List<(Int, Int, Reason)> {
   measured = lines.measure(book.observations)
-  list(book.boundaries, measured, screening.screen(book, measured))
+  list(book, measured, screening.screen(book, measured))
     .map(item => (item.line.from, item.line.to, item.reason))
 }
 

@@ -70,6 +70,13 @@ test "a named traverse is judged from end to end, though one of its lines is sen
   expect report.warnings() == [(1, true)]
 }
 
+test "a named traverse with legs that weren't observed has no loop, and those are listed" {
+  book = with_short_cut(100_120, 100_120, [NamedTraverse { id: 7, corners: [2, 4, 5, 3] }])
+  report = close(book, no_records)
+  expect report.loop_of(7) is none
+  expect report.listed() == [(3, 5, :unmeasured), (4, 5, :unmeasured)]
+}
+
 test "a field that closes waits for a named traverse, which may have the same number" {
   var book = with_short_cut(100_120, 100_120, [seventh])
   book.observations.extend([
