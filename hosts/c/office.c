@@ -96,6 +96,10 @@ static void read_entry(char *rest, survey_FieldBook *book, survey_Register *old)
     survey_Boundary boundary = {.field = read_int(&rest)};
     while (has_more(&rest)) PUSH(boundary.corners, read_int(&rest));
     PUSH(book->boundaries, boundary);
+  } else if (!strcmp(kind, "traverse")) {
+    survey_NamedTraverse traverse = {.id = read_int(&rest)};
+    while (has_more(&rest)) PUSH(traverse.corners, read_int(&rest));
+    PUSH(book->traverses, traverse);
   } else if (!strcmp(kind, "unit")) {
     survey_Unit unit = {.id = read_int(&rest)};
     unit.count = read_int(&rest);
@@ -110,7 +114,7 @@ static void read_entry(char *rest, survey_FieldBook *book, survey_Register *old)
     }
     PUSH(old->records, record);
   } else {
-    refuse("expected tolerance, marker, line, field, unit or record");
+    refuse("expected tolerance, marker, line, field, traverse, unit or record");
   }
   if (has_more(&rest)) refuse("there are too many numbers");
 }
@@ -122,6 +126,7 @@ static const char *const loop_kinds[] = {
     [survey_LoopKind_repeated_line] = "repeated line",
     [survey_LoopKind_between_markers] = "between markers",
     [survey_LoopKind_circuit] = "circuit",
+    [survey_LoopKind_named_traverse] = "traverse",
 };
 
 static const char *const statuses[] = {
@@ -142,6 +147,8 @@ static const char *const reasons[] = {
 static void print_loop(const survey_Loop *loop) {
   printf("  %s", loop_kinds[loop->kind.kind]);
   if (loop->kind.kind == survey_LoopKind_field) printf(" %" PRId64, loop->kind.field);
+  if (loop->kind.kind == survey_LoopKind_named_traverse)
+    printf(" %" PRId64, loop->kind.named_traverse);
   for (size_t i = 0; i < loop->corners.size; i++)
     printf("%s%" PRId64, i ? "-" : " (", loop->corners.data[i]);
   printf("): out by %" PRId64 " mm of %" PRId64 " allowed, %s\n", loop->error_mm, loop->allowed_mm,

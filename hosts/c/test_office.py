@@ -11,6 +11,8 @@ from pathlib import Path
 HERE = Path(__file__).parent
 VILLAGE = (HERE / "village.txt").read_text()
 REMEASURED = VILLAGE.replace("65801", "64901")
+TRAVERSE = (HERE / "traverse.txt").read_text()
+UNNAMED = TRAVERSE.replace("traverse 7  2 4 3\n", "")
 
 
 def office(survey, seconds=60):
@@ -114,6 +116,33 @@ class OfficeTest(unittest.TestCase):
         self.assertEqual(
             ending(square(3, 100000) + more, "Untied markers"),
             (1, ["Untied markers", "  10: observed", "  20: not observed"]),
+        )
+
+    def test_a_traverse_is_only_sent_back_once_it_is_named(self):
+        self.assertEqual(office(UNNAMED)[0], 0)
+        self.assertEqual(office(TRAVERSE), (1, (HERE / "traverse.report").read_text(), ""))
+
+    def test_naming_a_traverse_that_passes_only_adds_its_loop(self):
+        before = office(UNNAMED.replace("100120", "100065"))[1]
+        loop = "  traverse 7 (2-4-3): out by 130 mm of 130 allowed, accepted\n"
+        self.assertEqual(
+            office(TRAVERSE.replace("100120", "100065")),
+            (0, before.replace("Loops\n", "Loops\n" + loop), ""),
+        )
+
+    def test_unobserved_legs_are_to_be_measured(self):
+        legs = [f"  {leg}: unmeasured (loops failed 0, accepted 0)" for leg in ["3-5", "4-5"]]
+        self.assertEqual(
+            ending(UNNAMED + "traverse 7 2 4 5 3", "Measure again"), (1, ["Measure again"] + legs)
+        )
+
+    def test_a_malformed_traverse_is_refused_by_its_number(self):
+        why = "traverse 7 needs to run from one marker to another, with each corner listed once\n"
+        for route in ["", "2", "2 4", "4 3", "2 4 3 2", "2 4 5 4 3"]:
+            with self.subTest(route):
+                self.assertEqual(office(f"{UNNAMED}traverse 7 {route}"), (2, "", why))
+        self.assertEqual(
+            office(TRAVERSE + "traverse 7 1 4 2"), (2, "", "traverse 7 is given twice\n")
         )
 
     def test_forty_thousand_fields(self):
