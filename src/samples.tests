@@ -1,7 +1,7 @@
 // Surveys that the tests share.
 
 import random
-import ./book { Bearing, Boundary, FieldBook, Observation, Tolerance }
+import ./book { Bearing, Boundary, FieldBook, NamedTraverse, Observation, Tolerance }
 import ./grid { Corner }
 
 pub fn observe(from: Int, to: Int, degrees: Int, distance_mm: Int) -> Observation {
@@ -99,4 +99,27 @@ pub fn ramble(edit rng: random.Rng) -> FieldBook {
 
   markers = rng.sample(truth, 3 + rng.below(4))
   FieldBook { markers, observations, boundaries, tolerance: Tolerance { base_mm: 30, ratio: 2000 } }
+}
+
+// Returns the book with a few traverses named. Each wanders from a marker along observed lines, may
+// pass other markers, and now and then jumps to a corner that it may have no line to.
+pub fn with_traverses(book: FieldBook, edit rng: random.Rng) -> FieldBook {
+  markers = book.markers.map(marker => marker.id)
+  steps = book.observations.flat_map(seen => [(seen.from, seen.to), (seen.to, seen.from)])
+  var traverses = List<NamedTraverse>()
+  for id in 0..rng.between(1, 6) {
+    var corners = rng.sample(markers, 1)
+    loop {
+      (here, is_jump) = (corners[corners.size - 1], rng.below(30) == 0)
+      onward = steps.filter(((from, to)) => (is_jump or from == here) and not corners.has(to))
+      (_, next) = rng.choice(onward) else break
+      corners.push(next)
+      if markers.has(next) and rng.below(3) > 0 {
+        traverses.push(NamedTraverse { id, corners })
+        break
+      }
+    }
+  }
+
+  FieldBook { ..book, traverses }
 }

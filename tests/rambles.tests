@@ -7,13 +7,14 @@ import ../src/lines { Line }
 import ../src/loops { Loop }
 import ../src/register { Register }
 import ../src/remeasuring { Reason, Remeasure }
-import ../src/samples { ramble }
+import ../src/samples { ramble, with_traverses }
 
 const no_records = Register { units: [], records: [] }
 
 fn drawn(seed: u32) -> (FieldBook, Report) {
   var rng = random.new(seed)
-  book = ramble(edit rng)
+  unnamed = ramble(edit rng)
+  book = each(unnamed, with_traverses(unnamed, edit rng))
   (book, close(book, no_records))
 }
 
@@ -72,9 +73,10 @@ test "the lines to measure again agree with the loops, and the likeliest are fir
   (book, report) = drawn(seed)
   observed = Set.of(book.observations.map(seen => seen.line()))
   sides = Set.of(book.boundaries.flat_map(boundary => lines.along(boundary.walk())))
+  legs = Set.of(book.traverses.flat_map(traverse => lines.along(traverse.corners)))
 
   var expected = List<Remeasure>()
-  for line in observed.union(sides) {
+  for line in observed.union(sides).union(legs) {
     failed_loops = report.loops.count(checked => not checked.is_accepted and checked.passes(line))
     accepted_loops = report.loops.count(checked => checked.is_accepted and checked.passes(line))
     if failed_loops == 0 and accepted_loops > 0 { continue }

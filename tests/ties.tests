@@ -5,7 +5,7 @@ import ../survey { Report, close }
 import ../src/book { Boundary, FieldBook, Tolerance }
 import ../src/lines { Line }
 import ../src/register { Register }
-import ../src/samples { corner, observe, ramble }
+import ../src/samples { corner, observe, ramble, with_traverses }
 
 const no_records = Register { units: [], records: [] }
 
@@ -69,6 +69,7 @@ test "the untied markers are those of the plain model" (seed: u32) {
   var rng = random.new(seed), book = ramble(edit rng)
   one_in = 1 + rng.below(4)
   book.observations.retain(_ => rng.below(one_in) == 0)
+  if rng.below(2) == 0 { book = with_traverses(book, edit rng) }
   report = close(book, no_records)
   kept = book.observations.map(lines.line_of).filter(
     line => not report.remeasure.any(item => item.line == line and item.reason is :failed_loop)

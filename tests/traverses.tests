@@ -6,7 +6,7 @@ import ../src/book { Bearing, Boundary, FieldBook, Observation, Tolerance }
 import ../src/grid { Corner }
 import ../src/loops { Loop }
 import ../src/register { Register }
-import ../src/samples { corner, observe, ramble, tied_traverse, whole }
+import ../src/samples { corner, observe, ramble, tied_traverse, whole, with_traverses }
 
 const no_records = Register { units: [], records: [] }
 
@@ -122,12 +122,14 @@ fn patchwork(edit rng: random.Rng, least_markers: Int = 3) -> FieldBook {
   FieldBook { markers, observations, boundaries, tolerance: Tolerance { base_mm: 30, ratio: 2000 } }
 }
 
-type Layout = patchwork | ramble
+type Layout = patchwork | ramble | named_patchwork | named_ramble
 
 fn Layout.draw(self, edit rng: random.Rng) -> FieldBook {
   match self {
     :patchwork => patchwork(edit rng)
     :ramble => ramble(edit rng)
+    :named_patchwork => with_traverses(patchwork(edit rng), edit rng)
+    :named_ramble => with_traverses(ramble(edit rng), edit rng)
   }
 }
 
@@ -249,8 +251,9 @@ test "each loop but a repeated line has the plain model's length and error" (see
   markers = Map.of(book.markers, marker => (marker.id, marker))
   for checked in close(book, no_records).loops {
     if checked.kind is :repeated_line { continue }
+    joins_markers = checked.kind is :between_markers | :named_traverse(_)
     ends = [checked.corners[0], checked.corners[checked.corners.size - 1]].map(
-      id => if checked.kind is :between_markers { markers[id] } else { corner(id, 0, 0) }
+      id => if joins_markers { markers[id] } else { corner(id, 0, 0) }
     )
 
     expect walk_from(ends[0], checked.corners[1..], book) is some(walk)
@@ -282,6 +285,54 @@ test "the book's order doesn't choose between routes that tie" (seed: u32) {
   rng.shuffle(edit book.markers)
   rng.shuffle(edit book.observations)
   rng.shuffle(edit book.boundaries)
+  after = close(book, no_records)
+  expect after.corners == before.corners and after.remeasure == before.remeasure
+}
+
+// Rule 10.
+test "a named traverse is judged as the plain model judges it, or isn't signed off" (seed: u32) {
+  var rng = random.new(seed)
+  book = each(Layout.named_patchwork, Layout.named_ramble).draw(edit rng)
+  report = close(book, no_records)
+  markers = Map.of(book.markers, marker => (marker.id, marker))
+  for traverse in book.traverses {
+    verdicts = report.loops
+      .filter(checked => checked.kind == :named_traverse(traverse.id))
+      .map(checked => checked.is_accepted)
+    if walk_from(markers[traverse.corners[0]], traverse.corners[1..], book) is some(walk) {
+      expect verdicts == [walk.closes_on(markers[walk.last()])]
+    } else {
+      expect verdicts.is_empty()
+    }
+
+    expect verdicts == [true] or not report.remeasure.is_empty()
+  }
+}
+
+// Rule 11. The book's other named traverses may pass or fail.
+test "naming a traverse that passes changes no corner, field or other loop" (seed: u32) {
+  var rng = random.new(seed)
+  book = each(Layout.named_patchwork, Layout.named_ramble).draw(edit rng)
+  named = close(book, no_records)
+  for checked in named.loops.filter(reported => reported.is_accepted) {
+    :named_traverse(id) = checked.kind else continue
+    traverses = book.traverses.filter(traverse => traverse.id != id)
+    unnamed = close(FieldBook { ..book, traverses }, no_records)
+    expect named.corners == unnamed.corners and named.corrections == unnamed.corrections
+    expect named.fields == unnamed.fields and named.sent_back() == unnamed.sent_back()
+    expect named.loops.filter(other => other != checked) == unnamed.loops
+  }
+}
+
+test "the named traverses' order and directions change no corner or line" (seed: u32) {
+  var rng = random.new(seed)
+  var book = each(Layout.named_patchwork, Layout.named_ramble).draw(edit rng)
+  before = close(book, no_records)
+  rng.shuffle(edit book.traverses)
+  for edit traverse in book.traverses {
+    if rng.below(2) == 0 { traverse.corners.reverse() }
+  }
+
   after = close(book, no_records)
   expect after.corners == before.corners and after.remeasure == before.remeasure
 }
