@@ -36,12 +36,10 @@ spec fn Report.has_true_loops(
 }
 
 // Rule 3. Without this, a report could keep the rule by checking nothing.
-spec fn Report.checks_fields_and_repeats(
-  self,
-  given: FieldBook,
-  measured: lines.Measurements,
-) -> Bool {
-  loops.cover_fields(@loops, given.boundaries, measured) and loops.cover_repeats(@loops, measured)
+spec fn Report.checks_given_loops(self, given: FieldBook, measured: lines.Measurements) -> Bool {
+  loops.cover_fields(@loops, given.boundaries, measured)
+    and loops.cover_repeats(@loops, measured)
+    and loops.cover_named(@loops, given.traverses, measured)
 }
 
 // Rule 4. Whatever was observed of the lines that are sent back, the corners are the same.
@@ -131,5 +129,33 @@ spec fn Report.lists_lines_in_doubt(self, given: FieldBook, measured: lines.Meas
   every line: lines.Line {
     remeasuring.is_listed(line, @remeasure)
       == remeasuring.is_in_doubt(line, given, measured, @loops)
+  }
+}
+
+// Rule 10. It's stated of the book, and not of the report's loops.
+pub proof fn named_traverses_close_when_signed_off(given: FieldBook, register: Register) {
+  claim if close(given, register) returns report and report.remeasure.is_empty() {
+    every traverse in given.traverses {
+      loops.is_sound(
+        traverse,
+        given.markers_by_id(),
+        lines.measure(given.observations),
+        given.tolerance,
+      )
+    }
+  }
+
+  if close(given, register) returns report and report.remeasure.is_empty() {
+    (markers, measured) = (given.markers_by_id(), lines.measure(given.observations))
+    prove every traverse in given.traverses {
+      every checked in report.loops {
+        if checked.is_along(traverse) {
+          loops.is_sound(traverse, markers, measured, given.tolerance)
+        }
+      }
+    } by {
+      prove checked.has(lines.Line.between(traverse.corners[0], traverse.corners[1]))
+      loops.accepted_is_sound(checked, traverse, markers, measured, given.tolerance)
+    }
   }
 }

@@ -49,7 +49,7 @@ export fn close(book: FieldBook, register: Register) -> Report fails Problem {
 
   claim if succeeds {
     result.has_true_loops(book.markers_by_id(), lines.measure(book.observations))
-      and result.checks_fields_and_repeats(book, lines.measure(book.observations))
+      and result.checks_given_loops(book, lines.measure(book.observations))
       and result.has_closing_traverses(book, lines.measure(book.observations))
       and result.lists_lines_in_doubt(book, lines.measure(book.observations))
   }
@@ -90,7 +90,7 @@ fn adjust(book: FieldBook) -> Report fails Problem {
 
   claim if succeeds {
     result.has_true_loops(book.markers_by_id(), lines.measure(book.observations))
-      and result.checks_fields_and_repeats(book, lines.measure(book.observations))
+      and result.checks_given_loops(book, lines.measure(book.observations))
       and result.has_closing_traverses(book, lines.measure(book.observations))
       and result.lists_lines_in_doubt(book, lines.measure(book.observations))
   }

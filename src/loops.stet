@@ -46,6 +46,10 @@ pub spec fn Loop.is_around(self, boundary: Boundary) -> Bool {
   @kind is :field(id) and id == boundary.field and @corners == boundary.ring()
 }
 
+pub spec fn Loop.is_along(self, traverse: NamedTraverse) -> Bool {
+  @kind is :named_traverse(id) and id == traverse.id and @corners == traverse.corners
+}
+
 pub spec fn Loop.repeats(self, line: Line) -> Bool {
   @kind is :repeated_line and @corners == [line.from, line.to, line.from]
 }
@@ -61,6 +65,15 @@ pub spec fn have_boundaries(all: [Loop], boundaries: [Boundary]) -> Bool {
   every checked in all {
     if checked.kind is :field(_) {
       any boundary in boundaries { checked.is_around(boundary) }
+    }
+  }
+}
+
+// Whether each fully measured named traverse has a loop.
+pub spec fn cover_named(all: [Loop], named: [NamedTraverse], measurements: Measurements) -> Bool {
+  every traverse in named {
+    if is_measured(traverse.corners, measurements) {
+      any checked in all { checked.is_along(traverse) }
     }
   }
 }
@@ -159,6 +172,13 @@ pub fn check_traverse(
   measurements: Measurements,
   tolerance: Tolerance,
 ) -> Loop? {
+  claim (result is not none) == is_measured(traverse.corners, measurements)
+  claim if result is some(checked) {
+    checked.is_along(traverse)
+      and checked.is_judged_by(tolerance)
+      and checked.is_true_to(markers, measurements)
+  }
+
   corners = traverse.corners
   if not lines.along(corners).all(line => measurements.has(line)) { return none }
   (travel, length_mm) = follow(corners, measurements)
@@ -227,6 +247,37 @@ pub fn check_route(
 pub spec fn is_within(gap: Offset, length_mm: Int, tolerance: Tolerance) -> Bool {
   gap.length().round().to_int() is some(error_mm)
     and (error_mm - tolerance.base_mm) * tolerance.ratio <= length_mm
+}
+
+// Whether each leg was measured, and together they end within the tolerance of the last marker.
+pub spec fn is_sound(
+  traverse: NamedTraverse,
+  markers: Map<Int, Corner>,
+  measurements: Measurements,
+  tolerance: Tolerance,
+) -> Bool {
+  (corners, legs) = (traverse.corners, traverse.corners.size - 1)
+  legs >= 1
+    and is_measured(corners, measurements)
+    and markers.get(corners[0]) is some(start)
+    and markers.get(corners[legs]) is some(end)
+    and is_within(
+      travel_along(corners, legs, measurements) - lines.offset_between(start, end),
+      length_along(corners, legs, measurements),
+      tolerance,
+    )
+}
+
+pub proof fn accepted_is_sound(
+  checked: Loop,
+  traverse: NamedTraverse,
+  markers: Map<Int, Corner>,
+  measurements: Measurements,
+  tolerance: Tolerance,
+) {
+  require checked.is_along(traverse), checked.is_true_to(markers, measurements)
+  require checked.is_judged_by(tolerance), checked.is_accepted, traverse.corners.size >= 2
+  claim is_sound(traverse, markers, measurements, tolerance)
 }
 
 // Whether a loop of this length would be accepted, if its measurements ended this far out.

@@ -63,6 +63,7 @@ pub fn screen(book: FieldBook, measured: Measurements) -> Screening {
   claim result.tolerance == book.tolerance
   claim result.is_true_to(book.markers_by_id(), measured)
   claim result.covers(book.boundaries, measured)
+  claim loops.cover_named(result.loops, book.traverses, measured)
   claim kept_traverses_close(result.loops, book, measured)
 
   markers = book.markers_by_id()
@@ -113,7 +114,14 @@ fn Screening.check_named(
   markers: Map<Int, Corner>,
   measured: Measurements,
 ) {
-  for traverse in named {
+  proved require @is_true_to(markers, measured)
+  claim @follows(old self) and @is_true_to(markers, measured)
+  claim loops.cover_named(@loops, named, measured)
+
+  for at, traverse in named {
+    invariant @follows(old self) and @is_true_to(markers, measured)
+    invariant loops.cover_named(@loops, named[..at], measured)
+
     if loops.check_traverse(traverse, markers, measured, @tolerance) is some(checked) {
       @record(checked)
     }
