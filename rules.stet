@@ -159,3 +159,8 @@ pub proof fn named_traverses_close_when_signed_off(given: FieldBook, register: R
     }
   }
 }
+
+// Rule 12. `kept` has the measurements of the lines that aren't sent back.
+spec fn Report.lists_untied_markers(self, given: FieldBook, kept: lines.Measurements) -> Bool {
+  ties.are_untied(@untied, given, kept)
+}

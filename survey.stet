@@ -44,6 +44,10 @@ export fn close(book: FieldBook, register: Register) -> Report fails Problem {
   }
 
   claim if succeeds {
+    result.lists_untied_markers(book, lines.measure(result.kept_from(book)))
+  }
+
+  claim if succeeds {
     result.has_due_statuses(book) and result.uses_kept_lines(book)
   }
 
@@ -82,6 +86,10 @@ fn adjust(book: FieldBook) -> Report fails Problem {
 
   claim if succeeds {
     result.corners == corners_from(book.markers, result.kept_from(book))
+  }
+
+  claim if succeeds {
+    result.lists_untied_markers(book, lines.measure(result.kept_from(book)))
   }
 
   claim if succeeds {

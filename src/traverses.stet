@@ -51,8 +51,8 @@ spec fn Survey.closes_within(
 }
 
 spec data Survey { markers: Map<Int, Corner>, measured: Measurements }
-spec data Route { corners: List<Id> }  // Unlike a list in code, it can be any length.
-type Id = Int where Int.min_value() <= it <= Int.max_value()
+pub spec data Route { corners: List<Id> }  // Unlike a list in code, it can be any length.
+pub type Id = Int where Int.min_value() <= it <= Int.max_value()
 
 // Whether a route leads along measured lines from one corner to another, and passes no other
 // marker.
