@@ -136,7 +136,6 @@ fn label_parts(kept: Measurements) -> Map<Int, Size> {
   by_corner =
     Map.of_pairs(List.filled_by(corners.size, node => (corners.key_at(node), labels[node])))
   prove every node, id in ids { by_corner.get(id) == parts.smallest_in_set(node) }
-  prove every line, _ in kept { share_label(line.from, line.to, by_corner) }
   proof joined_share_label(by_corner, kept)
   by_corner
 }

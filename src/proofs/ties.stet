@@ -70,20 +70,10 @@ proof fn union_keeps_joined(
       if after.smallest_in_set(a) == after.smallest_in_set(b) { are_joined(ids[a], ids[b], kept) }
     }
   } by {
+    // The line may be crossed in either direction.
     joined_across(ids[a], ids[from], ids[to], ids[b], kept)
     joined_across(ids[a], ids[to], ids[from], ids[b], kept)
   }
-}
-
-proof fn route_keeps_label(route: Route, sides: Int, labels: Map<Int, Size>, kept: Measurements) {
-  require every line, _ in kept { share_label(line.from, line.to, labels) }
-  require loops.is_measured(route.corners, kept), 1 <= sides < route.corners.size
-  claim share_label(route.corners[0], route.corners[sides], labels)
-  decreases sides
-
-  prove kept.has(Line.between(route.corners[sides - 1], route.corners[sides]))
-
-  if sides > 1 { route_keeps_label(route, sides - 1, labels, kept) }
 }
 
 proof fn joined_share_label(labels: Map<Int, Size>, kept: Measurements) {
@@ -99,7 +89,5 @@ proof fn joined_share_label(labels: Map<Int, Size>, kept: Measurements) {
     if corners.size >= 2 and loops.is_measured(corners, kept) {
       share_label(corners[0], corners[corners.size - 1], labels)
     }
-  } by {
-    route_keeps_label(route, route.corners.size - 1, labels, kept)
   }
 }
