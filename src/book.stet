@@ -76,7 +76,11 @@ pub spec fn FieldBook.is_well_formed(self) -> Bool {
     and (every boundary in @boundaries {
       boundary.corners.size >= 3 and boundary.corners.all_distinct(corner => corner)
     })
-    and @traverses.all_distinct(traverse => traverse.id)
+    and @has_well_formed_traverses()
+}
+
+spec fn FieldBook.has_well_formed_traverses(self) -> Bool {
+  @traverses.all_distinct(traverse => traverse.id)
     and every traverse in @traverses { traverse.is_well_formed(@markers) }
 }
 
@@ -123,9 +127,16 @@ pub fn FieldBook.validate(self) fails Problem {
     }
   }
 
-  var traverses = Set<Int>()
+  @validate_traverses()
+}
+
+fn FieldBook.validate_traverses(self) fails Problem {
+  claim succeeds == @has_well_formed_traverses()
+
+  markers = Set.of(@markers.map(marker => marker.id))
+  var ids = Set<Int>()
   for traverse in @traverses {
-    if not traverses.add(traverse.id) { fail :duplicate_traverse(traverse.id) }
+    if not ids.add(traverse.id) { fail :duplicate_traverse(traverse.id) }
     if not traverse.is_valid(markers) { fail :bad_traverse(traverse.id) }
   }
 }
