@@ -165,6 +165,23 @@ class OfficeTest(unittest.TestCase):
         self.assertEqual((status, report.count("area 2500.00")), (0, 40000))
         self.assertTrue(corners(report) == truth)
 
+    def test_twenty_thousand_named_traverses(self):
+        # A road has a marker at every tenth corner. Each stretch is named, and so is the whole
+        # road, which passes. Two stretches in a row fail, and untie the marker between them.
+        entries = ["tolerance 30 2000"]
+        entries += [f"marker {n} {n * 50000} 0" for n in range(0, 200001, 10)]
+        for n in range(200000):
+            entries.append(f"line {n} {n + 1} 90 0 0 {51000 if n in (75, 85) else 50000}")
+        routes = [range(n, n + 11) for n in range(0, 200000, 10)] + [range(200001)]
+        entries += [f"traverse {n} {' '.join(map(str, route))}" for n, route in enumerate(routes)]
+
+        status, report, _ = office("\n".join(entries))
+        self.assertEqual((status, report.count("  traverse ")), (1, 20001))
+        failed = re.findall(r"^  (.*) \(.*FAILED$", report, re.MULTILINE)
+        self.assertEqual(failed, ["traverse 7", "traverse 8"])
+        self.assertEqual(report.count("sent back"), 20)
+        self.assertTrue(report.endswith("Untied markers\n  80: observed\n"))
+
     def test_three_hundred_markers_in_a_careful_village(self):
         # Each line is within 5 mm and 20 seconds, so the traverses add nothing to the report.
         side, draw = 101, random.Random(7).random
