@@ -15,7 +15,10 @@ None.
 9. Nothing is left to measure only when every field's sides are measured, every observed line is in a loop, and no reported loop has failed.
 10. When nothing is left to measure again, every named traverse is fully measured and within the tolerance.
 11. Naming a traverse that passes moves no corner, changes no area, and sends back no line.
-12. A marker is listed as untied exactly when no kept lines join it to another marker. Kept lines are those that were observed and not sent back.
+12. A marker is listed as untied exactly when no kept lines join it to another marker. Kept lines are those that have an observation that isn't held, and weren't sent back.
+13. Nothing booked on a held day moves a corner.
+14. The loops, corners and areas are exactly those of the same book without days, with accepted observations corrected and held ones removed.
+15. Neither the order of check readings nor the end they're booked from changes the report.
 
 ## Other rules
 - The caller gives the tolerance, and it's the same for fields, routes, repeated lines and circuits.
@@ -34,8 +37,17 @@ None.
 - Each side of a field has to be observed directly, from either end.
 - A line that's observed more than once counts as its mean, with its length to the nearest millimeter, and weighs that many times as much. Its two observations that differ most are checked as a loop, so a bad one has to be replaced, and not just added to.
 - A line that's in no loop, such as a lone tie to a marker, is used as measured, and listed as unchecked.
-- Untied markers are listed in order of number, each with whether any observation begins or ends at it, sent back or not. That's only a warning, which adds no line to measure again and changes no status or exit code. The office program prints the list last, and only if it isn't empty.
+- Untied markers are listed in order of number, each with whether any observation begins or ends at it, even one that's held or sent back. That's only a warning, which adds no line to measure again and changes no status or exit code. The office program prints the list last, and only if it isn't empty.
 - The order of the markers, observations, fields and named traverses never changes a corner or the lines to measure again. Nor does the corner that a boundary begins at, or the direction of a boundary or a named traverse.
+- An observation may give its day, which is any number but 0. One with day 0 is used as booked. A malformed observation refuses the call even if its day is held.
+- A check reading needs a day, two markers at different places, and a bearing and distance that an observation could have. It's in no loop, ties no marker, makes none "observed" and gets no correction. The tape limit is from 0 to 100,000 parts per million.
+- A day's turn and stretch are the rotation and change of scale that give its check readings the least sum of squared gaps. They're rounded to the nearest second and part per million, and an exact half may go either way. The turn is above -180° and up to 180°. It's 0 if all turns fit equally, as far as 64-bit floats can tell.
+- A reading is corrected by the rounded turn and stretch, with its distance to the nearest millimeter and halves rounded up. A check reading's gap is how far it then ends from its marker, to the nearest millimeter.
+- A day is held for the first of these that applies: it has under two check readings, a gap exceeds the tolerance for that reading's booked distance, or its stretch either way exceeds the tape limit. Otherwise it's accepted, whatever its turn.
+- Each day that an observation or a check reading mentions is reported, in order of number. The office program prints the days first, and only if there are any. A held day changes its exit code only through the lines and fields that it holds up.
+- An observation that its accepted day stretches beyond 1,000 km is refused as a bad distance, if the book is otherwise well formed.
+- A line with only held observations is listed once, as held, even if it's no side or leg. Fields and named traverses treat it as unmeasured. A line that has other observations is judged on those alone.
+- A correction is what to add to the observation as booked, so it includes its day's share. A held observation gets none. Indexes in corrections and problems count the held observations too.
 - A field may have no record. A record with no boundary is validated and otherwise ignored, so the whole register can be passed with part of a survey.
 - Each part of a record is rounded to the nearest square millimeter before the parts are added.
 - So that the arithmetic fits, a line or a tolerance's base is at most 1,000 km, a coordinate is within 100,000 km of the origin, and an area fits in 64 bits of square millimeters.
