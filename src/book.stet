@@ -9,11 +9,24 @@ import ./problem { Problem }
 // No line of a flat survey is this long: it's 1,000 km.
 export const max_distance_mm = 1_000_000_000
 
+// No tape is out by more than this: it's 1 in 10.
+export const max_tape_limit_ppm = 100_000
+
 // A direction clockwise from grid north, from 0 to 360 degrees.
 pub data Bearing { degrees: Int, minutes: Int = 0, seconds: Int = 0 }
 
 // One measurement of the direction and the horizontal distance from one corner to another.
-pub data Observation { from: Int, to: Int, bearing: Bearing, distance_mm: Int }
+pub data Observation {
+  from: Int,
+  to: Int,
+  bearing: Bearing,
+  distance_mm: Int,
+  day: Int = 0,  // The number of the day that it was taken on. With 0, it's used as booked.
+}
+
+// A reading from one marker to another, which shows how far out its day's compass and tape were.
+// It's booked like an observation, but is in no loop, ties no marker and gets no correction.
+pub type CheckReading = Observation
 
 // A field's corners, in order around it in either direction, without repeating the first.
 pub data Boundary { field: Int, corners: List<Int> }
@@ -41,7 +54,10 @@ pub data FieldBook {
   observations: List<Observation>,
   boundaries: List<Boundary>,
   tolerance: Tolerance,
-  traverses: List<NamedTraverse> = [],  // Leave this zeroed to name none.
+  traverses: List<NamedTraverse> = [],      // Leave this zeroed to name none.
+  check_readings: List<CheckReading> = [],  // Each day needs two or more, or its work is held.
+  // The most that a day may be stretched either way, in parts per million.
+  tape_limit_ppm: Int = 0,
 }
 
 pub spec fn has_one_place_each(corners: [Corner]) -> Bool {
@@ -77,6 +93,22 @@ pub spec fn FieldBook.is_well_formed(self) -> Bool {
       boundary.corners.size >= 3 and boundary.corners.all_distinct(corner => corner)
     })
     and @has_well_formed_traverses()
+    and @has_well_formed_checks()
+}
+
+spec fn FieldBook.has_well_formed_checks(self) -> Bool {
+  0 <= @tape_limit_ppm <= 100_000 and every reading in @check_readings {
+    reading.day != 0 and reading.is_well_formed() and are_apart(reading.from, reading.to, @markers)
+  }
+}
+
+// Whether both are markers, at different places.
+spec fn are_apart(from: Int, to: Int, markers: [Corner]) -> Bool {
+  any a in markers {
+    any b in markers {
+      a.id == from and b.id == to and (a.east_mm != b.east_mm or a.north_mm != b.north_mm)
+    }
+  }
 }
 
 spec fn FieldBook.has_well_formed_traverses(self) -> Bool {
@@ -128,6 +160,7 @@ pub fn FieldBook.validate(self) fails Problem {
   }
 
   @validate_traverses()
+  @validate_checks()
 }
 
 fn FieldBook.validate_traverses(self) fails Problem {
@@ -146,6 +179,23 @@ fn NamedTraverse.is_valid(self, markers: Set<Int>) -> Bool {
     and Set.of(@corners).size == @corners.size
     and markers.has(@corners[0])
     and markers.has(@corners[@corners.size - 1])
+}
+
+fn FieldBook.validate_checks(self) fails Problem {
+  proved require has_one_place_each(@markers)
+  claim succeeds == @has_well_formed_checks()
+
+  if not 0 <= @tape_limit_ppm <= max_tape_limit_ppm { fail :bad_tape_limit }
+
+  markers = @markers_by_id()
+  for index, reading in @check_readings {
+    if reading.day == 0 { fail :bad_check_day(index) }
+    from = markers.get(reading.from) else fail :bad_check_ends(index)
+    to = markers.get(reading.to) else fail :bad_check_ends(index)
+    if (from.east_mm, from.north_mm) == (to.east_mm, to.north_mm) { fail :bad_check_ends(index) }
+    if not reading.bearing.is_valid() { fail :bad_check_bearing(index) }
+    if not 1 <= reading.distance_mm <= max_distance_mm { fail :bad_check_distance(index) }
+  }
 }
 
 // Surveyors write north as either 0 or 360 degrees.

@@ -1,4 +1,4 @@
-import ./samples { corner, observe, three_fields }
+import ./samples { corner, dated_square, observe, read_on, three_fields }
 
 test "a sound book is accepted" { expect three_fields().validate() succeeds }
 
@@ -63,4 +63,27 @@ test "a tolerance that's out of range is refused" {
   (base_mm, ratio) = each((0, 0), (-1, 1000), (Int.max_value(), 1000))
   book = FieldBook { ..three_fields(), tolerance: Tolerance { base_mm, ratio } }
   expect book.validate() fails :bad_tolerance
+}
+
+test "a bad check reading is refused by its index" {
+  var book = dated_square()
+  book.markers.push(corner(7, 0, 0))
+  expect book.validate() succeeds
+  book.check_readings.push(read_on(0, 1, 2, 90, 30, 99_900))
+  expect book.validate() fails :bad_check_day(2)
+  (from, to) = each((1, 3), (3, 1), (1, 1), (1, 7))
+  book.check_readings[2] = read_on(1, from, to, 90, 30, 99_900)
+  expect book.validate() fails :bad_check_ends(2)
+  book.check_readings[2] = read_on(1, 1, 2, 90, 60, 99_900)
+  expect book.validate() fails :bad_check_bearing(2)
+  book.check_readings[2] = read_on(1, 1, 2, 90, 30, each(0, max_distance_mm + 1))
+  expect book.validate() fails :bad_check_distance(2)
+}
+
+test "the tape limit is from 0 to 100,000 parts per million" {
+  var book = dated_square()
+  book.tape_limit_ppm = each(0, 100_000)
+  expect book.validate() succeeds
+  book.tape_limit_ppm = each(-1, 100_001)
+  expect book.validate() fails :bad_tape_limit
 }

@@ -18,6 +18,11 @@ pub type Problem =
   | area_too_large(Int)      // This holds a field's number.
   | duplicate_traverse(Int)  // This holds a named traverse's number.
   | bad_traverse(Int)        // This holds a named traverse's number.
+  | bad_tape_limit
+  | bad_check_day(Int)       // This holds a check reading's index, from 0.
+  | bad_check_ends(Int)      // This holds a check reading's index, from 0.
+  | bad_check_bearing(Int)   // This holds a check reading's index, from 0.
+  | bad_check_distance(Int)  // This holds a check reading's index, from 0.
 
 pub Problem is Shown {
   fn text(self) -> Text {
@@ -40,6 +45,13 @@ pub Problem is Shown {
       :duplicate_traverse(traverse) => "traverse {traverse} is given twice"
       :bad_traverse(traverse) =>
         "traverse {traverse} needs to run from one marker to another, with each corner listed once"
+      :bad_tape_limit => "the tape limit isn't from 0 to 100,000 parts per million"
+      :bad_check_day(index) => "the check reading at index {index} has no day"
+      :bad_check_ends(index) =>
+        "the check reading at index {index} isn't between two markers at different places"
+      :bad_check_bearing(index) => "the check reading at index {index} has an impossible bearing"
+      :bad_check_distance(index) =>
+        "the check reading at index {index} isn't from 1 mm to 1,000 km long"
     }
   }
 }

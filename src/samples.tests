@@ -8,6 +8,10 @@ pub fn observe(from: Int, to: Int, degrees: Int, distance_mm: Int) -> Observatio
   Observation { from, to, bearing: Bearing { degrees }, distance_mm }
 }
 
+pub fn read_on(day: Int, from: Int, to: Int, degrees: Int, minutes: Int, mm: Int) -> Observation {
+  Observation { from, to, bearing: Bearing { degrees, minutes }, distance_mm: mm, day }
+}
+
 pub fn corner(id: Int, east_mm: Int, north_mm: Int) -> Corner { Corner { id, east_mm, north_mm } }
 
 // Measures a line to within 10 mm and 20 seconds.
@@ -54,6 +58,21 @@ pub fn tied_traverse(west_mm: Int, east_mm: Int) -> FieldBook {
     ],
     boundaries: [],
     tolerance: Tolerance { base_mm: 30, ratio: 2000 },
+  }
+}
+
+// A field of 100 m by 100 m, with markers at corners 1 and 2. It was measured on day 1, when the
+// compass read 30 minutes too much and the tape 1 in 1,000 too little.
+pub fn dated_square() -> FieldBook {
+  FieldBook {
+    markers: [corner(1, 0, 0), corner(2, 100_000, 0)],
+    observations: [(1, 2, 90), (2, 3, 0), (3, 4, 270), (4, 1, 180)].map(
+      ((from, to, degrees)) => read_on(1, from, to, degrees, 30, 99_900)
+    ),
+    boundaries: [Boundary { field: 9, corners: [1, 2, 3, 4] }],
+    tolerance: Tolerance { base_mm: 30, ratio: 2000 },
+    check_readings: [read_on(1, 1, 2, 90, 30, 99_900), read_on(1, 2, 1, 270, 30, 99_900)],
+    tape_limit_ppm: 2000,
   }
 }
 
