@@ -15,6 +15,8 @@ export const max_tape_limit_ppm = 100_000
 // A direction clockwise from grid north, from 0 to 360 degrees.
 pub data Bearing { degrees: Int, minutes: Int = 0, seconds: Int = 0 }
 
+pub fn Bearing.in_seconds(self) -> Int { (@degrees * 60 + @minutes) * 60 + @seconds }
+
 // One measurement of the direction and the horizontal distance from one corner to another.
 pub data Observation {
   from: Int,
@@ -48,6 +50,8 @@ pub data NamedTraverse { id: Int, corners: List<Int> }
 
 // A loop may fail to close by `base_mm`, plus 1 mm for each whole `ratio` mm of its length.
 pub data Tolerance { base_mm: Int, ratio: Int }
+
+pub fn Tolerance.allowed_mm(self, length_mm: Int) -> Int { @base_mm + length_mm / @ratio }
 
 pub data FieldBook {
   markers: List<Corner>,  // These are fixed, and never move.

@@ -151,8 +151,7 @@ pub fn line_of(observation: Observation) -> Line {
 
 // Returns the displacement that was observed, in the direction that it was observed.
 pub fn observed_offset(observation: Observation) -> Offset {
-  bearing = observation.bearing
-  seconds = (bearing.degrees * 60 + bearing.minutes) * 60 + bearing.seconds
+  seconds = observation.bearing.in_seconds()
 
   // A back bearing has to give exactly the opposite offset, and 360 degrees the same one as 0.
   half_turn = 180 * 3600
@@ -172,4 +171,8 @@ pub fn offset_between(from: Corner, to: Corner) -> Offset {
 
 pub fn nearest_mm(mm: F64) -> Int {
   mm.round().to_int() else panic("a valid book's lengths add up to less than an Int holds")
+}
+
+pub fn nearest_second(radians: F64) -> Int {
+  (radians.to_degrees() * 3600.0).round().to_int() else panic("it's at most half a turn")
 }

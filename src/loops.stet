@@ -323,7 +323,7 @@ fn judge(
   claim if result.error_mm == 0 and tolerance.base_mm >= 0 { result.is_accepted }
 
   error_mm = nearest_mm(gap.length())
-  allowed_mm = tolerance.base_mm + length_mm / tolerance.ratio
+  allowed_mm = tolerance.allowed_mm(length_mm)
   Loop {
     kind,
     corners,

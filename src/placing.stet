@@ -122,6 +122,5 @@ pub fn corrections(
 fn seconds_clockwise(from: Offset, to: Offset) -> Int {
   if to == vec2(0.0, 0.0) { return 0 }  // Any bearing fits two corners that are in the same place.
 
-  seconds = to.cross(from).atan2(to.dot(from)).to_degrees() * 3600.0
-  seconds.round().to_int() else panic("it's at most half a turn")
+  lines.nearest_second(to.cross(from).atan2(to.dot(from)))
 }

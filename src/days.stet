@@ -1,0 +1,119 @@
+// Works out how far out each day's compass and tape were, from its check readings.
+
+import math
+import vectors { vec2 }
+import ./book { Bearing, CheckReading, FieldBook, Observation, Tolerance }
+import ./grid { Corner }
+import ./lines { Offset }
+
+// A day has the first of these that applies. Unless it's accepted, its observations are held.
+pub type DayStatus =
+  | too_few_readings   // It has under two check readings.
+  | readings_disagree  // A gap exceeds the tolerance for that reading's booked distance.
+  | tape_over_limit    // Its stretch, either way, exceeds the tape limit.
+  | accepted
+
+// What brings a day's check readings closest to their markers.
+pub data DayFit {
+  turn_seconds: Int,    // Clockwise, above -180 degrees and up to 180.
+  stretch_ppm: Int,     // In parts per million. It's negative if the tape read too much.
+  largest_gap_mm: Int,  // The furthest that a corrected check reading ends from its marker.
+}
+
+pub data Day {
+  id: Int,
+  status: DayStatus,
+  readings: Int,  // How many check readings it has.
+  fit: DayFit?,   // Only a day with two or more has this.
+}
+
+// The days by their numbers.
+pub type Days = Map<Int, Day>
+
+const half_turn = 180 * 3600  // In seconds.
+const million = 1_000_000
+
+// Judges each day that a valid book mentions, in order of number.
+pub fn judge_all(book: FieldBook) -> Days {
+  markers = book.markers_by_id()
+  by_day = book.check_readings.group_by(reading => reading.day)
+  Map.of(mentioned_in(book), id => {
+    (id, judge(id, by_day.get(id) else [], markers, book.tolerance, book.tape_limit_ppm))
+  })
+}
+
+fn mentioned_in(book: FieldBook) -> List<Int> {
+  ids = book.observations.map(seen => seen.day) + book.check_readings.map(reading => reading.day)
+  Set.of(ids.filter(id => id != 0)).keys().sorted()
+}
+
+fn judge(
+  id: Int,
+  readings: [CheckReading],
+  markers: Map<Int, Corner>,
+  tolerance: Tolerance,
+  tape_limit_ppm: Int,
+) -> Day {
+  if readings.size < 2 {
+    return Day { id, status: :too_few_readings, readings: readings.size, fit: none }
+  }
+
+  (turn_seconds, stretch_ppm) = best_fit(readings, markers)
+  var largest_gap_mm = 0, all_agree = true
+  for reading in readings {
+    gap_mm = gap_of(corrected(reading, turn_seconds, stretch_ppm), markers)
+    largest_gap_mm = max(largest_gap_mm, gap_mm)
+    if gap_mm > tolerance.allowed_mm(reading.distance_mm) { all_agree = false }
+  }
+
+  status: DayStatus = if not all_agree {
+    :readings_disagree
+  } else if stretch_ppm.abs() > tape_limit_ppm {
+    :tape_over_limit
+  } else {
+    :accepted
+  }
+
+  fit = DayFit { turn_seconds, stretch_ppm, largest_gap_mm }
+  Day { id, status, readings: readings.size, fit }
+}
+
+// Returns the turn and the stretch that leave the least sum of squared gaps.
+fn best_fit(readings: [CheckReading], markers: Map<Int, Corner>) -> (Int, Int) {
+  pairs = readings.map(reading => (lines.observed_offset(reading), true_offset(reading, markers)))
+
+  // Each reading pulls toward its own turn, by its length times the true one. The sums are exact,
+  // so that the order of the readings makes no difference.
+  pull = vec2(
+    math.exact_sum(pairs.map(((booked, truth)) => truth.dot(booked))),
+    math.exact_sum(pairs.map(((booked, truth)) => truth.cross(booked))),
+  )
+
+  weight = math.exact_sum(readings.map(reading => F64(reading.distance_mm).powi(2)))
+  stretch = (pull.length() - weight) * F64(million) / weight
+  stretch_ppm = stretch.round().to_int() else panic("at most, 1 mm is stretched across the grid")
+
+  // If the pulls cancel, all turns fit equally, and what rounding left of them mustn't choose one.
+  full_pull = math.exact_sum(pairs.map(((booked, truth)) => truth.length() * booked.length()))
+  if pull.length() <= 8.0 * F64.epsilon() * full_pull { return (0, stretch_ppm) }
+
+  turn = lines.nearest_second(pull.y.atan2(pull.x))
+  (if turn == -half_turn { half_turn } else { turn }, stretch_ppm)
+}
+
+fn true_offset(reading: CheckReading, markers: Map<Int, Corner>) -> Offset {
+  lines.offset_between(markers[reading.from], markers[reading.to])
+}
+
+// Returns how far a reading ends from its marker.
+fn gap_of(reading: CheckReading, markers: Map<Int, Corner>) -> Int {
+  lines.nearest_mm((lines.observed_offset(reading) - true_offset(reading, markers)).length())
+}
+
+// Returns a reading as a true compass and tape would have given it, which then needs no day.
+fn corrected(seen: Observation, turn_seconds: Int, stretch_ppm: Int) -> Observation {
+  seconds = (seen.bearing.in_seconds() + turn_seconds).floor_mod(2 * half_turn)
+  bearing = Bearing { degrees: seconds / 3600, minutes: seconds / 60 % 60, seconds: seconds % 60 }
+  distance_mm = Int((i128(seen.distance_mm) * (million + stretch_ppm) + million / 2) / million)
+  Observation { from: seen.from, to: seen.to, bearing, distance_mm }
+}
