@@ -3,6 +3,7 @@
 part rules
 
 import ./src/book { FieldBook }
+import ./src/days { Day }
 import ./src/fields { Field }
 import ./src/grid { Corner }
 import ./src/lines
@@ -23,6 +24,7 @@ pub data Report {
   fields: List<Field>,  // One for each boundary, in the book's order.
   remeasure: List<Remeasure>,  // Until this is empty, the corners and the areas are provisional.
   untied: List<UntiedMarker>,  // In order of number. This is only a warning.
+  days: List<Day>,  // Each that an observation or a check reading mentions, in order of number.
 }
 
 // Checks the book's loops, spreads the acceptable error, and compares each field's area with the
@@ -104,19 +106,21 @@ fn adjust(book: FieldBook) -> Report fails Problem {
   }
 
   book.validate()
-  measured = lines.measure(book.observations)
-  screened = screening.screen(book, measured)
+  judged = days.judge_all(book)
+  plain = days.apply(book, judged)
+  measured = lines.measure(plain.observations)
+  screened = screening.screen(plain, measured)
 
   // The corners are placed from a book that has no trace of the lines that were sent back.
-  kept = book.observations.filter(seen => not screened.sent_back.has(lines.line_of(seen)))
+  kept = plain.observations.filter(seen => not screened.sent_back.has(lines.line_of(seen)))
   proof filter_same(
-    book.observations,
+    plain.observations,
     seen => not screened.sent_back.has(lines.line_of(seen)),
     seen => not loops.is_in_failed_loop(lines.line_of(seen), screened.loops),
   )
-  accepted = if kept == book.observations { copy measured } else { lines.measure(kept) }
+  accepted = if kept == plain.observations { copy measured } else { lines.measure(kept) }
   places = placing.place(book.markers, accepted)
-  prove every seen in book.observations {
+  prove every seen in plain.observations {
     if not loops.is_in_failed_loop(lines.line_of(seen), screened.loops) {
       kept.has(seen)
         and accepted.has(lines.line_of(seen))
@@ -127,10 +131,11 @@ fn adjust(book: FieldBook) -> Report fails Problem {
   Report {
     loops: screened.loops,
     corners: in_order(places),
-    corrections: placing.corrections(book.observations, accepted, places),
+    corrections: placing.corrections(book.observations, judged, accepted, places),
     fields: fields.draw_all(book.boundaries, screened, places),
     remeasure: remeasuring.list(book, measured, screened),
     untied: ties.find_untied(book, accepted),
+    days: judged.values(),
   }
 }
 

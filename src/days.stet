@@ -1,10 +1,12 @@
-// Works out how far out each day's compass and tape were, from its check readings.
+// Works out how far out each day's compass and tape were, from its check readings, and corrects its
+// observations or holds them.
 
 import math
 import vectors { vec2 }
 import ./book { Bearing, CheckReading, FieldBook, Observation, Tolerance }
 import ./grid { Corner }
 import ./lines { Offset }
+import ./problem { Problem }
 
 // A day has the first of these that applies. Unless it's accepted, its observations are held.
 pub type DayStatus =
@@ -116,4 +118,27 @@ fn corrected(seen: Observation, turn_seconds: Int, stretch_ppm: Int) -> Observat
   bearing = Bearing { degrees: seconds / 3600, minutes: seconds / 60 % 60, seconds: seconds % 60 }
   distance_mm = Int((i128(seen.distance_mm) * (million + stretch_ppm) + million / 2) / million)
   Observation { from: seen.from, to: seen.to, bearing, distance_mm }
+}
+
+pub fn is_held(seen: Observation, days: Days) -> Bool {
+  days.get(seen.day) is some(day) and day.status is not :accepted
+}
+
+// Returns the same book without days: its accepted observations are corrected, and its held ones
+// are removed.
+pub fn apply(given: FieldBook, days: Days) -> FieldBook fails Problem {
+  var observations = List<Observation>()
+  for index, seen in given.observations {
+    if is_held(seen, days) { continue }
+    used = as_used(seen, days)
+    if used.distance_mm > book.max_distance_mm { fail :bad_distance(index) }
+    observations.push(used)
+  }
+
+  FieldBook { ..given, observations, check_readings: [], tape_limit_ppm: 0 }
+}
+
+fn as_used(seen: Observation, days: Days) -> Observation {
+  fit = days.get(seen.day)?.fit else return seen
+  corrected(seen, fit.turn_seconds, fit.stretch_ppm)
 }

@@ -83,3 +83,10 @@ test "each day that's mentioned is judged, in order of number" {
     (3, :too_few_readings, 0, true),
   ]
 }
+
+test "a corrected bearing wraps at north, and half a millimeter is rounded up" {
+  expect corrected(read_on(1, 1, 2, 0, 10, 1000), -1800, 500) == read_on(0, 1, 2, 359, 40, 1001)
+  expect corrected(read_on(1, 1, 2, 360, 0, 1000), 1800, -500) == read_on(0, 1, 2, 0, 30, 1000)
+  expect corrected(read_on(1, 1, 2, 359, 30, 1000), 1800, -501) == read_on(0, 1, 2, 0, 0, 999)
+  expect corrected(read_on(1, 1, 2, 0, 0, 1), 0, -100_000).distance_mm == 1
+}

@@ -5,6 +5,7 @@
 
 import vectors { vec2 }
 import ./book { Observation }
+import ./days { Days, is_held }
 import ./grid { Corner }
 import ./lines { Measurements, Offset, nearest_mm, offset_between }
 import ./problem { Problem }
@@ -13,7 +14,8 @@ import ./solver { Solver }
 // The corners that have a place, by their numbers.
 pub type Places = Map<Int, Corner>
 
-// What to add to an observation so that it agrees with the corners that were placed.
+// What to add to an observation, as it was booked, so that it agrees with the corners that were
+// placed.
 pub data Correction {
   observation: Int,  // Its index in the book, from 0.
   east_mm: Int,
@@ -85,9 +87,11 @@ fn fit(accepted: Measurements, markers: Places, origin: Corner) -> List<(Int, Of
   fitted
 }
 
-// Returns a correction for each observation of an accepted line whose corners were placed.
+// Returns a correction for each observation of an accepted line whose corners were placed, unless
+// it's held.
 pub fn corrections(
   observations: [Observation],
+  judged: Days,
   accepted: Measurements,
   places: Places,
 ) -> List<Correction> {
@@ -103,7 +107,7 @@ pub fn corrections(
 
   var found = List<Correction>()
   for index, observation in observations {
-    if not accepted.has(lines.line_of(observation)) { continue }
+    if is_held(observation, judged) or not accepted.has(lines.line_of(observation)) { continue }
     from = places.get(observation.from) else continue
     to = places.get(observation.to) else continue
     (observed, adjusted) = (lines.observed_offset(observation), offset_between(from, to))

@@ -18,7 +18,7 @@ test "one loop is adjusted by the compass rule" {
 
 test "each observation is corrected in the direction that it was made" {
   measured = lines.measure(oblong)
-  found = corrections(oblong, measured, place([corner(1, 0, 0)], measured))
+  found = corrections(oblong, Days(), measured, place([corner(1, 0, 0)], measured))
   expect found.map(c => (c.observation, c.east_mm, c.north_mm, c.distance_mm, c.bearing_seconds))
     == [(0, -30, 0, -30, 0), (1, -10, 0, 0, -21), (2, -30, 0, 30, 0), (3, -10, 0, 0, 21)]
 }
@@ -32,7 +32,8 @@ test "between two markers, a line that was measured twice takes half the share" 
 test "corners that reach no marker have no place, and their lines no correction" {
   measured = lines.measure(oblong)
   places = place([corner(9, 1, 2)], measured)
-  expect places.values() == [corner(9, 1, 2)] and corrections(oblong, measured, places).is_empty()
+  expect places.values() == [corner(9, 1, 2)]
+    and corrections(oblong, Days(), measured, places).is_empty()
   expect place([], measured).is_empty()
 }
 
@@ -43,6 +44,6 @@ test "a corner that falls off the grid is refused" {
 test "a line between two corners in the same place keeps its bearing" {
   seen = [observe(1, 2, each(45, 135, 225, 315), 10)]
   measured = lines.measure(seen)
-  found = corrections(seen, measured, place([corner(1, 0, 0), corner(2, 0, 0)], measured))
+  found = corrections(seen, Days(), measured, place([corner(1, 0, 0), corner(2, 0, 0)], measured))
   expect found is [Correction { distance_mm: -10, bearing_seconds: 0, .. }]
 }

@@ -12,8 +12,8 @@ import ./traverses { Id, Route }
 // A marker that no route of kept lines joins to another.
 pub data UntiedMarker {
   id: Int,
-  // Whether any observation begins or ends at it, sent back or not. If so, it may carry fields
-  // whose scale and direction nothing checks. If not, its number may be mistyped.
+  // Whether any observation begins or ends at it, even one that's held or sent back. If so, it may
+  // carry fields whose scale and direction nothing checks. If not, its number may be mistyped.
   is_observed: Bool,
 }
 
