@@ -1,6 +1,6 @@
 // Lists the lines that the team has to go back to.
 
-import ./book { Boundary, FieldBook, NamedTraverse }
+import ./book { Boundary, FieldBook, NamedTraverse, Observation }
 import ./lines { Line, Measurements }
 import ./loops { Loop }
 import ./screening { Screening }
@@ -9,11 +9,13 @@ pub type Reason =
   | failed_loop  // It's in a loop that exceeds the tolerance, so it placed no corner.
   | unmeasured   // It's a side of a field or a leg of a named traverse, and has no observation.
   | unchecked    // It's in no loop, so a blunder in it wouldn't show. It's used as it was measured.
+  | held         // It was only observed on days that are held, so it counts as unmeasured.
 
 // A line to measure. The likeliest to be wrong are in many failed loops and few accepted ones.
 pub data Remeasure { line: Line, reason: Reason, failed_loops: Int, accepted_loops: Int }
 
-// Returns each such line once, with the likeliest to be wrong first.
+// Returns each such line once, with the likeliest to be wrong first. The book still has its held
+// observations, which weren't measured.
 pub fn list(book: FieldBook, measured: Measurements, screening: Screening) -> List<Remeasure> {
   claim every line: Line { is_sent_back(line, result) == screening.sent_back.has(line) }
   claim every line: Line {
@@ -102,9 +104,14 @@ fn find_reasons(
     if not in_loops.has(line) { reasons[line] = :unchecked }
   }
 
+  for line in held_lines(book.observations, measured) { reasons[line] = :held }
   for line in screening.sent_back { reasons[line] = :failed_loop }
 
   reasons
+}
+
+fn held_lines(observations: [Observation], measured: Measurements) -> List<Line> {
+  observations.map(lines.line_of).filter(line => not measured.has(line))
 }
 
 fn sides_of(boundaries: [Boundary]) -> List<Line> {

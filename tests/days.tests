@@ -1,10 +1,11 @@
 // Tries the whole library on books that give their days.
 
 import ../survey { Report, close }
-import ../src/book { Bearing, FieldBook }
+import ../src/book { Bearing, FieldBook, NamedTraverse }
 import ../src/days { Day, DayFit, DayStatus }
 import ../src/grid { Corner }
 import ../src/register { Register }
+import ../src/remeasuring { Reason }
 import ../src/samples { corner, dated_square, observe, read_on }
 
 const no_records = Register { units: [], records: [] }
@@ -19,6 +20,10 @@ const true_corners: List<Corner> = [
 // A day that has two check readings.
 fn day(id: Int, status: DayStatus, turn_seconds: Int, stretch_ppm: Int, gap_mm: Int) -> Day {
   Day { id, status, readings: 2, fit: DayFit { turn_seconds, stretch_ppm, largest_gap_mm: gap_mm } }
+}
+
+fn Report.listed(self) -> List<(Int, Int, Reason)> {
+  @remeasure.map(item => (item.line.from, item.line.to, item.reason))
 }
 
 fn Report.warnings(self) -> List<(Int, Bool)> {
@@ -79,6 +84,7 @@ test "a held day places nothing and ties nothing, though its markers were observ
   expect report.days == [day(1, :tape_over_limit, -1800, 1001, 0)]
   expect report.loops.is_empty() and report.corrections.is_empty()
   expect report.corners == true_corners[..2] and report.fields[0].status == :unmeasured_side
+  expect report.listed() == [(1, 2, :held), (1, 4, :held), (2, 3, :held), (3, 4, :held)]
   expect report.warnings() == [(1, true), (2, true)]
 }
 
@@ -92,6 +98,7 @@ test "a day is held once its check readings disagree by a millimeter too much" {
   book.tape_limit_ppm = each(2000, 0)
   held = close(book, no_records)
   expect held.days == [day(1, :readings_disagree, 0, -1, 80)] and held.corners == true_corners[..2]
+  expect held.listed() == [(1, 2, :held), (1, 4, :held), (2, 3, :held), (3, 4, :held)]
 }
 
 test "a line is judged without its held observations, which still count in the indexes" {
@@ -107,6 +114,22 @@ test "a line is judged without its held observations, which still count in the i
   expect not report.loops.any(checked => checked.kind is :repeated_line)
   expect report.corners == true_corners
   expect report.corrections.map(fix => fix.observation) == [2, 3, 4, 5]
+  expect report.listed() == [(3, 6, :held)]
+
+  book.observations.remove(1)
+  finished = close(book, no_records)
+  expect finished.days == report.days[..2] and finished.remeasure.is_empty()
+}
+
+test "a field or a named traverse with a held line has no loop, and that line is listed once" {
+  var book = dated_square()
+  book.traverses.push(NamedTraverse { id: 7, corners: [2, 3, 4, 1] })
+  book.observations[2].day = 2
+  book.observations.push(read_on(3, 4, 3, 90, 0, 100_000))
+  report = close(book, no_records)
+  expect report.loops.map(checked => checked.corners) == [[1, 2]]
+  expect report.fields[0].status == :unmeasured_side
+  expect report.listed() == [(1, 4, :unchecked), (2, 3, :unchecked), (3, 4, :held)]
 }
 
 test "check readings are in no loop, and neither tie nor observe a marker" {

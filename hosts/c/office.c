@@ -142,6 +142,7 @@ static const char *const reasons[] = {
     [survey_Reason_failed_loop] = "sent back",
     [survey_Reason_unmeasured] = "unmeasured",
     [survey_Reason_unchecked] = "unchecked",
+    [survey_Reason_held] = "held",
 };
 
 static void print_loop(const survey_Loop *loop) {
