@@ -68,6 +68,17 @@ static survey_Decimal4 read_amount(char **rest) {
   return amount;
 }
 
+// Reads all but the day.
+static survey_Observation read_observation(char **rest) {
+  survey_Observation seen = {.from = read_int(rest)};
+  seen.to = read_int(rest);
+  seen.bearing.degrees = read_int(rest);
+  seen.bearing.minutes = read_int(rest);
+  seen.bearing.seconds = read_int(rest);
+  seen.distance_mm = read_int(rest);
+  return seen;
+}
+
 static void read_entry(char *rest, survey_FieldBook *book, survey_Register *old) {
   rest[strcspn(rest, "#")] = '\0';
   if (!has_more(&rest)) return;
@@ -79,19 +90,24 @@ static void read_entry(char *rest, survey_FieldBook *book, survey_Register *old)
     has_tolerance = true;
     book->tolerance.base_mm = read_int(&rest);
     book->tolerance.ratio = read_int(&rest);
+  } else if (!strcmp(kind, "tape")) {
+    static bool has_tape_limit;
+    if (has_tape_limit) refuse("the tape limit is given twice");
+    has_tape_limit = true;
+    book->tape_limit_ppm = read_int(&rest);
   } else if (!strcmp(kind, "marker")) {
     survey_Corner marker = {.id = read_int(&rest)};
     marker.east_mm = read_int(&rest);
     marker.north_mm = read_int(&rest);
     PUSH(book->markers, marker);
   } else if (!strcmp(kind, "line")) {
-    survey_Observation seen = {.from = read_int(&rest)};
-    seen.to = read_int(&rest);
-    seen.bearing.degrees = read_int(&rest);
-    seen.bearing.minutes = read_int(&rest);
-    seen.bearing.seconds = read_int(&rest);
-    seen.distance_mm = read_int(&rest);
+    survey_Observation seen = read_observation(&rest);
+    if (has_more(&rest)) seen.day = read_int(&rest);
     PUSH(book->observations, seen);
+  } else if (!strcmp(kind, "check")) {
+    survey_Observation reading = read_observation(&rest);
+    reading.day = read_int(&rest);
+    PUSH(book->check_readings, reading);
   } else if (!strcmp(kind, "field")) {
     survey_Boundary boundary = {.field = read_int(&rest)};
     while (has_more(&rest)) PUSH(boundary.corners, read_int(&rest));
@@ -114,12 +130,19 @@ static void read_entry(char *rest, survey_FieldBook *book, survey_Register *old)
     }
     PUSH(old->records, record);
   } else {
-    refuse("expected tolerance, marker, line, field, traverse, unit or record");
+    refuse("expected tolerance, tape, marker, line, check, field, traverse, unit or record");
   }
   if (has_more(&rest)) refuse("there are too many numbers");
 }
 
 // ---- Printing ----
+
+static const char *const day_statuses[] = {
+    [survey_DayStatus_too_few_readings] = "too few readings",
+    [survey_DayStatus_readings_disagree] = "readings disagree",
+    [survey_DayStatus_tape_over_limit] = "tape over the limit",
+    [survey_DayStatus_accepted] = "accepted",
+};
 
 static const char *const loop_kinds[] = {
     [survey_LoopKind_field] = "field",
@@ -144,6 +167,17 @@ static const char *const reasons[] = {
     [survey_Reason_unchecked] = "unchecked",
     [survey_Reason_held] = "held",
 };
+
+static void print_day(const survey_Day *day) {
+  printf("  %" PRId64 ": %s, check readings %" PRId64, day->id, day_statuses[day->status],
+         day->readings);
+  if (day->fit.is_some) {
+    const survey_DayFit *fit = &day->fit.value;
+    printf(", turn %+" PRId64 "\", stretch %+" PRId64 " ppm, largest gap %" PRId64 " mm",
+           fit->turn_seconds, fit->stretch_ppm, fit->largest_gap_mm);
+  }
+  putchar('\n');
+}
 
 static void print_loop(const survey_Loop *loop) {
   printf("  %s", loop_kinds[loop->kind.kind]);
@@ -188,6 +222,8 @@ static void print_untied(const survey_UntiedMarker *marker) {
 }
 
 static void print_report(const survey_Report *report, const survey_FieldBook *book) {
+  if (report->days.size) puts("Days");
+  for (size_t i = 0; i < report->days.size; i++) print_day(&report->days.data[i]);
   puts("Loops");
   for (size_t i = 0; i < report->loops.size; i++) print_loop(&report->loops.data[i]);
   puts("Corners (mm)");

@@ -13,6 +13,8 @@ VILLAGE = (HERE / "village.txt").read_text()
 REMEASURED = VILLAGE.replace("65801", "64901")
 TRAVERSE = (HERE / "traverse.txt").read_text()
 UNNAMED = TRAVERSE.replace("traverse 7  2 4 3\n", "")
+DAYS = (HERE / "days.txt").read_text()
+FIRST_DAY = re.sub(r"^(line|check) .* [23]\n", "", DAYS, flags=re.MULTILINE)
 
 
 def office(survey, seconds=60):
@@ -66,6 +68,8 @@ class OfficeTest(unittest.TestCase):
             ("record 5 1.23456 9", "line 2: an amount has at most four digits after its point"),
             ("marker 1 2", "line 2: a number is missing"),
             ("marker 1 2 3 4", "line 2: there are too many numbers"),
+            ("check 1 2 90 0 0 5", "line 2: a number is missing"),
+            ("line 1 2 90 0 0 5 1 1", "line 2: there are too many numbers"),
             ("marker 1 2 3.5", "line 2: a number is malformed or too large"),
         ]:
             with self.subTest(entry):
@@ -144,6 +148,73 @@ class OfficeTest(unittest.TestCase):
         self.assertEqual(
             office(TRAVERSE + "traverse 7 1 4 2"), (2, "", "traverse 7 is given twice\n")
         )
+
+    def test_a_held_day_only_holds_up_a_line_that_needs_it(self):
+        self.assertEqual(office(DAYS), (1, (HERE / "days.report").read_text(), ""))
+        status, report, _ = office(re.sub("line 3 6 .*", "", DAYS))
+        self.assertEqual((status, report.splitlines()[-1]), (0, "Nothing to measure again"))
+        self.assertIn("  2: too few readings, check readings 1\nLoops\n", report)
+
+    def test_the_tape_limit_is_zero_unless_it_is_given(self):
+        figures = 'check readings 2, turn -1800", stretch +1001 ppm, largest gap 0 mm'
+        for tape, status, verdict in [
+            ("tape 2000", 0, "accepted"),
+            ("tape 1001", 0, "accepted"),
+            ("tape 1000", 1, "tape over the limit"),
+            ("", 1, "tape over the limit"),
+        ]:
+            with self.subTest(tape):
+                found, printed = ending(FIRST_DAY.replace("tape 2000", tape), "Days")
+                self.assertEqual((found, printed[1]), (status, f"  1: {verdict}, {figures}"))
+
+    def test_a_blunder_in_a_check_reading_holds_its_day(self):
+        status, report, _ = office(FIRST_DAY + "check 1 2 90 30 0 99600 1")
+        self.assertEqual((status, report.count(": held")), (1, 4))
+        self.assertIn("Days\n  1: readings disagree, check readings 3, ", report)
+
+    def test_day_zero_is_no_day(self):
+        dated = re.sub(r"^line .*", r"\g<0> 0", VILLAGE, flags=re.MULTILINE)
+        self.assertEqual(office(dated + "tape 2000"), office(VILLAGE))
+
+    def test_a_bad_check_reading_is_refused_by_its_index(self):
+        ends = "isn't between two markers at different places"
+        for reading, why in [
+            ("1 2 90 30 0 99900 0", "has no day"),
+            ("1 3 90 30 0 99900 1", ends),
+            ("1 1 90 30 0 99900 1", ends),
+            ("1 7 90 30 0 99900 1", ends),
+            ("1 2 90 60 0 99900 1", "has an impossible bearing"),
+            ("1 2 90 30 0 0 1", "isn't from 1 mm to 1,000 km long"),
+        ]:
+            with self.subTest(reading):
+                self.assertEqual(
+                    office(f"{FIRST_DAY}marker 7 0 0\ncheck {reading}"),
+                    (2, "", f"the check reading at index 2 {why}\n"),
+                )
+
+    def test_a_bad_tape_limit_is_refused(self):
+        for limit in -1, 100001:
+            self.assertEqual(
+                office(FIRST_DAY.replace("tape 2000", f"tape {limit}")),
+                (2, "", "the tape limit isn't from 0 to 100,000 parts per million\n"),
+            )
+        self.assertEqual(
+            office("tape 0\ntape 0\n"), (2, "", "line 2: the tape limit is given twice\n")
+        )
+
+    def test_fifty_thousand_days(self):
+        # Each leg of a road has its own day, compass and tape. Day 1 has 200,002 check readings.
+        entries = ["tolerance 0 1000000", "tape 2000", "marker 0 0 0", "marker 99999 0 50000"]
+        for day in range(1, 50001):
+            reading = f"{day % 60} {day % 59} {49950 + day % 100} {day}"
+            entries.append(f"line {day - 1} {day} 90 {reading}")
+            checks = [f"check 0 99999 0 {reading}", f"check 99999 0 180 {reading}"]
+            entries += checks * (100001 if day == 1 else 1)
+
+        status, report, _ = office("\n".join(entries + ["marker 50000 2500000000 0"]))
+        self.assertEqual((status, report.count(": accepted, check readings")), (0, 50000))
+        truth = {n: (n * 50000, 0) for n in range(50001)} | {99999: (0, 50000)}
+        self.assertTrue(corners(report) == truth)
 
     def test_forty_thousand_fields(self):
         # The tape reads 10 mm long on every 50 m side, and markers around the edge take that out.
