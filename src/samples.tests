@@ -142,3 +142,29 @@ pub fn with_traverses(book: FieldBook, edit rng: random.Rng) -> FieldBook {
 
   FieldBook { ..book, traverses }
 }
+
+pub fn turned(seen: Observation, seconds: Int) -> Observation {
+  turn = (seen.bearing.in_seconds() + seconds).floor_mod(1_296_000)
+  bearing = Bearing { degrees: turn / 3600, minutes: turn / 60 % 60, seconds: turn % 60 }
+  Observation { ..seen, bearing }
+}
+
+// Returns the book as if most of it were measured over five days, each up to 30 minutes and 1 in
+// 2,000 out, and each with four check readings. It needs two or more markers.
+pub fn over_five_days(book: FieldBook, edit rng: random.Rng) -> FieldBook {
+  errors = List.filled_by(5, _ => (rng.between(-1800, 1800), rng.between(-500, 500)))
+  observations = book.observations.map(seen => misread(seen, rng.between(0, 5), errors))
+  check_readings = List.filled_by(20, at => {
+    ends = rng.sample(book.markers, 2)
+    misread(sight(ends[0], ends[1], edit rng), 1 + at % 5, errors)
+  })
+
+  FieldBook { ..book, observations, check_readings, tape_limit_ppm: 2000 }
+}
+
+fn misread(seen: Observation, day: Int, errors: [(Int, Int)]) -> Observation {
+  if day == 0 { return seen }
+  (seconds, ppm) = errors[day - 1]
+  distance_mm = seen.distance_mm + seen.distance_mm * ppm / 1_000_000
+  Observation { ..turned(seen, seconds), distance_mm, day }
+}

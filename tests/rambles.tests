@@ -7,7 +7,7 @@ import ../src/lines { Line }
 import ../src/loops { Loop }
 import ../src/register { Register }
 import ../src/remeasuring { Reason, Remeasure }
-import ../src/samples { ramble, with_traverses }
+import ../src/samples { over_five_days, ramble, with_traverses }
 
 const no_records = Register { units: [], records: [] }
 
@@ -33,7 +33,10 @@ fn Report.offset_along(self, seen: Observation) -> (F64, F64) {
 }
 
 test "a corrected observation agrees with the corners, to its last digit" (seed: u32) {
-  (book, report) = drawn(seed)
+  var rng = random.new(seed)
+  (undated, _) = drawn(seed)
+  book = each(undated, over_five_days(undated, edit rng))
+  report = close(book, no_records)
   for fix in report.corrections {
     seen = book.observations[fix.observation]
     (east, north) = report.offset_along(seen)

@@ -6,7 +6,7 @@ import ../src/book { Bearing, Boundary, FieldBook, Observation, Tolerance }
 import ../src/grid { Corner }
 import ../src/lines { Line }
 import ../src/register { Register }
-import ../src/samples { sight }
+import ../src/samples { over_five_days, read_on, sight }
 
 const no_records = Register { units: [], records: [] }
 
@@ -79,6 +79,18 @@ test "a careful survey agrees with the plain model, and is near the truth" (seed
   }
 }
 
+test "a careful survey over five days, with poor instruments, gets every area" (seed: u32) {
+  var rng = random.new(seed)
+  sample = village(edit rng)
+  markers = [0, 4, 20, 24].map(id => sample.truth[id])
+  report = close(over_five_days(FieldBook { ..sample.book, markers }, edit rng), no_records)
+  expect report.remeasure.is_empty() and report.fields.all(field => field.status is :adjusted)
+  for id, truth in sample.truth {
+    placed = report.corners[id]
+    expect (placed.east_mm - truth.east_mm).abs() + (placed.north_mm - truth.north_mm).abs() < 60
+  }
+}
+
 test "a blunder is sent back, and its size makes no difference to any corner" (seed: u32) {
   var rng = random.new(seed), book = village(edit rng).book
   wrong = rng.below(book.observations.size)
@@ -140,4 +152,26 @@ test "a wild but well-formed book gets a report, unless it leaves the grid" (
 
   report = close(book, no_records) catch :off_grid(_) { return }
   expect report.fields.size == 2
+}
+
+test "wild but well-formed check readings get a report, whichever end they're booked from" (
+  sights: List<(Id, Id, u8, Distance, Bool)>,
+  places: [(Coordinate, Coordinate); 5],
+) {
+  var book = FieldBook {
+    markers: List.filled_by(5, id => Corner { id, east_mm: places[id].0, north_mm: places[id].1 }),
+    observations: [],
+    boundaries: [],
+    tolerance: Tolerance { base_mm: 30, ratio: 2000 },
+  }
+
+  var backward = copy book
+  for (from, to, degrees, mm, is_first) in sights {
+    if places[from] == places[to] { continue }
+    day = if is_first { Int.min_value() } else { Int.max_value() }
+    book.check_readings.push(read_on(day, from, to, degrees, 0, mm))
+    backward.check_readings.insert(0, read_on(day, to, from, (Int(degrees) + 180) % 360, 0, mm))
+  }
+
+  expect close(book, no_records) == close(backward, no_records)
 }
