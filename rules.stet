@@ -2,6 +2,14 @@
 
 part of survey
 
+// The book with its accepted observations corrected and its held ones removed. `days.apply` claims
+// just what that means, and the rules about loops and kept lines are stated of this book.
+fn without_days(given: FieldBook) -> FieldBook fails Problem {
+  proved require given.is_well_formed()
+
+  days.apply(given, days.judge_all(given))
+}
+
 // Rule 1. With `shares_corners`, a marker has no other place either.
 spec fn Report.keeps_markers(self, given: FieldBook) -> Bool {
   every marker in given.markers { @corners.has(marker) }
@@ -45,7 +53,8 @@ spec fn Report.checks_given_loops(self, given: FieldBook, measured: lines.Measur
 // Rule 4. Whatever was observed of the lines that are sent back, the corners are the same.
 pub proof fn sent_back_lines_move_nothing(one: FieldBook, other: FieldBook, register: Register) {
   claim if close(one, register) returns first and close(other, register) returns second {
-    if one.markers == other.markers and first.kept_from(one) == second.kept_from(other) {
+    if one.markers == other.markers
+        and first.kept_from(without_days(one)) == second.kept_from(without_days(other)) {
       first.corners == second.corners
     }
   }
@@ -92,11 +101,14 @@ spec fn Report.has_due_statuses(self, given: FieldBook) -> Bool {
 }
 
 // Rule 7. A kept line has both ends placed or neither, so with rule 1, each corner that kept lines
-// join to a marker has a place. If its ends are placed, each observation of it has a correction.
-spec fn Report.uses_kept_lines(self, given: FieldBook) -> Bool {
+// join to a marker has a place. If its ends are placed, each observation of it has a correction,
+// unless it's held.
+spec fn Report.uses_kept_lines(self, given: FieldBook, judged: days.Days) -> Bool {
   every index, seen in given.observations {
     is_placed = grid.has_place(seen.from, @corners)
-    if not loops.is_in_failed_loop(lines.line_of(seen), @loops) {
+    if days.is_held(seen, judged) {
+      not any correction in @corrections { correction.observation == index }
+    } else if not loops.is_in_failed_loop(lines.line_of(seen), @loops) {
       is_placed == grid.has_place(seen.to, @corners)
         and if is_placed {
           any correction in @corrections { correction.observation == index }
@@ -132,6 +144,15 @@ spec fn Report.lists_lines_in_doubt(self, given: FieldBook, measured: lines.Meas
   }
 }
 
+spec fn Report.lists_held_lines(self, given: FieldBook, measured: lines.Measurements) -> Bool {
+  every line: lines.Line {
+    if not loops.is_in_failed_loop(line, @loops) {
+      remeasuring.is_listed_as_held(line, @remeasure)
+        == remeasuring.is_held(line, given.observations, measured)
+    }
+  }
+}
+
 // Rule 10. It's stated of the book, and not of the report's loops.
 pub proof fn named_traverses_close_when_signed_off(given: FieldBook, register: Register) {
   claim if close(given, register) returns report and report.remeasure.is_empty() {
@@ -139,14 +160,14 @@ pub proof fn named_traverses_close_when_signed_off(given: FieldBook, register: R
       loops.is_sound(
         traverse,
         given.markers_by_id(),
-        lines.measure(given.observations),
+        lines.measure(without_days(given).observations),
         given.tolerance,
       )
     }
   }
 
   if close(given, register) returns report and report.remeasure.is_empty() {
-    (markers, measured) = (given.markers_by_id(), lines.measure(given.observations))
+    (markers, measured) = (given.markers_by_id(), lines.measure(without_days(given).observations))
     prove every traverse in given.traverses {
       every checked in report.loops {
         if checked.is_along(traverse) {

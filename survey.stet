@@ -33,7 +33,10 @@ pub data Report {
 export fn close(book: FieldBook, register: Register) -> Report fails Problem {
   claim if succeeds { book.is_well_formed() and register.is_well_formed() }
   claim if book.is_well_formed() and register.is_well_formed() {
-    succeeds or fails :off_grid(_) or fails :area_too_large(_)
+    succeeds
+      or fails :off_grid(_)
+      or fails :area_too_large(_)
+      or (fails :bad_distance(_) and days.overstretch(book.observations, days.judge_all(book)))
   }
 
   claim if succeeds { result.keeps_markers(book) and result.shares_corners() }
@@ -42,22 +45,24 @@ export fn close(book: FieldBook, register: Register) -> Report fails Problem {
   }
 
   claim if succeeds {
-    result.corners == corners_from(book.markers, result.kept_from(book))
+    result.corners == corners_from(book.markers, result.kept_from(without_days(book)))
   }
 
   claim if succeeds {
-    result.lists_untied_markers(book, lines.measure(result.kept_from(book)))
+    result.lists_untied_markers(book, lines.measure(result.kept_from(without_days(book))))
   }
 
   claim if succeeds {
-    result.has_due_statuses(book) and result.uses_kept_lines(book)
+    result.has_due_statuses(book) and result.uses_kept_lines(book, days.judge_all(book))
   }
 
   claim if succeeds {
-    result.has_true_loops(book.markers_by_id(), lines.measure(book.observations))
-      and result.checks_given_loops(book, lines.measure(book.observations))
-      and result.has_closing_traverses(book, lines.measure(book.observations))
-      and result.lists_lines_in_doubt(book, lines.measure(book.observations))
+    measured = lines.measure(without_days(book).observations)
+    result.has_true_loops(book.markers_by_id(), measured)
+      and result.checks_given_loops(book, measured)
+      and result.has_closing_traverses(without_days(book), measured)
+      and result.lists_lines_in_doubt(book, measured)
+      and result.lists_held_lines(book, measured)
   }
 
   claim if succeeds {
@@ -80,29 +85,37 @@ export fn explain(problem: Problem) -> Text { "{problem}" }
 // Does all but the comparison. It isn't given the register, so no old area can move a corner.
 fn adjust(book: FieldBook) -> Report fails Problem {
   claim if succeeds { book.is_well_formed() }
-  claim if book.is_well_formed() { succeeds or fails :off_grid(_) or fails :area_too_large(_) }
+  claim if book.is_well_formed() {
+    succeeds
+      or fails :off_grid(_)
+      or fails :area_too_large(_)
+      or (fails :bad_distance(_) and days.overstretch(book.observations, days.judge_all(book)))
+  }
+
   claim if succeeds { result.keeps_markers(book) and result.shares_corners() }
   claim if succeeds {
     result.sends_back_failed_loops(book) and result.has_true_areas(book)
   }
 
   claim if succeeds {
-    result.corners == corners_from(book.markers, result.kept_from(book))
+    result.corners == corners_from(book.markers, result.kept_from(without_days(book)))
   }
 
   claim if succeeds {
-    result.lists_untied_markers(book, lines.measure(result.kept_from(book)))
+    result.lists_untied_markers(book, lines.measure(result.kept_from(without_days(book))))
   }
 
   claim if succeeds {
-    result.has_due_statuses(book) and result.uses_kept_lines(book)
+    result.has_due_statuses(book) and result.uses_kept_lines(book, days.judge_all(book))
   }
 
   claim if succeeds {
-    result.has_true_loops(book.markers_by_id(), lines.measure(book.observations))
-      and result.checks_given_loops(book, lines.measure(book.observations))
-      and result.has_closing_traverses(book, lines.measure(book.observations))
-      and result.lists_lines_in_doubt(book, lines.measure(book.observations))
+    measured = lines.measure(without_days(book).observations)
+    result.has_true_loops(book.markers_by_id(), measured)
+      and result.checks_given_loops(book, measured)
+      and result.has_closing_traverses(without_days(book), measured)
+      and result.lists_lines_in_doubt(book, measured)
+      and result.lists_held_lines(book, measured)
   }
 
   book.validate()

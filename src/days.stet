@@ -37,6 +37,8 @@ const million = 1_000_000
 
 // Judges each day that a valid book mentions, in order of number.
 pub fn judge_all(book: FieldBook) -> Days {
+  claim if book.is_well_formed() { are_usable(result) }
+
   markers = book.markers_by_id()
   by_day = book.check_readings.group_by(reading => reading.day)
   Map.of(mentioned_in(book), id => {
@@ -56,6 +58,10 @@ fn judge(
   tolerance: Tolerance,
   tape_limit_ppm: Int,
 ) -> Day {
+  claim if result.status is :accepted {
+    result.fit is some(found) and found.stretch_ppm.abs() <= tape_limit_ppm
+  }
+
   if readings.size < 2 {
     return Day { id, status: :too_few_readings, readings: readings.size, fit: none }
   }
@@ -114,10 +120,55 @@ fn gap_of(reading: CheckReading, markers: Map<Int, Corner>) -> Int {
 
 // Returns a reading as a true compass and tape would have given it, which then needs no day.
 fn corrected(seen: Observation, turn_seconds: Int, stretch_ppm: Int) -> Observation {
+  claim is_corrected(result, seen, turn_seconds, stretch_ppm)
+
   seconds = (seen.bearing.in_seconds() + turn_seconds).floor_mod(2 * half_turn)
   bearing = Bearing { degrees: seconds / 3600, minutes: seconds / 60 % 60, seconds: seconds % 60 }
-  distance_mm = Int((i128(seen.distance_mm) * (million + stretch_ppm) + million / 2) / million)
+  distance_mm =
+    Int((i128(seen.distance_mm) * (million + stretch_ppm) + million / 2).floor_div(million))
   Observation { from: seen.from, to: seen.to, bearing, distance_mm }
+}
+
+// Whether the bearing is turned, and the distance stretched to the nearest millimeter with a half
+// rounded up.
+spec fn is_corrected(used: Observation, seen: Observation, turn: Int, stretch: Int) -> Bool {
+  (new, booked) = (used.bearing, seen.bearing)
+  turned = ((new.degrees - booked.degrees) * 60 + new.minutes - booked.minutes) * 60
+    + new.seconds
+    - booked.seconds
+  (used.from == seen.from and used.to == seen.to and used.day == 0)
+    and (0 <= new.degrees < 360 and 0 <= new.minutes < 60 and 0 <= new.seconds < 60)
+    and (turned - turn) % (360 * 3600) == 0
+    and -500_000
+      < used.distance_mm * 1_000_000 - seen.distance_mm * (1_000_000 + stretch)
+      <= 500_000
+}
+
+// Whether each accepted day has a stretch that can't shrink a line to nothing.
+pub spec fn are_usable(days: Days) -> Bool {
+  every _, day in days {
+    if day.status is :accepted { day.fit is some(fit) and fit.stretch_ppm.abs() <= 100_000 }
+  }
+}
+
+// Whether an accepted day stretches one of these to a distance that rounds to over 1,000 km.
+pub spec fn overstretch(observations: [Observation], days: Days) -> Bool {
+  any seen in observations {
+    days.get(seen.day) is some(Day { status: :accepted, fit: some(fit), .. })
+      and seen.distance_mm * (1_000_000 + fit.stretch_ppm) >= 1_000_000_000_500_000
+  }
+}
+
+// Whether these are just the booked observations that aren't held, in order, each corrected by its
+// own day if it has one.
+pub spec fn are_used(used: [Observation], booked: [Observation], days: Days) -> Bool {
+  left = booked.filter(seen => not is_held(seen, days))
+  used.size == left.size and every i, seen in left { is_used_as(used[i], seen, days) }
+}
+
+spec fn is_used_as(used: Observation, seen: Observation, days: Days) -> Bool {
+  fit = days.get(seen.day)?.fit else return used == seen
+  is_corrected(used, seen, fit.turn_seconds, fit.stretch_ppm)
 }
 
 pub fn is_held(seen: Observation, days: Days) -> Bool {
@@ -127,8 +178,28 @@ pub fn is_held(seen: Observation, days: Days) -> Bool {
 // Returns the same book without days: its accepted observations are corrected, and its held ones
 // are removed.
 pub fn apply(given: FieldBook, days: Days) -> FieldBook fails Problem {
+  proved require given.is_well_formed(), are_usable(days)
+  claim succeeds or fails :bad_distance(_)
+  claim fails == overstretch(given.observations, days)
+  claim if succeeds {
+    result.is_well_formed() and are_used(result.observations, given.observations, days)
+  }
+
+  claim if succeeds {
+    result == FieldBook {
+      ..given,
+      observations: result.observations,
+      check_readings: [],
+      tape_limit_ppm: 0,
+    }
+  }
+
   var observations = List<Observation>()
   for index, seen in given.observations {
+    invariant are_used(observations, given.observations[..index], days)
+    invariant not overstretch(given.observations[..index], days)
+    invariant every done in observations { done.is_well_formed() }
+
     if is_held(seen, days) { continue }
     used = as_used(seen, days)
     if used.distance_mm > book.max_distance_mm { fail :bad_distance(index) }

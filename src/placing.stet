@@ -96,11 +96,16 @@ pub fn corrections(
   places: Places,
 ) -> List<Correction> {
   claim every correction in result {
-    observations.get(correction.observation) is some(seen) and accepted.has(lines.line_of(seen))
+    observations.get(correction.observation) is some(seen)
+      and not is_held(seen, judged)
+      and accepted.has(lines.line_of(seen))
   }
 
   claim every index, seen in observations {
-    if accepted.has(lines.line_of(seen)) and places.has(seen.from) and places.has(seen.to) {
+    if not is_held(seen, judged)
+        and accepted.has(lines.line_of(seen))
+        and places.has(seen.from)
+        and places.has(seen.to) {
       any correction in result { correction.observation == index }
     }
   }

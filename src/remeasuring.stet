@@ -22,6 +22,12 @@ pub fn list(book: FieldBook, measured: Measurements, screening: Screening) -> Li
     is_listed(line, result) == is_in_doubt(line, book, measured, screening.loops)
   }
 
+  claim every line: Line {
+    if not screening.sent_back.has(line) {
+      is_listed_as_held(line, result) == is_held(line, book.observations, measured)
+    }
+  }
+
   failed = count_by_line(screening.loops.filter(checked => not checked.is_accepted))
   accepted = count_by_line(screening.loops.filter(checked => checked.is_accepted))
 
@@ -43,14 +49,23 @@ pub spec fn is_listed(line: Line, items: [Remeasure]) -> Bool {
   any item in items { item.line == line }
 }
 
-// Whether a line is in a loop that failed, or was measured and is in no loop, or is a side or a leg
-// that wasn't measured.
+pub spec fn is_listed_as_held(line: Line, items: [Remeasure]) -> Bool {
+  any item in items { item.line == line and item.reason is :held }
+}
+
+// Whether a line was observed, but none of its observations went into a measurement.
+pub spec fn is_held(line: Line, observations: [Observation], measured: Measurements) -> Bool {
+  lines.is_observed(line, observations) and not measured.has(line)
+}
+
+// Whether a line is in a loop that failed, or was measured and is in no loop, or wasn't measured
+// and is a side or a leg or has held observations.
 pub spec fn is_in_doubt(line: Line, book: FieldBook, measured: Measurements, all: [Loop]) -> Bool {
   loops.is_in_failed_loop(line, all)
     or if measured.has(line) {
       not any checked in all { checked.has(line) }
     } else {
-      is_needed(line, book)
+      is_needed(line, book) or lines.is_observed(line, book.observations)
     }
 }
 
@@ -82,6 +97,12 @@ fn find_reasons(
     result.has(line) == is_in_doubt(line, book, measured, screening.loops)
   }
 
+  claim every line: Line {
+    if not screening.sent_back.has(line) {
+      (result.get(line) == :held) == is_held(line, book.observations, measured)
+    }
+  }
+
   var reasons = Map<Line, Reason>()
   needed = sides_of(book.boundaries) + legs_of(book.traverses)
   for at, line in needed {
@@ -104,13 +125,32 @@ fn find_reasons(
     if not in_loops.has(line) { reasons[line] = :unchecked }
   }
 
-  for line in held_lines(book.observations, measured) { reasons[line] = :held }
-  for line in screening.sent_back { reasons[line] = :failed_loop }
+  held = held_lines(book.observations, measured)
+  spec others = reasons
+  prove every key: Line { others.get(key) != :held }
+  for at, line in held {
+    invariant every key: Line {
+      reasons.get(key) == if held[..at].has(key) { some(:held) } else { others.get(key) }
+    }
+
+    reasons[line] = :held
+  }
+
+  spec earlier = reasons
+  for line in screening.sent_back {
+    invariant every key: Line {
+      screening.sent_back.has(key) or reasons.get(key) == earlier.get(key)
+    }
+
+    reasons[line] = :failed_loop
+  }
 
   reasons
 }
 
 fn held_lines(observations: [Observation], measured: Measurements) -> List<Line> {
+  claim every line: Line { result.has(line) == is_held(line, observations, measured) }
+
   observations.map(lines.line_of).filter(line => not measured.has(line))
 }
 
