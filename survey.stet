@@ -39,6 +39,7 @@ export fn close(book: FieldBook, register: Register) -> Report fails Problem {
       or (fails :bad_distance(_) and days.overstretch(book.observations, days.judge_all(book)))
   }
 
+  claim if succeeds { result.days == days.judge_all(book).values() }
   claim if succeeds { result.keeps_markers(book) and result.shares_corners() }
   claim if succeeds {
     result.sends_back_failed_loops(book) and result.has_true_areas(book)
@@ -92,6 +93,7 @@ fn adjust(book: FieldBook) -> Report fails Problem {
       or (fails :bad_distance(_) and days.overstretch(book.observations, days.judge_all(book)))
   }
 
+  claim if succeeds { result.days == days.judge_all(book).values() }
   claim if succeeds { result.keeps_markers(book) and result.shares_corners() }
   claim if succeeds {
     result.sends_back_failed_loops(book) and result.has_true_areas(book)

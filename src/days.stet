@@ -35,18 +35,74 @@ pub type Days = Map<Int, Day>
 const half_turn = 180 * 3600  // In seconds.
 const million = 1_000_000
 
+pub spec fn is_mentioned(id: Int, book: FieldBook) -> Bool {
+  id != 0
+    and ((any seen in book.observations { seen.day == id })
+      or any reading in book.check_readings { reading.day == id })
+}
+
+// Whether a day has the count, the largest gap and the status that its turn and stretch give it.
+spec fn Day.is_judged_by(
+  self,
+  own: [CheckReading],
+  markers: Map<Int, Corner>,
+  tolerance: Tolerance,
+  tape_limit_ppm: Int,
+) -> Bool {
+  opaque
+  if @readings != own.size { return false }
+  fit = @fit else return own.size < 2 and @status is :too_few_readings
+  (turn, stretch) = (fit.turn_seconds, fit.stretch_ppm)
+  disagree = any reading in own {
+    (gap_of(reading, turn, stretch, markers) - tolerance.base_mm) * tolerance.ratio
+      > reading.distance_mm
+  }
+
+  own.size >= 2
+    and (every reading in own {
+      gap_of(reading, turn, stretch, markers) <= fit.largest_gap_mm
+    })
+    and (any reading in own {
+      gap_of(reading, turn, stretch, markers) == fit.largest_gap_mm
+    })
+    and match @status {
+      :too_few_readings => false
+      :readings_disagree => disagree
+      :tape_over_limit => not disagree and fit.stretch_ppm.abs() > tape_limit_ppm
+      :accepted => not disagree and fit.stretch_ppm.abs() <= tape_limit_ppm
+    }
+}
+
 // Judges each day that a valid book mentions, in order of number.
 pub fn judge_all(book: FieldBook) -> Days {
-  claim if book.is_well_formed() { are_usable(result) }
+  proved require book.is_well_formed()
+  claim are_usable(result)
+  claim every id: Int { result.has(id) == is_mentioned(id, book) }
+  claim every id, day in result {
+    own = book.check_readings.filter(reading => reading.day == id)
+    day.id == id
+      and day.is_judged_by(own, book.markers_by_id(), book.tolerance, book.tape_limit_ppm)
+  }
+
+  claim every id, day in result {
+    if day.fit is some(fit) {
+      own = book.check_readings.filter(reading => reading.day == id)
+      (fit.turn_seconds, fit.stretch_ppm) == best_fit(own, book.markers_by_id())
+    }
+  }
 
   markers = book.markers_by_id()
   by_day = book.check_readings.group_by(reading => reading.day)
   Map.of(mentioned_in(book), id => {
-    (id, judge(id, by_day.get(id) else [], markers, book.tolerance, book.tape_limit_ppm))
+    own: [CheckReading] = by_day.get(id) else []
+    prove own == book.check_readings.filter(reading => reading.day == id)
+    (id, judge(id, own, markers, book.tolerance, book.tape_limit_ppm))
   })
 }
 
 fn mentioned_in(book: FieldBook) -> List<Int> {
+  claim every id: Int { result.has(id) == is_mentioned(id, book) }
+
   ids = book.observations.map(seen => seen.day) + book.check_readings.map(reading => reading.day)
   Set.of(ids.filter(id => id != 0)).keys().sorted()
 }
@@ -58,6 +114,12 @@ fn judge(
   tolerance: Tolerance,
   tape_limit_ppm: Int,
 ) -> Day {
+  proved require tolerance.ratio >= 1, every reading in readings { reading.distance_mm >= 1 }
+  claim result.id == id and result.is_judged_by(readings, markers, tolerance, tape_limit_ppm)
+  claim if result.fit is some(found) {
+    (found.turn_seconds, found.stretch_ppm) == best_fit(readings, markers)
+  }
+
   claim if result.status is :accepted {
     result.fit is some(found) and found.stretch_ppm.abs() <= tape_limit_ppm
   }
@@ -67,12 +129,9 @@ fn judge(
   }
 
   (turn_seconds, stretch_ppm) = best_fit(readings, markers)
-  var largest_gap_mm = 0, all_agree = true
-  for reading in readings {
-    gap_mm = gap_of(corrected(reading, turn_seconds, stretch_ppm), markers)
-    largest_gap_mm = max(largest_gap_mm, gap_mm)
-    if gap_mm > tolerance.allowed_mm(reading.distance_mm) { all_agree = false }
-  }
+  gaps = readings.map(reading => gap_of(reading, turn_seconds, stretch_ppm, markers))
+  largest_gap_mm = gaps.max() else panic("there are two or more")
+  all_agree = every i, reading in readings { gaps[i] <= tolerance.allowed_mm(reading.distance_mm) }
 
   status: DayStatus = if not all_agree {
     :readings_disagree
@@ -113,9 +172,10 @@ fn true_offset(reading: CheckReading, markers: Map<Int, Corner>) -> Offset {
   lines.offset_between(markers[reading.from], markers[reading.to])
 }
 
-// Returns how far a reading ends from its marker.
-fn gap_of(reading: CheckReading, markers: Map<Int, Corner>) -> Int {
-  lines.nearest_mm((lines.observed_offset(reading) - true_offset(reading, markers)).length())
+// Returns how far a reading ends from its marker, once it's corrected.
+fn gap_of(reading: CheckReading, turn: Int, stretch: Int, markers: Map<Int, Corner>) -> Int {
+  offset = lines.observed_offset(corrected(reading, turn, stretch))
+  lines.nearest_mm((offset - true_offset(reading, markers)).length())
 }
 
 // Returns a reading as a true compass and tape would have given it, which then needs no day.
