@@ -185,3 +185,44 @@ pub proof fn named_traverses_close_when_signed_off(given: FieldBook, register: R
 spec fn Report.lists_untied_markers(self, given: FieldBook, kept: lines.Measurements) -> Bool {
   ties.are_untied(@untied, given, kept)
 }
+
+// The loops that a book with no days gives, with nothing else to go on.
+fn loops_from(plain: FieldBook) -> List<Loop> {
+  proved require plain.is_well_formed()
+
+  screening.screen(plain, lines.measure(plain.observations)).loops
+}
+
+// Its fields, given the observations that are kept.
+fn fields_from(plain: FieldBook, kept: [book.Observation]) -> List<Field> fails Problem {
+  proved require plain.is_well_formed(), book.has_one_place_each(plain.markers)
+  proved require every seen in kept { seen.is_well_formed() }
+
+  screened = screening.screen(plain, lines.measure(plain.observations))
+  fields.draw_all(plain.boundaries, screened, placing.place(plain.markers, lines.measure(kept)))
+}
+
+// Rule 13. The two books may have any observations and check readings on the days that they hold.
+pub proof fn held_days_move_nothing(one: FieldBook, other: FieldBook, register: Register) {
+  require other
+    == FieldBook { ..one, observations: other.observations, check_readings: other.check_readings }
+  claim if close(one, register) returns first and close(other, register) returns second {
+    (a, b) = (days.judge_all(one), days.judge_all(other))
+    if days.unheld(one.observations, a) == days.unheld(other.observations, b)
+        and days.unheld(one.check_readings, a) == days.unheld(other.check_readings, b) {
+      first.corners == second.corners
+    }
+  }
+
+  if one.is_well_formed() and other.is_well_formed() { days.held_days_leave_no_trace(one, other) }
+}
+
+// Rule 14.
+pub proof fn days_only_correct_and_hold(given: FieldBook, register: Register) {
+  claim if close(given, register) returns dated
+      and close(without_days(given), register) returns plain {
+    dated.loops == plain.loops and dated.has_same_map(plain)
+  }
+
+  if given.is_well_formed() { days.applying_twice_changes_nothing(given) }
+}

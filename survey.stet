@@ -40,6 +40,7 @@ export fn close(book: FieldBook, register: Register) -> Report fails Problem {
   }
 
   claim if succeeds { result.days == days.judge_all(book).values() }
+  claim if succeeds { result.loops == loops_from(without_days(book)) }
   claim if succeeds { result.keeps_markers(book) and result.shares_corners() }
   claim if succeeds {
     result.sends_back_failed_loops(book) and result.has_true_areas(book)
@@ -94,6 +95,7 @@ fn adjust(book: FieldBook) -> Report fails Problem {
   }
 
   claim if succeeds { result.days == days.judge_all(book).values() }
+  claim if succeeds { result.loops == loops_from(without_days(book)) }
   claim if succeeds { result.keeps_markers(book) and result.shares_corners() }
   claim if succeeds {
     result.sends_back_failed_loops(book) and result.has_true_areas(book)
@@ -118,6 +120,10 @@ fn adjust(book: FieldBook) -> Report fails Problem {
       and result.has_closing_traverses(without_days(book), measured)
       and result.lists_lines_in_doubt(book, measured)
       and result.lists_held_lines(book, measured)
+  }
+
+  claim if succeeds {
+    result.fields == fields_from(without_days(book), result.kept_from(without_days(book)))
   }
 
   book.validate()

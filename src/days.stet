@@ -1,6 +1,8 @@
 // Works out how far out each day's compass and tape were, from its check readings, and corrects its
 // observations or holds them.
 
+part proofs/days
+
 import math
 import vectors { vec2 }
 import ./book { Bearing, CheckReading, FieldBook, Observation, Tolerance }
