@@ -258,6 +258,7 @@ pub fn apply(given: FieldBook, days: Days) -> FieldBook fails Problem {
 
   var observations = List<Observation>()
   for index, seen in given.observations {
+    // The list so far is the whole answer for the book's earlier observations.
     invariant are_used(observations, given.observations[..index], days)
     invariant not overstretch(given.observations[..index], days)
     invariant every done in observations { done.is_well_formed() }

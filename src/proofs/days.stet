@@ -59,7 +59,6 @@ pub proof fn applying_twice_changes_nothing(given: FieldBook) {
 
   if apply(given, judge_all(given)) returns plain and judge_all(plain) returns no_days {
     prove every seen in plain.observations { seen.day == 0 }
-    prove every id: Int { not no_days.has(id) }
     filter_all(plain.observations, seen => not is_held(seen, no_days))
   }
 }
