@@ -234,6 +234,9 @@ spec fn is_used_as(used: Observation, seen: Observation, days: Days) -> Bool {
 }
 
 pub fn is_held(seen: Observation, days: Days) -> Bool {
+  // The other claims share this function with the code, so it's pinned down here.
+  claim result == any id, day in days { id == seen.day and day.status != :accepted }
+
   days.get(seen.day) is some(day) and day.status is not :accepted
 }
 

@@ -173,3 +173,11 @@ test "a malformed observation is refused though its day is held" {
   book.observations.push(read_on(2, 1, 7, 0, 60, 5000))
   expect close(book, no_records) fails :bad_bearing(4)
 }
+
+test "check readings on a wrong marker turn and stretch the whole day, and nothing fails" {
+  var book = dated_square()
+  book.markers[1] = corner(2, 100_050, 1000)
+  report = close(book, no_records)
+  expect report.days == [day(1, :accepted, -3862, 1552, 0)] and report.remeasure.is_empty()
+  expect report.corners[3] == corner(4, -1000, 100_050)
+}
