@@ -47,7 +47,7 @@ None.
 - Each day that an observation or a check reading mentions is reported, in order of number. The office program prints the days first, and only if there are any. A held day changes its exit code only through the lines and fields that it holds up.
 - An observation that its accepted day stretches beyond 1,000 km is refused as a bad distance, if the book is otherwise well formed.
 - A line with only held observations is listed once, as held, even if it's no side or leg. Fields and named traverses treat it as unmeasured. A line that has other observations is judged on those alone.
-- A correction is what to add to the observation as booked, so it includes its day's share. A held observation gets none. Indexes in corrections and problems count the held observations too.
+- A correction is what to add to the observation as booked, so it includes its day's share, and half a turn may have either sign. A held observation gets none. Indexes in corrections and problems count the held observations too.
 - A field may have no record. A record with no boundary is validated and otherwise ignored, so the whole register can be passed with part of a survey.
 - Each part of a record is rounded to the nearest square millimeter before the parts are added.
 - So that the arithmetic fits, a line or a tolerance's base is at most 1,000 km, a coordinate is within 100,000 km of the origin, and an area fits in 64 bits of square millimeters.

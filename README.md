@@ -1,6 +1,6 @@
 # survey
 
-A library for a village resurvey's C office program. Give it bearings and distances, fixed markers, field boundaries, the traverses that the team ran and the old recorded areas. It checks the loops, spreads the acceptable error, and returns whole-millimeter corners, a correction for each observation that it used, each field's area and difference from the record, the lines to measure again, and the markers that check nothing. Maps and ownership stay with the caller.
+A library for a village resurvey's C office program. Give it bearings and distances, fixed markers, field boundaries, the traverses that the team ran, its check readings and the old recorded areas. It corrects each day's compass and tape, checks the loops, spreads the acceptable error, and returns whole-millimeter corners, a correction for each observation that it used, each field's area and difference from the record, the lines to measure again, and the markers that check nothing. Maps and ownership stay with the caller.
 
 ## Try it
 ```sh
@@ -9,8 +9,9 @@ cc -O2 -iquote dist/c hosts/c/office.c dist/c/libsurvey.a -o dist/office
 dist/office < hosts/c/village.txt                       # Field 43 is sent back.
 sed s/65801/64901/ hosts/c/village.txt | dist/office    # With its bad line remeasured, all three close.
 dist/office < hosts/c/traverse.txt                      # Traverse 7 is sent back.
+dist/office < hosts/c/days.txt                          # Day 1 is corrected, and days 2 and 3 are held.
 ```
-hosts/c/office.c is a small caller, and those two files explain its input.
+hosts/c/office.c is a small caller, and those three files explain its input.
 
 ## Call it
 There's one call, `survey_close`. It keeps no state, and only reads what you pass. dist/c/survey.h describes each struct, and lists the claims that were proved. Leave the `capacity` of your own lists at 0.
@@ -57,9 +58,22 @@ int main(void) {
 ```
 Bearings are clockwise from grid north, and distances are horizontal. Malformed input fails the call with a `survey_Problem`. A bad measurement doesn't: its loop comes back in the report, and the rest of the village goes ahead. **Until `remeasure` is empty, the corners and areas are provisional.** Replace the bad observations, and call again. Look at each field's `status` too: one that reaches no marker or crosses itself has no area, even when `remeasure` is empty.
 
-**Look at `untied` before you sign off.** It lists each marker that no route of kept lines joins to another, where kept lines are those that were observed and not sent back. If it `is_observed`, it may carry fields whose scale and direction nothing checks. If not, its number may be mistyped. This is only a warning, since a small survey may have one marker, as this example does.
+**Look at `untied` before you sign off.** It lists each marker that no route of kept lines joins to another, where kept lines are those that have an observation that isn't held, and weren't sent back. If it `is_observed`, it may carry fields whose scale and direction nothing checks. If not, its number may be mistyped. This is only a warning, since a small survey may have one marker, as this example does.
 
 The whole village is adjusted at once by least squares, which for a single loop is the compass (Bowditch) rule. With a few markers, the office program takes about 0.1 s and 20 MB for 10,000 fields, and 5 s and 200 MB for 90,000. Each marker adds a search of the village, so with 300 of them those take about 0.3 s and 12 s, or two to three times that if many routes between them fail. Two shapes take time that grows with the square of their size: a station that sights every corner of the village (0.2 s for 2,500 fields, and 5 s for 10,000), and one long field that runs north and south (2 s for 20,000 corners, and 30 s for 80,000).
+
+## Correcting each day's compass and tape
+Give each observation its `day`, and give each day two or more `check_readings`, which are bearings and distances from one marker to another. They're booked in the same struct as observations, but are in no loop, tie no marker and get no correction. Set `tape_limit_ppm` too, since at 0 any stretch holds a day. An observation with day 0 is used as booked, so leave all of this zeroed to correct nothing.
+
+A day's *turn* and *stretch* are the rotation and change of scale that bring its check readings closest to their markers, by least squares. A reading's *gap* is how far it then ends from its marker. The report's `days` gives those figures, and the first status that applies:
+1. `too_few_readings`: it has under two, and so no figures.
+2. `readings_disagree`: a gap exceeds the tolerance for that reading's booked distance.
+3. `tape_over_limit`: its stretch, either way, exceeds the tape limit.
+4. `accepted`: its observations are turned and stretched before any mean or loop is taken. Their corrections are still what to add to them as booked, so those include the day's share.
+
+Any day that isn't accepted is *held*, and its observations aren't used. A line that has no others is listed in `remeasure` as `held`, and counts as unmeasured.
+
+**Check readings on a wrong marker turn and stretch the whole day.** Markers are taken as true, so if all of a day's readings are between the same two, its work is made to fit them, and the routes between them pass. The tape limit bounds the stretch, but nothing bounds the turn. Readings to a third marker can show the mistake.
 
 ## Which loops are checked
 It checks each fully measured field and named traverse, each repeated line, each stretch of a boundary between markers, and enough other short routes and circuits that every loop can be made from them. For every two markers, it also checks their *traverse*: the shortest route between them that passes no third marker and uses no line that was sent back. A traverse that fails is reported as a loop between markers, and one that passes needn't be listed.
@@ -68,10 +82,10 @@ To have the route that the team ran checked, name it in the book's `traverses`, 
 
 **Not every possible loop is checked.** Two neighboring fields can each pass while the ring round both wouldn't. To have a ring checked, such as the village's own boundary, pass it as one more field. Unless it's named, a longer route between two markers can be over the tolerance while their traverse passes, and where routes tie for shortest, only one is checked. NOTES.md has the finer rules.
 
-**An observation that's entered twice, digit for digit, counts as a check.** The book can't tell a copy from two readings that agree, so a line that's copied by mistake isn't listed as unchecked.
+**An observation that's entered twice, digit for digit, counts as a check.** The book can't tell a copy from two readings that agree, so a line that's copied by mistake isn't listed as unchecked. In the same way, a copied check reading counts toward its day's two.
 
 ## What's proved
-The rules are numbered as in NOTES.md, and rules.stet has their claims. Of every report that the call returns:
+The rules are numbered as in NOTES.md, and rules.stet and src/days.stet have their claims. Rules 3, 4 and 7 to 10 are about the observations as they're used: corrected, and without the held ones. Of every report that the call returns:
 - **Markers (1).** Each fixed marker is exactly where you gave it.
 - **Shared corners (2).** A corner has one pair of coordinates, which every field's outline uses.
 - **Loops (3).** Each fully measured field, each fully measured named traverse and each repeated line has a loop. Every reported loop runs along observed lines, and has the length and error that the means of their observations give it. A repeated line's error is the widest gap between two of its observations. A loop fails just when its error exceeds the tolerance, and the lines that are sent back are exactly those of the failed loops.
@@ -80,11 +94,14 @@ The rules are numbered as in NOTES.md, and rules.stet has their claims. Of every
 - **Areas (7).** A field has an area just when its sides are all measured and kept, its corners are placed, and its outline doesn't cross or touch itself. Otherwise its status gives the first of those that's lacking. The outline has the boundary's corners, and the area is its shoelace area, to the nearest square millimeter.
 - **Differences (7).** A field has a recorded area just when it has a record, and that's the sum of its own record's parts, each converted by its own unit. Its difference is its area less that.
 - **Traverses (8).** If kept lines join two markers without passing a third, then a shortest such route is within the tolerance.
-- **Signing off (9).** `remeasure` has exactly the lines of the failed loops, the fields' sides and named traverses' legs that weren't observed, and the observed lines that are in no reported loop. So if it's empty, every side was measured and every line is in a loop that passed.
+- **Signing off (9).** `remeasure` has exactly the lines of the failed loops, the fields' sides and named traverses' legs that weren't observed, the lines with only held observations, and the observed lines that are in no reported loop. So if it's empty, every side was measured and every line is in a loop that passed.
 - **Named traverses (10).** If `remeasure` is empty, every leg of every named traverse was observed, and from end to end it's within the tolerance.
-- **Untied markers (12).** `untied` has exactly the markers that no route of kept lines joins to another, once each and in order of number. One is called observed just when an observation begins or ends at it.
+- **Untied markers (12).** `untied` has exactly the markers that no route of kept lines joins to another, once each and in order of number. One is called observed just when an observation, held or not, begins or ends at it.
+- **Days.** `days` has exactly the days that the book mentions. Each has its own check readings' count, and the largest gap and the status that its turn and stretch give them. Finding the turn and stretch, and measuring a gap, are only tested.
+- **Held days (13).** Two books that differ only in the observations and check readings of the days that they hold get the same corners. A held observation gets no correction, and a line is listed as held just when all of its observations are.
+- **Accepted days (14).** The loops, corners, outlines and areas are those of the same book without days. That book lacks just the held observations. An accepted one has its day's turn added, and its distance stretched to the nearest millimeter, with a half rounded up.
 
-A malformed book or register is always refused. A well-formed one can only be refused with `off_grid` or `area_too_large`.
+A malformed book or register is always refused. A well-formed one can only be refused with `off_grid` or `area_too_large`, or with `bad_distance` if an accepted day stretches an observation beyond 1,000 km.
 
 The proofs say nothing of a call that aborts or never ends. They start from each observation's east and north offsets. A line's mean is taken to about a nanometer, and a loop's error is as 64-bit floats work it out, with no bound on their rounding. They cover the Stet source, and not the code that passes values to and from C.
 
@@ -97,11 +114,13 @@ If one of these fails, or memory runs out, the process aborts, unless you make t
 
 ## What's only tested
 - Turning a bearing and a distance, or two markers, into east and north offsets.
+- That a day's turn and stretch are the best fit, and its gaps are right, against cases worked by hand and a plain search. That the days are in order of number.
+- That neither the order of check readings nor the end they're booked from changes the report (15).
 - That the error is spread fairly (6): the least-squares positions, against cases worked by hand and a plain model, and the corrections' values.
 - Finding the stretches of a boundary, and the other routes and circuits. That the shorter of two failing routes is sent back first.
 - That naming a traverse that passes sends back no line, moves no corner and changes no area (11). That named traverses are checked before other routes, and that one with an unobserved leg has no loop.
 - That the book's order changes no corner, and doesn't choose between routes that tie. The same goes for where a boundary begins, its direction, a named traverse's direction, and the end that a line is booked from.
 - That the claims' formula for two sides meeting is right, against a plain model on a small grid.
 - Whether a line in `remeasure` is called unmeasured or unchecked, and that list's counts and order.
-- Which problem a malformed input gets, and that `off_grid` and `area_too_large` are only given beyond their limits.
-- The C caller, on up to 40,000 fields with 800 markers, and on 20,000 named traverses.
+- Which problem and index a malformed input gets, and that `off_grid` and `area_too_large` are only given beyond their limits.
+- The C caller, on up to 40,000 fields with 800 markers, on 20,000 named traverses, and on 50,000 days.
