@@ -140,7 +140,7 @@ fn adjust(book: FieldBook) -> Report fails Problem {
     seen => not loops.is_in_failed_loop(lines.line_of(seen), screened.loops),
   )
   accepted = if kept == plain.observations { copy measured } else { lines.measure(kept) }
-  places = placing.place(book.markers, accepted)
+  places = placing.round_all(placing.place(book.markers, accepted), book.markers, book.step_mm)
   prove every seen in plain.observations {
     if not loops.is_in_failed_loop(lines.line_of(seen), screened.loops) {
       kept.has(seen)

@@ -12,6 +12,9 @@ export const max_distance_mm = 1_000_000_000
 // No tape is out by more than this: it's 1 in 10.
 export const max_tape_limit_ppm = 100_000
 
+// The coarsest step that corners can be given to: it's 1 m.
+export const max_step_mm = 1000
+
 // A direction clockwise from grid north, from 0 to 360 degrees.
 pub data Bearing { degrees: Int, minutes: Int = 0, seconds: Int = 0 }
 
@@ -62,6 +65,8 @@ pub data FieldBook {
   check_readings: List<CheckReading> = [],  // Each day needs two or more, or its work is held.
   // The most that a day may be stretched either way, in parts per million.
   tape_limit_ppm: Int = 0,
+  // Each corner that isn't a marker is given to the nearest multiple of this. 0 means 1.
+  step_mm: Int = 0,
 }
 
 pub spec fn has_one_place_each(corners: [Corner]) -> Bool {
@@ -98,6 +103,7 @@ pub spec fn FieldBook.is_well_formed(self) -> Bool {
     })
     and @has_well_formed_traverses()
     and @has_well_formed_checks()
+    and 0 <= @step_mm <= 1000
 }
 
 spec fn FieldBook.has_well_formed_checks(self) -> Bool {
@@ -165,6 +171,7 @@ pub fn FieldBook.validate(self) fails Problem {
 
   @validate_traverses()
   @validate_checks()
+  if not 0 <= @step_mm <= max_step_mm { fail :bad_step }
 }
 
 fn FieldBook.validate_traverses(self) fails Problem {

@@ -87,3 +87,11 @@ test "the tape limit is from 0 to 100,000 parts per million" {
   book.tape_limit_ppm = each(-1, 100_001)
   expect book.validate() fails :bad_tape_limit
 }
+
+test "the step is from 1 to 1,000 mm, or 0" {
+  var book = three_fields()
+  book.step_mm = each(0, 1, 1000)
+  expect book.validate() succeeds
+  book.step_mm = each(-1, 1001, Int.min_value(), Int.max_value())
+  expect book.validate() fails :bad_step
+}

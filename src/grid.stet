@@ -12,6 +12,19 @@ pub fn Corner.is_on_grid(self) -> Bool {
   [@east_mm, @north_mm].all(mm => -max_coordinate_mm <= mm <= max_coordinate_mm)
 }
 
+// Returns the corner at the nearest multiples of a step, with a half going east or north.
+pub fn Corner.rounded_to(self, step_mm: Int) -> Corner {
+  Corner {
+    id: @id,
+    east_mm: nearest_multiple(@east_mm, step_mm),
+    north_mm: nearest_multiple(@north_mm, step_mm),
+  }
+}
+
+fn nearest_multiple(mm: Int, step_mm: Int) -> Int {
+  (mm + step_mm / 2).floor_div(step_mm) * step_mm
+}
+
 pub spec fn has_place(id: Int, corners: [Corner]) -> Bool {
   any corner in corners { corner.id == id }
 }

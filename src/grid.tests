@@ -28,6 +28,14 @@ test "a boundary that crosses, touches or retraces itself isn't simple" {
   expect not is_simple(ring([(0, 0), (0, 0), (8, 0), (0, 8)]))
 }
 
+test "a coordinate goes to the nearest multiple of a step, and the higher of two that tie" {
+  step_mm = each(1, 2, 3, 10, 25, 999, 1000)
+  multiples = List.filled_by(5, at => (at - 2) * step_mm)
+  for mm in -2 * step_mm..=2 * step_mm {
+    expect multiples.min_by(near => ((near - mm).abs(), -near)) == nearest_multiple(mm, step_mm)
+  }
+}
+
 type Small = Int where 0 <= it <= 4
 
 test "a mirror image is simple if the original is" (points: [(Small, Small); 5]) {

@@ -87,6 +87,20 @@ fn fit(accepted: Measurements, markers: Places, origin: Corner) -> List<(Int, Of
   fitted
 }
 
+// Rounds each corner to a book's step. A marker never moves, even if it's between two steps.
+pub fn round_all(take places: Places, markers: [Corner], step_mm: Int) -> Places fails Problem {
+  if step_mm <= 1 { return places }
+
+  fixed = Set.of(markers.map(marker => marker.id))
+  for id, edit corner in places {
+    if fixed.has(id) { continue }
+    corner = corner.rounded_to(step_mm)
+    if not corner.is_on_grid() { fail :off_grid(id) }
+  }
+
+  places
+}
+
 // Returns a correction for each observation of an accepted line whose corners were placed, unless
 // it's held.
 pub fn corrections(

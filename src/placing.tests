@@ -41,6 +41,13 @@ test "a corner that falls off the grid is refused" {
   expect place([corner(1, grid.max_coordinate_mm, 0)], lines.measure(oblong)) fails :off_grid(2)
 }
 
+test "a corner that the step takes off the grid is refused, and a marker there stays" {
+  edge = corner(2, 0, each(-1, 1) * grid.max_coordinate_mm)
+  places = Map.of_pairs([(2, edge)])
+  expect round_all(places, [], 1000) == places and round_all(places, [edge], 7) == places
+  expect round_all(places, [], 7) fails :off_grid(2)
+}
+
 test "a line between two corners in the same place keeps its bearing" {
   seen = [observe(1, 2, each(45, 135, 225, 315), 10)]
   measured = lines.measure(seen)

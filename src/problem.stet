@@ -23,6 +23,7 @@ pub type Problem =
   | bad_check_ends(Int)      // This holds a check reading's index, from 0.
   | bad_check_bearing(Int)   // This holds a check reading's index, from 0.
   | bad_check_distance(Int)  // This holds a check reading's index, from 0.
+  | bad_step
 
 pub Problem is Shown {
   fn text(self) -> Text {
@@ -52,6 +53,7 @@ pub Problem is Shown {
       :bad_check_bearing(index) => "the check reading at index {index} has an impossible bearing"
       :bad_check_distance(index) =>
         "the check reading at index {index} isn't from 1 mm to 1,000 km long"
+      :bad_step => "the step isn't from 1 to 1,000 mm"
     }
   }
 }

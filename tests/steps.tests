@@ -1,0 +1,107 @@
+// Tries the whole library on books that give a step.
+
+import ../survey { Report, close }
+import ../src/book { Boundary, FieldBook, Tolerance }
+import ../src/placing { Correction }
+import ../src/register { Part, Record, Register, Unit }
+import ../src/samples { corner, dated_square, observe, turned }
+
+const no_records = Register { units: [], records: [] }
+
+// Field 9, with marker 1 at the origin, and corner 3 to the northeast of it.
+fn box(width_mm: Int, height_mm: Int, step_mm: Int) -> FieldBook {
+  FieldBook {
+    markers: [corner(1, 0, 0)],
+    observations: [
+      observe(1, 2, 90, width_mm),
+      observe(2, 3, 0, height_mm),
+      observe(3, 4, 270, width_mm),
+      observe(4, 1, 180, height_mm),
+    ],
+    boundaries: [Boundary { field: 9, corners: [1, 2, 3, 4] }],
+    tolerance: Tolerance { base_mm: 30, ratio: 2000 },
+    step_mm,
+  }
+}
+
+// Whether the corners and the field's outline are those of a box from the origin to here.
+fn Report.is_box_to(self, east_mm: Int, north_mm: Int) -> Bool {
+  @corners == @fields[0].outline
+    and @corners == [
+      corner(1, 0, 0),
+      corner(2, east_mm, 0),
+      corner(3, east_mm, north_mm),
+      corner(4, 0, north_mm),
+    ]
+}
+
+fn Report.loop_figures(self) -> List<(Int, Int, Int)> {
+  @loops.map(checked => (checked.length_mm, checked.error_mm, checked.allowed_mm))
+}
+
+test "the area, the difference and the corrections follow from the rounded corners" {
+  register = Register {
+    units: [Unit { id: 1, count: 1, area_mm2: 1_000_000 }],
+    records: [Record { field: 9, parts: [Part { amount: 4800, unit: 1 }] }],
+  }
+
+  report = close(box(80_004, 60_016, 10), register)
+  expect report.is_box_to(80_000, 60_020) and report.fields[0].area_mm2 == 4_801_600_000
+  expect report.fields[0].difference_mm2 == 1_600_000
+  expect report.corrections.map(fix => fix.distance_mm) == [-4, 4, -4, 4]
+  expect report.loop_figures() == [(280_040, 0, 170)]
+}
+
+test "a step may be odd" {
+  report = close(box(80_004, 60_016, 25), no_records)
+  expect report.is_box_to(80_000, 60_025) and report.fields[0].area_mm2 == 4_802_000_000
+}
+
+test "a step of 0 or 1 gives whole millimeters" {
+  report = close(box(80_004, 60_016, each(0, 1)), no_records)
+  expect report.is_box_to(80_004, 60_016) and report.fields[0].area_mm2 == 4_801_520_064
+}
+
+test "half a step goes east or north, on either side of the origin" {
+  var book = box(80_005, 60_015, 10)
+  northeast = close(book, no_records)
+  expect northeast.is_box_to(80_010, 60_020) and northeast.fields[0].area_mm2 == 4_802_200_200
+  for edit seen in book.observations { seen = turned(seen, 180 * 3600) }
+  southwest = close(book, no_records)
+  expect southwest.is_box_to(-80_000, -60_010) and southwest.fields[0].area_mm2 == 4_800_800_000
+}
+
+test "a step that's coarser than the tolerance sends nothing back" {
+  report = close(box(80_400, 60_600, 1000), no_records)
+  expect report.is_box_to(80_000, 61_000) and report.fields[0].area_mm2 == 4_880_000_000
+  expect report.corrections.map(fix => fix.distance_mm) == [-400, 400, -400, 400]
+  expect report.loop_figures() == [(282_000, 0, 171)] and report.remeasure.is_empty()
+}
+
+test "a field that the step flattens has no area, and nothing to measure again" {
+  report = close(box(80_000, 400, 1000), no_records)
+  expect report.is_box_to(80_000, 0) and report.remeasure.is_empty()
+  expect report.fields[0].status == :crosses_itself and report.fields[0].area_mm2 is none
+  expect report.corrections[1] is Correction { distance_mm: -400, bearing_seconds: 0, .. }
+  expect close(box(80_000, 400, 100), no_records).fields[0].area_mm2 == 32_000_000
+}
+
+test "a correction has both its day's share and the step's" {
+  var book = FieldBook { ..dated_square(), step_mm: 10 }
+  for index in [1, 3] { book.observations[index].distance_mm = 59_956 }
+  report = close(book, no_records)
+  day = report.days[0]
+  expect day.status == :accepted and day.fit?.turn_seconds == -1800 and day.fit?.stretch_ppm == 1001
+  expect report.loops[0].length_mm == 320_032
+  expect report.is_box_to(100_000, 60_020) and report.fields[0].area_mm2 == 6_002_000_000
+  expect report.corrections[1] is Correction { distance_mm: 64, bearing_seconds: -1800, .. }
+}
+
+// Rule 1.
+test "a marker between two steps stays, and the other corners count from the grid's origin" {
+  report = close(FieldBook { ..box(80_004, 60_016, 10), markers: [corner(1, 3, -4)] }, no_records)
+  expect report.corners
+    == [corner(1, 3, -4), corner(2, 80_010, 0), corner(3, 80_010, 60_010), corner(4, 0, 60_010)]
+  expect report.fields[0].outline == report.corners and report.fields[0].area_mm2 == 4_801_470_105
+  expect report.corrections[0] is Correction { east_mm: 3, north_mm: 4, .. }
+}
