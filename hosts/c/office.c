@@ -95,6 +95,11 @@ static void read_entry(char *rest, survey_FieldBook *book, survey_Register *old)
     if (has_tape_limit) refuse("the tape limit is given twice");
     has_tape_limit = true;
     book->tape_limit_ppm = read_int(&rest);
+  } else if (!strcmp(kind, "step")) {
+    static bool has_step;
+    if (has_step) refuse("the step is given twice");
+    has_step = true;
+    book->step_mm = read_int(&rest);
   } else if (!strcmp(kind, "marker")) {
     survey_Corner marker = {.id = read_int(&rest)};
     marker.east_mm = read_int(&rest);
@@ -130,7 +135,7 @@ static void read_entry(char *rest, survey_FieldBook *book, survey_Register *old)
     }
     PUSH(old->records, record);
   } else {
-    refuse("expected tolerance, tape, marker, line, check, field, traverse, unit or record");
+    refuse("expected tolerance, tape, step, marker, line, check, field, traverse, unit or record");
   }
   if (has_more(&rest)) refuse("there are too many numbers");
 }

@@ -36,6 +36,13 @@ def square(far_marker, side_mm):
     return "\n".join(entries + ["field 9 1 2 3 4\n"])
 
 
+def box(width_mm, height_mm):
+    """Field 9, with marker 1 at the origin."""
+    sides = zip(["1 2 90", "2 3 0", "3 4 270", "4 1 180"], [width_mm, height_mm] * 2)
+    entries = ["tolerance 30 2000", "marker 1 0 0"] + [f"line {way} 0 0 {mm}" for way, mm in sides]
+    return "\n".join(entries + ["field 9 1 2 3 4\n"])
+
+
 def ending(survey, heading):
     """The exit status, and the report's lines from this heading on."""
     status, report, _ = office(survey)
@@ -201,6 +208,53 @@ class OfficeTest(unittest.TestCase):
         self.assertEqual(
             office("tape 0\ntape 0\n"), (2, "", "line 2: the tape limit is given twice\n")
         )
+
+    def test_the_sample_is_rounded_to_its_step_and_judged_as_before(self):
+        status, report, _ = office(VILLAGE + "step 100")
+        rounded = {
+            1: (412000000, 2051000000),
+            2: (412092400, 2051006100),
+            3: (412171900, 2050996700),
+            5: (411995200, 2051061500),
+            6: (412088100, 2051070200),
+            7: (412176300, 2051064900),
+        }
+        self.assertEqual((status, corners(report)), (1, rounded))
+        self.assertIn("  41: adjusted, area 5852.09, recorded 5817.36, difference +34.73\n", report)
+
+        before = office(VILLAGE)[1]
+        self.assertEqual(report.split("Corners")[0], before.split("Corners")[0])
+        self.assertEqual(report.split("  42: ")[1], before.split("  42: ")[1])
+
+    def test_a_step_of_zero_or_one_changes_nothing(self):
+        for step in 0, 1:
+            self.assertEqual(office(f"{VILLAGE}step {step}"), office(VILLAGE))
+
+    def test_a_marker_between_two_steps_stays(self):
+        placed = corners(office(VILLAGE + "step 1000")[1])
+        self.assertEqual((placed[6], placed[7]), ((412088000, 2051070000), (412176300, 2051064900)))
+
+    def test_a_coarse_step_only_holds_up_a_field_that_it_flattens(self):
+        for survey, status, field in [
+            (box(80400, 60600) + "step 1000", 0, "adjusted, area 4880.00"),
+            (box(80000, 400) + "step 1000", 1, "it crosses itself"),
+            (box(80000, 400) + "step 100", 0, "adjusted, area 32.00"),
+        ]:
+            with self.subTest(field):
+                found, printed = ending(survey, "Fields (square meters)")
+                self.assertEqual(found, status)
+                self.assertEqual(printed[1:3], [f"  9: {field}", "Nothing to measure again"])
+
+    def test_a_bad_step_is_refused(self):
+        for entries, why in [
+            ("step -1", "the step isn't from 1 to 1,000 mm"),
+            ("step 1001", "the step isn't from 1 to 1,000 mm"),
+            ("step 10\nstep 10", "line 2: the step is given twice"),
+            ("step 0\nstep 10", "line 2: the step is given twice"),
+            ("step", "line 1: a number is missing"),
+        ]:
+            with self.subTest(entries):
+                self.assertEqual(office(f"{entries}\n{VILLAGE}"), (2, "", why + "\n"))
 
     def test_fifty_thousand_days(self):
         # Each leg of a road has its own day, compass and tape. Day 1 has 200,002 check readings.
