@@ -1,10 +1,14 @@
 // Tries the whole library on books that give a step.
 
+import random
 import ../survey { Report, close }
 import ../src/book { Boundary, FieldBook, Tolerance }
+import ../src/lines
 import ../src/placing { Correction }
 import ../src/register { Part, Record, Register, Unit }
-import ../src/samples { corner, dated_square, observe, turned }
+import ../src/samples {
+  corner, dated_square, observe, over_five_days, ramble, turned, whole, with_traverses,
+}
 
 const no_records = Register { units: [], records: [] }
 
@@ -104,4 +108,63 @@ test "a marker between two steps stays, and the other corners count from the gri
     == [corner(1, 3, -4), corner(2, 80_010, 0), corner(3, 80_010, 60_010), corner(4, 0, 60_010)]
   expect report.fields[0].outline == report.corners and report.fields[0].area_mm2 == 4_801_470_105
   expect report.corrections[0] is Correction { east_mm: 3, north_mm: 4, .. }
+}
+
+type Step = Int where 1 <= it <= 1000
+
+// Returns a drawn book, and its reports without a step and with one. Its markers are
+// seldom on a step, and the origin is in the middle of the village.
+fn drawn(seed: u32, step_mm: Step) -> (FieldBook, Report, Report) {
+  var rng = random.new(seed)
+  var book = over_five_days(with_traverses(ramble(edit rng), edit rng), edit rng)
+  book.markers = book.markers.map(at => corner(at.id, at.east_mm - 120_000, at.north_mm - 90_000))
+  book.tape_limit_ppm = rng.between(300, 700)
+  (book, close(book, no_records), close(FieldBook { ..book, step_mm }, no_records))
+}
+
+// A plain model, which walks out from a coordinate to a multiple, and looks east or north first.
+fn nearest(mm: Int, step_mm: Step) -> Int {
+  var away = 0
+  loop {
+    if (mm + away) % step_mm == 0 { return mm + away }
+    if (mm - away) % step_mm == 0 { return mm - away }
+    away += 1
+  }
+}
+
+// Rules 1 and 16.
+test "each corner but a marker is rounded as the plain model says" (seed: u32, step_mm: Step) {
+  (book, plain, stepped) = drawn(seed, step_mm)
+  expect stepped.corners == plain.corners.map(at => {
+    if book.markers.has(at) { return at }
+    corner(at.id, nearest(at.east_mm, step_mm), nearest(at.north_mm, step_mm))
+  })
+}
+
+// Rule 17.
+test "the step is no part of judging the team's work" (seed: u32, step_mm: Step) {
+  (_, plain, stepped) = drawn(seed, step_mm)
+  expect stepped.days == plain.days and stepped.loops == plain.loops
+  expect stepped.remeasure == plain.remeasure and stepped.untied == plain.untied
+}
+
+test "a corrected observation leads from one reported corner to the other" (
+  seed: u32,
+  step_mm: Step,
+) {
+  (book, plain, stepped) = drawn(seed, step_mm)
+  expect stepped.corrections.map(fix => fix.observation)
+    == plain.corrections.map(fix => fix.observation)
+
+  places = Map.of(stepped.corners, at => (at.id, at))
+  for fix in stepped.corrections {
+    seen = book.observations[fix.observation]
+    (from, to) = (places[seen.from], places[seen.to])
+    (east, north) = (F64(to.east_mm - from.east_mm), F64(to.north_mm - from.north_mm))
+    booked = lines.observed_offset(seen)
+    expect (fix.east_mm, fix.north_mm) == (whole(east - booked.x), whole(north - booked.y))
+    expect seen.distance_mm + fix.distance_mm == whole(east.hypot(north))
+    expect turned(seen, fix.bearing_seconds).bearing.in_seconds()
+      == whole(east.atan2(north).to_degrees() * 3600.0).floor_mod(360 * 3600)
+  }
 }
