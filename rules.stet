@@ -54,6 +54,7 @@ spec fn Report.checks_given_loops(self, given: FieldBook, measured: lines.Measur
 pub proof fn sent_back_lines_move_nothing(one: FieldBook, other: FieldBook, register: Register) {
   claim if close(one, register) returns first and close(other, register) returns second {
     if one.markers == other.markers
+        and one.step_mm == other.step_mm
         and first.kept_from(without_days(one)) == second.kept_from(without_days(other)) {
       first.corners == second.corners
     }
@@ -65,12 +66,16 @@ spec fn Report.kept_from(self, given: FieldBook) -> [book.Observation] {
   given.observations.filter(seen => not loops.is_in_failed_loop(lines.line_of(seen), @loops))
 }
 
-// The corners that these markers and observations give, with nothing else to go on.
-fn corners_from(markers: [Corner], observations: [book.Observation]) -> List<Corner> fails Problem {
+// The corners that these markers and observations give at this step, with nothing else to go on.
+fn corners_from(markers: [Corner], observations: [book.Observation], step_mm: Int) -> List<Corner>
+    fails Problem {
   proved require book.has_one_place_each(markers)
   proved require every seen in observations { seen.is_well_formed() }
+  claim if succeeds {
+    are_reported(result, placing.place(markers, lines.measure(observations)), markers, step_mm)
+  }
 
-  in_order(placing.place(markers, lines.measure(observations)))
+  in_order(placing.round_all(placing.place(markers, lines.measure(observations)), markers, step_mm))
 }
 
 // Rule 5.
@@ -199,7 +204,20 @@ fn fields_from(plain: FieldBook, kept: [book.Observation]) -> List<Field> fails 
   proved require every seen in kept { seen.is_well_formed() }
 
   screened = screening.screen(plain, lines.measure(plain.observations))
-  fields.draw_all(plain.boundaries, screened, placing.place(plain.markers, lines.measure(kept)))
+  exact = placing.place(plain.markers, lines.measure(kept))
+  fields.draw_all(
+    plain.boundaries,
+    screened,
+    placing.round_all(exact, plain.markers, plain.step_mm),
+  )
+}
+
+// Its lines to measure again, given the book that still has the held observations.
+fn remeasure_from(given: FieldBook, plain: FieldBook) -> List<Remeasure> {
+  proved require plain.is_well_formed()
+
+  measured = lines.measure(plain.observations)
+  remeasuring.list(given, measured, screening.screen(plain, measured))
 }
 
 // Rule 13. The two books may have any observations and check readings on the days that they hold.
@@ -225,4 +243,89 @@ pub proof fn days_only_correct_and_hold(given: FieldBook, register: Register) {
   }
 
   if given.is_well_formed() { days.applying_twice_changes_nothing(given) }
+}
+
+// Whether these are just the corners that were placed, each as the step has it reported.
+spec fn are_reported(
+  corners: [Corner],
+  exact: placing.Places,
+  markers: [Corner],
+  step_mm: Int,
+) -> Bool {
+  opaque
+  (every id: Int { grid.has_place(id, corners) == exact.has(id) }) and every corner in corners {
+    exact.get(corner.id) is some(own) and placing.is_reported_as(corner, own, markers, step_mm)
+  }
+}
+
+fn without_step(given: FieldBook) -> FieldBook { FieldBook { ..given, step_mm: 0 } }
+
+// Rule 16, and the rounding that it follows from.
+pub proof fn step_only_rounds_corners(given: FieldBook, register: Register) {
+  claim if close(given, register) returns stepped
+      and close(without_step(given), register) returns plain {
+    are_rounded(stepped.corners, plain.corners, given.markers, given.step_mm)
+      and are_within_half_a_step(stepped.corners, plain.corners, given.step_mm)
+  }
+
+  step_keeps_same_lines(given, register)
+}
+
+// Whether the same corners are placed, and each that isn't a marker is rounded to the step.
+spec fn are_rounded(stepped: [Corner], plain: [Corner], markers: [Corner], step_mm: Int) -> Bool {
+  (every id: Int { grid.has_place(id, stepped) == grid.has_place(id, plain) })
+    and every corner in stepped {
+      every exact in plain {
+        if corner.id == exact.id and not grid.has_place(corner.id, markers) {
+          corner.is_rounded_from(exact, max(step_mm, 1))
+        }
+      }
+    }
+}
+
+spec fn are_within_half_a_step(stepped: [Corner], plain: [Corner], step_mm: Int) -> Bool {
+  every corner in stepped {
+    every exact in plain {
+      if corner.id == exact.id {
+        2 * (corner.east_mm - exact.east_mm).abs() <= step_mm
+          and 2 * (corner.north_mm - exact.north_mm).abs() <= step_mm
+      }
+    }
+  }
+}
+
+// Rule 17.
+pub proof fn step_judges_nothing(given: FieldBook, register: Register) {
+  claim if close(given, register) returns stepped
+      and close(without_step(given), register) returns plain {
+    stepped.days == plain.days
+      and stepped.loops == plain.loops
+      and stepped.remeasure == plain.remeasure
+      and stepped.untied == plain.untied
+  }
+
+  step_keeps_same_lines(given, register)
+  if given.is_well_formed() { screening_ignores_step(given) }
+}
+
+proof fn step_keeps_same_lines(given: FieldBook, register: Register) {
+  claim if close(given, register) returns stepped
+      and close(without_step(given), register) returns plain {
+    stepped.kept_from(without_days(given)) == plain.kept_from(without_days(without_step(given)))
+  }
+
+  if given.is_well_formed() { screening_ignores_step(given) }
+}
+
+proof fn screening_ignores_step(given: FieldBook) {
+  require given.is_well_formed()
+  claim if without_days(given) returns a and without_days(without_step(given)) returns b {
+    a.observations == b.observations
+      and loops_from(a) == loops_from(b)
+      and remeasure_from(given, a) == remeasure_from(without_step(given), b)
+  }
+
+  prove if without_days(given) returns a and without_days(without_step(given)) returns b {
+    b == without_step(a)
+  }
 }

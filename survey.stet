@@ -41,13 +41,23 @@ export fn close(book: FieldBook, register: Register) -> Report fails Problem {
 
   claim if succeeds { result.days == days.judge_all(book).values() }
   claim if succeeds { result.loops == loops_from(without_days(book)) }
+  claim if succeeds { result.remeasure == remeasure_from(book, without_days(book)) }
+  claim if succeeds {
+    result.untied == ties.find_untied(book, lines.measure(result.kept_from(without_days(book))))
+  }
+
   claim if succeeds { result.keeps_markers(book) and result.shares_corners() }
   claim if succeeds {
     result.sends_back_failed_loops(book) and result.has_true_areas(book)
   }
 
   claim if succeeds {
-    result.corners == corners_from(book.markers, result.kept_from(without_days(book)))
+    result.corners == corners_from(book.markers, result.kept_from(without_days(book)), book.step_mm)
+  }
+
+  claim if succeeds {
+    exact = placing.place(book.markers, lines.measure(result.kept_from(without_days(book))))
+    are_reported(result.corners, exact, book.markers, book.step_mm)
   }
 
   claim if succeeds {
@@ -96,13 +106,23 @@ fn adjust(book: FieldBook) -> Report fails Problem {
 
   claim if succeeds { result.days == days.judge_all(book).values() }
   claim if succeeds { result.loops == loops_from(without_days(book)) }
+  claim if succeeds { result.remeasure == remeasure_from(book, without_days(book)) }
+  claim if succeeds {
+    result.untied == ties.find_untied(book, lines.measure(result.kept_from(without_days(book))))
+  }
+
   claim if succeeds { result.keeps_markers(book) and result.shares_corners() }
   claim if succeeds {
     result.sends_back_failed_loops(book) and result.has_true_areas(book)
   }
 
   claim if succeeds {
-    result.corners == corners_from(book.markers, result.kept_from(without_days(book)))
+    result.corners == corners_from(book.markers, result.kept_from(without_days(book)), book.step_mm)
+  }
+
+  claim if succeeds {
+    exact = placing.place(book.markers, lines.measure(result.kept_from(without_days(book))))
+    are_reported(result.corners, exact, book.markers, book.step_mm)
   }
 
   claim if succeeds {

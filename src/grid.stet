@@ -14,11 +14,20 @@ pub fn Corner.is_on_grid(self) -> Bool {
 
 // Returns the corner at the nearest multiples of a step, with a half going east or north.
 pub fn Corner.rounded_to(self, step_mm: Int) -> Corner {
+  proved require step_mm >= 1
+  claim result.is_rounded_from(self, step_mm)
+
   Corner {
     id: @id,
     east_mm: nearest_multiple(@east_mm, step_mm),
     north_mm: nearest_multiple(@north_mm, step_mm),
   }
+}
+
+pub spec fn Corner.is_rounded_from(self, exact: Corner, step_mm: Int) -> Bool {
+  (@id == exact.id and step_mm >= 1)
+    and (@east_mm % step_mm == 0 and -step_mm < 2 * (@east_mm - exact.east_mm) <= step_mm)
+    and (@north_mm % step_mm == 0 and -step_mm < 2 * (@north_mm - exact.north_mm) <= step_mm)
 }
 
 fn nearest_multiple(mm: Int, step_mm: Int) -> Int {

@@ -89,6 +89,16 @@ fn fit(accepted: Measurements, markers: Places, origin: Corner) -> List<(Int, Of
 
 // Rounds each corner to a book's step. A marker never moves, even if it's between two steps.
 pub fn round_all(take places: Places, markers: [Corner], step_mm: Int) -> Places fails Problem {
+  proved require every id, corner in places { corner.id == id }
+  claim succeeds or fails :off_grid(_)
+  claim if succeeds {
+    every id: Int { result.has(id) == (old places).has(id) }
+  }
+
+  claim if succeeds {
+    every id, exact in old places { is_reported_as(result[id], exact, markers, step_mm) }
+  }
+
   if step_mm <= 1 { return places }
 
   fixed = Set.of(markers.map(marker => marker.id))
@@ -99,6 +109,11 @@ pub fn round_all(take places: Places, markers: [Corner], step_mm: Int) -> Places
   }
 
   places
+}
+
+pub spec fn is_reported_as(corner: Corner, exact: Corner, markers: [Corner], step_mm: Int) -> Bool {
+  if step_mm <= 1 or grid.has_place(exact.id, markers) { return corner == exact }
+  corner.is_rounded_from(exact, step_mm)
 }
 
 // Returns a correction for each observation of an accepted line whose corners were placed, unless
