@@ -304,7 +304,6 @@ pub proof fn step_judges_nothing(given: FieldBook, register: Register) {
       and stepped.untied == plain.untied
   }
 
-  step_keeps_same_lines(given, register)
   if given.is_well_formed() { screening_ignores_step(given) }
 }
 

@@ -42,10 +42,6 @@ export fn close(book: FieldBook, register: Register) -> Report fails Problem {
   claim if succeeds { result.days == days.judge_all(book).values() }
   claim if succeeds { result.loops == loops_from(without_days(book)) }
   claim if succeeds { result.remeasure == remeasure_from(book, without_days(book)) }
-  claim if succeeds {
-    result.untied == ties.find_untied(book, lines.measure(result.kept_from(without_days(book))))
-  }
-
   claim if succeeds { result.keeps_markers(book) and result.shares_corners() }
   claim if succeeds {
     result.sends_back_failed_loops(book) and result.has_true_areas(book)
@@ -61,7 +57,9 @@ export fn close(book: FieldBook, register: Register) -> Report fails Problem {
   }
 
   claim if succeeds {
-    result.lists_untied_markers(book, lines.measure(result.kept_from(without_days(book))))
+    accepted = lines.measure(result.kept_from(without_days(book)))
+    result.lists_untied_markers(book, accepted)
+      and result.untied == ties.find_untied(book, accepted)
   }
 
   claim if succeeds {
@@ -107,10 +105,6 @@ fn adjust(book: FieldBook) -> Report fails Problem {
   claim if succeeds { result.days == days.judge_all(book).values() }
   claim if succeeds { result.loops == loops_from(without_days(book)) }
   claim if succeeds { result.remeasure == remeasure_from(book, without_days(book)) }
-  claim if succeeds {
-    result.untied == ties.find_untied(book, lines.measure(result.kept_from(without_days(book))))
-  }
-
   claim if succeeds { result.keeps_markers(book) and result.shares_corners() }
   claim if succeeds {
     result.sends_back_failed_loops(book) and result.has_true_areas(book)
@@ -126,7 +120,9 @@ fn adjust(book: FieldBook) -> Report fails Problem {
   }
 
   claim if succeeds {
-    result.lists_untied_markers(book, lines.measure(result.kept_from(without_days(book))))
+    accepted = lines.measure(result.kept_from(without_days(book)))
+    result.lists_untied_markers(book, accepted)
+      and result.untied == ties.find_untied(book, accepted)
   }
 
   claim if succeeds {

@@ -19,6 +19,7 @@ pub data UntiedMarker {
 
 // Whether this lists just the untied markers, in order of number, and says which were observed.
 pub spec fn are_untied(listed: [UntiedMarker], book: FieldBook, kept: Measurements) -> Bool {
+  opaque
   (every id: Int {
     (any marker in listed { marker.id == id }) == is_untied(id, book, kept)
   })
