@@ -1,6 +1,6 @@
 # survey
 
-A library for a village resurvey's C office program. Give it bearings and distances, fixed markers, field boundaries, the traverses that the team ran, its check readings and the old recorded areas. It corrects each day's compass and tape, checks the loops, spreads the acceptable error, and returns whole-millimeter corners, a correction for each observation that it used, each field's area and difference from the record, the lines to measure again, and the markers that check nothing. Maps and ownership stay with the caller.
+A library for a village resurvey's C office program. Give it bearings and distances, fixed markers, field boundaries, the traverses that the team ran, its check readings and the old recorded areas. It corrects each day's compass and tape, checks the loops, spreads the acceptable error, and returns corners to the millimeter or to the land register's step, a correction for each observation that it used, each field's area and difference from the record, the lines to measure again, and the markers that check nothing. Maps and ownership stay with the caller.
 
 ## Try it
 ```sh
@@ -10,8 +10,9 @@ dist/office < hosts/c/village.txt                       # Field 43 is sent back.
 sed s/65801/64901/ hosts/c/village.txt | dist/office    # With its bad line remeasured, all three close.
 dist/office < hosts/c/traverse.txt                      # Traverse 7 is sent back.
 dist/office < hosts/c/days.txt                          # Day 1 is corrected, and days 2 and 3 are held.
+(cat hosts/c/village.txt; echo step 10) | dist/office   # Corners are given to the centimeter.
 ```
-hosts/c/office.c is a small caller, and those three files explain its input.
+hosts/c/office.c is a small caller, and those three files explain its input, apart from `step`.
 
 ## Call it
 There's one call, `survey_close`. It keeps no state, and only reads what you pass. dist/c/survey.h describes each struct, and lists the claims that were proved. Leave the `capacity` of your own lists at 0.
@@ -75,6 +76,13 @@ Any day that isn't accepted is *held*, and its observations aren't used. A line 
 
 **Check readings on a wrong marker turn and stretch the whole day.** Markers are taken as true, so if all of a day's readings are between the same two, its work is made to fit them, and the routes between them pass. The tape limit bounds the stretch, but nothing bounds the turn. Readings to a third marker can show the mistake.
 
+## Giving corners to the land register's step
+Set the book's `step_mm` to the step that the register holds coordinates to, from 1 to 1,000 mm. Zero means 1, and any other value is refused with `bad_step`. The office program reads it as `step MM`, at most once.
+
+Once the error is spread, each corner's whole-millimeter east and north go to the nearest multiple of the step, counting from the grid's origin. A half goes east or north, so with a step of 10, 80005 becomes 80010 and -80005 becomes -80000. Coordinates are still given in millimeters. Outlines, areas, differences and corrections all follow from the corners as they're reported, so a correction includes the rounding, and may exceed the tolerance. A narrow field whose rounded outline crosses or touches itself is `crosses_itself`, and has no area. Days, loops, lines to measure again and untied markers are as they would be without the step.
+
+**A marker is never rounded, since fixed markers never move.** One that isn't on a multiple of the step is reported exactly as you gave it, and its fields' areas use that place. If you then round it for the register, an area worked out from the register can differ from the report's.
+
 ## Which loops are checked
 It checks each fully measured field and named traverse, each repeated line, each stretch of a boundary between markers, and enough other short routes and circuits that every loop can be made from them. For every two markers, it also checks their *traverse*: the shortest route between them that passes no third marker and uses no line that was sent back. A traverse that fails is reported as a loop between markers, and one that passes needn't be listed.
 
@@ -89,7 +97,7 @@ The rules are numbered as in NOTES.md, and rules.stet and src/days.stet have the
 - **Markers (1).** Each fixed marker is exactly where you gave it.
 - **Shared corners (2).** A corner has one pair of coordinates, which every field's outline uses.
 - **Loops (3).** Each fully measured field, each fully measured named traverse and each repeated line has a loop. Every reported loop runs along observed lines, and has the length and error that the means of their observations give it. A repeated line's error is the widest gap between two of its observations. A loop fails just when its error exceeds the tolerance, and the lines that are sent back are exactly those of the failed loops.
-- **Lines that are sent back (4).** They move no corner: two books with the same markers and the same kept observations, in the same order, get the same corners. Such a line gets no correction, and a field that has it as a side gets no outline and no area.
+- **Lines that are sent back (4).** They move no corner: two books with the same markers, the same step and the same kept observations, in the same order, get the same corners. Such a line gets no correction, and a field that has it as a side gets no outline and no area.
 - **The old record (5).** With any other old record, the corners, outlines and areas are the same.
 - **Areas (7).** A field has an area just when its sides are all measured and kept, its corners are placed, and its outline doesn't cross or touch itself. Otherwise its status gives the first of those that's lacking. The outline has the boundary's corners, and the area is its shoelace area, to the nearest square millimeter.
 - **Differences (7).** A field has a recorded area just when it has a record, and that's the sum of its own record's parts, each converted by its own unit. Its difference is its area less that.
@@ -100,8 +108,9 @@ The rules are numbered as in NOTES.md, and rules.stet and src/days.stet have the
 - **Days.** `days` has exactly the days that the book mentions. Each has its own check readings' count, and the largest gap and the status that its turn and stretch give them. Finding the turn and stretch, and measuring a gap, are only tested.
 - **Held days (13).** Two books that differ only in the observations and check readings of the days that they hold get the same corners. A held observation gets no correction, and a line is listed as held just when all of its observations are.
 - **Accepted days (14).** The loops, corners, outlines and areas are those of the same book without days. That book lacks just the held observations. An accepted one has its day's turn added, and its distance stretched to the nearest millimeter, with a half rounded up.
+- **The step (16 and 17).** If a book gets a report both with its step and without, the two place the same corners. Each that isn't a marker goes to the nearest multiple of the step, with a half going east or north, and no coordinate moves by more than half a step. The days, loops, lines to measure again and untied markers are the same.
 
-A malformed book or register is always refused. A well-formed one can only be refused with `off_grid` or `area_too_large`, or with `bad_distance` if an accepted day stretches an observation beyond 1,000 km.
+A malformed book or register is always refused. A well-formed one can only be refused with `off_grid` or `area_too_large`, or with `bad_distance` if an accepted day stretches an observation beyond 1,000 km. Rounding to the step can take a corner or an area over its limit.
 
 The proofs say nothing of a call that aborts or never ends. They start from each observation's east and north offsets. A line's mean is taken to about a nanometer, and a loop's error is as 64-bit floats work it out, with no bound on their rounding. They cover the Stet source, and not the code that passes values to and from C.
 
