@@ -95,7 +95,7 @@ To have the route that the team ran checked, name it in the book's `traverses`, 
 ## What's proved
 The rules are numbered as in NOTES.md, and rules.stet and src/days.stet have their claims. Rules 3, 4 and 7 to 10 are about the observations as they're used: corrected, and without the held ones. Of every report that the call returns:
 - **Markers (1).** Each fixed marker is exactly where you gave it.
-- **Shared corners (2).** A corner has one pair of coordinates, which every field's outline uses.
+- **Shared corners (2).** A corner has one pair of coordinates, which every field's outline uses. Fields can still overlap, and nothing checks for that. Rounding to the step can cause it, by turning a very thin field inside out.
 - **Loops (3).** Each fully measured field, each fully measured named traverse and each repeated line has a loop. Every reported loop runs along observed lines, and has the length and error that the means of their observations give it. A repeated line's error is the widest gap between two of its observations. A loop fails just when its error exceeds the tolerance, and the lines that are sent back are exactly those of the failed loops.
 - **Lines that are sent back (4).** They move no corner: two books with the same markers, the same step and the same kept observations, in the same order, get the same corners. Such a line gets no correction, and a field that has it as a side gets no outline and no area.
 - **The old record (5).** With any other old record, the corners, outlines and areas are the same.
@@ -105,12 +105,16 @@ The rules are numbered as in NOTES.md, and rules.stet and src/days.stet have the
 - **Signing off (9).** `remeasure` has exactly the lines of the failed loops, the fields' sides and named traverses' legs that weren't observed, the lines with only held observations, and the observed lines that are in no reported loop. So if it's empty, every side was measured and every line is in a loop that passed.
 - **Named traverses (10).** If `remeasure` is empty, every leg of every named traverse was observed, and from end to end it's within the tolerance.
 - **Untied markers (12).** `untied` has exactly the markers that no route of kept lines joins to another, once each and in order of number. One is called observed just when an observation, held or not, begins or ends at it.
-- **Days.** `days` has exactly the days that the book mentions. Each has its own check readings' count, and the largest gap and the status that its turn and stretch give them. Finding the turn and stretch, and measuring a gap, are only tested.
+- **Days.** `days` has exactly the days that the book mentions. Each counts its own check readings, and its largest gap and its status follow from those, once they're turned and stretched. Finding the turn and stretch, and measuring a gap, are only tested.
 - **Held days (13).** Two books that differ only in the observations and check readings of the days that they hold get the same corners. A held observation gets no correction, and a line is listed as held just when all of its observations are.
-- **Accepted days (14).** The loops, corners, outlines and areas are those of the same book without days. That book lacks just the held observations. An accepted one has its day's turn added, and its distance stretched to the nearest millimeter, with a half rounded up.
-- **The step (16 and 17).** If a book gets a report both with its step and without, the two place the same corners. Each that isn't a marker goes to the nearest multiple of the step, with a half going east or north, and no coordinate moves by more than half a step. The days, loops, lines to measure again and untied markers are the same.
+- **Accepted days (14).** The loops, corners, outlines and areas are what you'd get by removing the held observations and correcting the accepted ones by hand. To correct one, add its day's turn, and stretch its distance to the nearest millimeter, with a half rounded up.
+- **The step (16 and 17).** Compare a book's report with the one that it gets without its step. No corner is added or lost. Each that isn't a marker goes to the nearest multiple of the step, with a half going east or north, and no coordinate moves by more than half a step. The days, loops, lines to measure again and untied markers are the same.
 
-A malformed book or register is always refused. A well-formed one can only be refused with `off_grid` or `area_too_large`, or with `bad_distance` if an accepted day stretches an observation beyond 1,000 km. Rounding to the step can take a corner or an area over its limit.
+A malformed book or register is always refused. A well-formed one can only be refused with `off_grid` or `area_too_large`, or with `bad_distance` if an accepted day stretches an observation beyond 1,000 km. Rounding to the step can take a corner or an area over its limit. It's only tested that `off_grid` and `area_too_large` aren't given within their limits.
+
+Two jobs behind these rules are only tested:
+- **Placing the corners.** An area is proved to match its reported corners, but no proof says that those corners fit the measurements.
+- **Finding routes and circuits.** Their errors are proved, but not that each is a real check. One that went out and back along the same line would always close, and that line wouldn't be listed as unchecked.
 
 The proofs say nothing of a call that aborts or never ends. They start from each observation's east and north offsets. A line's mean is taken to about a nanometer, and a loop's error is as 64-bit floats work it out, with no bound on their rounding. They cover the Stet source, and not the code that passes values to and from C.
 
@@ -131,5 +135,5 @@ If one of these fails, or memory runs out, the process aborts, unless you make t
 - That the book's order changes no corner, and doesn't choose between routes that tie. The same goes for where a boundary begins, its direction, a named traverse's direction, and the end that a line is booked from.
 - That the claims' formula for two sides meeting is right, against a plain model on a small grid.
 - Whether a line in `remeasure` is called unmeasured or unchecked, and that list's counts and order.
-- Which problem and index a malformed input gets, and that `off_grid` and `area_too_large` are only given beyond their limits.
+- Which problem and index a malformed input gets.
 - The C caller, on up to 40,000 fields with 800 markers, on 20,000 named traverses, and on 50,000 days.
