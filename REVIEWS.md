@@ -62,3 +62,60 @@ All of it was on a release build, called from C.
 
 ### What's called proved
 No sentence was false. README.md now says three things beside the proved rules, which the claims leave open: where a corner is placed, whether fields overlap, and whether a loop really checks its lines (a "circuit" out and back along one line would meet the claims). It also says there that the two refusals for size are only tested.
+
+## 2027-01-08, a second look, at ecd2037
+Two more bugs, of which the second is small. The code hasn't changed since the review above, so its bug is still open.
+
+### Bug: passing the village's boundary as a field hides a blunder that was caught without it
+**Input.** Field 41 is 1,000 by 30 m, with a 30 m pond (2, 3, 4, 5) at its end. One side of the pond is booked 1 m too long. The last entry is the ring round both, passed as one more field, as README.md advises.
+```
+tolerance 30 2000
+marker 1 0 0
+marker 6 0 30000
+line 1 2  90 0 0 1000000
+line 2 5   0 0 0 30000
+line 5 6 270 0 0 1000000
+line 6 1 180 0 0 30000
+line 2 3  90 0 0 30000
+line 3 4   0 0 0 31000  # It's really 30000.
+line 4 5 270 0 0 30000
+field 41 1 2 5 6
+field 99 1 2 3 4 5 6
+```
+**Right answer.** The pond's lines are sent back, as SPEC.md says of a loop that exceeds the tolerance. Without the last entry they are: `circuit (3-2-5-4-3): out by 1000 mm of 90 allowed, FAILED`, and it exits with 1. Asking for one more check changes no measurement, so it shouldn't clear them.
+
+**What it did.** It no longer checks the pond, prints "Nothing to measure again" with no warning, and exits with 0. Field 41, whose own sides were all measured exactly, is `adjusted` at 30123.00 m² in place of 30000.00.
+
+A plain village does the same. Take 100 by 100 plots of 30 m with four inner markers, where one plot on the edge isn't a field and its outer side is 5 m out. In all 20 places that I tried, that was sent back without the village's boundary and signed off with it. Fields of 900 m² were then out by up to 18.6 m².
+
+NOTES.md's list of the loops that are checked allows this, and README.md says that not every loop is. I count it as a bug because README.md offers the ring as a way to check more, and no owner would want it to pass a loop that's 11 times over the tolerance.
+
+### Bug: the printed difference isn't the printed area less the record
+**Input.**
+```
+tolerance 30 2000
+step 100
+marker 1 0 0
+line 1 2  90  0  0 80100
+line 2 3 306 52 53 100140
+line 3 1 180  0  0 60100
+field 9 1 2 3
+unit 1 1 1000000
+record 9 2400 1
+```
+**Right answer.** The area is exactly 2407.005 m² and the record exactly 2400. By rule 7, that's 2407.01 and +7.01, or 2407.00 and +7.00, whichever way a half goes.
+
+**What it did.** The office program prints `area 2407.01, recorded 2400.00, difference +7.00`. Its halves go up or down with no rule. It's only 0.01 m², but the step makes it common. Of 10,000 uneven fields that were each recorded as 500 m², the line didn't add up for 1 with no step, 49 with step 10, and 1,707 with step 100.
+
+### For the owner to decide
+These follow the documents, but each exits with 0 and no warning. The tolerance is 30 mm plus 1 in 2,000.
+1. **Two markers close together silence the untied warning.** The markers are 10 m apart, the line between them is observed, and a field of 500 by 400 m hangs from one. A tape that's 0.3% out passes, and gives 201,202 m² for 200,000. Should a tie have to be long, for the village's size?
+2. **Short check readings can spoil a sound day.** With those markers and a tape limit of 2000, the day's observations are exact, and its two check readings are 15 mm short and 3' out, which is within the tolerance. The day is accepted with a stretch of +1502, a corner moves by 1.1 m, and the field gains 601 m². Should a check reading have a least length?
+3. **A small plot that isn't a field can go unchecked, even with no ring.** In one drawn village, a 30 m plot was out by about 180 mm of 90. The circuit that was checked went round a neighboring field too, and so was allowed 187. Of 20,000 single blunders, 5 passed, and none of those was over twice the tolerance of the shortest ring through it.
+
+### What I tried
+All of it was on a release build, called from C.
+- The C boundary: input in read-only memory that's unmapped before the report is read, a 64 KB stack, another rounding mode with float traps on, and a call after `fork`. Also a failure of each allocation in turn inside `survey_TRY`, and 2,000 calls in a row. The reports were the same, and I saw no leak.
+- 12,000 exactly square villages, where most routes tie, with errors near the tolerance, up to 40 markers, and sides from 1 mm to 900 km. Shuffling the book, and turning its lines and boundaries round, changed no corner, area or line to measure again.
+- 20,000 villages of unequal plots, some of them not fields, each with one blunder of 1.3 to 20 times the tolerance of the shortest ring through it. Its line was sent back in all but the 5 above.
+- 25 villages of 10,000 to 40,000 fields: patterned 64-bit corner numbers, a compass that drifts round a lake, noise at the tolerance, a tolerance that ignores length, long ribbons, and about 3,000 markers. The slowest took 7 s.
