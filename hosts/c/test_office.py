@@ -129,6 +129,15 @@ class OfficeTest(unittest.TestCase):
             (1, ["Untied markers", "  10: observed", "  20: not observed"]),
         )
 
+    def test_the_ring_round_a_field_and_a_pond_does_not_clear_the_pond(self):
+        entries = ["tolerance 30 2000", "marker 1 0 0", "marker 6 0 30000"]
+        entries += [f"line {way} 0 0 1000000" for way in ["1 2 90", "5 6 270"]]
+        entries += [f"line {way} 0 0 30000" for way in ["2 5 0", "6 1 180", "2 3 90", "4 5 270"]]
+        entries += ["line 3 4 0 0 0 31000", "field 41 1 2 5 6", "field 99 1 2 3 4 5 6"]
+        status, report, _ = office("\n".join(entries))
+        self.assertEqual((status, report.count(": sent back"), report.count("area")), (1, 4, 0))
+        self.assertIn("  circuit (3-2-5-4-3): out by 1000 mm of 90 allowed, FAILED\n", report)
+
     def test_a_traverse_is_only_sent_back_once_it_is_named(self):
         self.assertEqual(office(UNNAMED)[0], 0)
         self.assertEqual(office(TRAVERSE), (1, (HERE / "traverse.report").read_text(), ""))

@@ -1,0 +1,92 @@
+// Tries the whole library on books that give the ring round several plots as one more field.
+
+import ../survey { Report, close }
+import ../src/book { Boundary, FieldBook, Observation, Tolerance }
+import ../src/loops { Loop }
+import ../src/register { Register }
+import ../src/samples { corner, observe }
+
+const no_records = Register { units: [], records: [] }
+
+fn Report.failed(self) -> List<Loop> { @loops.filter(checked => not checked.is_accepted) }
+
+fn Report.sent_back(self) -> List<(Int, Int)> {
+  @remeasure
+    .filter(item => item.reason is :failed_loop)
+    .map(item => (item.line.from, item.line.to))
+    .sorted()
+}
+
+// The pond's side from 3 to 4 is booked 1 m too long.
+//
+//     6 ------------ 5 ---- 4
+//     |      41      | pond |
+//     1 ------------ 2 ---- 3
+test "a pond is sent back, with or without the ring round it and its neighbor" {
+  field = Boundary { field: 41, corners: [1, 2, 5, 6] }
+  ring = Boundary { field: 99, corners: [1, 2, 3, 4, 5, 6] }
+  book = FieldBook {
+    markers: [corner(1, 0, 0), corner(6, 0, 30_000)],
+    observations: [
+      observe(1, 2, 90, 1_000_000),
+      observe(5, 6, 270, 1_000_000),
+      observe(2, 5, 0, 30_000),
+      observe(6, 1, 180, 30_000),
+      observe(2, 3, 90, 30_000),
+      observe(4, 5, 270, 30_000),
+      observe(3, 4, 0, 31_000),
+    ],
+    boundaries: each([field], [field, ring]),
+    tolerance: Tolerance { base_mm: 30, ratio: 2000 },
+  }
+
+  report = close(book, no_records)
+  expect report.failed() is [Loop { error_mm: 1000, allowed_mm: 90, .. }]
+  expect report.sent_back() == [(2, 3), (2, 5), (3, 4), (4, 5)] and report.remeasure.size == 4
+  expect report.fields.all(drawn => drawn.area_mm2 is none)
+}
+
+// The ring round a block of plots, from its southwest corner. The corner that's x plots east and y
+// plots north of the origin is numbered 100y + x.
+fn block(field: Int, first: Int, wide: Int = 1, high: Int = 1) -> Boundary {
+  var corners = List<Int>(), here = first
+  for (step, count) in [(1, wide), (100, high), (-1, wide), (-100, high)] {
+    for _ in 0..count {
+      corners.push(here)
+      here += step
+    }
+  }
+
+  Boundary { field, corners }
+}
+
+// A village of plots in columns and rows of these sizes. Each is a field, with the number of its
+// southwest corner, and each side is observed once and exactly. It has no marker yet.
+fn plots(widths_mm: [Int], heights_mm: [Int]) -> FieldBook {
+  var observations = List<Observation>(), boundaries = List<Boundary>()
+  for y in 0..=heights_mm.size {
+    for x in 0..=widths_mm.size {
+      id = 100 * y + x
+      if widths_mm.get(x) is some(mm) { observations.push(observe(id, id + 1, 90, mm)) }
+      if heights_mm.get(y) is some(mm) { observations.push(observe(id, id + 100, 0, mm)) }
+      if x < widths_mm.size and y < heights_mm.size { boundaries.push(block(id, id)) }
+    }
+  }
+
+  tolerance = Tolerance { base_mm: 30, ratio: 2000 }
+  FieldBook { markers: [], observations, boundaries, tolerance }
+}
+
+test "a plot on the edge that isn't a field is sent back, with or without the village's ring" {
+  var book = plots([30_000; 10], [30_000; 10])
+  book.markers.push(corner(505, 150_000, 150_000))
+  x = each(0..10)
+  book.boundaries.retain(boundary => boundary.field != x)
+  for edit seen in book.observations {
+    if (seen.from, seen.to) == (x, x + 1) { seen.distance_mm = 30_500 }
+  }
+
+  if each(false, true) { book.boundaries.push(block(9999, 0, 10, 10)) }
+  expect close(book, no_records).sent_back()
+    == [(x, x + 1), (x, x + 100), (x + 1, x + 101), (x + 100, x + 101)]
+}
