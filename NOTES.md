@@ -21,6 +21,7 @@
 15. Neither the order of check readings nor the end they're booked from changes the report.
 16. The step moves no coordinate by more than half a step.
 17. The step changes no loop, no day and no line to measure again.
+18. If a book has a line sent back, so does the same book with one more field.
 
 ## Other rules
 - The caller gives the tolerance, and it's the same for fields, routes, repeated lines and circuits.

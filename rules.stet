@@ -328,3 +328,16 @@ proof fn screening_ignores_step(given: FieldBook) {
     b == without_step(a)
   }
 }
+
+// Rule 18. The fuller book may have any number of other fields, in any order.
+pub proof fn more_fields_clear_nothing(given: FieldBook, fuller: FieldBook, register: Register) {
+  require fuller == FieldBook { ..given, boundaries: fuller.boundaries }
+  require every boundary in given.boundaries { fuller.boundaries.has(boundary) }
+  claim if close(given, register) returns before and close(fuller, register) returns after {
+    if before.sends_back_a_line() { after.sends_back_a_line() }
+  }
+}
+
+spec fn Report.sends_back_a_line(self) -> Bool {
+  any item in @remeasure { item.reason is :failed_loop }
+}

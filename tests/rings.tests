@@ -1,5 +1,6 @@
 // Tries the whole library on books that give the ring round several plots as one more field.
 
+import random
 import ../survey { Report, close }
 import ../src/book { Boundary, FieldBook, Observation, Tolerance }
 import ../src/loops { Loop }
@@ -89,4 +90,41 @@ test "a plot on the edge that isn't a field is sent back, with or without the vi
   if each(false, true) { book.boundaries.push(block(9999, 0, 10, 10)) }
   expect close(book, no_records).sent_back()
     == [(x, x + 1), (x, x + 100), (x + 1, x + 101), (x + 100, x + 101)]
+}
+
+// Unequal plots with a few markers and a few errors, and no fields yet. Also returns some of the
+// plots and blocks of plots, in any order, and a block may overlap others or leave the village.
+fn drawn(edit rng: random.Rng) -> (FieldBook, List<Boundary>) {
+  sizes = List.filled_by(8, _ => 30_000 * rng.between(1, 4).pow(2))
+  var book = plots(sizes[..4], sizes[4..])
+  book.markers = rng.sample(List.filled_by(25, at => (at % 5, at / 5)), rng.between(0, 3))
+    .map(((x, y)) => corner(100 * y + x, sizes[..x].sum(), sizes[4..4 + y].sum()))
+  for _ in 0..rng.between(1, 3) {
+    book.observations[rng.below(book.observations.size)].distance_mm += rng.between(-400, 400)
+  }
+
+  var boundaries = rng.sample(book.boundaries, rng.between(10, 16))
+  for field in 1000..1006 {
+    first = 100 * rng.below(2) + rng.below(2)
+    boundaries.push(block(field, first, rng.between(1, 4), rng.between(1, 4)))
+  }
+
+  rng.shuffle(edit boundaries)
+  (FieldBook { ..book, boundaries: [] }, boundaries)
+}
+
+// Rule 18.
+test "one more field clears no book, and changes no corner or area of one that passes" (seed: u32) {
+  var rng = random.new(seed)
+  (bare, boundaries) = drawn(edit rng)
+  var before = close(bare, no_records)
+  for count in 1..=boundaries.size {
+    after = close(FieldBook { ..bare, boundaries: boundaries[..count] }, no_records)
+    if after.sent_back().is_empty() {
+      expect before.sent_back().is_empty()
+      expect after.corners == before.corners and after.fields[..count - 1] == before.fields
+    }
+
+    before = after
+  }
 }
