@@ -26,7 +26,8 @@
 ## Other rules
 - The caller gives the tolerance, and it's the same for fields, routes, repeated lines and circuits.
 - A loop's error is taken to the nearest millimeter, and one that equals the tolerance is accepted.
-- The loops checked are each fully measured field, each repeated line, each fully measured named traverse, each stretch of a boundary between markers, enough other short routes that every possible loop can be made from them, and every two markers' traverse. No other loop is checked.
+- The loops checked are each fully measured field, each repeated line, each fully measured named traverse, each stretch of a boundary between markers, enough short routes and circuits that every possible loop can be made from those alone, and every two markers' traverse. No other loop is checked.
+- Those short routes and circuits are chosen from the lines and markers, whichever fields are given. A circuit that's a field's own ring is only listed as that field.
 - A named traverse begins at one marker, ends at another, and has no corner twice. Any other shape, or a number that's given twice, refuses the call. Its number is separate from the fields'.
 - A named traverse is checked along with the fields, before any other route or circuit, and only from end to end. It's always reported, with its number and in the direction given, even if one of its lines is sent back. Its route may be reported again, as one between markers or under another number.
 - A named traverse with a leg that wasn't observed has no loop, and that leg is listed as unmeasured.

@@ -84,11 +84,11 @@ Once the error is spread, each corner's whole-millimeter east and north go to th
 **A marker is never rounded, since fixed markers never move.** One that isn't on a multiple of the step is reported exactly as you gave it, and its fields' areas use that place. If you then round it for the register, an area worked out from the register can differ from the report's.
 
 ## Which loops are checked
-It checks each fully measured field and named traverse, each repeated line, each stretch of a boundary between markers, and enough other short routes and circuits that every loop can be made from them. For every two markers, it also checks their *traverse*: the shortest route between them that passes no third marker and uses no line that was sent back. A traverse that fails is reported as a loop between markers, and one that passes needn't be listed.
+It checks each fully measured field and named traverse, each repeated line, each stretch of a boundary between markers, and enough short routes and circuits that every loop can be made from those alone. The fields have no say in which those are, and one that's a field's own ring isn't listed again. For every two markers, it also checks their *traverse*: the shortest route between them that passes no third marker and uses no line that was sent back. A traverse that fails is reported as a loop between markers, and one that passes needn't be listed.
 
 To have the route that the team ran checked, name it in the book's `traverses`, with a number and its corners in order. Leave that list zeroed to name none. A *named traverse* begins at one marker, ends at another and has no corner twice. It may pass other markers, and is judged only from end to end. If all its legs were observed, it's always among the report's loops, as a `named_traverse` with its number. Otherwise the missing legs are listed as unmeasured.
 
-**Not every possible loop is checked.** Two neighboring fields can each pass while the ring round both wouldn't. To have a ring checked, such as the village's own boundary, pass it as one more field. Unless it's named, a longer route between two markers can be over the tolerance while their traverse passes, and where routes tie for shortest, only one is checked. NOTES.md has the finer rules.
+**Not every possible loop is checked.** Two neighboring fields can each pass while the ring round both wouldn't. To have a ring checked, such as the village's own boundary, pass it as one more field. That can send back more lines or other ones, but never clears a book. Unless it's named, a longer route between two markers can be over the tolerance while their traverse passes, and where routes tie for shortest, only one is checked. NOTES.md has the finer rules.
 
 **An observation that's entered twice, digit for digit, counts as a check.** The book can't tell a copy from two readings that agree, so a line that's copied by mistake isn't listed as unchecked. In the same way, a copied check reading counts toward its day's two.
 

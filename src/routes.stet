@@ -1,30 +1,31 @@
-// Finds the loops that no field's boundary checks: routes between markers, and other circuits.
+// Finds a survey's circuits, and its routes between markers.
 //
-// A survey has far too many loops to try them all, so this finds short ones from which, with the
-// fields, all the others can be made. It starts from each corner's shortest path to a marker, and
-// calls those lines covered. Each other line closes one independent loop. If it's the last
-// uncovered side of a field, that field is its loop. Otherwise it gets a route of its own, along
-// covered lines.
+// A survey has far too many loops to try them all, so this finds short ones from which all the
+// others can be made. It starts from each corner's shortest path to a marker, and calls those lines
+// covered. Each other line closes one independent loop, and gets a route along covered lines.
+//
+// A field can't stand in for one of these, since a long ring's tolerance would hide an error that
+// a short circuit shows. So `find` isn't given the fields.
 
 import graph
 import ./book { Boundary }
-import ./lines { Line, Measurements }
+import ./lines { Measurements }
 
-// Returns each route's corners. `fields` has each field's sides, whether or not they're measured.
-pub fn find(measured: Measurements, markers: [Int], fields: [List<Line>]) -> List<List<Int>> {
+// Returns each route's corners.
+pub fn find(measured: Measurements, markers: [Int]) -> List<List<Int>> {
   mesh = Mesh(measured, markers)
-  var coverage = Coverage(measured, fields), search = graph.Search.new(mesh.corners.size)
+  var is_covered = List.filled(measured.size, false), search = graph.Search.new(mesh.corners.size)
   for node in 0..mesh.corners.size {
-    if mesh.forest.last_step(node) is some((_, edge)) { coverage.cover(edge) }
+    if mesh.forest.last_step(node) is some((_, edge)) { is_covered[edge] = true }
   }
 
   // Working outward from the markers keeps the routes short, and so their tolerances tight.
   var routes = List<List<Int>>()
   for edge in List.filled_by(measured.size, edge => edge).sorted_by(edge => mesh.reach(edge)) {
-    if coverage.is_covered[edge] { continue }
-    nodes = mesh.circuit(edge, coverage.is_covered, edit search) else mesh.between_markers(edge)
+    if is_covered[edge] { continue }
+    nodes = mesh.circuit(edge, is_covered, edit search) else mesh.between_markers(edge)
     routes.push(nodes.map(node => mesh.corners.key_at(node)))
-    coverage.cover(edge)
+    is_covered[edge] = true
   }
 
   routes
@@ -112,37 +113,4 @@ fn Mesh.circuit(self, edge: Int, is_covered: [Bool], edit search: graph.Search) 
 fn Mesh.between_markers(self, edge: Int) -> List<u32> {
   (from, to) = @ends[edge]
   @path_from_root(from) + @path_from_root(to).reversed()
-}
-
-type Coverage {
-  is_covered: List<Bool>,           // By edge.
-  fields_beside: List<List<Int>>,   // By edge.
-  uncovered_sides: List<Set<Int>>,  // By field.
-}
-
-fn Coverage.new(measured: Measurements, fields: [List<Line>]) -> Coverage {
-  uncovered_sides = fields
-    .filter(sides => sides.all(side => measured.has(side)))
-    .map(sides => Set.of(sides.filter_map(side => measured.position(side))))
-
-  var fields_beside = List.filled(measured.size, List<Int>())
-  for field, edges in uncovered_sides {
-    for edge in edges { fields_beside[edge].push(field) }
-  }
-
-  Coverage { is_covered: List.filled(measured.size, false), fields_beside, uncovered_sides }
-}
-
-// Covers an edge, and then each edge that's left as the last uncovered side of a field.
-fn Coverage.cover(edit self, first: Int) {
-  var due: List<Int> = [first]
-  while due.pop() is some(edge) {
-    if @is_covered[edge] { continue }
-    @is_covered[edge] = true
-    for field in @fields_beside[edge] {
-      edit sides = @uncovered_sides[field]
-      sides.swap_remove(edge)
-      if sides.size == 1 { due.push(sides.key_at(0)) }
-    }
-  }
 }

@@ -2,31 +2,26 @@ import ./book { FieldBook }
 import ./samples { corner, observe, three_fields }
 
 fn routes_in(book: FieldBook) -> List<List<Int>> {
-  fields = book.boundaries.map(boundary => lines.along(boundary.walk()))
-  find(lines.measure(book.observations), book.markers.map(marker => marker.id), fields)
+  find(lines.measure(book.observations), book.markers.map(marker => marker.id))
 }
 
-test "fields that hang from one marker need no other loop" {
-  expect routes_in(three_fields()).is_empty()
+const circuits: List<List<Int>> = [[2, 1, 5, 6, 2], [3, 2, 6, 7, 3], [4, 3, 7, 8, 4]]
+
+test "each plot that hangs from one marker is a circuit" {
+  expect routes_in(three_fields()) == circuits
 }
 
 test "a second marker is checked by the shortest route to it" {
   var book = three_fields()
   book.markers.push(corner(4, 300_000, 0))
-  expect routes_in(book) == [[1, 2, 3, 4]]
-}
-
-test "a pond between two fields is a circuit" {
-  var book = three_fields()
-  book.boundaries.remove(1)
-  expect routes_in(book) == [[3, 2, 6, 7, 3]]
+  expect routes_in(book).filter(route => route.first() != route.last()) == [[1, 2, 3, 4]]
 }
 
 test "a diagonal is checked by a triangle, with or without a marker" {
   var book = three_fields()
   book.observations.push(observe(3, 8, 63, 111_803))
   if each(false, true) { book.markers.clear() }
-  expect routes_in(book) is [route] and route.size == 4 and route.has(3) and route.has(8)
+  expect routes_in(book).any(route => route.size == 4 and route.has(3) and route.has(8))
 }
 
 test "a boundary is cut at each of its markers" {
@@ -49,10 +44,7 @@ fn rank(loops: [u64]) -> Int {
   basis.size
 }
 
-test "every loop can be made from the fields and the routes" (
-  ties: List<(Id, Id, u16)>,
-  markers: Set<Id>,
-) {
+test "every loop can be made from the routes" (ties: List<(Id, Id, u16)>, markers: Set<Id>) {
   var book = three_fields()
   book.markers = markers.map(id => corner(id, 0, 0))
   for (from, to, length) in ties {
@@ -71,8 +63,7 @@ test "every loop can be made from the fields and the routes" (
     group = group.map(label => if label == a { b } else { label })
   }
 
-  walks = book.boundaries.map(boundary => boundary.walk()) + routes_in(book)
-  loops = walks.map(
+  loops = routes_in(book).map(
     walk => lines.along(walk).sum(line => u64(1) << (measured.find(line) else panic("unmeasured")))
   )
   expect rank(loops) == independent

@@ -164,15 +164,15 @@ fn Screening.check_routes(
     are_kept(kept, measured, @loops) and traverses.all_close(markers, kept, @tolerance)
   }
 
-  fields = boundaries.map(boundary => lines.along(boundary.walk()))
   stretches = boundaries
     .flat_map(boundary => routes.stretches(boundary, corner => markers.has(corner)))
     .filter(corners => lines.along(corners).all(line => measured.has(line)))
 
-  var seen = Set<List<Line>>()
+  // Most circuits are a field's own loop, which has been recorded already.
+  var seen = Set.of(boundaries.map(boundary => lines.along(boundary.walk()).sorted()))
   loop {
     left = @accepted(measured)
-    walks = routes.find(left, markers.keys(), fields) + copy stretches
+    walks = routes.find(left, markers.keys()) + copy stretches
     if not @check_each(walks, markers, measured, edit seen) { continue }
 
     // Traverses come last, since the loops above are shorter, and pin an error on fewer lines.
@@ -187,7 +187,7 @@ fn Screening.check_routes(
 
 // Returns true if it sent nothing back.
 //
-// `seen` has the sides of each route that's been recorded, so that none passes twice. One that
+// `seen` has the sides of each field and each recorded route, so that none passes twice. One that
 // fails is always recorded, so a round that returns false leaves fewer lines for the next.
 fn Screening.check_each(
   edit self,

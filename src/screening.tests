@@ -13,6 +13,12 @@ test "a sound survey keeps all of its lines" {
   expect screening.sent_back.is_empty()
 }
 
+test "a pond between two fields is a circuit, and the fields aren't listed again" {
+  var book = three_fields()
+  book.boundaries.remove(1)
+  expect screened(book).loops[2..] is [Loop { kind: :circuit, corners: [3, 2, 6, 7, 3], .. }]
+}
+
 test "a blunder fails its field, and not the route between markers that passes it" {
   var book = three_fields()
   book.markers.push(corner(4, 300_000, 0))

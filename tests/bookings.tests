@@ -51,5 +51,5 @@ test "which way a boundary is listed doesn't choose between failing routes that 
 
   report = close(book, no_records)
   expect report.corners[0] == corner(1, -30, 0)
-  expect report.remeasure.map(item => (item.line.from, item.line.to)) == [(1, 3), (1, 2)]
+  expect report.remeasure.map(item => (item.line.from, item.line.to)) == [(1, 2), (1, 3)]
 }

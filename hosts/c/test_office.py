@@ -335,4 +335,4 @@ class OfficeTest(unittest.TestCase):
         self.assertEqual((status, report.count(": adjusted")), (0, 10000))
 
         # This digest is of the report from a build that checked no traverses.
-        self.assertEqual(hashlib.sha256(report.encode()).hexdigest()[:16], "b3d0f009c844d4d6")
+        self.assertEqual(hashlib.sha256(report.encode()).hexdigest()[:16], "275586745ab71d76")

@@ -4,6 +4,7 @@ Loops
   field 43 (3-4-8-7-3): out by 870 mm of 169 allowed, FAILED
   repeated line (2-6-2): out by 32 mm of 94 allowed, accepted
   between markers (1-5-6-7): out by 38 mm of 151 allowed, accepted
+  between markers (1-2-6-7): out by 14 mm of 152 allowed, accepted
 Corners (mm)
   1: E 412000000 N 2051000000
   2: E 412092395 N 2051006098
