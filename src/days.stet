@@ -12,9 +12,10 @@ import ./problem { Problem }
 
 // A day has the first of these that applies. Unless it's accepted, its observations are held.
 pub type DayStatus =
-  | too_few_readings   // It has under two check readings.
-  | readings_disagree  // A gap exceeds the tolerance for that reading's booked distance.
-  | tape_over_limit    // Its stretch, either way, exceeds the tape limit.
+  | too_few_readings    // It has under two check readings.
+  | readings_too_short  // Under two of its check readings are booked at 50 m or more.
+  | readings_disagree   // A gap exceeds the tolerance for that reading's booked distance.
+  | tape_over_limit     // Its stretch, either way, exceeds the tape limit.
   | accepted
 
 // What brings a day's check readings closest to their markers.
@@ -68,7 +69,7 @@ spec fn Day.is_judged_by(
       gap_of(reading, turn, stretch, markers) == fit.largest_gap_mm
     })
     and match @status {
-      :too_few_readings => false
+      :too_few_readings | :readings_too_short => false
       :readings_disagree => disagree
       :tape_over_limit => not disagree and fit.stretch_ppm.abs() > tape_limit_ppm
       :accepted => not disagree and fit.stretch_ppm.abs() <= tape_limit_ppm

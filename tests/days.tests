@@ -1,7 +1,7 @@
 // Tries the whole library on books that give their days.
 
 import ../survey { Report, close }
-import ../src/book { Bearing, FieldBook, NamedTraverse }
+import ../src/book { Bearing, Boundary, FieldBook, NamedTraverse }
 import ../src/days { Day, DayFit, DayStatus }
 import ../src/grid { Corner }
 import ../src/register { Register }
@@ -180,4 +180,54 @@ test "check readings on a wrong marker turn and stretch the whole day, and nothi
   report = close(book, no_records)
   expect report.days == [day(1, :accepted, -3862, 1552, 0)] and report.remeasure.is_empty()
   expect report.corners[3] == corner(4, -1000, 100_050)
+}
+
+// A field of 500 m by 400 m, tied to a second marker that's this far to its west. Its observations
+// and its two check readings are exact.
+fn tied_field(tie_mm: Int) -> FieldBook {
+  FieldBook {
+    ..dated_square(),
+    markers: [corner(1, 0, 0), corner(5, -tie_mm, 0)],
+    observations: [
+      read_on(1, 1, 2, 90, 0, 500_000),
+      read_on(1, 2, 3, 0, 0, 400_000),
+      read_on(1, 3, 4, 270, 0, 500_000),
+      read_on(1, 4, 1, 180, 0, 400_000),
+      read_on(1, 5, 1, 90, 0, tie_mm),
+    ],
+    boundaries: [Boundary { field: 9, corners: [1, 2, 3, 4] }],
+    check_readings: [read_on(1, 5, 1, 90, 0, tie_mm), read_on(1, 1, 5, 270, 0, tie_mm)],
+  }
+}
+
+test "short check readings hold a sound day, and don't stretch it" {
+  var book = FieldBook { ..tied_field(10_000), tape_limit_ppm: each(2000, 1000) }
+  book.check_readings = [read_on(1, 5, 1, 90, 3, 9985), read_on(1, 1, 5, 270, 3, 9985)]
+  report = close(book, no_records)
+  expect report.fields[0].area_mm2 is none
+  expect report.days == [day(1, :readings_too_short, -180, 1502, 0)]
+  expect report.listed()
+    == [(1, 2, :held), (1, 4, :held), (1, 5, :held), (2, 3, :held), (3, 4, :held)]
+
+  book.check_readings.truncate(1)
+  expect close(book, no_records).days[0].status == :too_few_readings
+}
+
+test "check readings of 50 m are long enough, and a millimeter less isn't" {
+  report = close(tied_field(50_000), no_records)
+  expect report.days == [day(1, :accepted, 0, 0, 0)]
+  expect report.fields[0].area_mm2 == 200_000_000_000
+  expect close(tied_field(49_999), no_records).days == [day(1, :readings_too_short, 0, 0, 0)]
+}
+
+test "a day needs two long check readings, and its short ones are still counted" {
+  var book = tied_field(10_000)
+  book.markers.push(corner(6, 0, -100_000))
+  book.check_readings.push(read_on(1, 1, 6, 180, 0, 100_000))
+  expect close(book, no_records).days is [Day { status: :readings_too_short, readings: 3, .. }]
+
+  book.check_readings.push(read_on(1, 6, 1, 0, 0, 100_000))
+  report = close(book, no_records)
+  expect report.days is [Day { status: :accepted, readings: 4, .. }]
+  expect report.fields[0].area_mm2 == 200_000_000_000
 }

@@ -144,6 +144,7 @@ static void read_entry(char *rest, survey_FieldBook *book, survey_Register *old)
 
 static const char *const day_statuses[] = {
     [survey_DayStatus_too_few_readings] = "too few readings",
+    [survey_DayStatus_readings_too_short] = "readings too short",
     [survey_DayStatus_readings_disagree] = "readings disagree",
     [survey_DayStatus_tape_over_limit] = "tape over the limit",
     [survey_DayStatus_accepted] = "accepted",

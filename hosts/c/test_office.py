@@ -188,6 +188,14 @@ class OfficeTest(unittest.TestCase):
         self.assertEqual((status, report.count(": held")), (1, 4))
         self.assertIn("Days\n  1: readings disagree, check readings 3, ", report)
 
+    def test_short_check_readings_hold_their_day(self):
+        survey = re.sub(r"^line .*", r"\g<0> 1", box(500000, 400000), flags=re.MULTILINE)
+        survey += "tape 2000\nmarker 5 -10000 0\nline 5 1 90 0 0 10000 1\n"
+        status, report, _ = office(survey + "check 5 1 90 3 0 9985 1\ncheck 1 5 270 3 0 9985 1")
+        self.assertEqual((status, report.count(": held"), report.count("area")), (1, 5, 0))
+        figures = 'check readings 2, turn -180", stretch +1502 ppm, largest gap 0 mm'
+        self.assertIn(f"Days\n  1: readings too short, {figures}\n", report)
+
     def test_day_zero_is_no_day(self):
         dated = re.sub(r"^line .*", r"\g<0> 0", VILLAGE, flags=re.MULTILINE)
         self.assertEqual(office(dated + "tape 2000"), office(VILLAGE))
