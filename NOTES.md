@@ -22,6 +22,7 @@
 16. The step moves no coordinate by more than half a step.
 17. The step changes no loop, no day and no line to measure again.
 18. If a book has a line sent back, so does the same book with one more field.
+19. No day is accepted without two check readings of 50 m or more.
 
 ## Other rules
 - The caller gives the tolerance, and it's the same for fields, routes, repeated lines and circuits.
@@ -47,7 +48,7 @@
 - A check reading needs a day, two markers at different places, and a bearing and distance that an observation could have. It's in no loop, ties no marker, makes none "observed" and gets no correction. The tape limit is from 0 to 100,000 parts per million.
 - A day's turn and stretch are the rotation and change of scale that give its check readings the least sum of squared gaps. They're rounded to the nearest second and part per million, and an exact half may go either way. The turn is above -180° and up to 180°. It's 0 if all turns fit equally, as far as 64-bit floats can tell.
 - A reading is corrected by the rounded turn and stretch, with its distance to the nearest millimeter and halves rounded up. A check reading's gap is how far it then ends from its marker, to the nearest millimeter.
-- A day is held for the first of these that applies: it has under two check readings, a gap exceeds the tolerance for that reading's booked distance, or its stretch either way exceeds the tape limit. Otherwise it's accepted, whatever its turn.
+- A day is held for the first of these that applies: it has under two check readings, under two of them are booked at 50,000 mm or more, a gap exceeds the tolerance for that reading's booked distance, or its stretch either way exceeds the tape limit. Otherwise it's accepted, whatever its turn. Its short readings still count toward its figures, and can disagree.
 - Each day that an observation or a check reading mentions is reported, in order of number. The office program prints the days first, and only if there are any. A held day changes its exit code only through the lines and fields that it holds up.
 - An observation that its accepted day stretches beyond 1,000 km is refused as a bad distance, if the book is otherwise well formed.
 - A line with only held observations is listed once, as held, even if it's no side or leg. Fields and named traverses treat it as unmeasured. A line that has other observations is judged on those alone.

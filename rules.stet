@@ -341,3 +341,14 @@ pub proof fn more_fields_clear_nothing(given: FieldBook, fuller: FieldBook, regi
 spec fn Report.sends_back_a_line(self) -> Bool {
   any item in @remeasure { item.reason is :failed_loop }
 }
+
+// Rule 19.
+pub proof fn accepted_days_have_long_readings(given: FieldBook, register: Register) {
+  claim if close(given, register) returns report {
+    every day in report.days {
+      if day.status is :accepted {
+        days.has_two_long(given.check_readings.filter(reading => reading.day == day.id))
+      }
+    }
+  }
+}

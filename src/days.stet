@@ -61,6 +61,7 @@ spec fn Day.is_judged_by(
       > reading.distance_mm
   }
 
+  are_long = has_two_long(own)
   own.size >= 2
     and (every reading in own {
       gap_of(reading, turn, stretch, markers) <= fit.largest_gap_mm
@@ -69,11 +70,17 @@ spec fn Day.is_judged_by(
       gap_of(reading, turn, stretch, markers) == fit.largest_gap_mm
     })
     and match @status {
-      :too_few_readings | :readings_too_short => false
-      :readings_disagree => disagree
-      :tape_over_limit => not disagree and fit.stretch_ppm.abs() > tape_limit_ppm
-      :accepted => not disagree and fit.stretch_ppm.abs() <= tape_limit_ppm
+      :too_few_readings => false
+      :readings_too_short => not are_long
+      :readings_disagree => are_long and disagree
+      :tape_over_limit => are_long and not disagree and fit.stretch_ppm.abs() > tape_limit_ppm
+      :accepted => are_long and not disagree and fit.stretch_ppm.abs() <= tape_limit_ppm
     }
+}
+
+// The limit is that of NOTES.md, and is written out so that a slip in the constant shows.
+pub spec fn has_two_long(readings: [CheckReading]) -> Bool {
+  readings.count(reading => reading.distance_mm >= 50_000) >= 2
 }
 
 // Judges each day that a valid book mentions, in order of number.

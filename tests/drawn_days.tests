@@ -78,8 +78,11 @@ test "each day has the fit that a search finds, and the status that follows" (se
     gaps = own.map(reading => whole(gap(corrected(reading, fit), book)))
     all_agree = every i, reading in own { (gaps[i] - 30) * 2000 <= reading.distance_mm }
     expect gaps.max() == fit.largest_gap_mm
-    expect (day.status is :readings_disagree) == (not all_agree)
-    expect (day.status is :accepted) == (all_agree and fit.stretch_ppm.abs() <= book.tape_limit_ppm)
+    are_long = own.count(reading => reading.distance_mm > 49_999) > 1
+    expect (day.status is :readings_too_short) == (not are_long)
+    expect (day.status is :readings_disagree) == (are_long and not all_agree)
+    expect (day.status is :accepted)
+      == (are_long and all_agree and fit.stretch_ppm.abs() <= book.tape_limit_ppm)
   }
 }
 
