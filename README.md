@@ -64,13 +64,14 @@ Bearings are clockwise from grid north, and distances are horizontal. Malformed 
 The whole village is adjusted at once by least squares, which for a single loop is the compass (Bowditch) rule. With a few markers, the office program takes about 0.1 s and 20 MB for 10,000 fields, and 5 s and 200 MB for 90,000. Each marker adds a search of the village, so with 300 of them those take about 0.3 s and 12 s, or two to three times that if many routes between them fail. Two shapes take time that grows with the square of their size: a station that sights every corner of the village (0.2 s for 2,500 fields, and 5 s for 10,000), and one long field that runs north and south (2 s for 20,000 corners, and 30 s for 80,000).
 
 ## Correcting each day's compass and tape
-Give each observation its `day`, and give each day two or more `check_readings`, which are bearings and distances from one marker to another. They're booked in the same struct as observations, but are in no loop, tie no marker and get no correction. Set `tape_limit_ppm` too, since at 0 any stretch holds a day. An observation with day 0 is used as booked, so leave all of this zeroed to correct nothing.
+Give each observation its `day`, and give each day two or more `check_readings`, which are bearings and distances from one marker to another. **At least two of a day's must be booked at 50,000 mm (50 m) or more,** since over a shorter line, an error that's within the tolerance looks like a bad tape. They're booked in the same struct as observations, but are in no loop, tie no marker and get no correction. Set `tape_limit_ppm` too, since at 0 any stretch holds a day. An observation with day 0 is used as booked, so leave all of this zeroed to correct nothing.
 
 A day's *turn* and *stretch* are the rotation and change of scale that bring its check readings closest to their markers, by least squares. A reading's *gap* is how far it then ends from its marker. The report's `days` gives those figures, and the first status that applies:
 1. `too_few_readings`: it has under two, and so no figures.
-2. `readings_disagree`: a gap exceeds the tolerance for that reading's booked distance.
-3. `tape_over_limit`: its stretch, either way, exceeds the tape limit.
-4. `accepted`: its observations are turned and stretched before any mean or loop is taken. Their corrections are still what to add to them as booked, so those include the day's share.
+2. `readings_too_short`: under two of them are booked at 50,000 mm or more. Short readings always count toward a day's figures.
+3. `readings_disagree`: a gap exceeds the tolerance for that reading's booked distance.
+4. `tape_over_limit`: its stretch, either way, exceeds the tape limit.
+5. `accepted`: its observations are turned and stretched before any mean or loop is taken. Their corrections are still what to add to them as booked, so those include the day's share.
 
 Any day that isn't accepted is *held*, and its observations aren't used. A line that has no others is listed in `remeasure` as `held`, and counts as unmeasured.
 

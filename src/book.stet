@@ -62,7 +62,7 @@ pub data FieldBook {
   boundaries: List<Boundary>,
   tolerance: Tolerance,
   traverses: List<NamedTraverse> = [],      // Leave this zeroed to name none.
-  check_readings: List<CheckReading> = [],  // Each day needs two or more, or its work is held.
+  check_readings: List<CheckReading> = [],  // A day's work is held without two of 50 m or more.
   // The most that a day may be stretched either way, in parts per million.
   tape_limit_ppm: Int = 0,
   // Each corner that isn't a marker is given to the nearest multiple of this. 0 means 1.

@@ -38,6 +38,9 @@ pub type Days = Map<Int, Day>
 const half_turn = 180 * 3600  // In seconds.
 const million = 1_000_000
 
+// Over a shorter check reading, an error that's within the tolerance looks like a bad tape.
+const long_reading_mm = 50_000
+
 pub spec fn is_mentioned(id: Int, book: FieldBook) -> Bool {
   id != 0
     and ((any seen in book.observations { seen.day == id })
@@ -142,8 +145,11 @@ fn judge(
   gaps = readings.map(reading => gap_of(reading, turn_seconds, stretch_ppm, markers))
   largest_gap_mm = gaps.max() else panic("there are two or more")
   all_agree = every i, reading in readings { gaps[i] <= tolerance.allowed_mm(reading.distance_mm) }
+  long_count = readings.count(reading => reading.distance_mm >= long_reading_mm)
 
-  status: DayStatus = if not all_agree {
+  status: DayStatus = if long_count < 2 {
+    :readings_too_short
+  } else if not all_agree {
     :readings_disagree
   } else if stretch_ppm.abs() > tape_limit_ppm {
     :tape_over_limit

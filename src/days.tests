@@ -37,6 +37,12 @@ test "a gap may equal the tolerance for its booked distance, and is judged befor
     == (:readings_disagree, 0, 75_268, 79)
 }
 
+test "readings are long enough by their booked distances, which is judged before their gaps" {
+  expect judged(eastward([49_999, 100_000])).status == :readings_too_short
+  expect judged(eastward([50_000, 100_000])).status == :readings_disagree
+  expect judged(eastward([100_000, 100_000, 49_999])).status == :readings_disagree
+}
+
 test "a longer reading counts for more, in either order and from either end" {
   (short, long) =
     (sighted(90, 0, 50), each(read_on(1, 1, 5, 0, 0, 200_000), read_on(1, 5, 1, 180, 0, 200_000)))
@@ -69,7 +75,7 @@ test "the shortest readings can be stretched across the whole grid" {
   far = grid.max_coordinate_mm
   markers = [corner(1, -far, 0), corner(2, far, 0)]
   day = judge_all(FieldBook { ..dated_square(), markers, check_readings: eastward([1, 1]) })[1]
-  expect day.figures() == (:tape_over_limit, 0, (2 * far - 1) * 1_000_000, 0)
+  expect day.figures() == (:readings_too_short, 0, (2 * far - 1) * 1_000_000, 0)
 }
 
 test "each day that's mentioned is judged, in order of number" {

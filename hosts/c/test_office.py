@@ -275,16 +275,17 @@ class OfficeTest(unittest.TestCase):
 
     def test_fifty_thousand_days(self):
         # Each leg of a road has its own day, compass and tape. Day 1 has 200,002 check readings.
-        entries = ["tolerance 0 1000000", "tape 2000", "marker 0 0 0", "marker 99999 0 50000"]
+        entries = ["tolerance 0 1000000", "tape 2000", "marker 0 0 0", "marker 99999 0 100000"]
         for day in range(1, 50001):
-            reading = f"{day % 60} {day % 59} {49950 + day % 100} {day}"
-            entries.append(f"line {day - 1} {day} 90 {reading}")
+            turn, leg_mm = f"{day % 60} {day % 59}", 49950 + day % 100
+            entries.append(f"line {day - 1} {day} 90 {turn} {leg_mm} {day}")
+            reading = f"{turn} {2 * leg_mm} {day}"
             checks = [f"check 0 99999 0 {reading}", f"check 99999 0 180 {reading}"]
             entries += checks * (100001 if day == 1 else 1)
 
         status, report, _ = office("\n".join(entries + ["marker 50000 2500000000 0"]))
         self.assertEqual((status, report.count(": accepted, check readings")), (0, 50000))
-        truth = {n: (n * 50000, 0) for n in range(50001)} | {99999: (0, 50000)}
+        truth = {n: (n * 50000, 0) for n in range(50001)} | {99999: (0, 100000)}
         self.assertTrue(corners(report) == truth)
 
     def test_forty_thousand_fields(self):
