@@ -15,6 +15,7 @@ pub type FieldStatus =
   | side_sent_back  // Its own loop closes, but one of its sides is in another that doesn't.
   | no_marker       // No accepted lines join it to a marker.
   | crosses_itself  // Its outline crosses or touches itself, so it has no one area.
+  | inside_out      // Rounding to the step reversed the way that its outline runs round it.
   | adjusted
 
 pub data Field {

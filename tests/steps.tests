@@ -2,7 +2,7 @@
 
 import random
 import ../survey { Report, close }
-import ../src/book { Boundary, FieldBook, Tolerance }
+import ../src/book { Bearing, Boundary, FieldBook, Observation, Tolerance }
 import ../src/lines
 import ../src/placing { Correction }
 import ../src/register { Part, Record, Register, Unit }
@@ -88,6 +88,57 @@ test "a field that the step flattens has no area, and nothing to measure again" 
   expect report.fields[0].status == :crosses_itself and report.fields[0].area_mm2 is none
   expect report.corrections[1] is Correction { distance_mm: -400, bearing_seconds: 0, .. }
   expect close(box(80_000, 400, 100), no_records).fields[0].area_mm2 == 32_000_000
+}
+
+// Field 8 is a sliver along the north side of field 9, and field 10 is the ring round both.
+//
+//     1 ---- 3 ---- 2
+//        \   9   /
+//            4
+fn sliver(corners: [Int], step_mm: Int) -> FieldBook {
+  observations = [
+    (1, 2, 89, 11, 52, 100_010),
+    (2, 3, 269, 1, 34, 50_007),
+    (3, 1, 269, 22, 11, 50_003),
+    (1, 4, 140, 11, 40, 78_102),
+    (4, 2, 39, 9, 25, 79_183),
+  ].map(((from, to, degrees, minutes, seconds, distance_mm)) => {
+    Observation { from, to, bearing: Bearing { degrees, minutes, seconds }, distance_mm }
+  })
+
+  boundaries = [
+    Boundary { field: 8, corners },
+    Boundary { field: 9, corners: [1, 4, 2, 3] },
+    Boundary { field: 10, corners: [1, 4, 2] },
+  ]
+
+  FieldBook { ..box(1, 1, step_mm), observations, boundaries }
+}
+
+fn Report.areas(self) -> List<Int?> { @fields.map(field => field.area_mm2) }
+
+test "a sliver that the step turns inside out keeps its outline and record, and has no area" {
+  register = Register {
+    units: [Unit { id: 1, count: 1, area_mm2: 1_000_000 }],
+    records: [Record { field: 8, parts: [Part { amount: 7, unit: 1 }] }],
+  }
+
+  corners: List<Int> = each([1, 3, 2], [2, 3, 1])
+  report = close(sliver(corners, 1000), register)
+  expect report.corners[1..3] == [corner(2, 100_000, 1000), corner(3, 50_000, 1000)]
+  expect report.areas() == [none, some(3_050_000_000), some(3_025_000_000)]
+  expect report.remeasure.is_empty() and report.corrections.size == 5
+
+  field = report.fields[0]
+  expect field.status == :inside_out and field.outline == corners.map(id => report.corners[id - 1])
+  expect field.recorded_mm2 == 7_000_000 and field.difference_mm2 is none
+}
+
+test "with a finer step or none, the sliver has its area" {
+  expect close(sliver([1, 3, 2], 100), no_records).areas()
+    == [some(5_000_000), some(3_030_000_000), some(3_035_000_000)]
+  expect close(sliver([1, 3, 2], 0), no_records).areas()
+    == [some(7_500_000), some(3_027_500_000), some(3_035_000_000)]
 }
 
 test "a correction has both its day's share and the step's" {

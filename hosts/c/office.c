@@ -164,6 +164,7 @@ static const char *const statuses[] = {
     [survey_FieldStatus_side_sent_back] = "a side was sent back",
     [survey_FieldStatus_no_marker] = "it reaches no marker",
     [survey_FieldStatus_crosses_itself] = "it crosses itself",
+    [survey_FieldStatus_inside_out] = "the step turns it inside out",
     [survey_FieldStatus_adjusted] = "adjusted",
 };
 

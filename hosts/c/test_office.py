@@ -262,6 +262,22 @@ class OfficeTest(unittest.TestCase):
                 self.assertEqual(found, status)
                 self.assertEqual(printed[1:3], [f"  9: {field}", "Nothing to measure again"])
 
+    def test_a_sliver_that_the_step_turns_inside_out_is_not_finished(self):
+        entries = ["tolerance 30 2000", "marker 1 0 0", "line 1 2 89 11 52 100010"]
+        entries += ["line 2 3 269 1 34 50007", "line 3 1 269 22 11 50003"]
+        entries += ["line 1 4 140 11 40 78102", "line 4 2 39 9 25 79183"]
+        entries += ["field 8 1 3 2", "field 9 1 4 2 3", "field 10 1 4 2", ""]
+        for step, status, sliver, neighbor, ring in [
+            ("step 1000", 1, "the step turns it inside out", "3050.00", "3025.00"),
+            ("step 100", 0, "adjusted, area 5.00", "3030.00", "3035.00"),
+            ("", 0, "adjusted, area 7.50", "3027.50", "3035.00"),
+        ]:
+            with self.subTest(step):
+                found, printed = ending("\n".join(entries) + step, "Fields (square meters)")
+                self.assertEqual((found, printed[1]), (status, f"  8: {sliver}"))
+                others = [f"  9: adjusted, area {neighbor}", f"  10: adjusted, area {ring}"]
+                self.assertEqual(printed[2:5], others + ["Nothing to measure again"])
+
     def test_a_bad_step_is_refused(self):
         for entries, why in [
             ("step -1", "the step isn't from 1 to 1,000 mm"),
