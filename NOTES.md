@@ -23,6 +23,7 @@
 17. The step changes no loop, no day and no line to measure again.
 18. If a book has a line sent back, so does the same book with one more field.
 19. No day is accepted without two check readings of 50 m or more.
+20. A field that the step turns inside out gets no area.
 
 ## Other rules
 - The caller gives the tolerance, and it's the same for fields, routes, repeated lines and circuits.

@@ -352,3 +352,15 @@ pub proof fn accepted_days_have_long_readings(given: FieldBook, register: Regist
     }
   }
 }
+
+// Rule 20. A field that has an area with the step and without it runs the same way round in both.
+pub proof fn inside_out_fields_get_no_area(given: FieldBook, register: Register) {
+  claim if close(given, register) returns stepped
+      and close(without_step(given), register) returns plain {
+    stepped.fields.size == plain.fields.size and every i, field in stepped.fields {
+      if field.area_mm2 is not none and plain.fields[i].area_mm2 is not none {
+        grid.is_clockwise_ring(field.outline) == grid.is_clockwise_ring(plain.fields[i].outline)
+      }
+    }
+  }
+}

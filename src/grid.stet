@@ -59,6 +59,8 @@ pub spec fn is_area(area_mm2: Int, ring: [Corner]) -> Bool {
   0 <= 2 * area_mm2 - doubled_area(ring, ring.size).abs() <= 1
 }
 
+pub spec fn is_clockwise_ring(ring: [Corner]) -> Bool { doubled_area(ring, ring.size) < 0 }
+
 // The shoelace formula, over a polygon's first `sides` sides.
 spec fn doubled_area(ring: [Corner], sides: Int) -> Int {
   if not 0 < sides <= ring.size { return 0 }

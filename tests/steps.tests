@@ -3,11 +3,12 @@
 import random
 import ../survey { Report, close }
 import ../src/book { Bearing, Boundary, FieldBook, Observation, Tolerance }
+import ../src/grid { Corner }
 import ../src/lines
 import ../src/placing { Correction }
 import ../src/register { Part, Record, Register, Unit }
 import ../src/samples {
-  corner, dated_square, observe, over_five_days, ramble, turned, whole, with_traverses,
+  corner, dated_square, observe, over_five_days, ramble, sight, turned, whole, with_traverses,
 }
 
 const no_records = Register { units: [], records: [] }
@@ -217,5 +218,44 @@ test "a corrected observation leads from one reported corner to the other" (
     expect seen.distance_mm + fix.distance_mm == whole(east.hypot(north))
     expect turned(seen, fix.bearing_seconds).bearing.in_seconds()
       == whole(east.atan2(north).to_degrees() * 3600.0).floor_mod(360 * 3600)
+  }
+}
+
+// A plain model, which looks at how a simple outline turns at its westernmost corner.
+fn turns_left(outline: [Corner]) -> Bool {
+  at = outline.find_min_by(place => (place.east_mm, place.north_mm)) else panic("it's drawn")
+  count = outline.size
+  (a, b, c) = (outline[(at + count - 1) % count], outline[at], outline[(at + 1) % count])
+  (b.east_mm - a.east_mm) * (c.north_mm - b.north_mm)
+    > (b.north_mm - a.north_mm) * (c.east_mm - b.east_mm)
+}
+
+// A field with three to five corners in any order, on a slanting strip that's about a step wide.
+fn thin_field(step_mm: Step, edit rng: random.Rng) -> FieldBook {
+  slant = rng.between(-500, 500)
+  truth = rng.sample(List.filled_by(9, id => id), rng.between(3, 5))
+    .map(id => corner(id, (id - 4) * 10_000, id * slant + rng.below(step_mm)))
+  observations =
+    List.filled_by(truth.size, at => sight(truth[at], truth[(at + 1) % truth.size], edit rng))
+  boundary = Boundary { field: 9, corners: truth.map(place => place.id) }
+  FieldBook { ..box(1, 1, step_mm), markers: [truth[0]], observations, boundaries: [boundary] }
+}
+
+// Rule 20.
+test "a thin field loses its area just when its rounded outline is crossed or turned over" (
+  seed: u32,
+  step_mm: Step,
+) {
+  var rng = random.new(seed)
+  for _ in 0..20 {
+    book = thin_field(step_mm, edit rng)
+    plain = close(FieldBook { ..book, step_mm: 0 }, no_records).fields[0]
+    stepped = close(book, no_records).fields[0]
+    is_simple = grid.is_simple(stepped.outline)
+    is_turned_over = is_simple
+      and plain.status is :adjusted
+      and turns_left(stepped.outline) != turns_left(plain.outline)
+    expect (stepped.area_mm2 is none) == (is_turned_over or not is_simple)
+    expect (stepped.status is :inside_out) == is_turned_over
   }
 }
