@@ -1,7 +1,7 @@
 # Notes
 
 ## Open questions
-- How should the land register hold a marker that isn't on a multiple of the step? The step is meant to round every corner, but a fixed marker never moves (rule 1). So such a marker is reported exactly as given, and its fields' areas use that place. If the office then rounds it by hand, an area worked out from the register can still differ from ours. Rounding the marker would need rule 1 changed. The other choice is to refuse such a book.
+None.
 
 ## Rules that must always hold
 1. A fixed marker never moves.
@@ -55,8 +55,9 @@
 - A line with only held observations is listed once, as held, even if it's no side or leg. Fields and named traverses treat it as unmeasured. A line that has other observations is judged on those alone.
 - A correction is what to add to the observation as booked, so it includes its day's share, and half a turn may have either sign. A held observation gets none. Indexes in corrections and problems count the held observations too.
 - The book may give a step from 1 to 1,000 mm. Zero means 1, and any other step refuses the call. The office program takes at most one `step` entry.
-- Once the error is spread, each corner that isn't a marker has its whole-millimeter east and north rounded to the nearest multiple of the step, counting from the grid's origin. A half goes east or north, even where the coordinate is negative.
+- Once the error is spread, each corner that isn't a marker has its whole-millimeter east and north rounded to the nearest multiple of the step, counting from the grid's origin. A half goes east or north, even where the coordinate is negative. A marker that's off the step stays as given, its fields' areas use that place, and its book isn't refused.
 - Outlines, areas, differences and corrections follow from the corners as they're reported. So a field that the step makes cross or touch itself has no area, and an observation whose ends come to the same place has a bearing correction of 0. The step changes no untied marker.
+- A field is turned inside out if its outline neither crosses nor touches itself, with or without the step, but runs clockwise in one and counterclockwise in the other. It keeps its outline and recorded area, has no area or difference, and makes the office program exit with 1. It changes no corner, correction, other field or line to measure again.
 - A field may have no record. A record with no boundary is validated and otherwise ignored, so the whole register can be passed with part of a survey.
 - Each part of a record is rounded to the nearest square millimeter before the parts are added.
 - So that the arithmetic fits, a line or a tolerance's base is at most 1,000 km, a coordinate is within 100,000 km of the origin both before and after it's rounded to the step, and an area fits in 64 bits of square millimeters.

@@ -57,7 +57,7 @@ int main(void) {
   survey_drop_Report(&result.ok);
 }
 ```
-Bearings are clockwise from grid north, and distances are horizontal. Malformed input fails the call with a `survey_Problem`. A bad measurement doesn't: its loop comes back in the report, and the rest of the village goes ahead. **Until `remeasure` is empty, the corners and areas are provisional.** Replace the bad observations, and call again. Look at each field's `status` too: one that reaches no marker or crosses itself has no area, even when `remeasure` is empty.
+Bearings are clockwise from grid north, and distances are horizontal. Malformed input fails the call with a `survey_Problem`. A bad measurement doesn't: its loop comes back in the report, and the rest of the village goes ahead. **Until `remeasure` is empty, the corners and areas are provisional.** Replace the bad observations, and call again. Look at each field's `status` too: one that reaches no marker, crosses itself or is turned inside out by the step has no area, even when `remeasure` is empty.
 
 **Look at `untied` before you sign off.** It lists each marker that no route of kept lines joins to another, where kept lines are those that have an observation that isn't held, and weren't sent back. If it `is_observed`, it may carry fields whose scale and direction nothing checks. If not, its number may be mistyped. This is only a warning, since a small survey may have one marker, as this example does.
 
@@ -80,7 +80,7 @@ Any day that isn't accepted is *held*, and its observations aren't used. A line 
 ## Giving corners to the land register's step
 Set the book's `step_mm` to the step that the register holds coordinates to, from 1 to 1,000 mm. Zero means 1, and any other value is refused with `bad_step`. The office program reads it as `step MM`, at most once.
 
-Once the error is spread, each corner's whole-millimeter east and north go to the nearest multiple of the step, counting from the grid's origin. A half goes east or north, so with a step of 10, 80005 becomes 80010 and -80005 becomes -80000. Coordinates are still given in millimeters. Outlines, areas, differences and corrections all follow from the corners as they're reported, so a correction includes the rounding, and may exceed the tolerance. A narrow field whose rounded outline crosses or touches itself is `crosses_itself`, and has no area. Days, loops, lines to measure again and untied markers are as they would be without the step.
+Once the error is spread, each corner's whole-millimeter east and north go to the nearest multiple of the step, counting from the grid's origin. A half goes east or north, so with a step of 10, 80005 becomes 80010 and -80005 becomes -80000. Coordinates are still given in millimeters. Outlines, areas, differences and corrections all follow from the corners as they're reported, so a correction includes the rounding, and may exceed the tolerance. A narrow field whose rounded outline crosses or touches itself is `crosses_itself`, and has no area. Nor has one that's `inside_out`, where neither the rounded outline nor the unrounded one crosses or touches itself, but they run opposite ways round. Its neighbors keep their areas, and may overlap. Days, loops, lines to measure again and untied markers are as they would be without the step.
 
 **A marker is never rounded, since fixed markers never move.** One that isn't on a multiple of the step is reported exactly as you gave it, and its fields' areas use that place. If you then round it for the register, an area worked out from the register can differ from the report's.
 

@@ -97,11 +97,13 @@ spec fn Report.has_true_areas(self, given: FieldBook) -> Bool {
     and every i, field in @fields { field.is_true_to(given.boundaries[i]) }
 }
 
-// Rules 4 and 7. A field with a side that's sent back has no area, and a sound field has one.
-spec fn Report.has_due_statuses(self, given: FieldBook) -> Bool {
+// Rules 4, 7 and 20. A field with a side that's sent back has no area, and a sound field has one.
+// `exact` has the corners as they were before the step.
+spec fn Report.has_due_statuses(self, given: FieldBook, exact: placing.Places) -> Bool {
   @fields.size == given.boundaries.size and every i, field in @fields {
     boundary = given.boundaries[i]
-    field.has_due_status(boundary, @loops, boundary.corners.all(id => grid.has_place(id, @corners)))
+    is_placed = boundary.corners.all(id => grid.has_place(id, @corners))
+    field.has_due_status(boundary, @loops, is_placed, exact)
   }
 }
 
@@ -209,6 +211,7 @@ fn fields_from(plain: FieldBook, kept: [book.Observation]) -> List<Field> fails 
     plain.boundaries,
     screened,
     placing.round_all(exact, plain.markers, plain.step_mm),
+    exact,
   )
 }
 

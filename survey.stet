@@ -63,7 +63,8 @@ export fn close(book: FieldBook, register: Register) -> Report fails Problem {
   }
 
   claim if succeeds {
-    result.has_due_statuses(book) and result.uses_kept_lines(book, days.judge_all(book))
+    exact = placing.place(book.markers, lines.measure(result.kept_from(without_days(book))))
+    result.has_due_statuses(book, exact) and result.uses_kept_lines(book, days.judge_all(book))
   }
 
   claim if succeeds {
@@ -126,7 +127,8 @@ fn adjust(book: FieldBook) -> Report fails Problem {
   }
 
   claim if succeeds {
-    result.has_due_statuses(book) and result.uses_kept_lines(book, days.judge_all(book))
+    exact = placing.place(book.markers, lines.measure(result.kept_from(without_days(book))))
+    result.has_due_statuses(book, exact) and result.uses_kept_lines(book, days.judge_all(book))
   }
 
   claim if succeeds {
@@ -156,7 +158,8 @@ fn adjust(book: FieldBook) -> Report fails Problem {
     seen => not loops.is_in_failed_loop(lines.line_of(seen), screened.loops),
   )
   accepted = if kept == plain.observations { copy measured } else { lines.measure(kept) }
-  places = placing.round_all(placing.place(book.markers, accepted), book.markers, book.step_mm)
+  unrounded = placing.place(book.markers, accepted)
+  places = placing.round_all(unrounded, book.markers, book.step_mm)
   prove every seen in plain.observations {
     if not loops.is_in_failed_loop(lines.line_of(seen), screened.loops) {
       kept.has(seen)
@@ -169,7 +172,7 @@ fn adjust(book: FieldBook) -> Report fails Problem {
     loops: screened.loops,
     corners: in_order(places),
     corrections: placing.corrections(book.observations, judged, accepted, places),
-    fields: fields.draw_all(book.boundaries, screened, places),
+    fields: fields.draw_all(book.boundaries, screened, places, unrounded),
     remeasure: remeasuring.list(book, measured, screened),
     untied: ties.find_untied(book, accepted),
     days: judged.values(),

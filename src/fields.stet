@@ -21,7 +21,7 @@ pub type FieldStatus =
 pub data Field {
   id: Int,
   status: FieldStatus,
-  // Its corners in the boundary's order. This is empty unless it's adjusted or crosses itself.
+  // Its corners in the boundary's order, if it's adjusted, crosses itself or is inside out.
   outline: List<Corner> = [],
   area_mm2: Int? = none,        // Only an adjusted field has this.
   recorded_mm2: Int? = none,    // Only a field that's in the register has this.
@@ -42,12 +42,13 @@ spec fn Field.follows(self, boundary: Boundary) -> Bool {
 }
 
 // Whether a field is held up by the first thing that's wrong with it, and is adjusted if nothing
-// is.
+// is. `exact` has the corners as they were before the step.
 pub spec fn Field.has_due_status(
   self,
   boundary: Boundary,
   checked: [Loop],
   is_placed: Bool,
+  exact: Places,
 ) -> Bool {
   if not any own in checked { own.is_around(boundary) } { return @is_held_up(:unmeasured_side) }
   if has_side_in_failed_loop(boundary, checked) {
@@ -57,13 +58,23 @@ pub spec fn Field.has_due_status(
     }
   }
 
-  @is_drawn_if(is_placed, boundary)
+  @is_drawn_if(is_placed, boundary, exact)
 }
 
-spec fn Field.is_drawn_if(self, is_placed: Bool, boundary: Boundary) -> Bool {
+spec fn Field.is_drawn_if(self, is_placed: Bool, boundary: Boundary, exact: Places) -> Bool {
   if not is_placed { return @is_held_up(:no_marker) }
-  @follows(boundary)
-    and @status == if grid.is_simple_ring(@outline) { :adjusted } else { :crosses_itself }
+  if not @follows(boundary) { return false }
+  if not grid.is_simple_ring(@outline) { return @status == :crosses_itself }
+
+  unrounded = outline_in(exact, boundary)
+  is_reversed = grid.is_simple_ring(unrounded)
+    and grid.is_clockwise_ring(unrounded) != grid.is_clockwise_ring(@outline)
+  @status == if is_reversed { :inside_out } else { :adjusted }
+}
+
+// The outline that these places give a boundary, if they have all of its corners.
+pub spec fn outline_in(places: Places, boundary: Boundary) -> [Corner] {
+  boundary.corners.map(id => places.get(id) else Corner { id, east_mm: 0, north_mm: 0 })
 }
 
 spec fn Field.is_held_up(self, reason: FieldStatus) -> Bool {
@@ -81,8 +92,13 @@ pub spec fn Field.is_drawn_from(self, places: Places) -> Bool {
   every corner in @outline { places.get(corner.id) == corner }
 }
 
-pub fn draw_all(boundaries: [Boundary], screening: Screening, places: Places) -> List<Field>
-    fails Problem {
+// `places` has the corners as they're reported, and `exact` has them as they were before the step.
+pub fn draw_all(
+  boundaries: [Boundary],
+  screening: Screening,
+  places: Places,
+  exact: Places,
+) -> List<Field> fails Problem {
   proved require every id, corner in places { corner.id == id }
   proved require boundaries.all_distinct(boundary => boundary.field)
   proved require every boundary in boundaries { boundary.corners.size >= 3 }
@@ -102,6 +118,7 @@ pub fn draw_all(boundaries: [Boundary], screening: Screening, places: Places) ->
         boundaries[i],
         screening.loops,
         boundaries[i].corners.all(id => places.has(id)),
+        exact,
       )
     }
   }
@@ -129,7 +146,7 @@ pub fn draw_all(boundaries: [Boundary], screening: Screening, places: Places) ->
 
     match obstacle(boundary, verdict, screening.sent_back) {
       some(status) => Field { id: boundary.field, status }
-      none => draw(boundary, places)
+      none => draw(boundary, places, exact)
     }
   })
 }
@@ -156,12 +173,12 @@ fn obstacle(boundary: Boundary, verdict: Bool?, sent_back: Set<Line>) -> FieldSt
 }
 
 // Draws a field whose sides were all accepted.
-fn draw(boundary: Boundary, places: Places) -> Field fails Problem {
+fn draw(boundary: Boundary, places: Places, exact: Places) -> Field fails Problem {
   proved require every id, corner in places { corner.id == id }
   claim succeeds or fails :area_too_large(_)
   claim if succeeds { result.is_drawn_from(places) and result.is_true_to(boundary) }
   claim if succeeds {
-    result.is_drawn_if(boundary.corners.all(id => places.has(id)), boundary)
+    result.is_drawn_if(boundary.corners.all(id => places.has(id)), boundary, exact)
   }
 
   id = boundary.field
@@ -171,6 +188,11 @@ fn draw(boundary: Boundary, places: Places) -> Field fails Problem {
 
   outline = boundary.corners.map(corner => places[corner])
   if not grid.is_simple(outline) { return Field { id, status: :crosses_itself, outline } }
+
+  unrounded = boundary.corners.map(corner => exact[corner])
+  if grid.is_clockwise(unrounded) != grid.is_clockwise(outline) and grid.is_simple(unrounded) {
+    return Field { id, status: :inside_out, outline }
+  }
 
   area_mm2 = grid.area(outline) else fail :area_too_large(id)
   Field { id, status: :adjusted, outline, area_mm2 }

@@ -44,6 +44,19 @@ pub fn area(ring: [Corner]) -> Int? {
   claim if result is some(area_mm2) { is_area(area_mm2, ring) }
   claim (result is none) == (doubled_area(ring, ring.size).abs() > 2 * Int.max_value())
 
+  Int.of((shoelace(ring).abs() + 1) / 2)
+}
+
+// Whether a simple polygon's corners run clockwise.
+pub fn is_clockwise(ring: [Corner]) -> Bool {
+  claim result == is_clockwise_ring(ring)
+
+  shoelace(ring) < 0
+}
+
+fn shoelace(ring: [Corner]) -> i128 {
+  claim result == doubled_area(ring, ring.size)
+
   var total: i128 = 0
   for i, point in ring {
     invariant total == doubled_area(ring, i)
@@ -52,7 +65,7 @@ pub fn area(ring: [Corner]) -> Int? {
     total += i128(point.east_mm) * next.north_mm - i128(next.east_mm) * point.north_mm
   }
 
-  Int.of((total.abs() + 1) / 2)
+  total
 }
 
 pub spec fn is_area(area_mm2: Int, ring: [Corner]) -> Bool {
