@@ -1,6 +1,7 @@
 """Runs the office program that OFFICE names, and so the library as C calls it."""
 
 import hashlib
+import math
 import os
 import random
 import re
@@ -41,6 +42,37 @@ def box(width_mm, height_mm):
     sides = zip(["1 2 90", "2 3 0", "3 4 270", "4 1 180"], [width_mm, height_mm] * 2)
     entries = ["tolerance 30 2000", "marker 1 0 0"] + [f"line {way} 0 0 {mm}" for way, mm in sides]
     return "\n".join(entries + ["field 9 1 2 3 4\n"])
+
+
+def stations(size, block, markers):
+    """REVIEWS.md's village of size by size fields, with a station for each block by block of them.
+
+    The stations are numbered from 1, and then the corners. `markers` has the number of each that's
+    a marker, and how much too large its east is typed."""
+    draw = random.Random(1).randrange
+    grid = [(x, y) for x in range(size + 1) for y in range(size + 1)]
+    blocks = [(x, y) for x in range(0, size, block) for y in range(0, size, block)]
+    places = [[(c + block // 2) * 30000 + 15000 for c in first] for first in blocks]
+    places += [[c * 30000 + draw(5000) for c in point] for point in grid]
+    at = dict(enumerate(places, 1))
+    number = {point: n for n, point in enumerate(grid, len(blocks) + 1)}
+
+    def line(start, end):
+        east, north = at[end][0] - at[start][0], at[end][1] - at[start][1]
+        turn = round(math.degrees(math.atan2(east, north)) * 3600) % 1296000
+        bearing = f"{turn // 3600} {turn // 60 % 60} {turn % 60}"
+        return f"line {start} {end} {bearing} {round(math.hypot(east, north))}"
+
+    entries = ["tolerance 30 2000"]
+    entries += [f"marker {n} {at[n][0] + wrong_mm} {at[n][1]}" for n, wrong_mm in markers.items()]
+    for (x, y), n in number.items():
+        entries += [line(n, number[to]) for to in [(x + 1, y), (x, y + 1)] if to in number]
+        if max(x, y) < size:
+            entries.append(f"field {n} {n} {number[x + 1, y]} {number[x + 1, y + 1]} {n + 1}")
+    for n, (x, y) in enumerate(blocks, 1):
+        span = range(block + 1)
+        entries += [line(n, number[x + east, y + north]) for east in span for north in span]
+    return "\n".join(entries)
 
 
 def ending(survey, heading):
@@ -361,3 +393,12 @@ class OfficeTest(unittest.TestCase):
 
         # This digest is of the report from a build that checked no traverses.
         self.assertEqual(hashlib.sha256(report.encode()).hexdigest()[:16], "275586745ab71d76")
+
+    def test_a_mistyped_station_is_sent_back_within_ten_seconds(self):
+        for block, last in (50, 4), (20, 25):
+            with self.subTest(block):
+                status, report, _ = office(stations(100, block, {1: 10000, last: 0}), seconds=10)
+                failed = re.findall(r"^  (.*) \(.*FAILED$", report, re.MULTILINE)
+                self.assertEqual((status, set(failed)), (1, {"between markers"}))
+                untied = f"Untied markers\n  1: observed\n  {last}: observed\n"
+                self.assertTrue(report.endswith(untied))
