@@ -25,6 +25,14 @@ def office(survey, seconds=60):
     return done.returncode, done.stdout, done.stderr
 
 
+def cost(survey):
+    """The exit status, and the seconds of processor time that it took."""
+    before = os.times()
+    status = office(survey)[0]
+    after = os.times()
+    return status, sum(after[2:4]) - sum(before[2:4])
+
+
 def corners(report):
     found = re.findall(r"^  (\d+): E (-?\d+) N (-?\d+)$", report, re.MULTILINE)
     return {int(corner): (int(east), int(north)) for corner, east, north in found}
@@ -402,3 +410,20 @@ class OfficeTest(unittest.TestCase):
                 self.assertEqual((status, set(failed)), (1, {"between markers"}))
                 untied = f"Untied markers\n  1: observed\n  {last}: observed\n"
                 self.assertTrue(report.endswith(untied))
+
+    def test_wrong_markers_take_only_a_few_times_as_long_as_right_ones(self):
+        # Some stations and corners are markers. A station is wrong, and so may others be.
+        for seed in range(8):
+            rng = random.Random(seed)
+            block = rng.choice([20, 30])
+            count = (60 // block) ** 2
+            ids = rng.sample(range(1, count + 1), rng.randint(2, count))
+            ids += rng.sample(range(count + 1, count + 61 * 61), rng.choice([0, 3, 30]))
+            wrong_ids = ids[:1] + rng.sample(ids, rng.choice([0, 0, 2]))
+            right = dict.fromkeys(ids, 0)
+            wrong = right | {n: rng.choice([-1, 1]) * rng.randint(2000, 20000) for n in wrong_ids}
+            with self.subTest(seed):
+                right_status, right_seconds = cost(stations(60, block, right))
+                wrong_status, wrong_seconds = cost(stations(60, block, wrong))
+                self.assertEqual((right_status, wrong_status), (0, 1))
+                self.assertLess(wrong_seconds, 6 * right_seconds)
