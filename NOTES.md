@@ -33,7 +33,7 @@ None.
 - A named traverse begins at one marker, ends at another, and has no corner twice. Any other shape, or a number that's given twice, refuses the call. Its number is separate from the fields'.
 - A named traverse is checked along with the fields, before any other route or circuit, and only from end to end. It's always reported, with its number and in the direction given, even if one of its lines is sent back. Its route may be reported again, as one between markers or under another number.
 - A named traverse with a leg that wasn't observed has no loop, and that leg is listed as unmeasured.
-- The traverses of rule 8 are checked once the other loops pass, and the shorter of two that fail is sent back first. One that passes is only listed if it's also one of those other loops.
+- The traverses of rule 8 are checked after the other loops, once a round of those has no failed circuit, and the shorter of two that fail is sent back first. One that passes is only listed if it's also one of those other loops.
 - Whenever lines are sent back, the routes, circuits and traverses of the lines that are left are checked again.
 - It makes no difference which end a line is booked from, or whether north is 0 or 360 degrees. A loop that's under 8,000 km across has the same error from any corner, and in either direction.
 - A route or circuit that wasn't named isn't reported if one of its lines was already sent back.

@@ -61,7 +61,19 @@ Bearings are clockwise from grid north, and distances are horizontal. Malformed 
 
 **Look at `untied` before you sign off.** It lists each marker that no route of kept lines joins to another, where kept lines are those that have an observation that isn't held, and weren't sent back. If it `is_observed`, it may carry fields whose scale and direction nothing checks. If not, its number may be mistyped. This is only a warning, since a small survey may have one marker, as this example does.
 
-The whole village is adjusted at once by least squares, which for a single loop is the compass (Bowditch) rule. With a few markers, the office program takes about 0.1 s and 20 MB for 10,000 fields, and 5 s and 200 MB for 90,000. Each marker adds a search of the village, so with 300 of them those take about 0.3 s and 12 s, or two to three times that if many routes between them fail. Two shapes take time that grows with the square of their size: a station that sights every corner of the village (0.2 s for 2,500 fields, and 5 s for 10,000), and one long field that runs north and south (2 s for 20,000 corners, and 30 s for 80,000).
+The whole village is adjusted at once by least squares, which for a single loop is the compass (Bowditch) rule. These are the office program's times, on square villages:
+
+| Village | Fields | Markers right | One marker 10 m out |
+|-|-|-|-|
+| A few markers | 10,000 | 0.15 s | 0.15 s |
+| A few markers | 90,000 | 3 s | 3 s |
+| 300 markers, each of which adds a search | 10,000 | 0.3 s | 0.4 s |
+| 300 markers | 90,000 | 8 s | 13 s |
+| Stations that each sight 441 corners, two of them markers | 10,000 | 0.3 s | 0.5 s |
+| The same | 40,000 | 2 s | 3 s |
+| Stations that each sight 2,601 corners, two of them markers | 10,000 | 1.1 s | 2 s |
+
+It takes about 25 MB for 10,000 fields, and 200 MB for 90,000. Fields with many corners cost more, as 300 strips with 600 corners each take 1.2 s. Two shapes take time that grows with the square of their size: a station with a line to every corner of the village (0.3 s for 2,500 fields, and 5 s for 10,000), and one long field that runs north and south (1.3 s for 20,000 corners, and 20 s for 80,000).
 
 ## Correcting each day's compass and tape
 Give each observation its `day`, and give each day two or more `check_readings`, which are bearings and distances from one marker to another. **At least two of a day's must be booked at 50,000 mm (50 m) or more,** since over a shorter line, an error that's within the tolerance looks like a bad tape. They're booked in the same struct as observations, but are in no loop, tie no marker and get no correction. Set `tape_limit_ppm` too, since at 0 any stretch holds a day. An observation with day 0 is used as booked, so leave all of this zeroed to correct nothing.

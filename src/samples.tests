@@ -43,6 +43,37 @@ pub fn three_fields() -> FieldBook {
   }
 }
 
+// The ring round a block of plots, from its southwest corner. The corner that's x plots east and y
+// plots north of the origin is numbered 100y + x.
+pub fn block(field: Int, first: Int, wide: Int = 1, high: Int = 1) -> Boundary {
+  var corners = List<Int>(), here = first
+  for (step, count) in [(1, wide), (100, high), (-1, wide), (-100, high)] {
+    for _ in 0..count {
+      corners.push(here)
+      here += step
+    }
+  }
+
+  Boundary { field, corners }
+}
+
+// A village of plots in columns and rows of these sizes. Each is a field, with the number of its
+// southwest corner, and each side is observed once and exactly. It has no marker yet.
+pub fn plots(widths_mm: [Int], heights_mm: [Int]) -> FieldBook {
+  var observations = List<Observation>(), boundaries = List<Boundary>()
+  for y in 0..=heights_mm.size {
+    for x in 0..=widths_mm.size {
+      id = 100 * y + x
+      if widths_mm.get(x) is some(mm) { observations.push(observe(id, id + 1, 90, mm)) }
+      if heights_mm.get(y) is some(mm) { observations.push(observe(id, id + 100, 0, mm)) }
+      if x < widths_mm.size and y < heights_mm.size { boundaries.push(block(id, id)) }
+    }
+  }
+
+  tolerance = Tolerance { base_mm: 30, ratio: 2000 }
+  FieldBook { markers: [], observations, boundaries, tolerance }
+}
+
 // A traverse between markers 2 and 3, which are 200 m apart, with a good tie from marker 1.
 //
 //            1

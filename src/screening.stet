@@ -171,18 +171,44 @@ fn Screening.check_routes(
   // Most circuits are a field's own loop, which has been recorded already.
   var seen = Set.of(boundaries.map(boundary => lines.along(boundary.walk()).sorted()))
   loop {
-    left = @accepted(measured)
-    walks = routes.find(left, markers.keys()) + copy stretches
-    if not @check_each(walks, markers, measured, edit seen) { continue }
+    walks = routes.find(@accepted(measured), markers.keys()) + copy stretches
+    first = @loops.size
+    walks_passed = @check_each(walks, markers, measured, edit seen)
 
-    // Traverses come last, since the loops above are shorter, and pin an error on fewer lines.
-    failing = traverses.find_failing(left, markers, @tolerance)
-    prove are_kept(left, measured, @loops)
-    if failing.is_empty() { return }
-    if @check_each(failing, markers, measured, edit seen) {
-      panic("a traverse that failed in the search fails as a route")
+    // Traverses wait for the circuits, which are shorter, and pin an error on fewer lines. They
+    // don't wait for the routes between markers. A wrong marker may have hundreds, and a round only
+    // finds a few, where one search for traverses finds them all.
+    if @loops[first..].any(route => route.kind is :circuit and not route.is_accepted) { continue }
+    traverses_passed = @check_traverses(markers, measured, edit seen)
+    if walks_passed and traverses_passed { return }
+  }
+}
+
+// Returns true if it sent nothing back.
+fn Screening.check_traverses(
+  edit self,
+  markers: Map<Int, Corner>,
+  measured: Measurements,
+  edit seen: Set<List<Line>>,
+) -> Bool {
+  proved require @is_true_to(markers, measured), lines.are_ordered(measured)
+  proved require every id, marker in markers { marker.id == id }
+  claim @follows(old self) and @is_true_to(markers, measured)
+  claim if result {
+    any kept: Measurements {
+      are_kept(kept, measured, @loops) and traverses.all_close(markers, kept, @tolerance)
     }
   }
+
+  left = @accepted(measured)
+  failing = traverses.find_failing(left, markers, @tolerance)
+  prove are_kept(left, measured, @loops)
+  if failing.is_empty() { return true }
+  if @check_each(failing, markers, measured, edit seen) {
+    panic("a traverse that failed in the search fails as a route")
+  }
+
+  false
 }
 
 // Returns true if it sent nothing back.

@@ -1,5 +1,5 @@
 import ./loops { LoopKind }
-import ./samples { corner, observe, three_fields }
+import ./samples { corner, observe, plots, three_fields }
 
 fn screened(book: FieldBook) -> Screening { screen(book, lines.measure(book.observations)) }
 
@@ -41,6 +41,16 @@ test "a bad diagonal fails its triangle, and not the longer route that takes it"
   book.markers.push(corner(8, 300_000, 50_000))
   book.observations.push(observe(1, 6, 63, 101_803))
   expect screened(book).failed() == [:circuit]
+}
+
+test "while circuits fail, a second blunder isn't pinned on a long traverse" {
+  var book = FieldBook { ..plots([30_000; 4], [30_000; 3]), boundaries: [] }
+  book.markers = [corner(2, 60_000, 0), corner(204, 120_000, 60_000), corner(300, 0, 90_000)]
+  for edit seen in book.observations {
+    if (seen.from, seen.to) is (3, 103) | (101, 102) { seen.distance_mm += 1000 }
+  }
+
+  expect screened(book).sent_back.size == 8
 }
 
 test "a wrong marker fails every route to it, though each field closes" {

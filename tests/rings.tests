@@ -2,10 +2,10 @@
 
 import random
 import ../survey { Report, close }
-import ../src/book { Boundary, FieldBook, Observation, Tolerance }
+import ../src/book { Boundary, FieldBook, Tolerance }
 import ../src/loops { Loop }
 import ../src/register { Register }
-import ../src/samples { corner, observe }
+import ../src/samples { block, corner, observe, plots }
 
 const no_records = Register { units: [], records: [] }
 
@@ -45,37 +45,6 @@ test "a pond is sent back, with or without the ring round it and its neighbor" {
   expect report.failed() is [Loop { error_mm: 1000, allowed_mm: 90, .. }]
   expect report.sent_back() == [(2, 3), (2, 5), (3, 4), (4, 5)] and report.remeasure.size == 4
   expect report.fields.all(drawn => drawn.area_mm2 is none)
-}
-
-// The ring round a block of plots, from its southwest corner. The corner that's x plots east and y
-// plots north of the origin is numbered 100y + x.
-fn block(field: Int, first: Int, wide: Int = 1, high: Int = 1) -> Boundary {
-  var corners = List<Int>(), here = first
-  for (step, count) in [(1, wide), (100, high), (-1, wide), (-100, high)] {
-    for _ in 0..count {
-      corners.push(here)
-      here += step
-    }
-  }
-
-  Boundary { field, corners }
-}
-
-// A village of plots in columns and rows of these sizes. Each is a field, with the number of its
-// southwest corner, and each side is observed once and exactly. It has no marker yet.
-fn plots(widths_mm: [Int], heights_mm: [Int]) -> FieldBook {
-  var observations = List<Observation>(), boundaries = List<Boundary>()
-  for y in 0..=heights_mm.size {
-    for x in 0..=widths_mm.size {
-      id = 100 * y + x
-      if widths_mm.get(x) is some(mm) { observations.push(observe(id, id + 1, 90, mm)) }
-      if heights_mm.get(y) is some(mm) { observations.push(observe(id, id + 100, 0, mm)) }
-      if x < widths_mm.size and y < heights_mm.size { boundaries.push(block(id, id)) }
-    }
-  }
-
-  tolerance = Tolerance { base_mm: 30, ratio: 2000 }
-  FieldBook { markers: [], observations, boundaries, tolerance }
 }
 
 test "a plot on the edge that isn't a field is sent back, with or without the village's ring" {
