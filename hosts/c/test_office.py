@@ -318,6 +318,21 @@ class OfficeTest(unittest.TestCase):
                 others = [f"  9: adjusted, area {neighbor}", f"  10: adjusted, area {ring}"]
                 self.assertEqual(printed[2:5], others + ["Nothing to measure again"])
 
+    def test_the_printed_difference_is_the_printed_area_less_the_printed_record(self):
+        entries = ["tolerance 30 2000", "step 100", "marker 1 0 0", "line 1 2 90 0 0 80100"]
+        entries += ["line 2 3 306 52 53 100140", "line 3 1 180 0 0 60100", "field 9 1 2 3"]
+        for record, figures in [
+            ("2400", "recorded 2400.00, difference +7.01"),
+            ("2400.005", "recorded 2400.01, difference +7.00"),
+            ("2407.0149", "recorded 2407.01, difference +0.00"),
+            ("2410.125", "recorded 2410.13, difference -3.12"),
+        ]:
+            with self.subTest(record):
+                survey = "\n".join(entries + ["unit 1 1 1000000", f"record 9 {record} 1"])
+                status, printed = ending(survey, "Fields (square meters)")
+                self.assertEqual(printed[1], f"  9: adjusted, area 2407.01, {figures}")
+                self.assertEqual(status, 0)
+
     def test_a_bad_step_is_refused(self):
         for entries, why in [
             ("step -1", "the step isn't from 1 to 1,000 mm"),
