@@ -7,6 +7,7 @@ import random
 import re
 import subprocess
 import unittest
+from decimal import ROUND_HALF_UP, Decimal
 from pathlib import Path
 
 HERE = Path(__file__).parent
@@ -332,6 +333,32 @@ class OfficeTest(unittest.TestCase):
                 status, printed = ending(survey, "Fields (square meters)")
                 self.assertEqual(printed[1], f"  9: adjusted, area 2407.01, {figures}")
                 self.assertEqual(status, 0)
+
+    def test_drawn_areas_and_records_are_printed_to_the_nearest_hundredth(self):
+        def rounded(mm2):
+            return (Decimal(mm2) / 10**6).quantize(Decimal("0.01"), ROUND_HALF_UP)
+
+        # Each field is a box from marker 0. The areas and records are often on or beside a half.
+        rng = random.Random(5)
+        entries, expected = ["tolerance 30 2000", "marker 0 0 0"], []
+        for n in range(1, 2001):
+            width, height = (rng.choice([1, 50, 100, 10**7]) * rng.randint(1, 99) for _ in range(2))
+            area = width * height
+            near = rng.choice([area, rng.randrange(10**10), rng.randrange(2**62)]) // 5000 * 5000
+            record = rng.choice([max(near + rng.randint(-1, 1), 1)] * 9 + [2**63 - 1])
+            ring = [0, 3 * n, 3 * n + 1, 3 * n + 2, 0]
+            for at, (degrees, mm) in enumerate(zip([90, 0, 270, 180], [width, height] * 2)):
+                entries.append(f"line {ring[at]} {ring[at + 1]} {degrees} 0 0 {mm}")
+            entries.append(f"field {n} {' '.join(map(str, ring[:4]))}")
+            entries += [f"unit {n} 1 {record}", f"record {n} 1 {n}"]
+            new, old = rounded(area), rounded(record)
+            figures = f"area {new}, recorded {old}, difference {new - old:+}"
+            expected.append(f"  {n}: adjusted, {figures}")
+
+        status, printed = ending("\n".join(entries), "Fields (square meters)")
+        wrong = [pair for pair in zip(printed[1:], expected) if pair[0] != pair[1]]
+        self.assertEqual(len(wrong), 0, wrong[:3])
+        self.assertEqual((status, printed[2001]), (0, "Nothing to measure again"))
 
     def test_a_bad_step_is_refused(self):
         for entries, why in [
