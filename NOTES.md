@@ -58,6 +58,7 @@ None.
 - Once the error is spread, each corner that isn't a marker has its whole-millimeter east and north rounded to the nearest multiple of the step, counting from the grid's origin. A half goes east or north, even where the coordinate is negative. A marker that's off the step stays as given, its fields' areas use that place, and its book isn't refused.
 - Outlines, areas, differences and corrections follow from the corners as they're reported. So a field that the step makes cross or touch itself has no area, and an observation whose ends come to the same place has a bearing correction of 0. The step changes no untied marker.
 - A field is turned inside out if its outline neither crosses nor touches itself, with or without the step, but runs clockwise in one and counterclockwise in the other. It keeps its outline and recorded area, has no area or difference, and makes the office program exit with 1. It changes no corner, correction, other field or line to measure again.
+- The office program prints an area and a record to the nearest hundredth of a square meter, with a half going up. Its difference is exactly the printed area less the printed record, and zero is `+0.00`. The library's figures are in square millimeters.
 - A field may have no record. A record with no boundary is validated and otherwise ignored, so the whole register can be passed with part of a survey.
 - Each part of a record is rounded to the nearest square millimeter before the parts are added.
 - So that the arithmetic fits, a line or a tolerance's base is at most 1,000 km, a coordinate is within 100,000 km of the origin both before and after it's rounded to the step, and an area fits in 64 bits of square millimeters.

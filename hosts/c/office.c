@@ -210,11 +210,23 @@ static void print_correction(const survey_Correction *fix, const survey_FieldBoo
          fix->bearing_seconds);
 }
 
+// Rounds an area, which is never negative, to hundredths of a square meter. A half goes up.
+static int64_t to_hundredths(int64_t mm2) { return mm2 / 10000 + (mm2 % 10000 >= 5000); }
+
+static void print_hundredths(const char *before, int64_t hundredths) {
+  printf("%s%" PRId64 ".%02" PRId64, before, hundredths / 100, hundredths % 100);
+}
+
 static void print_field(const survey_Field *field) {
   printf("  %" PRId64 ": %s", field->id, statuses[field->status]);
-  if (field->area_mm2.is_some) printf(", area %.2f", field->area_mm2.value / 1e6);
-  if (field->recorded_mm2.is_some) printf(", recorded %.2f", field->recorded_mm2.value / 1e6);
-  if (field->difference_mm2.is_some) printf(", difference %+.2f", field->difference_mm2.value / 1e6);
+  int64_t area = field->area_mm2.is_some ? to_hundredths(field->area_mm2.value) : 0;
+  int64_t recorded = field->recorded_mm2.is_some ? to_hundredths(field->recorded_mm2.value) : 0;
+  if (field->area_mm2.is_some) print_hundredths(", area ", area);
+  if (field->recorded_mm2.is_some) print_hundredths(", recorded ", recorded);
+
+  // The library's own difference, once rounded, needn't agree with the two figures before it.
+  if (field->difference_mm2.is_some)
+    print_hundredths(area < recorded ? ", difference -" : ", difference +", llabs(area - recorded));
   putchar('\n');
 }
 

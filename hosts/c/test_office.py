@@ -442,7 +442,7 @@ class OfficeTest(unittest.TestCase):
         self.assertEqual((status, report.count(": adjusted")), (0, 10000))
 
         # This digest is of the report from a build that checked no traverses.
-        self.assertEqual(hashlib.sha256(report.encode()).hexdigest()[:16], "275586745ab71d76")
+        self.assertEqual(hashlib.sha256(report.encode()).hexdigest()[:16], "19c9effd03a8c3f9")
 
     def test_a_mistyped_station_is_sent_back_within_ten_seconds(self):
         for block, last in (50, 4), (20, 25):

@@ -21,7 +21,7 @@ Corrections (mm)
   7-6: E +7 N -3, distance -7, bearing -7"
   6-2: E +1 N -12, distance +12, bearing -1"
 Fields (square meters)
-  41: adjusted, area 5851.44, recorded 5817.36, difference +34.09
+  41: adjusted, area 5851.44, recorded 5817.36, difference +34.08
   42: a side was sent back, recorded 5665.60
   43: its loop failed, recorded 4653.88
 Measure again
