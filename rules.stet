@@ -366,4 +366,28 @@ pub proof fn inside_out_fields_get_no_area(given: FieldBook, register: Register)
       }
     }
   }
+
+  step_keeps_same_lines(given, register)
+  if close(given, register) returns stepped
+      and close(without_step(given), register) returns plain {
+    exact = placing.place(given.markers, lines.measure(stepped.kept_from(without_days(given))))
+    prove are_reported(plain.corners, exact, given.markers, 0)
+    prove plain.has_due_statuses(given, exact)
+    prove stepped.has_due_statuses(given, exact)
+    same_way_round(stepped, plain, given, exact)
+  }
+}
+
+// Without a step, a field's outline is the one that its status was judged against.
+proof fn same_way_round(stepped: Report, plain: Report, given: FieldBook, exact: placing.Places) {
+  require stepped.has_due_statuses(given, exact), stepped.has_true_areas(given)
+  require plain.has_due_statuses(given, exact), plain.has_true_areas(given)
+  require plain.shares_corners(), are_reported(plain.corners, exact, given.markers, 0)
+  claim every i, field in stepped.fields {
+    if field.area_mm2 is not none and plain.fields[i].area_mm2 is not none {
+      grid.is_clockwise_ring(field.outline) == grid.is_clockwise_ring(plain.fields[i].outline)
+    }
+  } by {
+    prove plain.fields[i].outline == fields.outline_in(exact, given.boundaries[i])
+  }
 }
