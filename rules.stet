@@ -339,6 +339,40 @@ pub proof fn more_fields_clear_nothing(given: FieldBook, fuller: FieldBook, regi
   claim if close(given, register) returns before and close(fuller, register) returns after {
     if before.sends_back_a_line() { after.sends_back_a_line() }
   }
+
+  if close(given, register) returns before and close(fuller, register) returns after {
+    (a, b) = (without_days(given), without_days(fuller))
+    prove b == FieldBook { ..a, boundaries: fuller.boundaries }
+    screening.more_fields_fail_too(a, b, lines.measure(a.observations))
+    prove if screening.has_failure(loops_from(a)) { screening.has_failure(loops_from(b)) }
+    prove if screening.has_failure(before.loops) { screening.has_failure(after.loops) }
+  }
+
+  failures_send_back(given, register)
+  failures_send_back(fuller, register)
+}
+
+proof fn failures_send_back(given: FieldBook, register: Register) {
+  claim if close(given, register) returns report {
+    report.sends_back_a_line() == screening.has_failure(report.loops)
+  }
+
+  if close(given, register) returns report {
+    (markers, measured) = (given.markers_by_id(), lines.measure(without_days(given).observations))
+    prove every item in report.remeasure {
+      if item.reason is :failed_loop { loops.is_in_failed_loop(item.line, report.loops) }
+    } by {
+      prove remeasuring.is_sent_back(item.line, report.remeasure)
+    }
+
+    prove every checked in report.loops {
+      if not checked.is_accepted { report.sends_back_a_line() }
+    } by {
+      loops.failed_has_line(checked, markers, measured, given.tolerance)
+      first = lines.Line.between(checked.corners[0], checked.corners[1])
+      prove loops.is_in_failed_loop(first, report.loops)
+    }
+  }
 }
 
 spec fn Report.sends_back_a_line(self) -> Bool {
@@ -368,8 +402,7 @@ pub proof fn inside_out_fields_get_no_area(given: FieldBook, register: Register)
   }
 
   step_keeps_same_lines(given, register)
-  if close(given, register) returns stepped
-      and close(without_step(given), register) returns plain {
+  if close(given, register) returns stepped and close(without_step(given), register) returns plain {
     exact = placing.place(given.markers, lines.measure(stepped.kept_from(without_days(given))))
     prove are_reported(plain.corners, exact, given.markers, 0)
     prove plain.has_due_statuses(given, exact)

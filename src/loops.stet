@@ -280,6 +280,19 @@ pub proof fn accepted_is_sound(
   claim is_sound(traverse, markers, measurements, tolerance)
 }
 
+// A loop with no line would close exactly.
+pub proof fn failed_has_line(
+  checked: Loop,
+  markers: Map<Int, Corner>,
+  measurements: Measurements,
+  tolerance: Tolerance,
+) {
+  require checked.is_true_to(markers, measurements), checked.is_judged_by(tolerance)
+  require not checked.is_accepted, tolerance.base_mm >= 0, tolerance.ratio >= 1
+  claim checked.corners.size >= 2
+    and checked.has(Line.between(checked.corners[0], checked.corners[1]))
+}
+
 // Whether a loop of this length would be accepted, if its measurements ended this far out.
 pub fn closes(gap: Offset, length_mm: Int, tolerance: Tolerance) -> Bool {
   claim result == is_within(gap, length_mm, tolerance)

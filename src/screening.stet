@@ -1,5 +1,7 @@
 // Checks all of a survey's loops, and keeps the lines of those that fail out of the adjustment.
 
+part proofs/screening
+
 import ./book { Boundary, FieldBook, NamedTraverse, Tolerance }
 import ./grid { Corner }
 import ./lines { Line, Measurements }
@@ -65,6 +67,10 @@ pub fn screen(book: FieldBook, measured: Measurements) -> Screening {
   claim result.covers(book.boundaries, measured)
   claim loops.cover_named(result.loops, book.traverses, measured)
   claim kept_traverses_close(result.loops, book, measured)
+  claim has_failure(result.loops)
+    == Round { markers: book.markers_by_id(), measured, tolerance: book.tolerance }.fails_for(
+      book.boundaries, book.traverses,
+    )
 
   markers = book.markers_by_id()
   var screening = screen_fields_and_repeats(book, measured)
@@ -79,11 +85,16 @@ fn screen_fields_and_repeats(book: FieldBook, measured: Measurements) -> Screeni
   proved require lines.are_ordered(measured)
   claim result.tolerance == book.tolerance and result.covers(book.boundaries, measured)
   claim every markers: Map<Int, Corner> { result.is_true_to(markers, measured) }
+  claim has_failure(result.loops)
+    == (any_field_fails(book.boundaries, measured, book.tolerance)
+      or any_repeat_fails(measured, book.tolerance))
 
   var screening = Screening { tolerance: book.tolerance }
   for at, boundary in book.boundaries {
     invariant loops.cover_fields(screening.loops, book.boundaries[..at], measured)
     invariant every checked in screening.loops { loops.is_measured(checked.corners, measured) }
+    invariant has_failure(screening.loops)
+      == any_field_fails(book.boundaries[..at], measured, book.tolerance)
 
     if loops.check_field(boundary, measured, book.tolerance) is some(checked) {
       screening.record(checked)
@@ -98,6 +109,11 @@ fn screen_fields_and_repeats(book: FieldBook, measured: Measurements) -> Screeni
         any checked in screening.loops { checked.repeats(done) }
       }
     }
+
+    invariant has_failure(screening.loops)
+      == (has_failure(of_fields.loops) or any done, _ in measured {
+        not _rest.has(done) and repeat_fails(done, measured, book.tolerance)
+      })
 
     if loops.check_repeats(line, measured, book.tolerance) is some(checked) {
       screening.record(checked)
@@ -118,9 +134,13 @@ fn Screening.check_named(
   claim @follows(old self) and @is_true_to(markers, measured)
   claim loops.cover_named(@loops, named, measured)
 
+  spec round = Round { markers, measured, tolerance: old @tolerance }
+  claim has_failure(@loops) == (has_failure(old @loops) or round.any_named_fails(named))
+
   for at, traverse in named {
     invariant @follows(old self) and @is_true_to(markers, measured)
     invariant loops.cover_named(@loops, named[..at], measured)
+    invariant has_failure(@loops) == (has_failure(old @loops) or round.any_named_fails(named[..at]))
 
     if loops.check_traverse(traverse, markers, measured, @tolerance) is some(checked) {
       @record(checked)
@@ -145,7 +165,9 @@ fn Screening.accepted(self, measured: Measurements) -> Measurements {
   }
 
   claim are_kept(result, measured, @loops)
+  claim has_failure(@loops) or identical(result, measured)
 
+  if @sent_back.is_empty() { return measured }
   measured.filter((line, _) => not @sent_back.has(line))
 }
 
@@ -164,13 +186,19 @@ fn Screening.check_routes(
     are_kept(kept, measured, @loops) and traverses.all_close(markers, kept, @tolerance)
   }
 
-  stretches = boundaries
-    .flat_map(boundary => routes.stretches(boundary, corner => markers.has(corner)))
-    .filter(corners => lines.along(corners).all(line => measured.has(line)))
+  spec round = Round { markers, measured, tolerance: old @tolerance }
+  claim has_failure(@loops) == (has_failure(old @loops) or round.any_route_fails(boundaries))
+
+  stretches = boundaries.flat_map(boundary => measured_stretches(boundary, markers, measured))
+  prove round.any_walk_fails(stretches) == round.any_stretch_fails(boundaries)
 
   // Most circuits are a field's own loop, which has been recorded already.
   var seen = Set.of(boundaries.map(boundary => lines.along(boundary.walk()).sorted()))
   loop {
+    invariant @follows(old self) and @is_true_to(markers, measured)
+    invariant has_failure(@loops) == has_failure(old @loops)
+      or (has_failure(@loops) and round.any_route_fails(boundaries))
+
     walks = routes.find(@accepted(measured), markers.keys()) + copy stretches
     first = @loops.size
     walks_passed = @check_each(walks, markers, measured, edit seen)
@@ -182,6 +210,16 @@ fn Screening.check_routes(
     traverses_passed = @check_traverses(markers, measured, edit seen)
     if walks_passed and traverses_passed { return }
   }
+}
+
+fn measured_stretches(
+  boundary: Boundary,
+  markers: Map<Int, Corner>,
+  measured: Measurements,
+) -> List<List<Int>> {
+  routes
+    .stretches(boundary, corner => markers.has(corner))
+    .filter(corners => lines.along(corners).all(line => measured.has(line)))
 }
 
 // Returns true if it sent nothing back.
@@ -199,6 +237,10 @@ fn Screening.check_traverses(
       are_kept(kept, measured, @loops) and traverses.all_close(markers, kept, @tolerance)
     }
   }
+
+  spec round = Round { markers, measured, tolerance: old @tolerance }
+  claim has_failure(@loops) == (has_failure(old @loops) or round.any_traverse_fails())
+  claim result or has_failure(@loops)
 
   left = @accepted(measured)
   failing = traverses.find_failing(left, markers, @tolerance)
@@ -226,11 +268,21 @@ fn Screening.check_each(
   claim @follows(old self) and @is_true_to(markers, measured)
   claim if result { identical(@sent_back, old @sent_back) }
 
+  spec round = Round { markers, measured, tolerance: old @tolerance }
+  claim has_failure(@loops) == (has_failure(old @loops) or round.any_walk_fails(walks))
+  claim result or has_failure(@loops)
+
   found = walks.map(corners => loops.check_route(corners, markers, measured, @tolerance))
 
   // When a short loop has failed, a longer one that shares a line with it proves nothing more.
   var all_passed = true
-  for checked in found.sorted_by(precedence) {
+  prove has_failure(found) == round.any_walk_fails(walks)
+  in_order = found.sorted_by(precedence)
+  prove has_failure(in_order) == round.any_walk_fails(walks)
+  for at, checked in in_order {
+    invariant has_failure(@loops) == (has_failure(old @loops) or has_failure(in_order[..at]))
+    invariant all_passed or has_failure(@loops)
+
     sides = lines.along(checked.corners).sorted()
     if sides.any(line => @sent_back.has(line)) { continue }
     if seen.add(sides) or not checked.is_accepted { @record(checked) }
