@@ -344,10 +344,10 @@ pub proof fn more_fields_clear_nothing(given: FieldBook, fuller: FieldBook, regi
     (a, b) = (without_days(given), without_days(fuller))
     prove b == FieldBook { ..a, boundaries: fuller.boundaries }
     screening.more_fields_fail_too(a, b, lines.measure(a.observations))
-    prove if screening.has_failure(loops_from(a)) { screening.has_failure(loops_from(b)) }
     prove if screening.has_failure(before.loops) { screening.has_failure(after.loops) }
   }
 
+  // In both books, a line is sent back just when a loop fails.
   failures_send_back(given, register)
   failures_send_back(fuller, register)
 }
@@ -361,16 +361,12 @@ proof fn failures_send_back(given: FieldBook, register: Register) {
     (markers, measured) = (given.markers_by_id(), lines.measure(without_days(given).observations))
     prove every item in report.remeasure {
       if item.reason is :failed_loop { loops.is_in_failed_loop(item.line, report.loops) }
-    } by {
-      prove remeasuring.is_sent_back(item.line, report.remeasure)
     }
 
     prove every checked in report.loops {
       if not checked.is_accepted { report.sends_back_a_line() }
     } by {
       loops.failed_has_line(checked, markers, measured, given.tolerance)
-      first = lines.Line.between(checked.corners[0], checked.corners[1])
-      prove loops.is_in_failed_loop(first, report.loops)
     }
   }
 }
