@@ -67,10 +67,10 @@ pub fn screen(book: FieldBook, measured: Measurements) -> Screening {
   claim result.covers(book.boundaries, measured)
   claim loops.cover_named(result.loops, book.traverses, measured)
   claim kept_traverses_close(result.loops, book, measured)
-  claim has_failure(result.loops)
-    == Round { markers: book.markers_by_id(), measured, tolerance: book.tolerance }.fails_for(
-      book.boundaries, book.traverses,
-    )
+
+  // Rule 18 rests on this, as proofs/screening explains.
+  spec round = Round { markers: book.markers_by_id(), measured, tolerance: book.tolerance }
+  claim has_failure(result.loops) == round.fails_for(book.boundaries, book.traverses)
 
   markers = book.markers_by_id()
   var screening = screen_fields_and_repeats(book, measured)
@@ -212,6 +212,7 @@ fn Screening.check_routes(
   }
 }
 
+// Returns a boundary's stretches between markers, leaving out any with a line that's unmeasured.
 fn measured_stretches(
   boundary: Boundary,
   markers: Map<Int, Corner>,
@@ -273,12 +274,12 @@ fn Screening.check_each(
   claim result or has_failure(@loops)
 
   found = walks.map(corners => loops.check_route(corners, markers, measured, @tolerance))
-
-  // When a short loop has failed, a longer one that shares a line with it proves nothing more.
-  var all_passed = true
   prove has_failure(found) == round.any_walk_fails(walks)
   in_order = found.sorted_by(precedence)
   prove has_failure(in_order) == round.any_walk_fails(walks)
+
+  // When a short loop has failed, a longer one that shares a line with it proves nothing more.
+  var all_passed = true
   for at, checked in in_order {
     invariant has_failure(@loops) == (has_failure(old @loops) or has_failure(in_order[..at]))
     invariant all_passed or has_failure(@loops)
