@@ -53,6 +53,9 @@ def box(width_mm, height_mm):
     return "\n".join(entries + ["field 9 1 2 3 4\n"])
 
 
+BOX = box(80000, 60000)
+
+
 def stations(size, block, markers):
     """REVIEWS.md's village of size by size fields, with a station for each block by block of them.
 
@@ -370,6 +373,74 @@ class OfficeTest(unittest.TestCase):
         ]:
             with self.subTest(entries):
                 self.assertEqual(office(f"{entries}\n{VILLAGE}"), (2, "", why + "\n"))
+
+    def test_close_markers_are_tied_though_they_check_little(self):
+        survey = box(501500, 401200) + "marker 5 -10000 0\nline 5 1 90 0 0 10030\n"
+        route = "  between markers (1-5): out by 30 mm of 35 allowed, accepted\n"
+        self.assertIn(route, office(survey)[1])
+        status, printed = ending(survey, "Fields (square meters)")
+        self.assertEqual(status, 0)
+        self.assertEqual(printed[1:], ["  9: adjusted, area 201201.80", "Nothing to measure again"])
+
+    def test_a_copied_tie_checks_itself(self):
+        tie = "line 7 1 90 0 0 59000\n"
+        once = BOX.replace("marker 1 0 0", "marker 7 -50000 0") + tie
+        for survey, status, to_measure in [
+            (once, 1, ["Measure again", "  1-7: unchecked (loops failed 0, accepted 0)"]),
+            (once + tie, 0, ["Nothing to measure again"]),
+        ]:
+            with self.subTest(status):
+                found, printed = ending(survey, "Fields (square meters)")
+                self.assertEqual((found, printed[1]), (status, "  9: adjusted, area 4800.00"))
+                self.assertEqual(printed[2:], to_measure + ["Untied markers", "  7: observed"])
+
+        single, copied = office(once)[1], office(once + tie)[1]
+        self.assertEqual((corners(single)[1], corners(copied)), ((9000, 0), corners(single)))
+        self.assertIn("  repeated line (1-7-1): out by 0 mm of 89 allowed, accepted\n", copied)
+
+    def test_a_field_with_no_marker_is_not_finished(self):
+        survey = BOX.replace("marker 1 0 0\n", "") + "unit 1 1 1000000\nrecord 9 4800 1\n"
+        printed = ["Loops", "  field 9 (1-2-3-4-1): out by 0 mm of 170 allowed, accepted"]
+        printed += ["Corners (mm)", "Corrections (mm)", "Fields (square meters)"]
+        printed += ["  9: it reaches no marker, recorded 4800.00", "Nothing to measure again"]
+        self.assertEqual(ending(survey, "Loops"), (1, printed))
+
+    def test_a_record_for_no_field_is_validated_and_ignored(self):
+        survey, alone = BOX + "unit 1 1 1000000\n", office(BOX)[1]
+        self.assertIn("  9: adjusted, area 4800.00\n", alone)
+        self.assertEqual(office(survey + "record 90 4800 1"), (0, alone, ""))
+        self.assertEqual(
+            office(survey + "record 90 4800 2"),
+            (2, "", "a record uses unit 2, which has no conversion\n"),
+        )
+
+    def test_a_tolerance_is_all_that_a_file_needs(self):
+        headings = "Loops\nCorners (mm)\nCorrections (mm)\nFields (square meters)\n"
+        self.assertEqual(
+            office("tolerance 30 2000\n"), (0, headings + "Nothing to measure again\n", "")
+        )
+        why = "the tolerance needs a base from 0 to 1,000 km, and a ratio of 1 or more\n"
+        self.assertEqual(office(""), (2, "", why))
+
+    def test_an_unknown_entry_is_refused(self):
+        known = "tolerance, tape, step, marker, line, check, field, traverse, unit or record"
+        self.assertEqual(
+            office("tolerance 30 2000\nplot 9 1 2 3\n"), (2, "", f"line 2: expected {known}\n")
+        )
+
+    def test_a_bad_unit_is_named_before_a_bad_line_and_that_before_a_bad_step(self):
+        survey = BOX
+        for entry, why in [
+            ("step 1001", "the step isn't from 1 to 1,000 mm"),
+            ("line 1 3 53 60 0 100000", "the observation at index 4 has an impossible bearing"),
+            ("unit 1 0 1000000", "unit 1 needs a count and an area of 1 or more"),
+        ]:
+            survey += entry + "\n"
+            self.assertEqual(office(survey), (2, "", why + "\n"))
+
+    def test_a_file_from_another_editor_has_the_same_report(self):
+        for survey in BOX.replace("\n", "\r\n"), BOX.replace("\n", " # seen\n").replace(" ", "\t"):
+            self.assertEqual(office(survey), (0, office(BOX)[1], ""))
 
     def test_fifty_thousand_days(self):
         # Each leg of a road has its own day, compass and tape. Day 1 has 200,002 check readings.
