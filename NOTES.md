@@ -1,29 +1,21 @@
 # Notes
 
-## Open questions
-None.
-
 ## Rules that must always hold
 1. A fixed marker never moves.
 2. Neighboring fields have the same whole-millimeter coordinates for a corner that they share.
-3. A checked loop whose error exceeds the tolerance is sent back for measuring. A line is sent back only for a reported loop that exceeds it.
-4. The error of a loop that was sent back moves no corner, so it's never spread into anyone's field.
-5. The old recorded area never influences where a corner is placed.
-6. Acceptable error is spread fairly: a longer line takes a larger share.
-7. A field's area is the area inside its reported corners, and its difference is that area less the old record.
-8. Among the lines that aren't sent back, no two markers have a traverse that exceeds the tolerance. Their traverse is the shortest route between them that passes no third marker. Where routes tie, one is checked, and the book's order doesn't choose it.
-9. Nothing is left to measure only when every field's sides are measured, every observed line is in a loop, and no reported loop has failed.
-10. When nothing is left to measure again, every named traverse is fully measured and within the tolerance.
-11. Naming a traverse that passes moves no corner, changes no area, and sends back no line.
-12. A marker is listed as untied exactly when no kept lines join it to another marker. Kept lines are those that have an observation that isn't held, and weren't sent back.
-13. Nothing booked on a held day moves a corner.
-14. The loops, corners and areas are exactly those of the same book without days, with accepted observations corrected and held ones removed.
-15. Neither the order of check readings nor the end they're booked from changes the report.
-16. The step moves no coordinate by more than half a step.
-17. The step changes no loop, no day and no line to measure again.
-18. If a book has a line sent back, so does the same book with one more field.
-19. No day is accepted without two check readings of 50 m or more.
-20. A field that the step turns inside out gets no area.
+3. A checked loop whose error exceeds the tolerance is sent back for measuring, and its error moves no corner. A line is sent back only for a reported loop that exceeds the tolerance.
+4. The old recorded area never influences where a corner is placed.
+5. Acceptable error is spread fairly: a longer line takes a larger share.
+6. A field's area is the area inside its reported corners, and its difference is that area less the old record. A field that the step turns inside out gets no area.
+7. Among the lines that aren't sent back, no two markers have a traverse that exceeds the tolerance. Their traverse is the shortest route between them that passes no third marker. Where routes tie, one is checked, and the book's order doesn't choose it.
+8. Nothing is left to measure only when every field's sides are measured, every named traverse is fully measured and within the tolerance, every observed line is in a loop, and no reported loop has failed.
+9. Naming a traverse that passes moves no corner, changes no area, and sends back no line.
+10. If a book has a line sent back, so does the same book with one more field.
+11. A marker is listed as untied exactly when no kept lines join it to another marker. Kept lines are those that have an observation that isn't held, and weren't sent back.
+12. The loops, corners and areas are exactly those of the same book without days, with accepted observations corrected and held ones removed. So nothing booked on a held day moves a corner.
+13. No day is accepted without two check readings of 50 m or more.
+14. Neither the order of check readings nor the end they're booked from changes the report.
+15. The step moves no coordinate by more than half a step, and has no say in any loop, day or line to measure again.
 
 ## Other rules
 - The caller gives the tolerance, and it's the same for fields, routes, repeated lines and circuits.

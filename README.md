@@ -106,24 +106,24 @@ To have the route that the team ran checked, name it in the book's `traverses`, 
 **An observation that's entered twice, digit for digit, counts as a check.** The book can't tell a copy from two readings that agree, so a line that's copied by mistake isn't listed as unchecked. In the same way, a copied check reading counts toward its day's two.
 
 ## What's proved
-The rules are numbered as in NOTES.md, and rules.stet and src/days.stet have their claims. Rules 3, 4 and 7 to 10 are about the observations as they're used: corrected, and without the held ones. Of every report that the call returns:
+The rules are numbered as in NOTES.md, and rules.stet and src/days.stet have their claims. Rules 3 and 6 to 8 are about the observations as they're used: corrected, and without the held ones. Of every report that the call returns:
 - **Markers (1).** Each fixed marker is exactly where you gave it.
 - **Shared corners (2).** A corner has one pair of coordinates, which every field's outline uses. Fields can still overlap, before or after the step, and nothing checks for that.
 - **Loops (3).** Each fully measured field, each fully measured named traverse and each repeated line has a loop. Every reported loop runs along observed lines, and has the length and error that the means of their observations give it. A repeated line's error is the widest gap between two of its observations. A loop fails just when its error exceeds the tolerance, and the lines that are sent back are exactly those of the failed loops.
-- **Lines that are sent back (4).** They move no corner: two books with the same markers, the same step and the same kept observations, in the same order, get the same corners. Such a line gets no correction, and a field that has it as a side gets no outline and no area.
-- **The old record (5).** With any other old record, the corners, outlines and areas are the same.
-- **Areas (7).** A field has an area just when its sides are all measured and kept, its corners are placed, its outline doesn't cross or touch itself, and the step hasn't turned it inside out. Otherwise its status gives the first of those that's lacking. The outline has the boundary's corners, and the area is its shoelace area, to the nearest square millimeter.
-- **Differences (7).** A field has a recorded area just when it has a record, and that's the sum of its own record's parts, each converted by its own unit. Its difference is its area less that.
-- **Traverses (8).** If kept lines join two markers without passing a third, then a shortest such route is within the tolerance.
-- **Signing off (9).** `remeasure` has exactly the lines of the failed loops, the fields' sides and named traverses' legs that weren't observed, the lines with only held observations, and the observed lines that are in no reported loop. So if it's empty, every side was measured and every line is in a loop that passed.
-- **Named traverses (10).** If `remeasure` is empty, every leg of every named traverse was observed, and from end to end it's within the tolerance.
-- **Untied markers (12).** `untied` has exactly the markers that no route of kept lines joins to another, once each and in order of number. One is called observed just when an observation, held or not, begins or ends at it.
-- **Days.** `days` has exactly the days that the book mentions. Each counts its own check readings, and its largest gap and its status follow from those, once they're turned and stretched. None is accepted without two that are booked at 50 m or more (19). Finding the turn and stretch, and measuring a gap, are only tested.
-- **Held days (13).** Two books that differ only in the observations and check readings of the days that they hold get the same corners. A held observation gets no correction, and a line is listed as held just when all of its observations are.
-- **Accepted days (14).** The loops, corners, outlines and areas are what you'd get by removing the held observations and correcting the accepted ones by hand. To correct one, add its day's turn, and stretch its distance to the nearest millimeter, with a half rounded up.
-- **The step (16 and 17).** Compare a book's report with the one that it gets without its step. No corner is added or lost. Each that isn't a marker goes to the nearest multiple of the step, with a half going east or north, and no coordinate moves by more than half a step. The days, loops, lines to measure again and untied markers are the same.
-- **Fields turned inside out (20).** A field that has an area both with the step and without it runs the same way round in both, going by the sign of its shoelace sum.
-- **More fields (18).** If a book has a line sent back, the same book with more fields has one too, though it needn't be the same line.
+- **Lines that are sent back (3).** They move no corner: two books with the same markers, the same step and the same kept observations, in the same order, get the same corners. Such a line gets no correction, and a field that has it as a side gets no outline and no area.
+- **The old record (4).** With any other old record, the corners, outlines and areas are the same.
+- **Areas (6).** A field has an area just when its sides are all measured and kept, its corners are placed, its outline doesn't cross or touch itself, and the step hasn't turned it inside out. Otherwise its status gives the first of those that's lacking. The outline has the boundary's corners, and the area is its shoelace area, to the nearest square millimeter.
+- **Differences (6).** A field has a recorded area just when it has a record, and that's the sum of its own record's parts, each converted by its own unit. Its difference is its area less that.
+- **Traverses (7).** If kept lines join two markers without passing a third, then a shortest such route is within the tolerance.
+- **Signing off (8).** `remeasure` has exactly the lines of the failed loops, the fields' sides and named traverses' legs that weren't observed, the lines with only held observations, and the observed lines that are in no reported loop. So if it's empty, every side was measured and every line is in a loop that passed.
+- **Named traverses (8).** If `remeasure` is empty, every leg of every named traverse was observed, and from end to end it's within the tolerance.
+- **Untied markers (11).** `untied` has exactly the markers that no route of kept lines joins to another, once each and in order of number. One is called observed just when an observation, held or not, begins or ends at it.
+- **Days.** `days` has exactly the days that the book mentions. Each counts its own check readings, and its largest gap and its status follow from those, once they're turned and stretched. None is accepted without two that are booked at 50 m or more (13). Finding the turn and stretch, and measuring a gap, are only tested.
+- **Held days (12).** Two books that differ only in the observations and check readings of the days that they hold get the same corners. A held observation gets no correction, and a line is listed as held just when all of its observations are.
+- **Accepted days (12).** The loops, corners, outlines and areas are what you'd get by removing the held observations and correcting the accepted ones by hand. To correct one, add its day's turn, and stretch its distance to the nearest millimeter, with a half rounded up.
+- **The step (15).** Compare a book's report with the one that it gets without its step. No corner is added or lost. Each that isn't a marker goes to the nearest multiple of the step, with a half going east or north, and no coordinate moves by more than half a step. The days, loops, lines to measure again and untied markers are the same.
+- **Fields turned inside out (6).** A field that has an area both with the step and without it runs the same way round in both, going by the sign of its shoelace sum.
+- **More fields (10).** If a book has a line sent back, the same book with more fields has one too, though it needn't be the same line.
 
 A malformed book or register is always refused. A well-formed one can only be refused with `off_grid` or `area_too_large`, or with `bad_distance` if an accepted day stretches an observation beyond 1,000 km. Rounding to the step can take a corner or an area over its limit. It's only tested that `off_grid` and `area_too_large` aren't given within their limits.
 
@@ -143,11 +143,11 @@ If one of these fails, or memory runs out, the process aborts, unless you make t
 ## What's only tested
 - Turning a bearing and a distance, or two markers, into east and north offsets.
 - That a day's turn and stretch are the best fit, and its gaps are right, against cases worked by hand and a plain search. That the days are in order of number.
-- That neither the order of check readings nor the end they're booked from changes the report (15).
-- That the error is spread fairly (6): the least-squares positions, against cases worked by hand and a plain model, and the corrections' values.
+- That neither the order of check readings nor the end they're booked from changes the report (14).
+- That the error is spread fairly (5): the least-squares positions, against cases worked by hand and a plain model, and the corrections' values.
 - Finding the stretches of a boundary, and the other routes and circuits. That the shorter of two failing routes is sent back first.
 - That one more field changes no corner or area, if nothing is sent back.
-- That naming a traverse that passes sends back no line, moves no corner and changes no area (11). That named traverses are checked before other routes, and that one with an unobserved leg has no loop.
+- That naming a traverse that passes sends back no line, moves no corner and changes no area (9). That named traverses are checked before other routes, and that one with an unobserved leg has no loop.
 - That the book's order changes no corner, and doesn't choose between routes that tie. The same goes for where a boundary begins, its direction, a named traverse's direction, and the end that a line is booked from.
 - That the claims' formula for two sides meeting is right, against a plain model on a small grid.
 - Whether a line in `remeasure` is called unmeasured or unchecked, and that list's counts and order.

@@ -22,7 +22,7 @@ spec fn Report.shares_corners(self) -> Bool {
   }
 }
 
-// Rule 3, and the part of rule 4 that a report shows: what's sent back isn't also corrected.
+// Rule 3, as far as one report shows it. What's sent back isn't also corrected.
 spec fn Report.sends_back_failed_loops(self, given: FieldBook) -> Bool {
   (every checked in @loops { checked.is_judged_by(given.tolerance) })
     and (every line: lines.Line {
@@ -50,7 +50,7 @@ spec fn Report.checks_given_loops(self, given: FieldBook, measured: lines.Measur
     and loops.cover_named(@loops, given.traverses, measured)
 }
 
-// Rule 4. Whatever was observed of the lines that are sent back, the corners are the same.
+// Rule 3. Whatever was observed of the lines that are sent back, the corners are the same.
 pub proof fn sent_back_lines_move_nothing(one: FieldBook, other: FieldBook, register: Register) {
   claim if close(one, register) returns first and close(other, register) returns second {
     if one.markers == other.markers
@@ -78,7 +78,7 @@ fn corners_from(markers: [Corner], observations: [book.Observation], step_mm: In
   in_order(placing.round_all(placing.place(markers, lines.measure(observations)), markers, step_mm))
 }
 
-// Rule 5.
+// Rule 4.
 pub proof fn old_records_move_nothing(given: FieldBook, one: Register, other: Register) {
   claim if close(given, one) succeeds and close(given, other) succeeds {
     close(given, one).has_same_map(close(given, other))
@@ -91,13 +91,13 @@ spec fn Report.has_same_map(self, other: Report) -> Bool {
   }
 }
 
-// Rule 7.
+// Rule 6.
 spec fn Report.has_true_areas(self, given: FieldBook) -> Bool {
   @fields.size == given.boundaries.size
     and every i, field in @fields { field.is_true_to(given.boundaries[i]) }
 }
 
-// Rules 4, 7 and 20. A field with a side that's sent back has no area, and a sound field has one.
+// Rules 3 and 6. A field with a side that's sent back has no area, and a sound field has one.
 // `exact` has the corners as they were before the step.
 spec fn Report.has_due_statuses(self, given: FieldBook, exact: placing.Places) -> Bool {
   @fields.size == given.boundaries.size and every i, field in @fields {
@@ -107,7 +107,7 @@ spec fn Report.has_due_statuses(self, given: FieldBook, exact: placing.Places) -
   }
 }
 
-// Rule 7. A kept line has both ends placed or neither, so with rule 1, each corner that kept lines
+// Rule 6. A kept line has both ends placed or neither, so with rule 1, each corner that kept lines
 // join to a marker has a place. If its ends are placed, each observation of it has a correction,
 // unless it's held.
 spec fn Report.uses_kept_lines(self, given: FieldBook, judged: days.Days) -> Bool {
@@ -138,12 +138,12 @@ spec fn Report.has_true_differences(self) -> Bool {
   }
 }
 
-// Rule 8.
+// Rule 7.
 spec fn Report.has_closing_traverses(self, given: FieldBook, measured: lines.Measurements) -> Bool {
   screening.kept_traverses_close(@loops, given, measured)
 }
 
-// Rule 9. An office signs off when nothing is listed, so no line that's in doubt may be left out.
+// Rule 8. An office signs off when nothing is listed, so no line that's in doubt may be left out.
 spec fn Report.lists_lines_in_doubt(self, given: FieldBook, measured: lines.Measurements) -> Bool {
   every line: lines.Line {
     remeasuring.is_listed(line, @remeasure)
@@ -160,7 +160,7 @@ spec fn Report.lists_held_lines(self, given: FieldBook, measured: lines.Measurem
   }
 }
 
-// Rule 10. It's stated of the book, and not of the report's loops.
+// Rule 8. It's stated of the book, and not of the report's loops.
 pub proof fn named_traverses_close_when_signed_off(given: FieldBook, register: Register) {
   claim if close(given, register) returns report and report.remeasure.is_empty() {
     every traverse in given.traverses {
@@ -188,7 +188,7 @@ pub proof fn named_traverses_close_when_signed_off(given: FieldBook, register: R
   }
 }
 
-// Rule 12. `kept` has the measurements of the lines that aren't sent back.
+// Rule 11. `kept` has the measurements of the lines that aren't sent back.
 spec fn Report.lists_untied_markers(self, given: FieldBook, kept: lines.Measurements) -> Bool {
   ties.are_untied(@untied, given, kept)
 }
@@ -223,7 +223,7 @@ fn remeasure_from(given: FieldBook, plain: FieldBook) -> List<Remeasure> {
   remeasuring.list(given, measured, screening.screen(plain, measured))
 }
 
-// Rule 13. The two books may have any observations and check readings on the days that they hold.
+// Rule 12. The two books may have any observations and check readings on the days that they hold.
 pub proof fn held_days_move_nothing(one: FieldBook, other: FieldBook, register: Register) {
   require other
     == FieldBook { ..one, observations: other.observations, check_readings: other.check_readings }
@@ -238,7 +238,7 @@ pub proof fn held_days_move_nothing(one: FieldBook, other: FieldBook, register: 
   if one.is_well_formed() and other.is_well_formed() { days.held_days_leave_no_trace(one, other) }
 }
 
-// Rule 14.
+// Rule 12.
 pub proof fn days_only_correct_and_hold(given: FieldBook, register: Register) {
   claim if close(given, register) returns dated
       and close(without_days(given), register) returns plain {
@@ -263,7 +263,7 @@ spec fn are_reported(
 
 fn without_step(given: FieldBook) -> FieldBook { FieldBook { ..given, step_mm: 0 } }
 
-// Rule 16, and the rounding that it follows from.
+// Rule 15, and the rounding that it follows from.
 pub proof fn step_only_rounds_corners(given: FieldBook, register: Register) {
   claim if close(given, register) returns stepped
       and close(without_step(given), register) returns plain {
@@ -297,7 +297,7 @@ spec fn are_within_half_a_step(stepped: [Corner], plain: [Corner], step_mm: Int)
   }
 }
 
-// Rule 17.
+// Rule 15.
 pub proof fn step_judges_nothing(given: FieldBook, register: Register) {
   claim if close(given, register) returns stepped
       and close(without_step(given), register) returns plain {
@@ -332,7 +332,7 @@ proof fn screening_ignores_step(given: FieldBook) {
   }
 }
 
-// Rule 18. The fuller book may have any number of other fields, in any order.
+// Rule 10. The fuller book may have any number of other fields, in any order.
 pub proof fn more_fields_clear_nothing(given: FieldBook, fuller: FieldBook, register: Register) {
   require fuller == FieldBook { ..given, boundaries: fuller.boundaries }
   require every boundary in given.boundaries { fuller.boundaries.has(boundary) }
@@ -375,7 +375,7 @@ spec fn Report.sends_back_a_line(self) -> Bool {
   any item in @remeasure { item.reason is :failed_loop }
 }
 
-// Rule 19.
+// Rule 13.
 pub proof fn accepted_days_have_long_readings(given: FieldBook, register: Register) {
   claim if close(given, register) returns report {
     every day in report.days {
@@ -386,7 +386,7 @@ pub proof fn accepted_days_have_long_readings(given: FieldBook, register: Regist
   }
 }
 
-// Rule 20. A field that has an area with the step and without it runs the same way round in both.
+// Rule 6. A field that has an area with the step and without it runs the same way round in both.
 pub proof fn inside_out_fields_get_no_area(given: FieldBook, register: Register) {
   claim if close(given, register) returns stepped
       and close(without_step(given), register) returns plain {

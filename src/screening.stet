@@ -68,7 +68,7 @@ pub fn screen(book: FieldBook, measured: Measurements) -> Screening {
   claim loops.cover_named(result.loops, book.traverses, measured)
   claim kept_traverses_close(result.loops, book, measured)
 
-  // Rule 18 rests on this, as proofs/screening explains.
+  // Rule 10 rests on this, as proofs/screening explains.
   spec round = Round { markers: book.markers_by_id(), measured, tolerance: book.tolerance }
   claim has_failure(result.loops) == round.fails_for(book.boundaries, book.traverses)
 

@@ -1,6 +1,6 @@
 // The bookkeeping of a search for the shortest ways from one node, by Dijkstra's algorithm.
 //
-// graph.Search does the same, but makes no claim about what a step changes, and rule 8's proof
+// graph.Search does the same, but makes no claim about what a step changes, and rule 7's proof
 // needs that. The proof doesn't depend on the order in which nodes come out.
 
 import vectors { vec2 }

@@ -86,7 +86,7 @@ test "each day has the fit that a search finds, and the status that follows" (se
   }
 }
 
-// Rule 13.
+// Rule 12.
 test "a held day's work can be changed or torn out, and no corner moves" (seed: u32) {
   var rng = random.new(seed)
   (book, report) = drawn(edit rng)
@@ -101,7 +101,7 @@ test "a held day's work can be changed or torn out, and no corner moves" (seed: 
   expect close(other, no_records).corners == report.corners
 }
 
-// Rule 14.
+// Rule 12.
 test "the report is that of the book corrected by hand, but for its held lines" (seed: u32) {
   var rng = random.new(seed)
   (book, report) = drawn(edit rng)
@@ -129,7 +129,7 @@ test "the report is that of the book corrected by hand, but for its held lines" 
     == expected.remeasure.filter(item => not held.has(item.line))
 }
 
-// Rule 15.
+// Rule 14.
 test "check readings can be shuffled, and booked from either end" (seed: u32) {
   var rng = random.new(seed)
   (book, report) = drawn(edit rng)

@@ -49,7 +49,7 @@ test "a corrected observation agrees with the corners, to its last digit" (seed:
   }
 }
 
-// Rule 6. Rounding a corner and its neighbor can change a correction by 1 mm, and rounding the
+// Rule 5. Rounding a corner and its neighbor can change a correction by 1 mm, and rounding the
 // correction by half of one more.
 test "at each corner but a marker, the corrections for each meter of line cancel" (seed: u32) {
   (book, report) = drawn(seed)

@@ -82,7 +82,7 @@ fn drawn(edit rng: random.Rng) -> (FieldBook, List<Boundary>) {
   (FieldBook { ..book, boundaries: [] }, boundaries)
 }
 
-// Rule 18.
+// Rule 10.
 test "one more field clears no book, and changes no corner or area of one that passes" (seed: u32) {
   var rng = random.new(seed)
   (bare, boundaries) = drawn(edit rng)

@@ -204,7 +204,7 @@ fn nearest(mm: Int, step_mm: Step) -> Int {
   }
 }
 
-// Rules 1 and 16.
+// Rules 1 and 15.
 test "each corner but a marker is rounded as the plain model says" (seed: u32, step_mm: Step) {
   (book, plain, stepped) = drawn(seed, step_mm)
   expect stepped.corners == plain.corners.map(at => {
@@ -213,7 +213,7 @@ test "each corner but a marker is rounded as the plain model says" (seed: u32, s
   })
 }
 
-// Rule 17.
+// Rule 15.
 test "the step is no part of judging the team's work" (seed: u32, step_mm: Step) {
   (_, plain, stepped) = drawn(seed, step_mm)
   expect stepped.days == plain.days and stepped.loops == plain.loops
@@ -261,7 +261,7 @@ fn thin_field(step_mm: Step, edit rng: random.Rng) -> FieldBook {
   FieldBook { ..box(1, 1, step_mm), markers: [truth[0]], observations, boundaries: [boundary] }
 }
 
-// Rule 20.
+// Rule 6.
 test "a thin field loses its area just when its rounded outline is crossed or turned over" (
   seed: u32,
   step_mm: Step,

@@ -64,7 +64,7 @@ fn joined_to(start: Int, kept: [Line]) -> Set<Int> {
   reached
 }
 
-// Rule 12. Lines are dropped at random, so that the survey falls into parts.
+// Rule 11. Lines are dropped at random, so that the survey falls into parts.
 test "the untied markers are those of the plain model" (seed: u32) {
   var rng = random.new(seed), book = ramble(edit rng)
   one_in = 1 + rng.below(4)

@@ -289,7 +289,7 @@ test "the book's order doesn't choose between routes that tie" (seed: u32) {
   expect after.corners == before.corners and after.remeasure == before.remeasure
 }
 
-// Rule 10.
+// Rule 8.
 test "a named traverse is judged as the plain model judges it, or isn't signed off" (seed: u32) {
   var rng = random.new(seed)
   book = each(Layout.named_patchwork, Layout.named_ramble).draw(edit rng)
@@ -309,7 +309,7 @@ test "a named traverse is judged as the plain model judges it, or isn't signed o
   }
 }
 
-// Rule 11. The book's other named traverses may pass or fail.
+// Rule 9. The book's other named traverses may pass or fail.
 test "naming a traverse that passes changes no corner, field or other loop" (seed: u32) {
   var rng = random.new(seed)
   book = each(Layout.named_patchwork, Layout.named_ramble).draw(edit rng)
