@@ -98,12 +98,11 @@ spec fn Report.has_true_areas(self, given: FieldBook) -> Bool {
 }
 
 // Rules 3 and 6. A field with a side that's sent back has no area, and a sound field has one.
-// `exact` has the corners as they were before the step.
-spec fn Report.has_due_statuses(self, given: FieldBook, exact: placing.Places) -> Bool {
+spec fn Report.has_due_statuses(self, given: FieldBook, unrounded: placing.Places) -> Bool {
   @fields.size == given.boundaries.size and every i, field in @fields {
     boundary = given.boundaries[i]
     is_placed = boundary.corners.all(id => grid.has_place(id, @corners))
-    field.has_due_status(boundary, @loops, is_placed, exact)
+    field.has_due_status(boundary, @loops, is_placed, unrounded)
   }
 }
 
@@ -155,7 +154,7 @@ spec fn Report.lists_held_lines(self, given: FieldBook, measured: lines.Measurem
   every line: lines.Line {
     if not loops.is_in_failed_loop(line, @loops) {
       remeasuring.is_listed_as_held(line, @remeasure)
-        == remeasuring.is_held(line, given.observations, measured)
+        == remeasuring.is_wholly_held(line, given.observations, measured)
     }
   }
 }
@@ -194,33 +193,33 @@ spec fn Report.lists_untied_markers(self, given: FieldBook, kept: lines.Measurem
 }
 
 // The loops that a book with no days gives, with nothing else to go on.
-fn loops_from(plain: FieldBook) -> List<Loop> {
-  proved require plain.is_well_formed()
+fn loops_from(undated: FieldBook) -> List<Loop> {
+  proved require undated.is_well_formed()
 
-  screening.screen(plain, lines.measure(plain.observations)).loops
+  screening.screen(undated, lines.measure(undated.observations)).loops
 }
 
 // Its fields, given the observations that are kept.
-fn fields_from(plain: FieldBook, kept: [book.Observation]) -> List<Field> fails Problem {
-  proved require plain.is_well_formed(), book.has_one_place_each(plain.markers)
+fn fields_from(undated: FieldBook, kept: [book.Observation]) -> List<Field> fails Problem {
+  proved require undated.is_well_formed(), book.has_one_place_each(undated.markers)
   proved require every seen in kept { seen.is_well_formed() }
 
-  screened = screening.screen(plain, lines.measure(plain.observations))
-  exact = placing.place(plain.markers, lines.measure(kept))
+  screened = screening.screen(undated, lines.measure(undated.observations))
+  unrounded = placing.place(undated.markers, lines.measure(kept))
   fields.draw_all(
-    plain.boundaries,
+    undated.boundaries,
     screened,
-    placing.round_all(exact, plain.markers, plain.step_mm),
-    exact,
+    placing.round_all(unrounded, undated.markers, undated.step_mm),
+    unrounded,
   )
 }
 
 // Its lines to measure again, given the book that still has the held observations.
-fn remeasure_from(given: FieldBook, plain: FieldBook) -> List<Remeasure> {
-  proved require plain.is_well_formed()
+fn remeasure_from(given: FieldBook, undated: FieldBook) -> List<Remeasure> {
+  proved require undated.is_well_formed()
 
-  measured = lines.measure(plain.observations)
-  remeasuring.list(given, measured, screening.screen(plain, measured))
+  measured = lines.measure(undated.observations)
+  remeasuring.list(given, measured, screening.screen(undated, measured))
 }
 
 // Rule 12. The two books may have any observations and check readings on the days that they hold.
@@ -240,9 +239,9 @@ pub proof fn held_days_move_nothing(one: FieldBook, other: FieldBook, register: 
 
 // Rule 12.
 pub proof fn days_only_correct_and_hold(given: FieldBook, register: Register) {
-  claim if close(given, register) returns dated
-      and close(without_days(given), register) returns plain {
-    dated.loops == plain.loops and dated.has_same_map(plain)
+  claim if close(given, register) returns report
+      and close(without_days(given), register) returns by_hand {
+    report.loops == by_hand.loops and report.has_same_map(by_hand)
   }
 
   if given.is_well_formed() { days.applying_twice_changes_nothing(given) }
@@ -251,13 +250,13 @@ pub proof fn days_only_correct_and_hold(given: FieldBook, register: Register) {
 // Whether these are just the corners that were placed, each as the step has it reported.
 spec fn are_reported(
   corners: [Corner],
-  exact: placing.Places,
+  unrounded: placing.Places,
   markers: [Corner],
   step_mm: Int,
 ) -> Bool {
   opaque
-  (every id: Int { grid.has_place(id, corners) == exact.has(id) }) and every corner in corners {
-    exact.get(corner.id) is some(own) and placing.is_reported_as(corner, own, markers, step_mm)
+  (every id: Int { grid.has_place(id, corners) == unrounded.has(id) }) and every corner in corners {
+    unrounded.get(corner.id) is some(own) and placing.is_reported_as(corner, own, markers, step_mm)
   }
 }
 
@@ -266,32 +265,37 @@ fn without_step(given: FieldBook) -> FieldBook { FieldBook { ..given, step_mm: 0
 // Rule 15, and the rounding that it follows from.
 pub proof fn step_only_rounds_corners(given: FieldBook, register: Register) {
   claim if close(given, register) returns stepped
-      and close(without_step(given), register) returns plain {
-    are_rounded(stepped.corners, plain.corners, given.markers, given.step_mm)
-      and are_within_half_a_step(stepped.corners, plain.corners, given.step_mm)
+      and close(without_step(given), register) returns unstepped {
+    are_rounded(stepped.corners, unstepped.corners, given.markers, given.step_mm)
+      and are_within_half_a_step(stepped.corners, unstepped.corners, given.step_mm)
   }
 
   step_keeps_same_lines(given, register)
 }
 
 // Whether the same corners are placed, and each that isn't a marker is rounded to the step.
-spec fn are_rounded(stepped: [Corner], plain: [Corner], markers: [Corner], step_mm: Int) -> Bool {
-  (every id: Int { grid.has_place(id, stepped) == grid.has_place(id, plain) })
+spec fn are_rounded(
+  stepped: [Corner],
+  unstepped: [Corner],
+  markers: [Corner],
+  step_mm: Int,
+) -> Bool {
+  (every id: Int { grid.has_place(id, stepped) == grid.has_place(id, unstepped) })
     and every corner in stepped {
-      every exact in plain {
-        if corner.id == exact.id and not grid.has_place(corner.id, markers) {
-          corner.is_rounded_from(exact, max(step_mm, 1))
+      every unrounded in unstepped {
+        if corner.id == unrounded.id and not grid.has_place(corner.id, markers) {
+          corner.is_rounded_from(unrounded, max(step_mm, 1))
         }
       }
     }
 }
 
-spec fn are_within_half_a_step(stepped: [Corner], plain: [Corner], step_mm: Int) -> Bool {
+spec fn are_within_half_a_step(stepped: [Corner], unstepped: [Corner], step_mm: Int) -> Bool {
   every corner in stepped {
-    every exact in plain {
-      if corner.id == exact.id {
-        2 * (corner.east_mm - exact.east_mm).abs() <= step_mm
-          and 2 * (corner.north_mm - exact.north_mm).abs() <= step_mm
+    every unrounded in unstepped {
+      if corner.id == unrounded.id {
+        2 * (corner.east_mm - unrounded.east_mm).abs() <= step_mm
+          and 2 * (corner.north_mm - unrounded.north_mm).abs() <= step_mm
       }
     }
   }
@@ -300,11 +304,11 @@ spec fn are_within_half_a_step(stepped: [Corner], plain: [Corner], step_mm: Int)
 // Rule 15.
 pub proof fn step_judges_nothing(given: FieldBook, register: Register) {
   claim if close(given, register) returns stepped
-      and close(without_step(given), register) returns plain {
-    stepped.days == plain.days
-      and stepped.loops == plain.loops
-      and stepped.remeasure == plain.remeasure
-      and stepped.untied == plain.untied
+      and close(without_step(given), register) returns unstepped {
+    stepped.days == unstepped.days
+      and stepped.loops == unstepped.loops
+      and stepped.remeasure == unstepped.remeasure
+      and stepped.untied == unstepped.untied
   }
 
   if given.is_well_formed() { screening_ignores_step(given) }
@@ -312,8 +316,8 @@ pub proof fn step_judges_nothing(given: FieldBook, register: Register) {
 
 proof fn step_keeps_same_lines(given: FieldBook, register: Register) {
   claim if close(given, register) returns stepped
-      and close(without_step(given), register) returns plain {
-    stepped.kept_from(without_days(given)) == plain.kept_from(without_days(without_step(given)))
+      and close(without_step(given), register) returns unstepped {
+    stepped.kept_from(without_days(given)) == unstepped.kept_from(without_days(without_step(given)))
   }
 
   if given.is_well_formed() { screening_ignores_step(given) }
@@ -389,34 +393,40 @@ pub proof fn accepted_days_have_long_readings(given: FieldBook, register: Regist
 // Rule 6. A field that has an area with the step and without it runs the same way round in both.
 pub proof fn inside_out_fields_get_no_area(given: FieldBook, register: Register) {
   claim if close(given, register) returns stepped
-      and close(without_step(given), register) returns plain {
-    stepped.fields.size == plain.fields.size and every i, field in stepped.fields {
-      if field.area_mm2 is not none and plain.fields[i].area_mm2 is not none {
-        grid.is_clockwise_ring(field.outline) == grid.is_clockwise_ring(plain.fields[i].outline)
+      and close(without_step(given), register) returns unstepped {
+    stepped.fields.size == unstepped.fields.size and every i, field in stepped.fields {
+      if field.area_mm2 is not none and unstepped.fields[i].area_mm2 is not none {
+        grid.is_clockwise_ring(field.outline) == grid.is_clockwise_ring(unstepped.fields[i].outline)
       }
     }
   }
 
   step_keeps_same_lines(given, register)
-  if close(given, register) returns stepped and close(without_step(given), register) returns plain {
-    exact = placing.place(given.markers, lines.measure(stepped.kept_from(without_days(given))))
-    prove are_reported(plain.corners, exact, given.markers, 0)
-    prove plain.has_due_statuses(given, exact)
-    prove stepped.has_due_statuses(given, exact)
-    same_way_round(stepped, plain, given, exact)
+  if close(given, register) returns stepped
+      and close(without_step(given), register) returns unstepped {
+    unrounded = placing.place(given.markers, lines.measure(stepped.kept_from(without_days(given))))
+    prove are_reported(unstepped.corners, unrounded, given.markers, 0)
+    prove unstepped.has_due_statuses(given, unrounded)
+    prove stepped.has_due_statuses(given, unrounded)
+    same_way_round(stepped, unstepped, given, unrounded)
   }
 }
 
 // Without a step, a field's outline is the one that its status was judged against.
-proof fn same_way_round(stepped: Report, plain: Report, given: FieldBook, exact: placing.Places) {
-  require stepped.has_due_statuses(given, exact), stepped.has_true_areas(given)
-  require plain.has_due_statuses(given, exact), plain.has_true_areas(given)
-  require plain.shares_corners(), are_reported(plain.corners, exact, given.markers, 0)
+proof fn same_way_round(
+  stepped: Report,
+  unstepped: Report,
+  given: FieldBook,
+  unrounded: placing.Places,
+) {
+  require stepped.has_due_statuses(given, unrounded), stepped.has_true_areas(given)
+  require unstepped.has_due_statuses(given, unrounded), unstepped.has_true_areas(given)
+  require unstepped.shares_corners(), are_reported(unstepped.corners, unrounded, given.markers, 0)
   claim every i, field in stepped.fields {
-    if field.area_mm2 is not none and plain.fields[i].area_mm2 is not none {
-      grid.is_clockwise_ring(field.outline) == grid.is_clockwise_ring(plain.fields[i].outline)
+    if field.area_mm2 is not none and unstepped.fields[i].area_mm2 is not none {
+      grid.is_clockwise_ring(field.outline) == grid.is_clockwise_ring(unstepped.fields[i].outline)
     }
   } by {
-    prove plain.fields[i].outline == fields.outline_in(exact, given.boundaries[i])
+    prove unstepped.fields[i].outline == fields.outline_in(unrounded, given.boundaries[i])
   }
 }

@@ -52,19 +52,18 @@ export fn close(book: FieldBook, register: Register) -> Report fails Problem {
   }
 
   claim if succeeds {
-    exact = placing.place(book.markers, lines.measure(result.kept_from(without_days(book))))
-    are_reported(result.corners, exact, book.markers, book.step_mm)
+    unrounded = placing.place(book.markers, lines.measure(result.kept_from(without_days(book))))
+    are_reported(result.corners, unrounded, book.markers, book.step_mm)
   }
 
   claim if succeeds {
-    accepted = lines.measure(result.kept_from(without_days(book)))
-    result.lists_untied_markers(book, accepted)
-      and result.untied == ties.find_untied(book, accepted)
+    kept = lines.measure(result.kept_from(without_days(book)))
+    result.lists_untied_markers(book, kept) and result.untied == ties.find_untied(book, kept)
   }
 
   claim if succeeds {
-    exact = placing.place(book.markers, lines.measure(result.kept_from(without_days(book))))
-    result.has_due_statuses(book, exact) and result.uses_kept_lines(book, days.judge_all(book))
+    unrounded = placing.place(book.markers, lines.measure(result.kept_from(without_days(book))))
+    result.has_due_statuses(book, unrounded) and result.uses_kept_lines(book, days.judge_all(book))
   }
 
   claim if succeeds {
@@ -116,19 +115,18 @@ fn adjust(book: FieldBook) -> Report fails Problem {
   }
 
   claim if succeeds {
-    exact = placing.place(book.markers, lines.measure(result.kept_from(without_days(book))))
-    are_reported(result.corners, exact, book.markers, book.step_mm)
+    unrounded = placing.place(book.markers, lines.measure(result.kept_from(without_days(book))))
+    are_reported(result.corners, unrounded, book.markers, book.step_mm)
   }
 
   claim if succeeds {
-    accepted = lines.measure(result.kept_from(without_days(book)))
-    result.lists_untied_markers(book, accepted)
-      and result.untied == ties.find_untied(book, accepted)
+    kept = lines.measure(result.kept_from(without_days(book)))
+    result.lists_untied_markers(book, kept) and result.untied == ties.find_untied(book, kept)
   }
 
   claim if succeeds {
-    exact = placing.place(book.markers, lines.measure(result.kept_from(without_days(book))))
-    result.has_due_statuses(book, exact) and result.uses_kept_lines(book, days.judge_all(book))
+    unrounded = placing.place(book.markers, lines.measure(result.kept_from(without_days(book))))
+    result.has_due_statuses(book, unrounded) and result.uses_kept_lines(book, days.judge_all(book))
   }
 
   claim if succeeds {
@@ -146,24 +144,30 @@ fn adjust(book: FieldBook) -> Report fails Problem {
 
   book.validate()
   judged = days.judge_all(book)
-  plain = days.apply(book, judged)
-  measured = lines.measure(plain.observations)
-  screened = screening.screen(plain, measured)
+  undated = days.apply(book, judged)
+  measured = lines.measure(undated.observations)
+  screened = screening.screen(undated, measured)
 
   // The corners are placed from a book that has no trace of the lines that were sent back.
-  kept = plain.observations.filter(seen => not screened.sent_back.has(lines.line_of(seen)))
+  kept_observations =
+    undated.observations.filter(seen => not screened.sent_back.has(lines.line_of(seen)))
   proof filter_same(
-    plain.observations,
+    undated.observations,
     seen => not screened.sent_back.has(lines.line_of(seen)),
     seen => not loops.is_in_failed_loop(lines.line_of(seen), screened.loops),
   )
-  accepted = if kept == plain.observations { copy measured } else { lines.measure(kept) }
-  unrounded = placing.place(book.markers, accepted)
+  kept = if kept_observations == undated.observations {
+    copy measured
+  } else {
+    lines.measure(kept_observations)
+  }
+
+  unrounded = placing.place(book.markers, kept)
   places = placing.round_all(unrounded, book.markers, book.step_mm)
-  prove every seen in plain.observations {
+  prove every seen in undated.observations {
     if not loops.is_in_failed_loop(lines.line_of(seen), screened.loops) {
-      kept.has(seen)
-        and accepted.has(lines.line_of(seen))
+      kept_observations.has(seen)
+        and kept.has(lines.line_of(seen))
         and places.has(seen.from) == places.has(seen.to)
     }
   }
@@ -171,10 +175,10 @@ fn adjust(book: FieldBook) -> Report fails Problem {
   Report {
     loops: screened.loops,
     corners: in_order(places),
-    corrections: placing.corrections(book.observations, judged, accepted, places),
+    corrections: placing.corrections(book.observations, judged, kept, places),
     fields: fields.draw_all(book.boundaries, screened, places, unrounded),
     remeasure: remeasuring.list(book, measured, screened),
-    untied: ties.find_untied(book, accepted),
+    untied: ties.find_untied(book, kept),
     days: judged.values(),
   }
 }

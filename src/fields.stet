@@ -13,7 +13,7 @@ pub type FieldStatus =
   | unmeasured_side
   | failed_loop     // Its own loop exceeds the tolerance.
   | side_sent_back  // Its own loop closes, but one of its sides is in another that doesn't.
-  | no_marker       // No accepted lines join it to a marker.
+  | no_marker       // No kept lines join it to a marker.
   | crosses_itself  // Its outline crosses or touches itself, so it has no one area.
   | inside_out      // Rounding to the step reversed the way that its outline runs round it.
   | adjusted
@@ -42,13 +42,13 @@ spec fn Field.follows(self, boundary: Boundary) -> Bool {
 }
 
 // Whether a field is held up by the first thing that's wrong with it, and is adjusted if nothing
-// is. `exact` has the corners as they were before the step.
+// is. `unrounded` has the corners as they were before the step.
 pub spec fn Field.has_due_status(
   self,
   boundary: Boundary,
   checked: [Loop],
   is_placed: Bool,
-  exact: Places,
+  unrounded: Places,
 ) -> Bool {
   if not any own in checked { own.is_around(boundary) } { return @is_held_up(:unmeasured_side) }
   if has_side_in_failed_loop(boundary, checked) {
@@ -58,17 +58,17 @@ pub spec fn Field.has_due_status(
     }
   }
 
-  @is_drawn_if(is_placed, boundary, exact)
+  @is_drawn_if(is_placed, boundary, unrounded)
 }
 
-spec fn Field.is_drawn_if(self, is_placed: Bool, boundary: Boundary, exact: Places) -> Bool {
+spec fn Field.is_drawn_if(self, is_placed: Bool, boundary: Boundary, unrounded: Places) -> Bool {
   if not is_placed { return @is_held_up(:no_marker) }
   if not @follows(boundary) { return false }
   if not grid.is_simple_ring(@outline) { return @status == :crosses_itself }
 
-  unrounded = outline_in(exact, boundary)
-  is_reversed = grid.is_simple_ring(unrounded)
-    and grid.is_clockwise_ring(unrounded) != grid.is_clockwise_ring(@outline)
+  before_step = outline_in(unrounded, boundary)
+  is_reversed = grid.is_simple_ring(before_step)
+    and grid.is_clockwise_ring(before_step) != grid.is_clockwise_ring(@outline)
   @status == if is_reversed { :inside_out } else { :adjusted }
 }
 
@@ -92,12 +92,12 @@ pub spec fn Field.is_drawn_from(self, places: Places) -> Bool {
   every corner in @outline { places.get(corner.id) == corner }
 }
 
-// `places` has the corners as they're reported, and `exact` has them as they were before the step.
+// `places` has the corners as they're reported, and `unrounded` as they were before the step.
 pub fn draw_all(
   boundaries: [Boundary],
   screening: Screening,
   places: Places,
-  exact: Places,
+  unrounded: Places,
 ) -> List<Field> fails Problem {
   proved require every id, corner in places { corner.id == id }
   proved require boundaries.all_distinct(boundary => boundary.field)
@@ -118,7 +118,7 @@ pub fn draw_all(
         boundaries[i],
         screening.loops,
         boundaries[i].corners.all(id => places.has(id)),
-        exact,
+        unrounded,
       )
     }
   }
@@ -146,7 +146,7 @@ pub fn draw_all(
 
     match obstacle(boundary, verdict, screening.sent_back) {
       some(status) => Field { id: boundary.field, status }
-      none => draw(boundary, places, exact)
+      none => draw(boundary, places, unrounded)
     }
   })
 }
@@ -172,13 +172,13 @@ fn obstacle(boundary: Boundary, verdict: Bool?, sent_back: Set<Line>) -> FieldSt
   none
 }
 
-// Draws a field whose sides were all accepted.
-fn draw(boundary: Boundary, places: Places, exact: Places) -> Field fails Problem {
+// Draws a field whose sides were all kept.
+fn draw(boundary: Boundary, places: Places, unrounded: Places) -> Field fails Problem {
   proved require every id, corner in places { corner.id == id }
   claim succeeds or fails :area_too_large(_)
   claim if succeeds { result.is_drawn_from(places) and result.is_true_to(boundary) }
   claim if succeeds {
-    result.is_drawn_if(boundary.corners.all(id => places.has(id)), boundary, exact)
+    result.is_drawn_if(boundary.corners.all(id => places.has(id)), boundary, unrounded)
   }
 
   id = boundary.field
@@ -189,8 +189,8 @@ fn draw(boundary: Boundary, places: Places, exact: Places) -> Field fails Proble
   outline = boundary.corners.map(corner => places[corner])
   if not grid.is_simple(outline) { return Field { id, status: :crosses_itself, outline } }
 
-  unrounded = boundary.corners.map(corner => exact[corner])
-  if grid.is_clockwise(unrounded) != grid.is_clockwise(outline) and grid.is_simple(unrounded) {
+  before_step = boundary.corners.map(corner => unrounded[corner])
+  if grid.is_clockwise(before_step) != grid.is_clockwise(outline) and grid.is_simple(before_step) {
     return Field { id, status: :inside_out, outline }
   }
 

@@ -24,10 +24,10 @@ pub fn Corner.rounded_to(self, step_mm: Int) -> Corner {
   }
 }
 
-pub spec fn Corner.is_rounded_from(self, exact: Corner, step_mm: Int) -> Bool {
-  (@id == exact.id and step_mm >= 1)
-    and (@east_mm % step_mm == 0 and -step_mm < 2 * (@east_mm - exact.east_mm) <= step_mm)
-    and (@north_mm % step_mm == 0 and -step_mm < 2 * (@north_mm - exact.north_mm) <= step_mm)
+pub spec fn Corner.is_rounded_from(self, unrounded: Corner, step_mm: Int) -> Bool {
+  (@id == unrounded.id and step_mm >= 1)
+    and (@east_mm % step_mm == 0 and -step_mm < 2 * (@east_mm - unrounded.east_mm) <= step_mm)
+    and (@north_mm % step_mm == 0 and -step_mm < 2 * (@north_mm - unrounded.north_mm) <= step_mm)
 }
 
 fn nearest_multiple(mm: Int, step_mm: Int) -> Int {

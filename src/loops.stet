@@ -166,7 +166,7 @@ pub fn check_field(boundary: Boundary, measurements: Measurements, tolerance: To
 }
 
 // Checks a named traverse from end to end, or returns none if one of its legs wasn't measured.
-pub fn check_traverse(
+pub fn check_named_traverse(
   traverse: NamedTraverse,
   markers: Map<Int, Corner>,
   measurements: Measurements,

@@ -1,4 +1,4 @@
-// Spreads the accepted lines' error over the whole survey at once, to give each corner one place.
+// Spreads the kept lines' error over the whole survey at once, to give each corner one place.
 //
 // A line's weight is its number of observations over its length. For a single loop that's the
 // compass (Bowditch) rule, under which each line takes a share in proportion to its length.
@@ -24,8 +24,8 @@ pub data Correction {
   bearing_seconds: Int,  // Clockwise.
 }
 
-// Returns the markers, and each corner that the accepted lines join to one.
-pub fn place(markers: [Corner], accepted: Measurements) -> Places fails Problem {
+// Returns the markers, and each corner that the kept lines join to one.
+pub fn place(markers: [Corner], kept: Measurements) -> Places fails Problem {
   proved require book.has_one_place_each(markers)
   claim succeeds or fails :off_grid(_)
   claim if succeeds {
@@ -37,14 +37,14 @@ pub fn place(markers: [Corner], accepted: Measurements) -> Places fails Problem 
   }
 
   claim if succeeds {
-    every line, _ in accepted { result.has(line.from) == result.has(line.to) }
+    every line, _ in kept { result.has(line.from) == result.has(line.to) }
   }
 
   // Working from a marker keeps a distant grid origin from costing any precision.
   origin = markers.min_by(marker => marker.id) else return Places()
 
   var places = Places()
-  for (id, offset) in fit(accepted, Map.of(markers, marker => (marker.id, marker)), origin) {
+  for (id, offset) in fit(kept, Map.of(markers, marker => (marker.id, marker)), origin) {
     east_mm = origin.east_mm + nearest_mm(offset.x)
     north_mm = origin.north_mm + nearest_mm(offset.y)
     corner = Corner { id, east_mm, north_mm }
@@ -55,7 +55,7 @@ pub fn place(markers: [Corner], accepted: Measurements) -> Places fails Problem 
   for marker in markers { places[marker.id] = marker }
 
   // The solver isn't proved, and a corner that it dropped would cost a sound field its area.
-  if accepted.any((line, _) => places.has(line.from) != places.has(line.to)) {
+  if kept.any((line, _) => places.has(line.from) != places.has(line.to)) {
     panic("a line that leads from a placed corner places its other end")
   }
 
@@ -63,11 +63,11 @@ pub fn place(markers: [Corner], accepted: Measurements) -> Places fails Problem 
 }
 
 // Returns the best offset from `origin` for each corner that's joined to a marker and isn't one.
-fn fit(accepted: Measurements, markers: Places, origin: Corner) -> List<(Int, Offset)> {
-  (corners, ends) = lines.number_corners(accepted)
+fn fit(kept: Measurements, markers: Places, origin: Corner) -> List<(Int, Offset)> {
+  (corners, ends) = lines.number_corners(kept)
   var solver = Solver(corners.size)
   for edge, (from, to) in ends {
-    (line, measurement) = (accepted.key_at(edge), accepted.value_at(edge))
+    (line, measurement) = (kept.key_at(edge), kept.value_at(edge))
     weight = F64(measurement.offsets.size) / F64(measurement.length_mm)
     match (markers.get(line.from), markers.get(line.to)) {
       (none, none) => solver.join(from, to, measurement.mean, weight)
@@ -96,7 +96,7 @@ pub fn round_all(take places: Places, markers: [Corner], step_mm: Int) -> Places
   }
 
   claim if succeeds {
-    every id, exact in old places { is_reported_as(result[id], exact, markers, step_mm) }
+    every id, unrounded in old places { is_reported_as(result[id], unrounded, markers, step_mm) }
   }
 
   if step_mm <= 1 { return places }
@@ -111,28 +111,33 @@ pub fn round_all(take places: Places, markers: [Corner], step_mm: Int) -> Places
   places
 }
 
-pub spec fn is_reported_as(corner: Corner, exact: Corner, markers: [Corner], step_mm: Int) -> Bool {
-  if step_mm <= 1 or grid.has_place(exact.id, markers) { return corner == exact }
-  corner.is_rounded_from(exact, step_mm)
+pub spec fn is_reported_as(
+  corner: Corner,
+  unrounded: Corner,
+  markers: [Corner],
+  step_mm: Int,
+) -> Bool {
+  if step_mm <= 1 or grid.has_place(unrounded.id, markers) { return corner == unrounded }
+  corner.is_rounded_from(unrounded, step_mm)
 }
 
-// Returns a correction for each observation of an accepted line whose corners were placed, unless
+// Returns a correction for each observation of a kept line whose corners were placed, unless
 // it's held.
 pub fn corrections(
   observations: [Observation],
   judged: Days,
-  accepted: Measurements,
+  kept: Measurements,
   places: Places,
 ) -> List<Correction> {
   claim every correction in result {
     observations.get(correction.observation) is some(seen)
       and not is_held(seen, judged)
-      and accepted.has(lines.line_of(seen))
+      and kept.has(lines.line_of(seen))
   }
 
   claim every index, seen in observations {
     if not is_held(seen, judged)
-        and accepted.has(lines.line_of(seen))
+        and kept.has(lines.line_of(seen))
         and places.has(seen.from)
         and places.has(seen.to) {
       any correction in result { correction.observation == index }
@@ -141,7 +146,7 @@ pub fn corrections(
 
   var found = List<Correction>()
   for index, observation in observations {
-    if is_held(observation, judged) or not accepted.has(lines.line_of(observation)) { continue }
+    if is_held(observation, judged) or not kept.has(lines.line_of(observation)) { continue }
     from = places.get(observation.from) else continue
     to = places.get(observation.to) else continue
     (observed, adjusted) = (lines.observed_offset(observation), offset_between(from, to))

@@ -24,7 +24,7 @@ pub fn list(book: FieldBook, measured: Measurements, screening: Screening) -> Li
 
   claim every line: Line {
     if not screening.sent_back.has(line) {
-      is_listed_as_held(line, result) == is_held(line, book.observations, measured)
+      is_listed_as_held(line, result) == is_wholly_held(line, book.observations, measured)
     }
   }
 
@@ -54,7 +54,11 @@ pub spec fn is_listed_as_held(line: Line, items: [Remeasure]) -> Bool {
 }
 
 // Whether a line was observed, but none of its observations went into a measurement.
-pub spec fn is_held(line: Line, observations: [Observation], measured: Measurements) -> Bool {
+pub spec fn is_wholly_held(
+  line: Line,
+  observations: [Observation],
+  measured: Measurements,
+) -> Bool {
   lines.is_observed(line, observations) and not measured.has(line)
 }
 
@@ -99,7 +103,7 @@ fn find_reasons(
 
   claim every line: Line {
     if not screening.sent_back.has(line) {
-      (result.get(line) == :held) == is_held(line, book.observations, measured)
+      (result.get(line) == :held) == is_wholly_held(line, book.observations, measured)
     }
   }
 
@@ -149,7 +153,9 @@ fn find_reasons(
 }
 
 fn held_lines(observations: [Observation], measured: Measurements) -> List<Line> {
-  claim every line: Line { result.has(line) == is_held(line, observations, measured) }
+  claim every line: Line {
+    result.has(line) == is_wholly_held(line, observations, measured)
+  }
 
   observations.map(lines.line_of).filter(line => not measured.has(line))
 }

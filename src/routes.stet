@@ -13,18 +13,18 @@ import ./lines { Measurements }
 
 // Returns each route's corners.
 pub fn find(measured: Measurements, markers: [Int]) -> List<List<Int>> {
-  mesh = Mesh(measured, markers)
-  var is_covered = List.filled(measured.size, false), search = graph.Search.new(mesh.corners.size)
-  for node in 0..mesh.corners.size {
-    if mesh.forest.last_step(node) is some((_, edge)) { is_covered[edge] = true }
+  rooted = RootedSurvey(measured, markers)
+  var is_covered = List.filled(measured.size, false), search = graph.Search.new(rooted.corners.size)
+  for node in 0..rooted.corners.size {
+    if rooted.forest.last_step(node) is some((_, edge)) { is_covered[edge] = true }
   }
 
   // Working outward from the markers keeps the routes short, and so their tolerances tight.
   var routes = List<List<Int>>()
-  for edge in List.filled_by(measured.size, edge => edge).sorted_by(edge => mesh.reach(edge)) {
+  for edge in List.filled_by(measured.size, edge => edge).sorted_by(edge => rooted.reach(edge)) {
     if is_covered[edge] { continue }
-    nodes = mesh.circuit(edge, is_covered, edit search) else mesh.between_markers(edge)
-    routes.push(nodes.map(node => mesh.corners.key_at(node)))
+    nodes = rooted.circuit(edge, is_covered, edit search) else rooted.between_markers(edge)
+    routes.push(nodes.map(node => rooted.corners.key_at(node)))
     is_covered[edge] = true
   }
 
@@ -49,7 +49,8 @@ pub fn stretches(boundary: Boundary, is_marker: fn(Int) -> Bool) -> List<List<In
 }
 
 // The survey as a graph, whose nodes are positions in `corners` and whose edges are the lines.
-type Mesh {
+// `forest` has each node's shortest path from a root, which is a marker if the node reaches one.
+type RootedSurvey {
   corners: Set<Int>,
   ends: List<(Int, Int)>,
   lengths: List<u32>,
@@ -57,7 +58,7 @@ type Mesh {
   forest: graph.ShortestPaths,
 }
 
-fn Mesh.new(measured: Measurements, markers: [Int]) -> Mesh {
+fn RootedSurvey.new(measured: Measurements, markers: [Int]) -> RootedSurvey {
   (corners, ends) = lines.number_corners(measured)
   lengths = measured.map((_, measurement) => u32(measurement.length_mm))
   network = graph.Network.undirected(corners.size, ends) else panic("there are under 2^30 lines")
@@ -71,24 +72,31 @@ fn Mesh.new(measured: Measurements, markers: [Int]) -> Mesh {
   }
 
   forest = network.shortest_paths(roots, lengths)
-  Mesh { corners, ends, lengths, network, forest }
+  RootedSurvey { corners, ends, lengths, network, forest }
 }
 
 // Returns the length of the way from a root, across this edge, and on to a root.
-fn Mesh.reach(self, edge: Int) -> Int {
+fn RootedSurvey.reach(self, edge: Int) -> Int {
   (from, to) = @ends[edge]
   @depth(from) + @lengths[edge] + @depth(to)
 }
 
-fn Mesh.depth(self, node: Int) -> Int { @forest.cost(node) else panic("each part has a root") }
+fn RootedSurvey.depth(self, node: Int) -> Int {
+  @forest.cost(node) else panic("each part has a root")
+}
 
-fn Mesh.path_from_root(self, node: Int) -> List<u32> {
+fn RootedSurvey.path_from_root(self, node: Int) -> List<u32> {
   @forest.path(node)?.nodes else panic("each part has a root")
 }
 
 // Returns the shortest circuit of this edge and covered ones, unless it's longer than the edge's
 // reach. That only happens if its ends have different roots, which are then both markers.
-fn Mesh.circuit(self, edge: Int, is_covered: [Bool], edit search: graph.Search) -> List<u32>? {
+fn RootedSurvey.circuit(
+  self,
+  edge: Int,
+  is_covered: [Bool],
+  edit search: graph.Search,
+) -> List<u32>? {
   (from, to) = @ends[edge]
   limit = @reach(edge)
 
@@ -110,7 +118,7 @@ fn Mesh.circuit(self, edge: Int, is_covered: [Bool], edit search: graph.Search) 
   none
 }
 
-fn Mesh.between_markers(self, edge: Int) -> List<u32> {
+fn RootedSurvey.between_markers(self, edge: Int) -> List<u32> {
   (from, to) = @ends[edge]
   @path_from_root(from) + @path_from_root(to).reversed()
 }

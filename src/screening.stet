@@ -75,7 +75,7 @@ pub fn screen(book: FieldBook, measured: Measurements) -> Screening {
   markers = book.markers_by_id()
   var screening = screen_fields_and_repeats(book, measured)
   spec earlier = screening
-  screening.check_named(book.traverses, markers, measured)
+  screening.check_named_traverses(book.traverses, markers, measured)
   screening.check_routes(book.boundaries, markers, measured)
   proof still_covers(screening, earlier, book.boundaries, measured)
   screening
@@ -124,7 +124,7 @@ fn screen_fields_and_repeats(book: FieldBook, measured: Measurements) -> Screeni
 }
 
 // Like a field, each is checked whatever else has failed, so their order makes no difference.
-fn Screening.check_named(
+fn Screening.check_named_traverses(
   edit self,
   named: [NamedTraverse],
   markers: Map<Int, Corner>,
@@ -142,7 +142,7 @@ fn Screening.check_named(
     invariant loops.cover_named(@loops, named[..at], measured)
     invariant has_failure(@loops) == (has_failure(old @loops) or round.any_named_fails(named[..at]))
 
-    if loops.check_traverse(traverse, markers, measured, @tolerance) is some(checked) {
+    if loops.check_named_traverse(traverse, markers, measured, @tolerance) is some(checked) {
       @record(checked)
     }
   }
@@ -159,7 +159,7 @@ proof fn still_covers(
 }
 
 // Returns the measurements of the lines that haven't been sent back.
-fn Screening.accepted(self, measured: Measurements) -> Measurements {
+fn Screening.kept(self, measured: Measurements) -> Measurements {
   claim every line: Line {
     result.has(line) == (measured.has(line) and not @sent_back.has(line))
   }
@@ -199,7 +199,7 @@ fn Screening.check_routes(
     invariant has_failure(@loops) == has_failure(old @loops)
       or (has_failure(@loops) and round.any_route_fails(boundaries))
 
-    walks = routes.find(@accepted(measured), markers.keys()) + copy stretches
+    walks = routes.find(@kept(measured), markers.keys()) + copy stretches
     first = @loops.size
     walks_passed = @check_each(walks, markers, measured, edit seen)
 
@@ -207,7 +207,7 @@ fn Screening.check_routes(
     // don't wait for the routes between markers. A wrong marker may have hundreds, and a round only
     // finds a few, where one search for traverses finds them all.
     if @loops[first..].any(route => route.kind is :circuit and not route.is_accepted) { continue }
-    traverses_passed = @check_traverses(markers, measured, edit seen)
+    traverses_passed = @check_shortest_traverses(markers, measured, edit seen)
     if walks_passed and traverses_passed { return }
   }
 }
@@ -224,7 +224,7 @@ fn measured_stretches(
 }
 
 // Returns true if it sent nothing back.
-fn Screening.check_traverses(
+fn Screening.check_shortest_traverses(
   edit self,
   markers: Map<Int, Corner>,
   measured: Measurements,
@@ -243,7 +243,7 @@ fn Screening.check_traverses(
   claim has_failure(@loops) == (has_failure(old @loops) or round.any_traverse_fails())
   claim result or has_failure(@loops)
 
-  left = @accepted(measured)
+  left = @kept(measured)
   failing = traverses.find_failing(left, markers, @tolerance)
   prove are_kept(left, measured, @loops)
   if failing.is_empty() { return true }

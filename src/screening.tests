@@ -58,7 +58,7 @@ test "a wrong marker fails every route to it, though each field closes" {
   book.markers.push(corner(4, 303_000, 0))
   screening = screened(book)
   expect screening.failed() == [:between_markers, :between_markers]
-  expect screening.accepted(lines.measure(book.observations)).keys()
+  expect screening.kept(lines.measure(book.observations)).keys()
     == [Line.between(2, 6), Line.between(3, 7)]
 }
 

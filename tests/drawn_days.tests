@@ -105,23 +105,23 @@ test "a held day's work can be changed or torn out, and no corner moves" (seed: 
 test "the report is that of the book corrected by hand, but for its held lines" (seed: u32) {
   var rng = random.new(seed)
   (book, report) = drawn(edit rng)
-  var plain = FieldBook { ..book, observations: [], check_readings: [], tape_limit_ppm: 0 }
+  var undated = FieldBook { ..book, observations: [], check_readings: [], tape_limit_ppm: 0 }
   var indexes = List<Int>()
   for index, seen in book.observations {
     if report.holds(seen.day) { continue }
     fit = report.days.first_where(day => day.id == seen.day)?.fit
-    plain.observations.push(if fit is some(known) { corrected(seen, known) } else { seen })
+    undated.observations.push(if fit is some(known) { corrected(seen, known) } else { seen })
     indexes.push(index)
   }
 
-  expected = close(plain, no_records)
+  expected = close(undated, no_records)
   expect report.loops == expected.loops and report.corners == expected.corners
   expect report.fields == expected.fields
   expect report.untied.map(marker => marker.id) == expected.untied.map(marker => marker.id)
   expect report.corrections.map(fix => fix.observation)
     == expected.corrections.map(fix => indexes[fix.observation])
 
-  used = Set.of(plain.observations.map(lines.line_of))
+  used = Set.of(undated.observations.map(lines.line_of))
   held = Set.of(book.observations.map(lines.line_of)).difference(used)
   expect report.remeasure.filter(item => item.reason is :held).map(item => item.line)
     == held.keys().sorted()

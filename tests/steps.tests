@@ -206,8 +206,8 @@ fn nearest(mm: Int, step_mm: Step) -> Int {
 
 // Rules 1 and 15.
 test "each corner but a marker is rounded as the plain model says" (seed: u32, step_mm: Step) {
-  (book, plain, stepped) = drawn(seed, step_mm)
-  expect stepped.corners == plain.corners.map(at => {
+  (book, unstepped, stepped) = drawn(seed, step_mm)
+  expect stepped.corners == unstepped.corners.map(at => {
     if book.markers.has(at) { return at }
     corner(at.id, nearest(at.east_mm, step_mm), nearest(at.north_mm, step_mm))
   })
@@ -215,18 +215,18 @@ test "each corner but a marker is rounded as the plain model says" (seed: u32, s
 
 // Rule 15.
 test "the step is no part of judging the team's work" (seed: u32, step_mm: Step) {
-  (_, plain, stepped) = drawn(seed, step_mm)
-  expect stepped.days == plain.days and stepped.loops == plain.loops
-  expect stepped.remeasure == plain.remeasure and stepped.untied == plain.untied
+  (_, unstepped, stepped) = drawn(seed, step_mm)
+  expect stepped.days == unstepped.days and stepped.loops == unstepped.loops
+  expect stepped.remeasure == unstepped.remeasure and stepped.untied == unstepped.untied
 }
 
 test "a corrected observation leads from one reported corner to the other" (
   seed: u32,
   step_mm: Step,
 ) {
-  (book, plain, stepped) = drawn(seed, step_mm)
+  (book, unstepped, stepped) = drawn(seed, step_mm)
   expect stepped.corrections.map(fix => fix.observation)
-    == plain.corrections.map(fix => fix.observation)
+    == unstepped.corrections.map(fix => fix.observation)
 
   places = Map.of(stepped.corners, at => (at.id, at))
   for fix in stepped.corrections {
@@ -269,12 +269,12 @@ test "a thin field loses its area just when its rounded outline is crossed or tu
   var rng = random.new(seed)
   for _ in 0..20 {
     book = thin_field(step_mm, edit rng)
-    plain = close(FieldBook { ..book, step_mm: 0 }, no_records).fields[0]
+    unstepped = close(FieldBook { ..book, step_mm: 0 }, no_records).fields[0]
     stepped = close(book, no_records).fields[0]
     is_simple = grid.is_simple(stepped.outline)
     is_turned_over = is_simple
-      and plain.status is :adjusted
-      and turns_left(stepped.outline) != turns_left(plain.outline)
+      and unstepped.status is :adjusted
+      and turns_left(stepped.outline) != turns_left(unstepped.outline)
     expect (stepped.area_mm2 is none) == (is_turned_over or not is_simple)
     expect (stepped.status is :inside_out) == is_turned_over
   }

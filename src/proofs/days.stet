@@ -53,12 +53,12 @@ proof fn used_alike(first: Observation, second: Observation, seen: Observation, 
 
 pub proof fn applying_twice_changes_nothing(given: FieldBook) {
   require given.is_well_formed()
-  claim if apply(given, judge_all(given)) returns plain {
-    if apply(plain, judge_all(plain)) returns again { again == plain }
+  claim if apply(given, judge_all(given)) returns undated {
+    if apply(undated, judge_all(undated)) returns again { again == undated }
   }
 
-  if apply(given, judge_all(given)) returns plain and judge_all(plain) returns no_days {
-    prove every seen in plain.observations { seen.day == 0 }
-    filter_all(plain.observations, seen => not is_held(seen, no_days))
+  if apply(given, judge_all(given)) returns undated and judge_all(undated) returns no_days {
+    prove every seen in undated.observations { seen.day == 0 }
+    filter_all(undated.observations, seen => not is_held(seen, no_days))
   }
 }

@@ -39,7 +39,7 @@ spec fn repeat_fails(line: Line, measured: Measurements, tolerance: Tolerance) -
 
 spec fn Round.any_named_fails(self, named: [NamedTraverse]) -> Bool {
   any traverse in named {
-    loops.check_traverse(traverse, @markers, @measured, @tolerance) is some(checked)
+    loops.check_named_traverse(traverse, @markers, @measured, @tolerance) is some(checked)
       and not checked.is_accepted
   }
 }
