@@ -7,6 +7,7 @@ import ./loops { Loop }
 import ./placing { Places }
 import ./problem { Problem }
 import ./screening { Screening }
+import ./walks
 
 // A field has the first of these that applies.
 pub type FieldStatus =
@@ -81,10 +82,9 @@ spec fn Field.is_held_up(self, reason: FieldStatus) -> Bool {
   @status == reason and @outline.size == 0 and @area_mm2 is none
 }
 
-pub spec fn has_side_in_failed_loop(boundary: Boundary, checked: [Loop]) -> Bool {
-  ring = boundary.ring()
-  any i in 0..ring.size - 1 {
-    loops.is_in_failed_loop(Line.between(ring[i], ring[i + 1]), checked)
+spec fn has_side_in_failed_loop(boundary: Boundary, checked: [Loop]) -> Bool {
+  any side: Line {
+    walks.has_line(boundary.ring(), side) and loops.is_in_failed_loop(side, checked)
   }
 }
 
@@ -134,8 +134,6 @@ pub fn draw_all(
       none => not any own in screening.loops { own.is_around(boundary) }
     }
 
-    prove has_side_in_failed_loop(boundary, screening.loops)
-      == has_side_in(boundary, screening.sent_back)
     prove if verdict == false { has_side_in_failed_loop(boundary, screening.loops) } by {
       prove every own in screening.loops {
         if own.is_around(boundary) {
@@ -144,23 +142,23 @@ pub fn draw_all(
       }
     }
 
-    match obstacle(boundary, verdict, screening.sent_back) {
+    match obstacle(boundary, verdict, screening) {
       some(status) => Field { id: boundary.field, status }
       none => draw(boundary, places, unrounded)
     }
   })
 }
 
-spec fn has_side_in(boundary: Boundary, sides: Set<Line>) -> Bool {
-  ring = boundary.ring()
-  any i in 0..ring.size - 1 { sides.has(Line.between(ring[i], ring[i + 1])) }
-}
-
 // Returns why a field's sides can't be used yet, if they can't. It has no verdict if it has no
 // loop.
-fn obstacle(boundary: Boundary, verdict: Bool?, sent_back: Set<Line>) -> FieldStatus? {
+fn obstacle(boundary: Boundary, verdict: Bool?, screening: Screening) -> FieldStatus? {
   claim if verdict == true {
-    result == if has_side_in(boundary, sent_back) { some(:side_sent_back) } else { none }
+    result
+      == if has_side_in_failed_loop(boundary, screening.loops) {
+        some(:side_sent_back)
+      } else {
+        none
+      }
   }
 
   claim if verdict == false { result == :failed_loop }
@@ -168,7 +166,8 @@ fn obstacle(boundary: Boundary, verdict: Bool?, sent_back: Set<Line>) -> FieldSt
 
   is_accepted = verdict else return :unmeasured_side
   if not is_accepted { return :failed_loop }
-  if lines.along(boundary.walk()).any(side => sent_back.has(side)) { return :side_sent_back }
+  sides = lines.along(boundary.walk())
+  if sides.any(side => screening.sent_back.has(side)) { return :side_sent_back }
   none
 }
 

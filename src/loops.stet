@@ -4,6 +4,7 @@ import vectors { vec2 }
 import ./book { Boundary, NamedTraverse, Tolerance }
 import ./grid { Corner }
 import ./lines { Line, Measurements, Offset, nearest_mm }
+import ./walks
 
 pub type LoopKind =
   | field(Int)  // The boundary of the field that has this number.
@@ -34,9 +35,7 @@ pub spec fn Loop.is_judged_by(self, tolerance: Tolerance) -> Bool {
     and 0 <= @length_mm - (@allowed_mm - tolerance.base_mm) * tolerance.ratio < tolerance.ratio
 }
 
-pub spec fn Loop.has(self, line: Line) -> Bool {
-  any i in 0..@corners.size - 1 { line == Line.between(@corners[i], @corners[i + 1]) }
-}
+pub spec fn Loop.has(self, line: Line) -> Bool { walks.has_line(@corners, line) }
 
 pub spec fn is_in_failed_loop(line: Line, all: [Loop]) -> Bool {
   any checked in all { not checked.is_accepted and checked.has(line) }
@@ -57,7 +56,8 @@ pub spec fn Loop.repeats(self, line: Line) -> Bool {
 // Whether each fully measured field has a loop, and no other field does.
 pub spec fn cover_fields(all: [Loop], boundaries: [Boundary], measurements: Measurements) -> Bool {
   have_boundaries(all, boundaries) and every boundary in boundaries {
-    is_measured(boundary.ring(), measurements) == any checked in all { checked.is_around(boundary) }
+    walks.is_measured(boundary.ring(), measurements)
+      == any checked in all { checked.is_around(boundary) }
   }
 }
 
@@ -72,7 +72,7 @@ pub spec fn have_boundaries(all: [Loop], boundaries: [Boundary]) -> Bool {
 // Whether each fully measured named traverse has a loop.
 pub spec fn cover_named(all: [Loop], named: [NamedTraverse], measurements: Measurements) -> Bool {
   every traverse in named {
-    if is_measured(traverse.corners, measurements) {
+    if walks.is_measured(traverse.corners, measurements) {
       any checked in all { checked.is_along(traverse) }
     }
   }
@@ -92,9 +92,9 @@ pub spec fn Loop.is_true_to(self, markers: Map<Int, Corner>, measurements: Measu
   opaque
   if @corners.size < 1 { return false }
   (first, last, sides) = (@corners[0], @corners[@corners.size - 1], @corners.size - 1)
-  travel = travel_along(@corners, sides, measurements)
-  is_measured(@corners, measurements)
-    and @length_mm == length_along(@corners, sides, measurements)
+  travel = walks.travel_along(@corners, sides, measurements)
+  walks.is_measured(@corners, measurements)
+    and @length_mm == walks.length_along(@corners, sides, measurements)
     and match @kind {
       :field(_) | :circuit => first == last and @is_out_by(travel)
       :between_markers | :named_traverse(_) => markers.get(first) is some(start)
@@ -111,26 +111,6 @@ spec fn Loop.is_out_by(self, gap: Offset) -> Bool {
   gap.x.round().to_int() == @east_mm
     and gap.y.round().to_int() == @north_mm
     and gap.length().round().to_int() == @error_mm
-}
-
-pub spec fn is_measured(corners: [Int], measurements: Measurements) -> Bool {
-  every i in 0..corners.size - 1 { measurements.has(Line.between(corners[i], corners[i + 1])) }
-}
-
-// The length of a walk's first `sides` sides.
-pub spec fn length_along(corners: [Int], sides: Int, measurements: Measurements) -> Int {
-  if not 0 < sides < corners.size { return 0 }
-  measurement = measurements.get(Line.between(corners[sides - 1], corners[sides])) else return 0
-  length_along(corners, sides - 1, measurements) + measurement.length_mm
-}
-
-// Where a walk's first `sides` sides lead. A line's mean leads toward its higher number.
-pub spec fn travel_along(corners: [Int], sides: Int, measurements: Measurements) -> Offset {
-  if not 0 < sides < corners.size { return vec2(0.0, 0.0) }
-  (from, to) = (corners[sides - 1], corners[sides])
-  measurement = measurements.get(Line.between(from, to)) else return vec2(0.0, 0.0)
-  travel_along(corners, sides - 1, measurements)
-    + if from <= to { measurement.mean } else { -measurement.mean }
 }
 
 // Whether no two of these offsets are further apart than this gap, which is zero or one of theirs.
@@ -150,7 +130,7 @@ spec fn is_wider(a: Offset, b: Offset) -> Bool { a.length_squared() > b.length_s
 
 // Checks a field's boundary, or returns none if one of its sides wasn't measured.
 pub fn check_field(boundary: Boundary, measurements: Measurements, tolerance: Tolerance) -> Loop? {
-  claim (result is not none) == is_measured(boundary.ring(), measurements)
+  claim (result is not none) == walks.is_measured(boundary.ring(), measurements)
   claim if result is some(checked) {
     checked.is_around(boundary) and checked.is_judged_by(tolerance)
   }
@@ -172,7 +152,7 @@ pub fn check_named_traverse(
   measurements: Measurements,
   tolerance: Tolerance,
 ) -> Loop? {
-  claim (result is not none) == is_measured(traverse.corners, measurements)
+  claim (result is not none) == walks.is_measured(traverse.corners, measurements)
   claim if result is some(checked) {
     checked.is_along(traverse)
       and checked.is_judged_by(tolerance)
@@ -258,12 +238,12 @@ pub spec fn is_sound(
 ) -> Bool {
   (corners, legs) = (traverse.corners, traverse.corners.size - 1)
   legs >= 1
-    and is_measured(corners, measurements)
+    and walks.is_measured(corners, measurements)
     and markers.get(corners[0]) is some(start)
     and markers.get(corners[legs]) is some(end)
     and is_within(
-      travel_along(corners, legs, measurements) - lines.offset_between(start, end),
-      length_along(corners, legs, measurements),
+      walks.travel_along(corners, legs, measurements) - lines.offset_between(start, end),
+      walks.length_along(corners, legs, measurements),
       tolerance,
     )
 }
@@ -302,15 +282,15 @@ pub fn closes(gap: Offset, length_mm: Int, tolerance: Tolerance) -> Bool {
 
 // Returns where the measurements lead from the first corner, and how long the way is.
 fn follow(corners: [Int], measurements: Measurements) -> (Offset, Int) {
-  claim corners.size >= 1 and is_measured(corners, measurements)
-  claim identical(result.0, travel_along(corners, corners.size - 1, measurements))
-  claim result.1 == length_along(corners, corners.size - 1, measurements)
+  claim corners.size >= 1 and walks.is_measured(corners, measurements)
+  claim identical(result.0, walks.travel_along(corners, corners.size - 1, measurements))
+  claim result.1 == walks.length_along(corners, corners.size - 1, measurements)
 
   var travel = vec2(0.0, 0.0), length_mm = 0
   for i, line in lines.along(corners) {
     invariant every j in 0..i { measurements.has(Line.between(corners[j], corners[j + 1])) }
-    invariant identical(travel, travel_along(corners, i, measurements))
-    invariant length_mm == length_along(corners, i, measurements)
+    invariant identical(travel, walks.travel_along(corners, i, measurements))
+    invariant length_mm == walks.length_along(corners, i, measurements)
 
     measurement = measurements[line]
     travel += if corners[i] == line.from { measurement.mean } else { -measurement.mean }

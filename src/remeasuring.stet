@@ -4,6 +4,7 @@ import ./book { Boundary, FieldBook, NamedTraverse, Observation }
 import ./lines { Line, Measurements }
 import ./loops { Loop }
 import ./screening { Screening }
+import ./walks
 
 pub type Reason =
   | failed_loop  // It's in a loop that exceeds the tolerance, so it placed no corner.
@@ -74,18 +75,8 @@ pub spec fn is_in_doubt(line: Line, book: FieldBook, measured: Measurements, all
 }
 
 spec fn is_needed(line: Line, book: FieldBook) -> Bool {
-  (any boundary in book.boundaries { is_side_of(line, boundary) })
-    or any traverse in book.traverses { is_leg_of(line, traverse) }
-}
-
-spec fn is_side_of(line: Line, boundary: Boundary) -> Bool {
-  ring = boundary.ring()
-  any i in 0..ring.size - 1 { line == Line.between(ring[i], ring[i + 1]) }
-}
-
-spec fn is_leg_of(line: Line, traverse: NamedTraverse) -> Bool {
-  corners = traverse.corners
-  any i in 0..corners.size - 1 { line == Line.between(corners[i], corners[i + 1]) }
+  (any boundary in book.boundaries { walks.has_line(boundary.ring(), line) })
+    or any traverse in book.traverses { walks.has_line(traverse.corners, line) }
 }
 
 fn find_reasons(
@@ -162,7 +153,7 @@ fn held_lines(observations: [Observation], measured: Measurements) -> List<Line>
 
 fn sides_of(boundaries: [Boundary]) -> List<Line> {
   claim every line: Line {
-    result.has(line) == any boundary in boundaries { is_side_of(line, boundary) }
+    result.has(line) == any boundary in boundaries { walks.has_line(boundary.ring(), line) }
   }
 
   boundaries.flat_map(boundary => lines.along(boundary.walk()))
@@ -170,7 +161,7 @@ fn sides_of(boundaries: [Boundary]) -> List<Line> {
 
 fn legs_of(traverses: [NamedTraverse]) -> List<Line> {
   claim every line: Line {
-    result.has(line) == any traverse in traverses { is_leg_of(line, traverse) }
+    result.has(line) == any traverse in traverses { walks.has_line(traverse.corners, line) }
   }
 
   traverses.flat_map(traverse => lines.along(traverse.corners))

@@ -8,6 +8,7 @@ import ./lines { Line, Measurements }
 import ./loops { Loop }
 import ./routes
 import ./traverses
+import ./walks
 
 pub type Screening {
   pub readonly tolerance: Tolerance,
@@ -92,7 +93,7 @@ fn screen_fields_and_repeats(book: FieldBook, measured: Measurements) -> Screeni
   var screening = Screening { tolerance: book.tolerance }
   for at, boundary in book.boundaries {
     invariant loops.cover_fields(screening.loops, book.boundaries[..at], measured)
-    invariant every checked in screening.loops { loops.is_measured(checked.corners, measured) }
+    invariant every checked in screening.loops { walks.is_measured(checked.corners, measured) }
     invariant has_failure(screening.loops)
       == any_field_fails(book.boundaries[..at], measured, book.tolerance)
 

@@ -6,8 +6,7 @@ import graph { UnionFind }
 import ./book { FieldBook, Observation }
 import ./grid
 import ./lines { Line, Measurements }
-import ./loops
-import ./traverses { Id, Route }
+import ./walks { Id, Route }
 
 // A marker that no route of kept lines joins to another.
 pub data UntiedMarker {
@@ -41,15 +40,7 @@ spec fn is_untied(id: Int, book: FieldBook, kept: Measurements) -> Bool {
 
 spec fn are_joined(from: Int, to: Int, kept: Measurements) -> Bool {
   opaque
-  any route: Route { leads(route, from, to, kept) }
-}
-
-spec fn leads(route: Route, from: Int, to: Int, kept: Measurements) -> Bool {
-  corners = route.corners
-  corners.size >= 1
-    and corners[0] == from
-    and corners[corners.size - 1] == to
-    and loops.is_measured(corners, kept)
+  any route: Route { route.leads(from, to, kept) }
 }
 
 // Returns the untied markers in order of number.

@@ -13,6 +13,7 @@ import ./lines { Line, Measurements, Offset }
 import ./loops
 import ./mesh { Leg, Mesh }
 import ./search { Search, Way }
+import ./walks { Route }
 
 // Whether every two markers that a route joins have a shortest one that closes.
 pub spec fn all_close(
@@ -51,26 +52,21 @@ spec fn Survey.closes_within(
 }
 
 spec data Survey { markers: Map<Int, Corner>, measured: Measurements }
-pub spec data Route { corners: List<Id> }  // Unlike a list in code, it can be any length.
-pub type Id = Int where Int.min_value() <= it <= Int.max_value()
 
 // Whether a route leads along measured lines from one corner to another, and passes no other
 // marker.
 spec fn Survey.joins(self, route: Route, from: Int, to: Int) -> Bool {
   corners = route.corners
-  corners.size >= 1
-    and corners[0] == from
-    and corners[corners.size - 1] == to
-    and loops.is_measured(corners, @measured)
+  route.leads(from, to, @measured)
     and every i in 1..corners.size - 1 { corners[i] == from or not @markers.has(corners[i]) }
 }
 
 spec fn Survey.length(self, route: Route) -> Int {
-  loops.length_along(route.corners, route.corners.size - 1, @measured)
+  walks.length_along(route.corners, route.corners.size - 1, @measured)
 }
 
 spec fn Survey.travel(self, route: Route) -> Offset {
-  loops.travel_along(route.corners, route.corners.size - 1, @measured)
+  walks.travel_along(route.corners, route.corners.size - 1, @measured)
 }
 
 // Returns the corners of failing traverses that share no line. It takes the shortest first, and

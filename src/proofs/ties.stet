@@ -18,7 +18,7 @@ spec fn joins_each_part(parts: UnionFind, ids: [Int], kept: Measurements) -> Boo
 }
 
 proof fn route_joins(route: Route, from: Int, to: Int, kept: Measurements) {
-  require leads(route, from, to, kept)
+  require route.leads(from, to, kept)
   claim are_joined(from, to, kept)
 }
 
@@ -37,7 +37,7 @@ proof fn joined_across(start: Int, from: Int, to: Int, end: Int, kept: Measureme
 
   prove every first: Route {
     every second: Route {
-      if leads(first, start, from, kept) and leads(second, to, end, kept) {
+      if first.leads(start, from, kept) and second.leads(to, end, kept) {
         are_joined(start, end, kept)
       }
     }
@@ -86,7 +86,7 @@ proof fn joined_share_label(labels: Map<Int, Size>, kept: Measurements) {
 
   prove every route: Route {
     corners = route.corners
-    if corners.size >= 2 and loops.is_measured(corners, kept) {
+    if corners.size >= 2 and walks.is_measured(corners, kept) {
       share_label(corners[0], corners[corners.size - 1], labels)
     }
   }

@@ -144,7 +144,7 @@ proof fn ways_are_shortest(
   claim sweep.mesh.corners.position(route.corners[sides]) is some(node)
     and is_reached_within(
       node,
-      loops.length_along(route.corners, sides, sweep.survey.measured),
+      walks.length_along(route.corners, sides, sweep.survey.measured),
       search,
     )
   decreases sides
