@@ -161,9 +161,7 @@ pub fn check_named_traverse(
 
   corners = traverse.corners
   if not lines.along(corners).all(line => measurements.has(line)) { return none }
-  (travel, length_mm) = follow(corners, measurements)
-  gap = travel - lines.offset_between(markers[corners[0]], markers[corners[corners.size - 1]])
-  judge(:named_traverse(traverse.id), corners, length_mm, gap, tolerance)
+  check_between_markers(:named_traverse(traverse.id), corners, markers, measurements, tolerance)
 }
 
 // Checks a line's observations against each other, or returns none if it has only one.
@@ -214,14 +212,25 @@ pub fn check_route(
   claim result.is_true_to(markers, measurements)
   claim result.kind is :circuit | :between_markers
 
-  (travel, length_mm) = follow(corners, measurements)
-  (first, last) = (corners[0], corners[corners.size - 1])
-  if first == last {
-    return judge(:circuit, corners, length_mm, travel, tolerance)
+  if corners[0] != corners[corners.size - 1] {
+    return check_between_markers(:between_markers, corners, markers, measurements, tolerance)
   }
 
-  gap = travel - lines.offset_between(markers[first], markers[last])
-  judge(:between_markers, corners, length_mm, gap, tolerance)
+  (travel, length_mm) = follow(corners, measurements)
+  judge(:circuit, corners, length_mm, travel, tolerance)
+}
+
+// Checks how far from its last marker a route's measurements end, if they begin at its first.
+fn check_between_markers(
+  kind: LoopKind,
+  corners: [Int],
+  markers: Map<Int, Corner>,
+  measurements: Measurements,
+  tolerance: Tolerance,
+) -> Loop {
+  (travel, length_mm) = follow(corners, measurements)
+  gap = travel - lines.offset_between(markers[corners[0]], markers[corners[corners.size - 1]])
+  judge(kind, corners, length_mm, gap, tolerance)
 }
 
 pub spec fn is_within(gap: Offset, length_mm: Int, tolerance: Tolerance) -> Bool {
@@ -275,9 +284,10 @@ pub proof fn failed_has_line(
 
 // Whether a loop of this length would be accepted, if its measurements ended this far out.
 pub fn closes(gap: Offset, length_mm: Int, tolerance: Tolerance) -> Bool {
+  require length_mm >= 0, tolerance.ratio >= 1
   claim result == is_within(gap, length_mm, tolerance)
 
-  judge(:between_markers, [], length_mm, gap, tolerance).is_accepted
+  nearest_mm(gap.length()) <= tolerance.allowed_mm(length_mm)
 }
 
 // Returns where the measurements lead from the first corner, and how long the way is.
@@ -315,16 +325,14 @@ fn judge(
   // Nobody is sent back to the field for a loop that closes exactly.
   claim if result.error_mm == 0 and tolerance.base_mm >= 0 { result.is_accepted }
 
-  error_mm = nearest_mm(gap.length())
-  allowed_mm = tolerance.allowed_mm(length_mm)
   Loop {
     kind,
     corners,
     length_mm,
     east_mm: nearest_mm(gap.x),
     north_mm: nearest_mm(gap.y),
-    error_mm,
-    allowed_mm,
-    is_accepted: error_mm <= allowed_mm,
+    error_mm: nearest_mm(gap.length()),
+    allowed_mm: tolerance.allowed_mm(length_mm),
+    is_accepted: closes(gap, length_mm, tolerance),
   }
 }
