@@ -79,26 +79,28 @@ static survey_Observation read_observation(char **rest) {
   return seen;
 }
 
+// A second entry of some kinds would silently replace the first, where the library can't see it.
+static void allow_once(bool *is_given, const char *why) {
+  if (*is_given) refuse(why);
+  *is_given = true;
+}
+
 static void read_entry(char *rest, survey_FieldBook *book, survey_Register *old) {
+  static bool has_tolerance, has_tape_limit, has_step;
+
   rest[strcspn(rest, "#")] = '\0';
   if (!has_more(&rest)) return;
 
   const char *kind = read_word(&rest);
   if (!strcmp(kind, "tolerance")) {
-    static bool has_tolerance;
-    if (has_tolerance) refuse("the tolerance is given twice");
-    has_tolerance = true;
+    allow_once(&has_tolerance, "the tolerance is given twice");
     book->tolerance.base_mm = read_int(&rest);
     book->tolerance.ratio = read_int(&rest);
   } else if (!strcmp(kind, "tape")) {
-    static bool has_tape_limit;
-    if (has_tape_limit) refuse("the tape limit is given twice");
-    has_tape_limit = true;
+    allow_once(&has_tape_limit, "the tape limit is given twice");
     book->tape_limit_ppm = read_int(&rest);
   } else if (!strcmp(kind, "step")) {
-    static bool has_step;
-    if (has_step) refuse("the step is given twice");
-    has_step = true;
+    allow_once(&has_step, "the step is given twice");
     book->step_mm = read_int(&rest);
   } else if (!strcmp(kind, "marker")) {
     survey_Corner marker = {.id = read_int(&rest)};
