@@ -48,19 +48,6 @@ spec fn are_kept(kept: Measurements, measured: Measurements, checked: [Loop]) ->
   }
 }
 
-// Whether this has the loops of an earlier screening, and after them none of a field's.
-spec fn Screening.follows(self, earlier: Screening) -> Bool {
-  @tolerance == earlier.tolerance
-    and @loops.size >= earlier.loops.size
-    and every i, checked in @loops {
-      if i < earlier.loops.size {
-        checked == earlier.loops[i]
-      } else {
-        checked.kind is not :field(_)
-      }
-    }
-}
-
 pub fn screen(book: FieldBook, measured: Measurements) -> Screening {
   proved require lines.are_ordered(measured)
   claim result.tolerance == book.tolerance
@@ -86,16 +73,16 @@ fn screen_fields_and_repeats(book: FieldBook, measured: Measurements) -> Screeni
   proved require lines.are_ordered(measured)
   claim result.tolerance == book.tolerance and result.covers(book.boundaries, measured)
   claim every markers: Map<Int, Corner> { result.is_true_to(markers, measured) }
+
+  spec round = Round { markers: book.markers_by_id(), measured, tolerance: book.tolerance }
   claim has_failure(result.loops)
-    == (any_field_fails(book.boundaries, measured, book.tolerance)
-      or any_repeat_fails(measured, book.tolerance))
+    == (round.any_field_fails(book.boundaries) or round.any_repeat_fails())
 
   var screening = Screening { tolerance: book.tolerance }
   for at, boundary in book.boundaries {
     invariant loops.cover_fields(screening.loops, book.boundaries[..at], measured)
     invariant every checked in screening.loops { walks.is_measured(checked.corners, measured) }
-    invariant has_failure(screening.loops)
-      == any_field_fails(book.boundaries[..at], measured, book.tolerance)
+    invariant has_failure(screening.loops) == round.any_field_fails(book.boundaries[..at])
 
     if loops.check_field(boundary, measured, book.tolerance) is some(checked) {
       screening.record(checked)
@@ -112,9 +99,8 @@ fn screen_fields_and_repeats(book: FieldBook, measured: Measurements) -> Screeni
     }
 
     invariant has_failure(screening.loops)
-      == (has_failure(of_fields.loops) or any done, _ in measured {
-        not _rest.has(done) and repeat_fails(done, measured, book.tolerance)
-      })
+      == (has_failure(of_fields.loops)
+        or any done, _ in measured { not _rest.has(done) and round.repeat_fails(done) })
 
     if loops.check_repeats(line, measured, book.tolerance) is some(checked) {
       screening.record(checked)
@@ -147,16 +133,6 @@ fn Screening.check_named_traverses(
       @record(checked)
     }
   }
-}
-
-proof fn still_covers(
-  later: Screening,
-  earlier: Screening,
-  boundaries: [Boundary],
-  measured: Measurements,
-) {
-  require later.follows(earlier), earlier.covers(boundaries, measured)
-  claim later.covers(boundaries, measured)
 }
 
 // Returns the measurements of the lines that haven't been sent back.

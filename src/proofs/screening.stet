@@ -1,4 +1,4 @@
-// Why one more field can't clear a book.
+// Why one more field can't clear a book, and why later checks leave each field its loop.
 //
 // Until a loop fails, every line is kept. So whether any fails is settled by the first round of
 // checks. Each of those belongs to one field, or doesn't depend on the fields at all.
@@ -13,28 +13,24 @@ pub spec fn has_failure(all: [Loop]) -> Bool {
 spec data Round { markers: Map<Int, Corner>, measured: Measurements, tolerance: Tolerance }
 
 spec fn Round.fails_for(self, boundaries: [Boundary], named: [NamedTraverse]) -> Bool {
-  any_field_fails(boundaries, @measured, @tolerance)
-    or any_repeat_fails(@measured, @tolerance)
+  @any_field_fails(boundaries)
+    or @any_repeat_fails()
     or @any_named_fails(named)
     or @any_route_fails(boundaries)
 }
 
-spec fn any_field_fails(
-  boundaries: [Boundary],
-  measured: Measurements,
-  tolerance: Tolerance,
-) -> Bool {
+spec fn Round.any_field_fails(self, boundaries: [Boundary]) -> Bool {
   any boundary in boundaries {
-    loops.check_field(boundary, measured, tolerance) is some(checked) and not checked.is_accepted
+    loops.check_field(boundary, @measured, @tolerance) is some(checked) and not checked.is_accepted
   }
 }
 
-spec fn any_repeat_fails(measured: Measurements, tolerance: Tolerance) -> Bool {
-  any line, _ in measured { repeat_fails(line, measured, tolerance) }
+spec fn Round.any_repeat_fails(self) -> Bool {
+  any line, _ in @measured { @repeat_fails(line) }
 }
 
-spec fn repeat_fails(line: Line, measured: Measurements, tolerance: Tolerance) -> Bool {
-  loops.check_repeats(line, measured, tolerance) is some(checked) and not checked.is_accepted
+spec fn Round.repeat_fails(self, line: Line) -> Bool {
+  loops.check_repeats(line, @measured, @tolerance) is some(checked) and not checked.is_accepted
 }
 
 spec fn Round.any_named_fails(self, named: [NamedTraverse]) -> Bool {
@@ -73,4 +69,27 @@ pub proof fn more_fields_fail_too(given: FieldBook, fuller: FieldBook, measured:
   claim if screen(given, measured) returns before and screen(fuller, measured) returns after {
     if has_failure(before.loops) { has_failure(after.loops) }
   }
+}
+
+// Whether this has the loops of an earlier screening, and after them none of a field's.
+spec fn Screening.follows(self, earlier: Screening) -> Bool {
+  @tolerance == earlier.tolerance
+    and @loops.size >= earlier.loops.size
+    and every i, checked in @loops {
+      if i < earlier.loops.size {
+        checked == earlier.loops[i]
+      } else {
+        checked.kind is not :field(_)
+      }
+    }
+}
+
+proof fn still_covers(
+  later: Screening,
+  earlier: Screening,
+  boundaries: [Boundary],
+  measured: Measurements,
+) {
+  require later.follows(earlier), earlier.covers(boundaries, measured)
+  claim later.covers(boundaries, measured)
 }
