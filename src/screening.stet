@@ -5,7 +5,7 @@ part proofs/screening
 import ./book { Boundary, FieldBook, NamedTraverse, Tolerance }
 import ./grid { Corner }
 import ./lines { Line, Measurements }
-import ./loops { Loop }
+import ./loops { Loop, LoopKind }
 import ./routes
 import ./traverses
 import ./walks
@@ -150,6 +150,7 @@ fn Screening.kept(self, measured: Measurements) -> Measurements {
 
 // Taking out a failed route doesn't always take out its error. If a marker is wrong, every other
 // route to it is too. So the lines that are left are checked again, until none of their loops fail.
+// A round in which any fails leaves fewer lines for the next, so the rounds end.
 fn Screening.check_routes(
   edit self,
   boundaries: [Boundary],
@@ -169,23 +170,21 @@ fn Screening.check_routes(
   stretches = boundaries.flat_map(boundary => measured_stretches(boundary, markers, measured))
   prove round.any_walk_fails(stretches) == round.any_stretch_fails(boundaries)
 
-  // Most circuits are a field's own loop, which has been recorded already.
-  var seen = Set.of(boundaries.map(boundary => lines.along(boundary.walk()).sorted()))
+  field_rings = Set.of(boundaries.map(boundary => sorted_lines(boundary.walk())))
+  var passed = Set<SortedLines>()
   loop {
     invariant @follows(old self) and @is_true_to(markers, measured)
     invariant has_failure(@loops) == has_failure(old @loops)
       or (has_failure(@loops) and round.any_route_fails(boundaries))
 
-    walks = routes.find(@kept(measured), markers.keys()) + copy stretches
-    first = @loops.size
-    walks_passed = @check_each(walks, markers, measured, edit seen)
+    due = routes.find(@kept(measured), markers.keys()) + copy stretches
+    var failed = @check_each(due, markers, measured, field_rings, edit passed)
 
     // Traverses wait for the circuits, which are shorter, and pin an error on fewer lines. They
     // don't wait for the routes between markers. A wrong marker may have hundreds, and a round only
     // finds a few, where one search for traverses finds them all.
-    if @loops[first..].any(route => route.kind is :circuit and not route.is_accepted) { continue }
-    traverses_passed = @check_shortest_traverses(markers, measured, edit seen)
-    if walks_passed and traverses_passed { return }
+    if not failed.has(:circuit) { failed += @check_shortest_traverses(markers, measured) }
+    if failed.is_empty() { return }
   }
 }
 
@@ -200,17 +199,56 @@ fn measured_stretches(
     .filter(corners => lines.along(corners).all(line => measured.has(line)))
 }
 
-// Returns true if it sent nothing back.
+// Returns the kind of each route that it sent back. One that passes isn't recorded if it's a
+// field's own ring, as most circuits are, or if it has `passed` before.
+fn Screening.check_each(
+  edit self,
+  due: [List<Int>],
+  markers: Map<Int, Corner>,
+  measured: Measurements,
+  field_rings: Set<SortedLines>,
+  edit passed: Set<SortedLines>,
+) -> List<LoopKind> {
+  proved require @is_true_to(markers, measured)
+  claim @follows(old self) and @is_true_to(markers, measured)
+  claim if result.is_empty() { identical(@sent_back, old @sent_back) }
+
+  spec round = Round { markers, measured, tolerance: old @tolerance }
+  claim has_failure(@loops) == (has_failure(old @loops) or round.any_walk_fails(due))
+  claim result.is_empty() or has_failure(@loops)
+
+  in_order = shortest_first(due, markers, measured, @tolerance)
+  var failed = List<LoopKind>()
+  for at, checked in in_order {
+    invariant has_failure(@loops) == (has_failure(old @loops) or has_failure(in_order[..at]))
+    invariant failed.is_empty() or has_failure(@loops)
+
+    // When a short loop has failed, a longer one that shares a line with it proves nothing more.
+    sides = sorted_lines(checked.corners)
+    if sides.any(line => @sent_back.has(line)) { continue }
+
+    if not checked.is_accepted {
+      failed.push(checked.kind)
+      @record(checked)
+    } else if not field_rings.has(sides) and passed.add(sides) {
+      @record(checked)
+    }
+  }
+
+  failed
+}
+
+// Returns the kind of each traverse that it sent back. Those share no line, so it records them
+// all. It records none that pass.
 fn Screening.check_shortest_traverses(
   edit self,
   markers: Map<Int, Corner>,
   measured: Measurements,
-  edit seen: Set<List<Line>>,
-) -> Bool {
+) -> List<LoopKind> {
   proved require @is_true_to(markers, measured), lines.are_ordered(measured)
   proved require every id, marker in markers { marker.id == id }
   claim @follows(old self) and @is_true_to(markers, measured)
-  claim if result {
+  claim if result.is_empty() {
     any kept: Measurements {
       are_kept(kept, measured, @loops) and traverses.all_close(markers, kept, @tolerance)
     }
@@ -218,65 +256,60 @@ fn Screening.check_shortest_traverses(
 
   spec round = Round { markers, measured, tolerance: old @tolerance }
   claim has_failure(@loops) == (has_failure(old @loops) or round.any_traverse_fails())
-  claim result or has_failure(@loops)
+  claim result.is_empty() or has_failure(@loops)
 
-  left = @kept(measured)
-  failing = traverses.find_failing(left, markers, @tolerance)
-  prove are_kept(left, measured, @loops)
-  if failing.is_empty() { return true }
-  if @check_each(failing, markers, measured, edit seen) {
-    panic("a traverse that failed in the search fails as a route")
+  kept = @kept(measured)
+  failing = traverses.find_failing(kept, markers, @tolerance)
+  prove are_kept(kept, measured, @loops)
+  if failing.is_empty() { return [] }
+
+  in_order = shortest_first(failing, markers, measured, @tolerance)
+  for at, checked in in_order {
+    invariant at == 0 or has_failure(@loops)
+
+    if checked.is_accepted {
+      panic("a traverse that failed in the search fails as a route")
+    }
+
+    @record(checked)
   }
 
-  false
+  in_order.map(checked => checked.kind)
 }
 
-// Returns true if it sent nothing back.
-//
-// `seen` has the sides of each field and each recorded route, so that none passes twice. One that
-// fails is always recorded, so a round that returns false leaves fewer lines for the next.
-fn Screening.check_each(
-  edit self,
-  walks: [List<Int>],
+// Checks each of these routes, and returns their loops in order of precedence.
+fn shortest_first(
+  due: [List<Int>],
   markers: Map<Int, Corner>,
   measured: Measurements,
-  edit seen: Set<List<Line>>,
-) -> Bool {
-  proved require @is_true_to(markers, measured)
-  claim @follows(old self) and @is_true_to(markers, measured)
-  claim if result { identical(@sent_back, old @sent_back) }
-
-  spec round = Round { markers, measured, tolerance: old @tolerance }
-  claim has_failure(@loops) == (has_failure(old @loops) or round.any_walk_fails(walks))
-  claim result or has_failure(@loops)
-
-  found = walks.map(corners => loops.check_route(corners, markers, measured, @tolerance))
-  prove has_failure(found) == round.any_walk_fails(walks)
-  in_order = found.sorted_by(precedence)
-  prove has_failure(in_order) == round.any_walk_fails(walks)
-
-  // When a short loop has failed, a longer one that shares a line with it proves nothing more.
-  var all_passed = true
-  for at, checked in in_order {
-    invariant has_failure(@loops) == (has_failure(old @loops) or has_failure(in_order[..at]))
-    invariant all_passed or has_failure(@loops)
-
-    sides = lines.along(checked.corners).sorted()
-    if sides.any(line => @sent_back.has(line)) { continue }
-    if seen.add(sides) or not checked.is_accepted { @record(checked) }
-    if not checked.is_accepted { all_passed = false }
+  tolerance: Tolerance,
+) -> List<Loop> {
+  claim result.size == due.size and every checked in result {
+    checked.is_judged_by(tolerance)
+      and checked.is_true_to(markers, measured)
+      and checked.kind is not :field(_)
   }
 
-  all_passed
+  spec round = Round { markers, measured, tolerance }
+  claim has_failure(result) == round.any_walk_fails(due)
+
+  found = due.map(corners => loops.check_route(corners, markers, measured, tolerance))
+  prove has_failure(found) == round.any_walk_fails(due)
+  found.sorted_by(precedence)
 }
 
 // Of routes that are equally long, those that pass come first. Those that fail are in order of
 // their lines, and not their corners, since the way that a boundary is listed mustn't choose among
 // them.
-fn precedence(route: Loop) -> (Int, List<Line>, List<Int>) {
-  failed_lines = if route.is_accepted { List<Line>() } else { lines.along(route.corners).sorted() }
+fn precedence(route: Loop) -> (Int, SortedLines, List<Int>) {
+  failed_lines = if route.is_accepted { SortedLines() } else { sorted_lines(route.corners) }
   (route.length_mm, failed_lines, route.corners)
 }
+
+// A walk's lines, which are the same wherever it begins and whichever way it goes.
+type SortedLines = List<Line>
+
+fn sorted_lines(corners: [Int]) -> SortedLines { lines.along(corners).sorted() }
 
 fn Screening.record(edit self, checked: Loop) {
   proved require checked.is_judged_by(@tolerance)

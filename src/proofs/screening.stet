@@ -56,8 +56,8 @@ spec fn Round.any_traverse_fails(self) -> Bool {
   traverses.find_failing(@measured, @markers, @tolerance).size > 0
 }
 
-spec fn Round.any_walk_fails(self, walks: [List<Int>]) -> Bool {
-  any corners in walks {
+spec fn Round.any_walk_fails(self, due: [List<Int>]) -> Bool {
+  any corners in due {
     not loops.check_route(corners, @markers, @measured, @tolerance).is_accepted
   }
 }
