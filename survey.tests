@@ -2,8 +2,7 @@ import ./src/book { Boundary }
 import ./src/fields { FieldStatus }
 import ./src/register { Part, Record, Unit }
 import ./src/samples { corner, observe, three_fields }
-
-const no_records = Register { units: [], records: [] }
+import ./tests/reports { no_records }
 
 fn Report.statuses(self) -> List<FieldStatus> { @fields.map(field => field.status) }
 

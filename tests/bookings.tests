@@ -5,8 +5,7 @@ import ../src/book { Boundary, FieldBook, Tolerance }
 import ../src/loops { Loop }
 import ../src/register { Register }
 import ../src/samples { corner, observe }
-
-const no_records = Register { units: [], records: [] }
+import ./reports { no_records }
 
 // One side was measured twice, and the field is out by 240.5 mm.
 test "a field that's half a millimeter over is sent back, wherever its boundary begins" {

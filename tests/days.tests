@@ -7,8 +7,7 @@ import ../src/grid { Corner }
 import ../src/register { Register }
 import ../src/remeasuring { Reason }
 import ../src/samples { corner, dated_square, observe, read_on }
-
-const no_records = Register { units: [], records: [] }
+import ./reports { listed, no_records, warnings }
 
 const true_corners: List<Corner> = [
   corner(1, 0, 0),
@@ -20,14 +19,6 @@ const true_corners: List<Corner> = [
 // A day that has two check readings.
 fn day(id: Int, status: DayStatus, turn_seconds: Int, stretch_ppm: Int, gap_mm: Int) -> Day {
   Day { id, status, readings: 2, fit: DayFit { turn_seconds, stretch_ppm, largest_gap_mm: gap_mm } }
-}
-
-fn Report.listed(self) -> List<(Int, Int, Reason)> {
-  @remeasure.map(item => (item.line.from, item.line.to, item.reason))
-}
-
-fn Report.warnings(self) -> List<(Int, Bool)> {
-  @untied.map(marker => (marker.id, marker.is_observed))
 }
 
 // The square as a true tape measures it, with a compass that reads this many degrees too much.
@@ -84,8 +75,8 @@ test "a held day places nothing and ties nothing, though its markers were observ
   expect report.days == [day(1, :tape_over_limit, -1800, 1001, 0)]
   expect report.loops.is_empty() and report.corrections.is_empty()
   expect report.corners == true_corners[..2] and report.fields[0].status == :unmeasured_side
-  expect report.listed() == [(1, 2, :held), (1, 4, :held), (2, 3, :held), (3, 4, :held)]
-  expect report.warnings() == [(1, true), (2, true)]
+  expect listed(report.remeasure) == [(1, 2, :held), (1, 4, :held), (2, 3, :held), (3, 4, :held)]
+  expect warnings(report) == [(1, true), (2, true)]
 }
 
 test "a day is held once its check readings disagree by a millimeter too much" {
@@ -98,7 +89,7 @@ test "a day is held once its check readings disagree by a millimeter too much" {
   book.tape_limit_ppm = each(2000, 0)
   held = close(book, no_records)
   expect held.days == [day(1, :readings_disagree, 0, -1, 80)] and held.corners == true_corners[..2]
-  expect held.listed() == [(1, 2, :held), (1, 4, :held), (2, 3, :held), (3, 4, :held)]
+  expect listed(held.remeasure) == [(1, 2, :held), (1, 4, :held), (2, 3, :held), (3, 4, :held)]
 }
 
 test "a line is judged without its held observations, which still count in the indexes" {
@@ -114,7 +105,7 @@ test "a line is judged without its held observations, which still count in the i
   expect not report.loops.any(checked => checked.kind is :repeated_line)
   expect report.corners == true_corners
   expect report.corrections.map(fix => fix.observation) == [2, 3, 4, 5]
-  expect report.listed() == [(3, 6, :held)]
+  expect listed(report.remeasure) == [(3, 6, :held)]
 
   book.observations.remove(1)
   finished = close(book, no_records)
@@ -129,7 +120,7 @@ test "a field or a named traverse with a held line has no loop, and that line is
   report = close(book, no_records)
   expect report.loops.map(checked => checked.corners) == [[1, 2]]
   expect report.fields[0].status == :unmeasured_side
-  expect report.listed() == [(1, 4, :unchecked), (2, 3, :unchecked), (3, 4, :held)]
+  expect listed(report.remeasure) == [(1, 4, :unchecked), (2, 3, :unchecked), (3, 4, :held)]
 }
 
 test "check readings are in no loop, and neither tie nor observe a marker" {
@@ -139,7 +130,7 @@ test "check readings are in no loop, and neither tie nor observe a marker" {
   book.check_readings[0].bearing.seconds = 50
   report = close(book, no_records)
   expect report.days == [day(1, :accepted, -10, 0, 19)]
-  expect report.warnings() == [(1, false), (2, false), (5, false)]
+  expect warnings(report) == [(1, false), (2, false), (5, false)]
   expect report.loops.is_empty() and report.corrections.is_empty() and report.remeasure.is_empty()
 
   book.check_readings.reverse()
@@ -206,7 +197,7 @@ test "short check readings hold a sound day, and don't stretch it" {
   report = close(book, no_records)
   expect report.fields[0].area_mm2 is none
   expect report.days == [day(1, :readings_too_short, -180, 1502, 0)]
-  expect report.listed()
+  expect listed(report.remeasure)
     == [(1, 2, :held), (1, 4, :held), (1, 5, :held), (2, 3, :held), (3, 4, :held)]
 
   book.check_readings.truncate(1)

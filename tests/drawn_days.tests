@@ -7,8 +7,7 @@ import ../src/days { DayFit }
 import ../src/lines
 import ../src/register { Register }
 import ../src/samples { over_five_days, ramble, turned, whole, with_traverses }
-
-const no_records = Register { units: [], records: [] }
+import ./reports { no_records }
 
 // Some check readings are lost or wrong, and some tapes are over the limit.
 fn drawn(edit rng: random.Rng) -> (FieldBook, Report) {

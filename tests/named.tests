@@ -6,21 +6,10 @@ import ../src/loops { Loop }
 import ../src/register { Register }
 import ../src/remeasuring { Reason }
 import ../src/samples { corner, observe, tied_traverse }
-
-const no_records = Register { units: [], records: [] }
+import ./reports { listed, no_records, warnings }
 
 fn Report.loop_of(self, id: Int) -> Loop? {
   @loops.first_where(checked => checked.kind == :named_traverse(id))
-}
-
-fn Report.listed(self) -> List<(Int, Int, Reason)> {
-  @remeasure
-    .map(item => (item.line.from, item.line.to, item.reason))
-    .sorted_by(item => (item.0, item.1))
-}
-
-fn Report.warnings(self) -> List<(Int, Bool)> {
-  @untied.map(marker => (marker.id, marker.is_observed))
 }
 
 // Markers 2 and 3 also have a sound line between them, which is shorter than the way through 4.
@@ -39,9 +28,10 @@ test "a shorter sound route only hides a traverse that isn't named" {
   expect report.loop_of(7)
     is some(Loop { length_mm: 200_240, error_mm: 240, allowed_mm: 130, is_accepted: false, .. })
   expect report.loop_of(7)?.corners == corners
-  expect report.listed() == [(1, 4, :unchecked), (2, 4, :failed_loop), (3, 4, :failed_loop)]
+  expect listed(report.remeasure)
+    == [(2, 4, :failed_loop), (3, 4, :failed_loop), (1, 4, :unchecked)]
   expect report.corrections.map(correction => correction.observation) == [0, 3]
-  expect report.corners.has(corner(4, 0, 0)) and report.warnings() == [(1, true)]
+  expect report.corners.has(corner(4, 0, 0)) and warnings(report) == [(1, true)]
 }
 
 test "a named traverse at the tolerance is reported, and changes nothing" {
@@ -56,7 +46,8 @@ test "a named traverse at the tolerance is reported, and changes nothing" {
 test "a named traverse that's one millimeter over is sent back" {
   report = close(with_short_cut(100_065, 100_066, [seventh]), no_records)
   expect report.loop_of(7) is some(Loop { error_mm: 131, allowed_mm: 130, is_accepted: false, .. })
-  expect report.listed() == [(1, 4, :unchecked), (2, 4, :failed_loop), (3, 4, :failed_loop)]
+  expect listed(report.remeasure)
+    == [(2, 4, :failed_loop), (3, 4, :failed_loop), (1, 4, :unchecked)]
 }
 
 test "a named traverse is judged from end to end, though one of its lines is sent back" {
@@ -66,15 +57,15 @@ test "a named traverse is judged from end to end, though one of its lines is sen
   expect report.loop_of(7) is some(Loop { error_mm: 240, is_accepted: false, .. })
   expect report.loop_of(8)
     is some(Loop { length_mm: 390_120, error_mm: 120, allowed_mm: 225, is_accepted: true, .. })
-  expect report.listed() == [(2, 4, :failed_loop), (3, 4, :failed_loop)]
-  expect report.warnings() == [(1, true)]
+  expect listed(report.remeasure) == [(3, 4, :failed_loop), (2, 4, :failed_loop)]
+  expect warnings(report) == [(1, true)]
 }
 
 test "a named traverse with legs that weren't observed has no loop, and those are listed" {
   book = with_short_cut(100_120, 100_120, [NamedTraverse { id: 7, corners: [2, 4, 5, 3] }])
   report = close(book, no_records)
   expect report.loop_of(7) is none
-  expect report.listed() == [(3, 5, :unmeasured), (4, 5, :unmeasured)]
+  expect listed(report.remeasure) == [(3, 5, :unmeasured), (4, 5, :unmeasured)]
 }
 
 test "a field that closes waits for a named traverse, which may have the same number" {
@@ -93,5 +84,6 @@ test "a field that closes waits for a named traverse, which may have the same nu
 test "a long traverse that passes doesn't hide a route between the markers along it" {
   book = with_short_cut(100_120, 100_000, [NamedTraverse { id: 7, corners: [3, 2, 4, 1] }])
   report = close(FieldBook { ..book, markers: book.markers + [corner(4, 0, 0)] }, no_records)
-  expect report.loop_of(7)?.is_accepted == true and report.listed() == [(2, 4, :failed_loop)]
+  expect report.loop_of(7)?.is_accepted == true
+    and listed(report.remeasure) == [(2, 4, :failed_loop)]
 }

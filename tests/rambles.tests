@@ -8,8 +8,7 @@ import ../src/loops { Loop }
 import ../src/register { Register }
 import ../src/remeasuring { Reason, Remeasure }
 import ../src/samples { over_five_days, ramble, with_traverses }
-
-const no_records = Register { units: [], records: [] }
+import ./reports { no_records }
 
 fn drawn(seed: u32) -> (FieldBook, Report) {
   var rng = random.new(seed)

@@ -6,17 +6,7 @@ import ../src/book { Boundary, FieldBook, Tolerance }
 import ../src/loops { Loop }
 import ../src/register { Register }
 import ../src/samples { block, corner, observe, plots }
-
-const no_records = Register { units: [], records: [] }
-
-fn Report.failed(self) -> List<Loop> { @loops.filter(checked => not checked.is_accepted) }
-
-fn Report.sent_back(self) -> List<(Int, Int)> {
-  @remeasure
-    .filter(item => item.reason is :failed_loop)
-    .map(item => (item.line.from, item.line.to))
-    .sorted()
-}
+import ./reports { failed_loops, no_records, sent_back }
 
 // The pond's side from 3 to 4 is booked 1 m too long.
 //
@@ -42,8 +32,8 @@ test "a pond is sent back, with or without the ring round it and its neighbor" {
   }
 
   report = close(book, no_records)
-  expect report.failed() is [Loop { error_mm: 1000, allowed_mm: 90, .. }]
-  expect report.sent_back() == [(2, 3), (2, 5), (3, 4), (4, 5)] and report.remeasure.size == 4
+  expect failed_loops(report) is [Loop { error_mm: 1000, allowed_mm: 90, .. }]
+  expect sent_back(report) == [(2, 3), (2, 5), (3, 4), (4, 5)] and report.remeasure.size == 4
   expect report.fields.all(drawn => drawn.area_mm2 is none)
 }
 
@@ -57,7 +47,7 @@ test "a plot on the edge that isn't a field is sent back, with or without the vi
   }
 
   if each(false, true) { book.boundaries.push(block(9999, 0, 10, 10)) }
-  expect close(book, no_records).sent_back()
+  expect sent_back(close(book, no_records))
     == [(x, x + 1), (x, x + 100), (x + 1, x + 101), (x + 100, x + 101)]
 }
 
@@ -89,8 +79,8 @@ test "one more field clears no book, and changes no corner or area of one that p
   var before = close(bare, no_records)
   for count in 1..=boundaries.size {
     after = close(FieldBook { ..bare, boundaries: boundaries[..count] }, no_records)
-    if after.sent_back().is_empty() {
-      expect before.sent_back().is_empty()
+    if sent_back(after).is_empty() {
+      expect sent_back(before).is_empty()
       expect after.corners == before.corners and after.fields[..count - 1] == before.fields
     }
 

@@ -10,8 +10,7 @@ import ../src/register { Part, Record, Register, Unit }
 import ../src/samples {
   corner, dated_square, observe, over_five_days, ramble, sight, turned, whole, with_traverses,
 }
-
-const no_records = Register { units: [], records: [] }
+import ./reports { no_records }
 
 // Field 9, with marker 1 at the origin, and corner 3 to the northeast of it.
 fn box(width_mm: Int, height_mm: Int, step_mm: Int) -> FieldBook {

@@ -6,12 +6,7 @@ import ../src/book { Boundary, FieldBook, Tolerance }
 import ../src/lines { Line }
 import ../src/register { Register }
 import ../src/samples { corner, observe, ramble, with_traverses }
-
-const no_records = Register { units: [], records: [] }
-
-fn Report.warnings(self) -> List<(Int, Bool)> {
-  @untied.map(marker => (marker.id, marker.is_observed))
-}
+import ./reports { no_records, warnings }
 
 // A field of 100 m by 100 m, with markers at corners 1 and 3. The second is booked as `far_marker`.
 fn square(far_marker: Int, side_mm: Int) -> FieldBook {
@@ -27,7 +22,7 @@ fn square(far_marker: Int, side_mm: Int) -> FieldBook {
 
 test "a mistyped marker leaves both untied, which is only a warning" {
   report = close(square(33, 99_000), no_records)
-  expect report.warnings() == [(1, true), (33, false)]
+  expect warnings(report) == [(1, true), (33, false)]
   expect report.fields[0].status == :adjusted and report.fields[0].area_mm2 == 9_801_000_000
   expect report.remeasure.is_empty()
 }
@@ -35,23 +30,23 @@ test "a mistyped marker leaves both untied, which is only a warning" {
 test "lines that are sent back tie nothing, and still count as observed" {
   report = close(square(3, 99_000), no_records)
   expect report.remeasure.size == 4 and report.remeasure.all(item => item.reason is :failed_loop)
-  expect report.warnings() == [(1, true), (3, true)]
+  expect warnings(report) == [(1, true), (3, true)]
 }
 
 test "only the untied markers are listed, in order of number" {
   var book = square(3, 100_000)
-  expect close(book, no_records).warnings().is_empty()
+  expect warnings(close(book, no_records)).is_empty()
   book.markers.extend([corner(20, 900_000, 0), corner(10, 500_000, 0)])
   book.observations.push(observe(10, 11, 90, 50_000))
-  expect close(book, no_records).warnings() == [(10, true), (20, false)]
+  expect warnings(close(book, no_records)) == [(10, true), (20, false)]
 }
 
 test "a survey's only marker is untied, and one with no markers lists none" {
   var book = square(3, 100_000)
   book.markers.truncate(1)
-  expect close(book, no_records).warnings() == [(1, true)]
+  expect warnings(close(book, no_records)) == [(1, true)]
   book.markers.clear()
-  expect close(book, no_records).warnings().is_empty()
+  expect warnings(close(book, no_records)).is_empty()
 }
 
 // A plain model of the corners that these lines join to one, which is among them.
@@ -76,7 +71,7 @@ test "the untied markers are those of the plain model" (seed: u32) {
   )
 
   ids = book.markers.map(marker => marker.id).sorted()
-  expect report.warnings()
+  expect warnings(report)
     == ids
       .filter(id => joined_to(id, kept).count(other => ids.has(other)) == 1)
       .map(id => (id, book.observations.any(seen => seen.from == id or seen.to == id)))

@@ -7,24 +7,14 @@ import ../src/grid { Corner }
 import ../src/loops { Loop }
 import ../src/register { Register }
 import ../src/samples { corner, observe, ramble, tied_traverse, whole, with_traverses }
-
-const no_records = Register { units: [], records: [] }
-
-fn Report.failed(self) -> List<Loop> { @loops.filter(checked => not checked.is_accepted) }
-
-fn Report.sent_back(self) -> List<(Int, Int)> {
-  @remeasure
-    .filter(item => item.reason is :failed_loop)
-    .map(item => (item.line.from, item.line.to))
-    .sorted()
-}
+import ./reports { failed_loops, no_records, sent_back }
 
 test "a good tie doesn't hide a traverse that's over the tolerance" {
   report = close(tied_traverse(100_120, 100_120), no_records)
-  expect report.failed() is [route] and route.corners == [2, 4, 3]
-  expect report.failed()[0]
+  expect failed_loops(report) is [route] and route.corners == [2, 4, 3]
+  expect failed_loops(report)[0]
     is Loop { kind: :between_markers, length_mm: 200_240, error_mm: 240, allowed_mm: 130, .. }
-  expect report.sent_back() == [(2, 4), (3, 4)] and report.remeasure.size == 2
+  expect sent_back(report) == [(2, 4), (3, 4)] and report.remeasure.size == 2
   expect report.corrections.map(correction => correction.observation) == [0]
   expect report.corners.has(corner(4, 0, 0))
 }
@@ -37,8 +27,8 @@ test "a traverse at the tolerance is accepted, and isn't listed" {
 
 test "a traverse that's one millimeter over is sent back" {
   report = close(tied_traverse(100_065, 100_066), no_records)
-  expect report.failed() is [Loop { error_mm: 131, allowed_mm: 130, .. }]
-  expect report.sent_back() == [(2, 4), (3, 4)]
+  expect failed_loops(report) is [Loop { error_mm: 131, allowed_mm: 130, .. }]
+  expect sent_back(report) == [(2, 4), (3, 4)]
 }
 
 test "a field that closes waits for the traverse along its side" {
@@ -51,7 +41,7 @@ test "a field that closes waits for the traverse along its side" {
 
   book.boundaries.push(Boundary { field: 9, corners: [4, 3, 5, 6] })
   report = close(book, no_records)
-  expect report.sent_back() == [(2, 4), (3, 4)]
+  expect sent_back(report) == [(2, 4), (3, 4)]
   expect report.fields[0].status == :side_sent_back and report.fields[0].area_mm2 is none
   expect report.corners[3..]
     == [corner(4, -37, 0), corner(5, 100_021, -50_000), corner(6, -58, -50_000)]
@@ -70,9 +60,9 @@ test "the shortest route that's left is checked too, in any order of the book" (
   rng.shuffle(edit book.markers)
   rng.shuffle(edit book.observations)
   report = close(book, no_records)
-  expect report.failed().map(route => (route.corners, route.error_mm, route.allowed_mm))
+  expect failed_loops(report).map(route => (route.corners, route.error_mm, route.allowed_mm))
     == [([2, 4, 3], 240, 130), ([2, 7, 8, 9, 3], 240, 135)]
-  expect report.sent_back() == [(2, 4), (2, 7), (3, 4), (3, 9), (7, 8), (8, 9)]
+  expect sent_back(report) == [(2, 4), (2, 7), (3, 4), (3, 9), (7, 8), (8, 9)]
   expect report.remeasure.size == 6
   expect report.corners[3..] == [corner(4, 0, 0), corner(8, 0, -5000)]
 }
@@ -89,9 +79,9 @@ test "a route that's half a millimeter over isn't accepted, and doesn't hide a t
   }
 
   report = close(book, no_records)
-  expect report.failed().map(route => (route.corners, route.error_mm, route.allowed_mm))
+  expect failed_loops(report).map(route => (route.corners, route.error_mm, route.allowed_mm))
     == [([2, 4, 6, 5, 1], 127, 126)]
-  expect report.sent_back() == [(1, 5), (2, 4), (4, 6), (5, 6)]
+  expect sent_back(report) == [(1, 5), (2, 4), (4, 6), (5, 6)]
   expect report.loops.count(checked => checked.corners.has(1) and checked.corners.has(2)) == 1
 }
 
@@ -209,7 +199,7 @@ fn Walk.closes_on(self, marker: Corner) -> Bool {
 }
 
 fn without_sent_back(book: FieldBook, report: Report) -> FieldBook {
-  sent_back = report.sent_back()
+  sent_back = sent_back(report)
   observations = book.observations.filter(
     seen => not sent_back.has((min(seen.from, seen.to), max(seen.from, seen.to)))
   )
@@ -235,14 +225,14 @@ test "a failed route is over the tolerance, and its lines move no corner" (seed:
   book = each(Layout.all).draw(edit rng)
   report = close(book, no_records)
   markers = Map.of(book.markers, marker => (marker.id, marker))
-  for failed in report.failed().filter(checked => checked.kind is :between_markers) {
+  for failed in failed_loops(report).filter(checked => checked.kind is :between_markers) {
     routes = every_route(markers[failed.corners[0]], book)
     expect routes.first_where(route => route.corners == failed.corners) is some(route)
       and not route.closes_on(markers[route.last()])
   }
 
   again = close(without_sent_back(book, report), no_records)
-  expect again.failed().is_empty() and again.corners == report.corners
+  expect failed_loops(again).is_empty() and again.corners == report.corners
 }
 
 test "each loop but a repeated line has the plain model's length and error" (seed: u32) {
@@ -319,7 +309,7 @@ test "naming a traverse that passes changes no corner, field or other loop" (see
     traverses = book.traverses.filter(traverse => traverse.id != id)
     unnamed = close(FieldBook { ..book, traverses }, no_records)
     expect named.corners == unnamed.corners and named.corrections == unnamed.corrections
-    expect named.fields == unnamed.fields and named.sent_back() == unnamed.sent_back()
+    expect named.fields == unnamed.fields and sent_back(named) == sent_back(unnamed)
     expect named.loops.filter(other => other != checked) == unnamed.loops
   }
 }

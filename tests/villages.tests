@@ -7,8 +7,7 @@ import ../src/grid { Corner }
 import ../src/lines { Line }
 import ../src/register { Register }
 import ../src/samples { over_five_days, read_on, sight }
-
-const no_records = Register { units: [], records: [] }
+import ./reports { no_records }
 
 // There are this many corners along each side of a village. A corner's number is its index.
 const side = 5
