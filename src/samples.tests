@@ -26,6 +26,12 @@ pub fn sight(from: Corner, to: Corner, edit rng: random.Rng) -> Observation {
 
 pub fn whole(x: F64) -> Int { x.round().to_int() else panic("a village is small") }
 
+// A book with nothing in it but the usual tolerance.
+pub fn blank_book() -> FieldBook {
+  tolerance = Tolerance { base_mm: 30, ratio: 2000 }
+  FieldBook { markers: [], observations: [], boundaries: [], tolerance }
+}
+
 // Three fields of 100 m by 50 m, measured without error. Each may be out by 300 mm. Corner 1 is the
 // marker, at the origin, and the first observation is of the line from there to corner 2.
 //
@@ -70,8 +76,7 @@ pub fn plots(widths_mm: [Int], heights_mm: [Int]) -> FieldBook {
     }
   }
 
-  tolerance = Tolerance { base_mm: 30, ratio: 2000 }
-  FieldBook { markers: [], observations, boundaries, tolerance }
+  FieldBook { ..blank_book(), observations, boundaries }
 }
 
 // A traverse between markers 2 and 3, which are 200 m apart, with a good tie from marker 1.
@@ -81,30 +86,45 @@ pub fn plots(widths_mm: [Int], heights_mm: [Int]) -> FieldBook {
 //     2 ---- 4 ---- 3
 pub fn tied_traverse(west_mm: Int, east_mm: Int) -> FieldBook {
   FieldBook {
+    ..blank_book(),
     markers: [corner(1, 0, 90_000), corner(2, -100_000, 0), corner(3, 100_000, 0)],
     observations: [
       observe(1, 4, 180, 90_000),
       observe(2, 4, 90, west_mm),
       observe(4, 3, 90, east_mm),
     ],
-    boundaries: [],
-    tolerance: Tolerance { base_mm: 30, ratio: 2000 },
   }
 }
 
-// A field of 100 m by 100 m, with markers at corners 1 and 2. It was measured on day 1, when the
+// Field 9, measured without error. Corner 1 is the marker, at the origin.
+//
+//     4 ---- 3
+//     |   9  |
+//     1 ---- 2
+pub fn box(width_mm: Int, height_mm: Int, step_mm: Int = 0) -> FieldBook {
+  FieldBook {
+    ..blank_book(),
+    markers: [corner(1, 0, 0)],
+    observations: [
+      observe(1, 2, 90, width_mm),
+      observe(2, 3, 0, height_mm),
+      observe(3, 4, 270, width_mm),
+      observe(4, 1, 180, height_mm),
+    ],
+    boundaries: [Boundary { field: 9, corners: [1, 2, 3, 4] }],
+    step_mm,
+  }
+}
+
+// A box of 100 m by 100 m, with markers at corners 1 and 2. It was measured on day 1, when the
 // compass read 30 minutes too much and the tape 1 in 1,000 too little.
 pub fn dated_square() -> FieldBook {
-  FieldBook {
-    markers: [corner(1, 0, 0), corner(2, 100_000, 0)],
-    observations: [(1, 2, 90), (2, 3, 0), (3, 4, 270), (4, 1, 180)].map(
-      ((from, to, degrees)) => read_on(1, from, to, degrees, 30, 99_900)
-    ),
-    boundaries: [Boundary { field: 9, corners: [1, 2, 3, 4] }],
-    tolerance: Tolerance { base_mm: 30, ratio: 2000 },
-    check_readings: [read_on(1, 1, 2, 90, 30, 99_900), read_on(1, 2, 1, 270, 30, 99_900)],
-    tape_limit_ppm: 2000,
-  }
+  var book = box(99_900, 99_900)
+  book.markers.push(corner(2, 100_000, 0))
+  for edit seen in book.observations { seen = Observation { ..turned(seen, 30 * 60), day: 1 } }
+  book.check_readings = [read_on(1, 1, 2, 90, 30, 99_900), read_on(1, 2, 1, 270, 30, 99_900)]
+  book.tape_limit_ppm = 2000
+  book
 }
 
 // Markers and lines that are drawn from an uneven grid of 4 by 4 corners and its diagonals. Each
@@ -148,7 +168,7 @@ pub fn ramble(edit rng: random.Rng) -> FieldBook {
   }
 
   markers = rng.sample(truth, 3 + rng.below(4))
-  FieldBook { markers, observations, boundaries, tolerance: Tolerance { base_mm: 30, ratio: 2000 } }
+  FieldBook { ..blank_book(), markers, observations, boundaries }
 }
 
 // Returns the book with a few traverses named. Each wanders from a marker along observed lines, may

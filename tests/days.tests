@@ -6,7 +6,7 @@ import ../src/days { Day, DayFit, DayStatus }
 import ../src/grid { Corner }
 import ../src/register { Register }
 import ../src/remeasuring { Reason }
-import ../src/samples { corner, dated_square, observe, read_on }
+import ../src/samples { box, corner, dated_square, observe, read_on }
 import ./reports { listed, no_records, warnings }
 
 const true_corners: List<Corner> = [
@@ -173,22 +173,16 @@ test "check readings on a wrong marker turn and stretch the whole day, and nothi
   expect report.corners[3] == corner(4, -1000, 100_050)
 }
 
-// A field of 500 m by 400 m, tied to a second marker that's this far to its west. Its observations
-// and its two check readings are exact.
+// A box of 500 m by 400 m, tied to a second marker that's this far to its west. Its observations
+// and its two check readings are exact, and all of day 1.
 fn tied_field(tie_mm: Int) -> FieldBook {
-  FieldBook {
-    ..dated_square(),
-    markers: [corner(1, 0, 0), corner(5, -tie_mm, 0)],
-    observations: [
-      read_on(1, 1, 2, 90, 0, 500_000),
-      read_on(1, 2, 3, 0, 0, 400_000),
-      read_on(1, 3, 4, 270, 0, 500_000),
-      read_on(1, 4, 1, 180, 0, 400_000),
-      read_on(1, 5, 1, 90, 0, tie_mm),
-    ],
-    boundaries: [Boundary { field: 9, corners: [1, 2, 3, 4] }],
-    check_readings: [read_on(1, 5, 1, 90, 0, tie_mm), read_on(1, 1, 5, 270, 0, tie_mm)],
-  }
+  var book = box(500_000, 400_000)
+  book.markers.push(corner(5, -tie_mm, 0))
+  book.observations.push(observe(5, 1, 90, tie_mm))
+  for edit seen in book.observations { seen.day = 1 }
+  book.check_readings = [read_on(1, 5, 1, 90, 0, tie_mm), read_on(1, 1, 5, 270, 0, tie_mm)]
+  book.tape_limit_ppm = 2000
+  book
 }
 
 test "short check readings hold a sound day, and don't stretch it" {

@@ -10,7 +10,7 @@ import ../src/samples { over_five_days, ramble, turned, whole, with_traverses }
 import ./reports { no_records }
 
 // Some check readings are lost or wrong, and some tapes are over the limit.
-fn drawn(edit rng: random.Rng) -> (FieldBook, Report) {
+fn close_dated_ramble(edit rng: random.Rng) -> (FieldBook, Report) {
   var book = over_five_days(with_traverses(ramble(edit rng), edit rng), edit rng)
   book.check_readings.retain(_ => rng.below(5) > 0)
   for edit reading in book.check_readings {
@@ -57,7 +57,7 @@ fn squared_gaps(readings: [CheckReading], book: FieldBook, seconds: F64, ppm: F6
 
 test "each day has the fit that a search finds, and the status that follows" (seed: u32) {
   var rng = random.new(seed)
-  (book, report) = drawn(edit rng)
+  (book, report) = close_dated_ramble(edit rng)
   booked = book.observations + book.check_readings
   expect report.days.map(day => day.id)
     == [1, 2, 3, 4, 5].filter(id => booked.any(seen => seen.day == id))
@@ -88,7 +88,7 @@ test "each day has the fit that a search finds, and the status that follows" (se
 // Rule 12.
 test "a held day's work can be changed or torn out, and no corner moves" (seed: u32) {
   var rng = random.new(seed)
-  (book, report) = drawn(edit rng)
+  (book, report) = close_dated_ramble(edit rng)
   var other = copy book
   for edit seen in other.observations {
     if report.holds(seen.day) { seen = turned(seen, rng.between(-900, 900)) }
@@ -103,7 +103,7 @@ test "a held day's work can be changed or torn out, and no corner moves" (seed: 
 // Rule 12.
 test "the report is that of the book corrected by hand, but for its held lines" (seed: u32) {
   var rng = random.new(seed)
-  (book, report) = drawn(edit rng)
+  (book, report) = close_dated_ramble(edit rng)
   var undated = FieldBook { ..book, observations: [], check_readings: [], tape_limit_ppm: 0 }
   var indexes = List<Int>()
   for index, seen in book.observations {
@@ -131,7 +131,7 @@ test "the report is that of the book corrected by hand, but for its held lines" 
 // Rule 14.
 test "check readings can be shuffled, and booked from either end" (seed: u32) {
   var rng = random.new(seed)
-  (book, report) = drawn(edit rng)
+  (book, report) = close_dated_ramble(edit rng)
   var check_readings = copy book.check_readings
   rng.shuffle(edit check_readings)
   for edit reading in check_readings {

@@ -10,7 +10,7 @@ import ../src/remeasuring { Reason, Remeasure }
 import ../src/samples { over_five_days, ramble, with_traverses }
 import ./reports { no_records }
 
-fn drawn(seed: u32) -> (FieldBook, Report) {
+fn close_ramble(seed: u32) -> (FieldBook, Report) {
   var rng = random.new(seed)
   unnamed = ramble(edit rng)
   book = each(unnamed, with_traverses(unnamed, edit rng))
@@ -33,7 +33,7 @@ fn Report.offset_along(self, seen: Observation) -> (F64, F64) {
 
 test "a corrected observation agrees with the corners, to its last digit" (seed: u32) {
   var rng = random.new(seed)
-  (undated, _) = drawn(seed)
+  (undated, _) = close_ramble(seed)
   book = each(undated, over_five_days(undated, edit rng))
   report = close(book, no_records)
   for fix in report.corrections {
@@ -51,7 +51,7 @@ test "a corrected observation agrees with the corners, to its last digit" (seed:
 // Rule 5. Rounding a corner and its neighbor can change a correction by 1 mm, and rounding the
 // correction by half of one more.
 test "at each corner but a marker, the corrections for each meter of line cancel" (seed: u32) {
-  (book, report) = drawn(seed)
+  (book, report) = close_ramble(seed)
   for corner in report.corners.filter(placed => not book.markers.has(placed)) {
     var east = 0.0, north = 0.0, weight = 0.0
     for fix in report.corrections {
@@ -72,7 +72,7 @@ fn Loop.passes(self, line: Line) -> Bool {
 }
 
 test "the lines to measure again agree with the loops, and the likeliest are first" (seed: u32) {
-  (book, report) = drawn(seed)
+  (book, report) = close_ramble(seed)
   observed = Set.of(book.observations.map(seen => seen.line()))
   sides = Set.of(book.boundaries.flat_map(boundary => lines.along(boundary.walk())))
   legs = Set.of(book.traverses.flat_map(traverse => lines.along(traverse.corners)))
@@ -113,7 +113,7 @@ fn bypass(line: Line, others: [Line], book: FieldBook) -> Bool {
 }
 
 test "a line is only left unchecked if the kept lines give no way to check it" (seed: u32) {
-  (book, report) = drawn(seed)
+  (book, report) = close_ramble(seed)
   sent_back = report.remeasure.filter(item => item.reason is :failed_loop).map(item => item.line)
   kept = book.observations.map(seen => seen.line()).filter(line => not sent_back.has(line))
   for item in report.remeasure.filter(listed => listed.reason is :unchecked) {

@@ -53,7 +53,7 @@ test "a plot on the edge that isn't a field is sent back, with or without the vi
 
 // Unequal plots with a few markers and a few errors, and no fields yet. Also returns some of the
 // plots and blocks of plots, in any order, and a block may overlap others or leave the village.
-fn drawn(edit rng: random.Rng) -> (FieldBook, List<Boundary>) {
+fn plots_and_rings(edit rng: random.Rng) -> (FieldBook, List<Boundary>) {
   sizes = List.filled_by(8, _ => 30_000 * rng.between(1, 4).pow(2))
   var book = plots(sizes[..4], sizes[4..])
   book.markers = rng.sample(List.filled_by(25, at => (at % 5, at / 5)), rng.between(0, 3))
@@ -75,7 +75,7 @@ fn drawn(edit rng: random.Rng) -> (FieldBook, List<Boundary>) {
 // Rule 10.
 test "one more field clears no book, and changes no corner or area of one that passes" (seed: u32) {
   var rng = random.new(seed)
-  (bare, boundaries) = drawn(edit rng)
+  (bare, boundaries) = plots_and_rings(edit rng)
   var before = close(bare, no_records)
   for count in 1..=boundaries.size {
     after = close(FieldBook { ..bare, boundaries: boundaries[..count] }, no_records)

@@ -8,25 +8,10 @@ import ../src/lines
 import ../src/placing { Correction }
 import ../src/register { Part, Record, Register, Unit }
 import ../src/samples {
-  corner, dated_square, observe, over_five_days, ramble, sight, turned, whole, with_traverses,
+  blank_book, box, corner, dated_square, observe, over_five_days, ramble, sight, turned, whole,
+  with_traverses,
 }
 import ./reports { no_records }
-
-// Field 9, with marker 1 at the origin, and corner 3 to the northeast of it.
-fn box(width_mm: Int, height_mm: Int, step_mm: Int) -> FieldBook {
-  FieldBook {
-    markers: [corner(1, 0, 0)],
-    observations: [
-      observe(1, 2, 90, width_mm),
-      observe(2, 3, 0, height_mm),
-      observe(3, 4, 270, width_mm),
-      observe(4, 1, 180, height_mm),
-    ],
-    boundaries: [Boundary { field: 9, corners: [1, 2, 3, 4] }],
-    tolerance: Tolerance { base_mm: 30, ratio: 2000 },
-    step_mm,
-  }
-}
 
 // Whether the corners and the field's outline are those of a box from the origin to here.
 fn Report.is_box_to(self, east_mm: Int, north_mm: Int) -> Bool {
@@ -63,13 +48,15 @@ test "the library's own difference isn't rounded to hundredths of a square meter
   }
 
   book = FieldBook {
-    ..box(1, 1, 100),
+    ..blank_book(),
+    markers: [corner(1, 0, 0)],
     observations: [
       observe(1, 2, 90, 80_100),
       turned(observe(2, 3, 306, 100_140), 52 * 60 + 53),
       observe(3, 1, 180, 60_100),
     ],
     boundaries: [Boundary { field: 9, corners: [1, 2, 3] }],
+    step_mm: 100,
   }
 
   field = close(book, register).fields[0]
@@ -132,7 +119,7 @@ fn sliver(corners: [Int], step_mm: Int) -> FieldBook {
     Boundary { field: 10, corners: [1, 4, 2] },
   ]
 
-  FieldBook { ..box(1, 1, step_mm), observations, boundaries }
+  FieldBook { ..blank_book(), markers: [corner(1, 0, 0)], observations, boundaries, step_mm }
 }
 
 fn Report.areas(self) -> List<Int?> { @fields.map(field => field.area_mm2) }
@@ -183,9 +170,9 @@ test "a marker between two steps stays, and the other corners count from the gri
 
 type Step = Int where 1 <= it <= 1000
 
-// Returns a drawn book, and its reports without a step and with one. Its markers are
-// seldom on a step, and the origin is in the middle of the village.
-fn drawn(seed: u32, step_mm: Step) -> (FieldBook, Report, Report) {
+// Returns a drawn book, and its reports without a step and with one. Its markers are seldom on a
+// step, and the origin is in the middle of the village.
+fn close_both_ways(seed: u32, step_mm: Step) -> (FieldBook, Report, Report) {
   var rng = random.new(seed)
   var book = over_five_days(with_traverses(ramble(edit rng), edit rng), edit rng)
   book.markers = book.markers.map(at => corner(at.id, at.east_mm - 120_000, at.north_mm - 90_000))
@@ -205,7 +192,7 @@ fn nearest(mm: Int, step_mm: Step) -> Int {
 
 // Rules 1 and 15.
 test "each corner but a marker is rounded as the plain model says" (seed: u32, step_mm: Step) {
-  (book, unstepped, stepped) = drawn(seed, step_mm)
+  (book, unstepped, stepped) = close_both_ways(seed, step_mm)
   expect stepped.corners == unstepped.corners.map(at => {
     if book.markers.has(at) { return at }
     corner(at.id, nearest(at.east_mm, step_mm), nearest(at.north_mm, step_mm))
@@ -214,7 +201,7 @@ test "each corner but a marker is rounded as the plain model says" (seed: u32, s
 
 // Rule 15.
 test "the step is no part of judging the team's work" (seed: u32, step_mm: Step) {
-  (_, unstepped, stepped) = drawn(seed, step_mm)
+  (_, unstepped, stepped) = close_both_ways(seed, step_mm)
   expect stepped.days == unstepped.days and stepped.loops == unstepped.loops
   expect stepped.remeasure == unstepped.remeasure and stepped.untied == unstepped.untied
 }
@@ -223,7 +210,7 @@ test "a corrected observation leads from one reported corner to the other" (
   seed: u32,
   step_mm: Step,
 ) {
-  (book, unstepped, stepped) = drawn(seed, step_mm)
+  (book, unstepped, stepped) = close_both_ways(seed, step_mm)
   expect stepped.corrections.map(fix => fix.observation)
     == unstepped.corrections.map(fix => fix.observation)
 
@@ -257,7 +244,7 @@ fn thin_field(step_mm: Step, edit rng: random.Rng) -> FieldBook {
   observations =
     List.filled_by(truth.size, at => sight(truth[at], truth[(at + 1) % truth.size], edit rng))
   boundary = Boundary { field: 9, corners: truth.map(place => place.id) }
-  FieldBook { ..box(1, 1, step_mm), markers: [truth[0]], observations, boundaries: [boundary] }
+  FieldBook { ..blank_book(), markers: [truth[0]], observations, boundaries: [boundary], step_mm }
 }
 
 // Rule 6.

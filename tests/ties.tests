@@ -5,19 +5,15 @@ import ../survey { Report, close }
 import ../src/book { Boundary, FieldBook, Tolerance }
 import ../src/lines { Line }
 import ../src/register { Register }
-import ../src/samples { corner, observe, ramble, with_traverses }
+import ../src/samples { box, corner, observe, ramble, with_traverses }
 import ./reports { no_records, warnings }
 
-// A field of 100 m by 100 m, with markers at corners 1 and 3. The second is booked as `far_marker`.
+// A box that's really 100 m by 100 m, with markers at corners 1 and 3. The second is booked as
+// `far_marker`, and each side as `side_mm`.
 fn square(far_marker: Int, side_mm: Int) -> FieldBook {
-  FieldBook {
-    markers: [corner(1, 0, 0), corner(far_marker, 100_000, 100_000)],
-    observations: [(1, 2, 90), (2, 3, 0), (3, 4, 270), (4, 1, 180)].map(
-      ((from, to, degrees)) => observe(from, to, degrees, side_mm)
-    ),
-    boundaries: [Boundary { field: 9, corners: [1, 2, 3, 4] }],
-    tolerance: Tolerance { base_mm: 30, ratio: 2000 },
-  }
+  var book = box(side_mm, side_mm)
+  book.markers.push(corner(far_marker, 100_000, 100_000))
+  book
 }
 
 test "a mistyped marker leaves both untied, which is only a warning" {

@@ -6,7 +6,7 @@ import ../src/book { Bearing, Boundary, FieldBook, Observation, Tolerance }
 import ../src/grid { Corner }
 import ../src/loops { Loop }
 import ../src/register { Register }
-import ../src/samples { corner, observe, ramble, tied_traverse, whole, with_traverses }
+import ../src/samples { blank_book, corner, observe, ramble, tied_traverse, whole, with_traverses }
 import ./reports { failed_loops, no_records, sent_back }
 
 test "a good tie doesn't hide a traverse that's over the tolerance" {
@@ -109,7 +109,7 @@ fn patchwork(edit rng: random.Rng, least_markers: Int = 3) -> FieldBook {
   }
 
   markers = rng.sample(truth, least_markers + rng.below(5))
-  FieldBook { markers, observations, boundaries, tolerance: Tolerance { base_mm: 30, ratio: 2000 } }
+  FieldBook { ..blank_book(), markers, observations, boundaries }
 }
 
 type Layout = patchwork | ramble | named_patchwork | named_ramble
