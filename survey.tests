@@ -1,7 +1,7 @@
 import ./src/book { Boundary }
 import ./src/fields { FieldStatus }
 import ./src/register { Part, Record, Unit }
-import ./src/samples { corner, observe, three_fields }
+import ./src/samples { blank_book, corner, observe, three_fields, turned }
 import ./tests/reports { no_records }
 
 fn Report.statuses(self) -> List<FieldStatus> { @fields.map(field => field.status) }
@@ -20,6 +20,28 @@ test "each field is compared with its own record, if it has one" {
   expect report.fields.all(field => field.area_mm2 == 5_000_000_000)
   expect report.fields.map(field => field.difference_mm2)
     == [some(100_000_000), none, some(-200_000_000)]
+}
+
+test "the library's own difference isn't rounded to hundredths of a square meter" {
+  register = Register {
+    units: [Unit { id: 1, count: 1, area_mm2: 1_000_000 }],
+    records: [Record { field: 9, parts: [Part { amount: 2400, unit: 1 }] }],
+  }
+
+  book = FieldBook {
+    ..blank_book(),
+    markers: [corner(1, 0, 0)],
+    observations: [
+      observe(1, 2, 90, 80_100),
+      turned(observe(2, 3, 306, 100_140), 52 * 60 + 53),
+      observe(3, 1, 180, 60_100),
+    ],
+    boundaries: [Boundary { field: 9, corners: [1, 2, 3] }],
+    step_mm: 100,
+  }
+
+  field = close(book, register).fields[0]
+  expect field.area_mm2 == 2_407_005_000 and field.difference_mm2 == 7_005_000
 }
 
 test "a small error is spread, and neighbors still share their corners" {

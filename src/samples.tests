@@ -219,3 +219,41 @@ fn misread(seen: Observation, day: Int, errors: [(Int, Int)]) -> Observation {
   distance_mm = seen.distance_mm + seen.distance_mm * ppm / 1_000_000
   Observation { ..turned(seen, seconds), distance_mm, day }
 }
+
+// Markers and lines that are drawn from a grid of 5 by 4 corners, numbered at random. The errors
+// are near the tolerance, so a route can fail where its parts pass, and few, so routes often tie.
+pub fn patchwork(edit rng: random.Rng, least_markers: Int = 3) -> FieldBook {
+  var ids = List.filled_by(20, id => id)
+  rng.shuffle(edit ids)
+  truth = List.filled_by(20, at => corner(ids[at], at % 5 * 50_000, at / 5 * 50_000))
+
+  var observations = List<Observation>(), boundaries = List<Boundary>()
+  for at, id in ids {
+    (has_east, has_north) = (at % 5 < 4, at < 15)
+    if has_east and rng.below(6) > 0 {
+      observations.push(observe(id, ids[at + 1], 90, 50_000 + 25 * rng.between(0, 3)))
+    }
+
+    if has_north and rng.below(6) > 0 {
+      observations.push(observe(id, ids[at + 5], 0, 50_000 + 25 * rng.between(-1, 2)))
+    }
+
+    if has_east and has_north and rng.below(2) == 0 {
+      boundaries.push(Boundary { field: at, corners: [id, ids[at + 1], ids[at + 6], ids[at + 5]] })
+    }
+  }
+
+  markers = rng.sample(truth, least_markers + rng.below(5))
+  FieldBook { ..blank_book(), markers, observations, boundaries }
+}
+
+pub type Layout = patchwork | ramble | named_patchwork | named_ramble
+
+pub fn Layout.draw(self, edit rng: random.Rng) -> FieldBook {
+  match self {
+    :patchwork => patchwork(edit rng)
+    :ramble => ramble(edit rng)
+    :named_patchwork => with_traverses(patchwork(edit rng), edit rng)
+    :named_ramble => with_traverses(ramble(edit rng), edit rng)
+  }
+}

@@ -1,10 +1,11 @@
 // The same measurements can be written down in many ways, which all have to get the same answer.
 
+import random
 import ../survey { close }
 import ../src/book { Boundary, FieldBook, Tolerance }
 import ../src/loops { Loop }
 import ../src/register { Register }
-import ../src/samples { corner, observe }
+import ../src/samples { Layout, corner, observe, patchwork }
 import ./reports { no_records }
 
 // One side was measured twice, and the field is out by 240.5 mm.
@@ -51,4 +52,31 @@ test "which way a boundary is listed doesn't choose between failing routes that 
   report = close(book, no_records)
   expect report.corners[0] == corner(1, -30, 0)
   expect report.remeasure.map(item => (item.line.from, item.line.to)) == [(1, 2), (1, 3)]
+}
+
+test "the book's order doesn't choose between routes that tie" (seed: u32) {
+  var rng = random.new(seed), book = each(Layout.all).draw(edit rng)
+  before = close(book, no_records)
+  rng.shuffle(edit book.markers)
+  rng.shuffle(edit book.observations)
+  rng.shuffle(edit book.boundaries)
+  after = close(book, no_records)
+  expect after.corners == before.corners and after.remeasure == before.remeasure
+}
+
+// With many markers, failing stretches often tie.
+test "where a boundary begins and which way it goes change no corner or line" (seed: u32) {
+  var rng = random.new(seed)
+  for _ in 0..20 {
+    var book = patchwork(edit rng, least_markers: 9)
+    before = close(book, no_records)
+    for edit boundary in book.boundaries {
+      start = rng.below(boundary.corners.size)
+      boundary.corners = boundary.corners[start..] + boundary.corners[..start]
+      if rng.below(2) == 0 { boundary.corners.reverse() }
+    }
+
+    after = close(book, no_records)
+    expect after.corners == before.corners and after.remeasure == before.remeasure
+  }
 }

@@ -1,12 +1,14 @@
 // Tries the whole library on the traverses that a book names.
 
+import random
 import ../survey { Report, close }
 import ../src/book { Boundary, FieldBook, NamedTraverse }
 import ../src/loops { Loop }
 import ../src/register { Register }
 import ../src/remeasuring { Reason }
-import ../src/samples { corner, observe, tied_traverse }
-import ./reports { listed, no_records, warnings }
+import ../src/samples { Layout, corner, observe, tied_traverse }
+import ./reports { listed, no_records, sent_back, warnings }
+import ./walk_model { walk_from }
 
 fn Report.loop_of(self, id: Int) -> Loop? {
   @loops.first_where(checked => checked.kind == :named_traverse(id))
@@ -86,4 +88,52 @@ test "a long traverse that passes doesn't hide a route between the markers along
   report = close(FieldBook { ..book, markers: book.markers + [corner(4, 0, 0)] }, no_records)
   expect report.loop_of(7)?.is_accepted == true
     and listed(report.remeasure) == [(2, 4, :failed_loop)]
+}
+
+// Rule 8.
+test "a named traverse is judged as the plain model judges it, or isn't signed off" (seed: u32) {
+  var rng = random.new(seed)
+  book = each(Layout.named_patchwork, Layout.named_ramble).draw(edit rng)
+  report = close(book, no_records)
+  markers = Map.of(book.markers, marker => (marker.id, marker))
+  for traverse in book.traverses {
+    verdicts = report.loops
+      .filter(checked => checked.kind == :named_traverse(traverse.id))
+      .map(checked => checked.is_accepted)
+    if walk_from(markers[traverse.corners[0]], traverse.corners[1..], book) is some(walk) {
+      expect verdicts == [walk.closes_on(markers[walk.last()])]
+    } else {
+      expect verdicts.is_empty()
+    }
+
+    expect verdicts == [true] or not report.remeasure.is_empty()
+  }
+}
+
+// Rule 9. The book's other named traverses may pass or fail.
+test "naming a traverse that passes changes no corner, field or other loop" (seed: u32) {
+  var rng = random.new(seed)
+  book = each(Layout.named_patchwork, Layout.named_ramble).draw(edit rng)
+  named = close(book, no_records)
+  for checked in named.loops.filter(reported => reported.is_accepted) {
+    :named_traverse(id) = checked.kind else continue
+    traverses = book.traverses.filter(traverse => traverse.id != id)
+    unnamed = close(FieldBook { ..book, traverses }, no_records)
+    expect named.corners == unnamed.corners and named.corrections == unnamed.corrections
+    expect named.fields == unnamed.fields and sent_back(named) == sent_back(unnamed)
+    expect named.loops.filter(other => other != checked) == unnamed.loops
+  }
+}
+
+test "the named traverses' order and directions change no corner or line" (seed: u32) {
+  var rng = random.new(seed)
+  var book = each(Layout.named_patchwork, Layout.named_ramble).draw(edit rng)
+  before = close(book, no_records)
+  rng.shuffle(edit book.traverses)
+  for edit traverse in book.traverses {
+    if rng.below(2) == 0 { traverse.corners.reverse() }
+  }
+
+  after = close(book, no_records)
+  expect after.corners == before.corners and after.remeasure == before.remeasure
 }

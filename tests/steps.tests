@@ -41,28 +41,6 @@ test "the area, the difference and the corrections follow from the rounded corne
   expect report.loop_figures() == [(280_040, 0, 170)]
 }
 
-test "the library's own difference isn't rounded to hundredths of a square meter" {
-  register = Register {
-    units: [Unit { id: 1, count: 1, area_mm2: 1_000_000 }],
-    records: [Record { field: 9, parts: [Part { amount: 2400, unit: 1 }] }],
-  }
-
-  book = FieldBook {
-    ..blank_book(),
-    markers: [corner(1, 0, 0)],
-    observations: [
-      observe(1, 2, 90, 80_100),
-      turned(observe(2, 3, 306, 100_140), 52 * 60 + 53),
-      observe(3, 1, 180, 60_100),
-    ],
-    boundaries: [Boundary { field: 9, corners: [1, 2, 3] }],
-    step_mm: 100,
-  }
-
-  field = close(book, register).fields[0]
-  expect field.area_mm2 == 2_407_005_000 and field.difference_mm2 == 7_005_000
-}
-
 test "a step may be odd" {
   report = close(box(80_004, 60_016, 25), no_records)
   expect report.is_box_to(80_000, 60_025) and report.fields[0].area_mm2 == 4_802_000_000

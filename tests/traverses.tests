@@ -6,8 +6,9 @@ import ../src/book { Bearing, Boundary, FieldBook, Observation, Tolerance }
 import ../src/grid { Corner }
 import ../src/loops { Loop }
 import ../src/register { Register }
-import ../src/samples { blank_book, corner, observe, ramble, tied_traverse, whole, with_traverses }
+import ../src/samples { Layout, corner, observe, tied_traverse }
 import ./reports { failed_loops, no_records, sent_back }
+import ./walk_model { every_route, walk_from }
 
 test "a good tie doesn't hide a traverse that's over the tolerance" {
   report = close(tied_traverse(100_120, 100_120), no_records)
@@ -85,119 +86,6 @@ test "a route that's half a millimeter over isn't accepted, and doesn't hide a t
   expect report.loops.count(checked => checked.corners.has(1) and checked.corners.has(2)) == 1
 }
 
-// Markers and lines that are drawn from a grid of 5 by 4 corners, numbered at random. The errors
-// are near the tolerance, so a route can fail where its parts pass, and few, so routes often tie.
-fn patchwork(edit rng: random.Rng, least_markers: Int = 3) -> FieldBook {
-  var ids = List.filled_by(20, id => id)
-  rng.shuffle(edit ids)
-  truth = List.filled_by(20, at => corner(ids[at], at % 5 * 50_000, at / 5 * 50_000))
-
-  var observations = List<Observation>(), boundaries = List<Boundary>()
-  for at, id in ids {
-    (has_east, has_north) = (at % 5 < 4, at < 15)
-    if has_east and rng.below(6) > 0 {
-      observations.push(observe(id, ids[at + 1], 90, 50_000 + 25 * rng.between(0, 3)))
-    }
-
-    if has_north and rng.below(6) > 0 {
-      observations.push(observe(id, ids[at + 5], 0, 50_000 + 25 * rng.between(-1, 2)))
-    }
-
-    if has_east and has_north and rng.below(2) == 0 {
-      boundaries.push(Boundary { field: at, corners: [id, ids[at + 1], ids[at + 6], ids[at + 5]] })
-    }
-  }
-
-  markers = rng.sample(truth, least_markers + rng.below(5))
-  FieldBook { ..blank_book(), markers, observations, boundaries }
-}
-
-type Layout = patchwork | ramble | named_patchwork | named_ramble
-
-fn Layout.draw(self, edit rng: random.Rng) -> FieldBook {
-  match self {
-    :patchwork => patchwork(edit rng)
-    :ramble => ramble(edit rng)
-    :named_patchwork => with_traverses(patchwork(edit rng), edit rng)
-    :named_ramble => with_traverses(ramble(edit rng), edit rng)
-  }
-}
-
-// A plain model of a route, and of where its observations lead.
-data Walk { corners: List<Int>, east_mm: F64, north_mm: F64, length_mm: Int }
-
-fn Walk.new(start: Corner) -> Walk {
-  Walk {
-    corners: [start.id],
-    east_mm: F64(start.east_mm),
-    north_mm: F64(start.north_mm),
-    length_mm: 0,
-  }
-}
-
-fn Walk.last(self) -> Int { @corners[@corners.size - 1] }
-
-// Returns the walk with the mean of its observations of the line to `next` added, if it has any.
-fn Walk.extended(self, next: Int, book: FieldBook) -> Walk? {
-  var east_mm = 0.0, north_mm = 0.0, length_mm = 0.0, count = 0.0
-  for seen in book.observations {
-    is_outward = (seen.from, seen.to) == (@last(), next)
-    if not is_outward and (seen.from, seen.to) != (next, @last()) { continue }
-
-    Bearing { degrees, minutes, seconds } = seen.bearing
-    angle = (F64(degrees) + F64(minutes) / 60.0 + F64(seconds) / 3600.0).to_radians()
-    mm = F64(if is_outward { seen.distance_mm } else { -seen.distance_mm })
-    east_mm += mm * angle.sin()
-    north_mm += mm * angle.cos()
-    length_mm += mm.abs()
-    count += 1.0
-  }
-
-  if count == 0.0 { return none }
-
-  Walk {
-    corners: @corners + [next],
-    east_mm: @east_mm + east_mm / count,
-    north_mm: @north_mm + north_mm / count,
-    length_mm: @length_mm + whole(length_mm / count),
-  }
-}
-
-// Returns the walk from a corner through each of these in turn, if all of its lines were observed.
-fn walk_from(start: Corner, through: [Int], book: FieldBook) -> Walk? {
-  var walk = Walk(start)
-  for next in through { walk = try walk.extended(next, book) }
-  walk
-}
-
-// Returns every route from a marker to another that passes no third.
-fn every_route(start: Corner, book: FieldBook) -> List<Walk> {
-  ids = Set.of(book.observations.flat_map(seen => [seen.from, seen.to]))
-  var found = List<Walk>()
-  var due: List<Walk> = [Walk(start)]
-  while due.pop() is some(walk) {
-    for next in ids {
-      if walk.corners.has(next) { continue }
-      longer = walk.extended(next, book) else continue
-      if book.markers.any(marker => marker.id == next) {
-        found.push(longer)
-      } else {
-        due.push(longer)
-      }
-    }
-  }
-
-  found
-}
-
-fn Walk.error_from(self, end: Corner) -> Int {
-  whole((@east_mm - F64(end.east_mm)).hypot(@north_mm - F64(end.north_mm)))
-}
-
-fn Walk.closes_on(self, marker: Corner) -> Bool {
-  F64(@error_from(marker)) <= 30.0 + F64(@length_mm) / 2000.0
-}
-
 fn without_sent_back(book: FieldBook, report: Report) -> FieldBook {
   sent_back = sent_back(report)
   observations = book.observations.filter(
@@ -266,80 +154,5 @@ test "among the lines that are kept, each stretch of a boundary between markers 
       walk = walk_from(start, onward[..stop + 1], kept) else continue
       expect walk.closes_on(markers[walk.last()])
     }
-  }
-}
-
-test "the book's order doesn't choose between routes that tie" (seed: u32) {
-  var rng = random.new(seed), book = each(Layout.all).draw(edit rng)
-  before = close(book, no_records)
-  rng.shuffle(edit book.markers)
-  rng.shuffle(edit book.observations)
-  rng.shuffle(edit book.boundaries)
-  after = close(book, no_records)
-  expect after.corners == before.corners and after.remeasure == before.remeasure
-}
-
-// Rule 8.
-test "a named traverse is judged as the plain model judges it, or isn't signed off" (seed: u32) {
-  var rng = random.new(seed)
-  book = each(Layout.named_patchwork, Layout.named_ramble).draw(edit rng)
-  report = close(book, no_records)
-  markers = Map.of(book.markers, marker => (marker.id, marker))
-  for traverse in book.traverses {
-    verdicts = report.loops
-      .filter(checked => checked.kind == :named_traverse(traverse.id))
-      .map(checked => checked.is_accepted)
-    if walk_from(markers[traverse.corners[0]], traverse.corners[1..], book) is some(walk) {
-      expect verdicts == [walk.closes_on(markers[walk.last()])]
-    } else {
-      expect verdicts.is_empty()
-    }
-
-    expect verdicts == [true] or not report.remeasure.is_empty()
-  }
-}
-
-// Rule 9. The book's other named traverses may pass or fail.
-test "naming a traverse that passes changes no corner, field or other loop" (seed: u32) {
-  var rng = random.new(seed)
-  book = each(Layout.named_patchwork, Layout.named_ramble).draw(edit rng)
-  named = close(book, no_records)
-  for checked in named.loops.filter(reported => reported.is_accepted) {
-    :named_traverse(id) = checked.kind else continue
-    traverses = book.traverses.filter(traverse => traverse.id != id)
-    unnamed = close(FieldBook { ..book, traverses }, no_records)
-    expect named.corners == unnamed.corners and named.corrections == unnamed.corrections
-    expect named.fields == unnamed.fields and sent_back(named) == sent_back(unnamed)
-    expect named.loops.filter(other => other != checked) == unnamed.loops
-  }
-}
-
-test "the named traverses' order and directions change no corner or line" (seed: u32) {
-  var rng = random.new(seed)
-  var book = each(Layout.named_patchwork, Layout.named_ramble).draw(edit rng)
-  before = close(book, no_records)
-  rng.shuffle(edit book.traverses)
-  for edit traverse in book.traverses {
-    if rng.below(2) == 0 { traverse.corners.reverse() }
-  }
-
-  after = close(book, no_records)
-  expect after.corners == before.corners and after.remeasure == before.remeasure
-}
-
-// With many markers, failing stretches often tie.
-test "where a boundary begins and which way it goes change no corner or line" (seed: u32) {
-  var rng = random.new(seed)
-  for _ in 0..20 {
-    var book = patchwork(edit rng, least_markers: 9)
-    before = close(book, no_records)
-    for edit boundary in book.boundaries {
-      start = rng.below(boundary.corners.size)
-      boundary.corners = boundary.corners[start..] + boundary.corners[..start]
-      if rng.below(2) == 0 { boundary.corners.reverse() }
-    }
-
-    after = close(book, no_records)
-    expect after.corners == before.corners and after.remeasure == before.remeasure
   }
 }
