@@ -4,7 +4,6 @@ import random
 import ../survey { close }
 import ../src/book { Boundary, FieldBook, Tolerance }
 import ../src/loops { Loop }
-import ../src/register { Register }
 import ../src/samples { Layout, corner, observe, patchwork }
 import ./reports { no_records }
 

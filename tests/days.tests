@@ -1,11 +1,9 @@
 // Tries the whole library on books that give their days.
 
-import ../survey { Report, close }
-import ../src/book { Bearing, Boundary, FieldBook, NamedTraverse }
+import ../survey { close }
+import ../src/book { FieldBook, NamedTraverse }
 import ../src/days { Day, DayFit, DayStatus }
 import ../src/grid { Corner }
-import ../src/register { Register }
-import ../src/remeasuring { Reason }
 import ../src/samples { box, corner, dated_square, observe, read_on }
 import ./reports { listed, no_records, warnings }
 

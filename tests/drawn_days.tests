@@ -5,7 +5,6 @@ import ../survey { Report, close }
 import ../src/book { CheckReading, FieldBook, Observation }
 import ../src/days { DayFit }
 import ../src/lines
-import ../src/register { Register }
 import ../src/samples { over_five_days, ramble, turned, whole, with_traverses }
 import ./reports { no_records }
 

@@ -4,8 +4,6 @@ import random
 import ../survey { Report, close }
 import ../src/book { Boundary, FieldBook, NamedTraverse }
 import ../src/loops { Loop }
-import ../src/register { Register }
-import ../src/remeasuring { Reason }
 import ../src/samples { Layout, corner, observe, tied_traverse }
 import ./reports { listed, no_records, sent_back, warnings }
 import ./walk_model { walk_from }

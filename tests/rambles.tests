@@ -5,7 +5,6 @@ import ../survey { Report, close }
 import ../src/book { Bearing, FieldBook, Observation }
 import ../src/lines { Line }
 import ../src/loops { Loop }
-import ../src/register { Register }
 import ../src/remeasuring { Reason, Remeasure }
 import ../src/samples { over_five_days, ramble, with_traverses }
 import ./reports { no_records }

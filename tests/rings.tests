@@ -1,10 +1,9 @@
 // Tries the whole library on books that give the ring round several plots as one more field.
 
 import random
-import ../survey { Report, close }
+import ../survey { close }
 import ../src/book { Boundary, FieldBook, Tolerance }
 import ../src/loops { Loop }
-import ../src/register { Register }
 import ../src/samples { block, corner, observe, plots }
 import ./reports { failed_loops, no_records, sent_back }
 

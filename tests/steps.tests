@@ -2,13 +2,13 @@
 
 import random
 import ../survey { Report, close }
-import ../src/book { Bearing, Boundary, FieldBook, Observation, Tolerance }
+import ../src/book { Bearing, Boundary, FieldBook, Observation }
 import ../src/grid { Corner }
 import ../src/lines
 import ../src/placing { Correction }
 import ../src/register { Part, Record, Register, Unit }
 import ../src/samples {
-  blank_book, box, corner, dated_square, observe, over_five_days, ramble, sight, turned, whole,
+  blank_book, box, corner, dated_square, over_five_days, ramble, sight, turned, whole,
   with_traverses,
 }
 import ./reports { no_records }

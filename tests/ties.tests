@@ -1,10 +1,9 @@
 // Tries the whole library on markers that check nothing.
 
 import random
-import ../survey { Report, close }
-import ../src/book { Boundary, FieldBook, Tolerance }
+import ../survey { close }
+import ../src/book { FieldBook }
 import ../src/lines { Line }
-import ../src/register { Register }
 import ../src/samples { box, corner, observe, ramble, with_traverses }
 import ./reports { no_records, warnings }
 

@@ -2,10 +2,8 @@
 
 import random
 import ../survey { Report, close }
-import ../src/book { Bearing, Boundary, FieldBook, Observation, Tolerance }
-import ../src/grid { Corner }
+import ../src/book { Boundary, FieldBook, Tolerance }
 import ../src/loops { Loop }
-import ../src/register { Register }
 import ../src/samples { Layout, corner, observe, tied_traverse }
 import ./reports { failed_loops, no_records, sent_back }
 import ./walk_model { every_route, walk_from }

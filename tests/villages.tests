@@ -1,11 +1,10 @@
 // Tries the whole library on generated villages, whose true corners are known.
 
 import random
-import ../survey { Report, close }
+import ../survey { close }
 import ../src/book { Bearing, Boundary, FieldBook, Observation, Tolerance }
 import ../src/grid { Corner }
 import ../src/lines { Line }
-import ../src/register { Register }
 import ../src/samples { over_five_days, read_on, sight }
 import ./reports { no_records }
 
