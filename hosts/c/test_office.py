@@ -1,14 +1,12 @@
-"""Runs the office program that OFFICE names, and so the library as C calls it."""
+"""Tries the office program, and so the library as C calls it. test_speed.py has large surveys."""
 
-import hashlib
-import math
-import os
 import random
 import re
-import subprocess
 import unittest
 from decimal import ROUND_HALF_UP, Decimal
 from pathlib import Path
+
+from running import corners, ending, office
 
 HERE = Path(__file__).parent
 VILLAGE = (HERE / "village.txt").read_text()
@@ -19,33 +17,6 @@ DAYS = (HERE / "days.txt").read_text()
 FIRST_DAY = re.sub(r"^(line|check) .* [23]\n", "", DAYS, flags=re.MULTILINE)
 
 
-def office(survey, seconds=60):
-    done = subprocess.run(
-        os.environ["OFFICE"], input=survey, text=True, capture_output=True, timeout=seconds
-    )
-    return done.returncode, done.stdout, done.stderr
-
-
-def cost(survey):
-    """The exit status, and the seconds of processor time that it took."""
-    before = os.times()
-    status = office(survey)[0]
-    after = os.times()
-    return status, sum(after[2:4]) - sum(before[2:4])
-
-
-def corners(report):
-    found = re.findall(r"^  (\d+): E (-?\d+) N (-?\d+)$", report, re.MULTILINE)
-    return {int(corner): (int(east), int(north)) for corner, east, north in found}
-
-
-def square(far_marker, side_mm):
-    """A field of 100 m by 100 m, whose marker at corner 3 is booked as far_marker."""
-    entries = ["tolerance 30 2000", "marker 1 0 0", f"marker {far_marker} 100000 100000"]
-    entries += [f"line {way} 0 0 {side_mm}" for way in ["1 2 90", "2 3 0", "3 4 270", "4 1 180"]]
-    return "\n".join(entries + ["field 9 1 2 3 4\n"])
-
-
 def box(width_mm, height_mm):
     """Field 9, with marker 1 at the origin."""
     sides = zip(["1 2 90", "2 3 0", "3 4 270", "4 1 180"], [width_mm, height_mm] * 2)
@@ -53,64 +24,15 @@ def box(width_mm, height_mm):
     return "\n".join(entries + ["field 9 1 2 3 4\n"])
 
 
+def square(far_marker, side_mm):
+    """A box that's really 100 m by 100 m, whose marker at corner 3 is booked as far_marker."""
+    return box(side_mm, side_mm) + f"marker {far_marker} 100000 100000\n"
+
+
 BOX = box(80000, 60000)
 
 
-def stations(size, block, markers):
-    """REVIEWS.md's village of size by size fields, with a station for each block by block of them.
-
-    The stations are numbered from 1, and then the corners. `markers` has the number of each that's
-    a marker, and how much too large its east is typed."""
-    draw = random.Random(1).randrange
-    grid = [(x, y) for x in range(size + 1) for y in range(size + 1)]
-    blocks = [(x, y) for x in range(0, size, block) for y in range(0, size, block)]
-    places = [[(c + block // 2) * 30000 + 15000 for c in first] for first in blocks]
-    places += [[c * 30000 + draw(5000) for c in point] for point in grid]
-    at = dict(enumerate(places, 1))
-    number = {point: n for n, point in enumerate(grid, len(blocks) + 1)}
-
-    def line(start, end):
-        east, north = at[end][0] - at[start][0], at[end][1] - at[start][1]
-        turn = round(math.degrees(math.atan2(east, north)) * 3600) % 1296000
-        bearing = f"{turn // 3600} {turn // 60 % 60} {turn % 60}"
-        return f"line {start} {end} {bearing} {round(math.hypot(east, north))}"
-
-    entries = ["tolerance 30 2000"]
-    entries += [f"marker {n} {at[n][0] + wrong_mm} {at[n][1]}" for n, wrong_mm in markers.items()]
-    for (x, y), n in number.items():
-        entries += [line(n, number[to]) for to in [(x + 1, y), (x, y + 1)] if to in number]
-        if max(x, y) < size:
-            entries.append(f"field {n} {n} {number[x + 1, y]} {number[x + 1, y + 1]} {n + 1}")
-    for n, (x, y) in enumerate(blocks, 1):
-        span = range(block + 1)
-        entries += [line(n, number[x + east, y + north]) for east in span for north in span]
-    return "\n".join(entries)
-
-
-def ending(survey, heading):
-    """The exit status, and the report's lines from this heading on."""
-    status, report, _ = office(survey)
-    printed = report.splitlines()
-    return status, printed[printed.index(heading) :]
-
-
-class OfficeTest(unittest.TestCase):
-    def test_the_sample_is_sent_back(self):
-        self.assertEqual(office(VILLAGE), (1, (HERE / "village.report").read_text(), ""))
-
-    def test_remeasuring_finishes_it(self):
-        status, report, _ = office(REMEASURED)
-        self.assertEqual((status, report.count(": adjusted")), (0, 3))
-        self.assertEqual(corners(report)[1], (412000000, 2051000000))
-        self.assertEqual(corners(report)[7], (412176300, 2051064900))
-
-    def test_another_record_changes_only_the_comparison(self):
-        before = office(REMEASURED)[1].splitlines()
-        after = office(REMEASURED.replace("record 42  1 1", "record 42  9 1"))[1].splitlines()
-        [(old, new)] = [pair for pair in zip(before, after) if pair[0] != pair[1]]
-        self.assertEqual(old.split("recorded")[0], new.split("recorded")[0])
-        self.assertIn("recorded 38040.45", new)
-
+class InputTest(unittest.TestCase):
     def test_bad_input_is_explained(self):
         for entry, why in [
             ("line 1 2 90 60 0 5", "the observation at index 0 has an impossible bearing"),
@@ -126,6 +48,30 @@ class OfficeTest(unittest.TestCase):
             with self.subTest(entry):
                 self.assertEqual(office(f"tolerance 30 2000\n{entry}\n"), (2, "", why + "\n"))
 
+    def test_an_unknown_entry_is_refused(self):
+        known = "tolerance, tape, step, marker, line, check, field, traverse, unit or record"
+        self.assertEqual(
+            office("tolerance 30 2000\nplot 9 1 2 3\n"), (2, "", f"line 2: expected {known}\n")
+        )
+
+    def test_a_bad_unit_is_named_before_a_bad_line_and_that_before_a_bad_step(self):
+        survey = BOX
+        for entry, why in [
+            ("step 1001", "the step isn't from 1 to 1,000 mm"),
+            ("line 1 3 53 60 0 100000", "the observation at index 4 has an impossible bearing"),
+            ("unit 1 0 1000000", "unit 1 needs a count and an area of 1 or more"),
+        ]:
+            survey += entry + "\n"
+            self.assertEqual(office(survey), (2, "", why + "\n"))
+
+    def test_a_tolerance_is_all_that_a_file_needs(self):
+        headings = "Loops\nCorners (mm)\nCorrections (mm)\nFields (square meters)\n"
+        self.assertEqual(
+            office("tolerance 30 2000\n"), (0, headings + "Nothing to measure again\n", "")
+        )
+        why = "the tolerance needs a base from 0 to 1,000 km, and a ratio of 1 or more\n"
+        self.assertEqual(office(""), (2, "", why))
+
     def test_a_second_tolerance_is_refused(self):
         self.assertEqual(
             office(VILLAGE + "tolerance 3000 2000\n"),
@@ -137,6 +83,10 @@ class OfficeTest(unittest.TestCase):
             with self.subTest(entry):
                 status = office(REMEASURED + entry)[0]
                 self.assertEqual(status, 0 if entry.startswith("line") else 2)
+
+    def test_a_file_from_another_editor_has_the_same_report(self):
+        for survey in BOX.replace("\n", "\r\n"), BOX.replace("\n", " # seen\n").replace(" ", "\t"):
+            self.assertEqual(office(survey), (0, office(BOX)[1], ""))
 
     def test_a_zero_byte_does_not_cut_a_record_short(self):
         self.assertEqual(
@@ -150,6 +100,44 @@ class OfficeTest(unittest.TestCase):
                 damaged = REMEASURED[:at] + "\0" * size + REMEASURED[at + size :]
                 self.assertEqual(office(damaged)[0], 2, f"{size} at byte {at}")
 
+
+class LoopTest(unittest.TestCase):
+    def test_the_sample_is_sent_back(self):
+        self.assertEqual(office(VILLAGE), (1, (HERE / "village.report").read_text(), ""))
+
+    def test_remeasuring_finishes_it(self):
+        status, report, _ = office(REMEASURED)
+        self.assertEqual((status, report.count(": adjusted")), (0, 3))
+        self.assertEqual(corners(report)[1], (412000000, 2051000000))
+        self.assertEqual(corners(report)[7], (412176300, 2051064900))
+
+    def test_the_ring_round_a_field_and_a_pond_does_not_clear_the_pond(self):
+        entries = ["tolerance 30 2000", "marker 1 0 0", "marker 6 0 30000"]
+        entries += [f"line {way} 0 0 1000000" for way in ["1 2 90", "5 6 270"]]
+        entries += [f"line {way} 0 0 30000" for way in ["2 5 0", "6 1 180", "2 3 90", "4 5 270"]]
+        entries += ["line 3 4 0 0 0 31000", "field 41 1 2 5 6", "field 99 1 2 3 4 5 6"]
+        status, report, _ = office("\n".join(entries))
+        self.assertEqual((status, report.count(": sent back"), report.count("area")), (1, 4, 0))
+        self.assertIn("  circuit (3-2-5-4-3): out by 1000 mm of 90 allowed, FAILED\n", report)
+
+    def test_a_copied_tie_checks_itself(self):
+        tie = "line 7 1 90 0 0 59000\n"
+        once = BOX.replace("marker 1 0 0", "marker 7 -50000 0") + tie
+        for survey, status, to_measure in [
+            (once, 1, ["Measure again", "  1-7: unchecked (loops failed 0, accepted 0)"]),
+            (once + tie, 0, ["Nothing to measure again"]),
+        ]:
+            with self.subTest(status):
+                found, printed = ending(survey, "Fields (square meters)")
+                self.assertEqual((found, printed[1]), (status, "  9: adjusted, area 4800.00"))
+                self.assertEqual(printed[2:], to_measure + ["Untied markers", "  7: observed"])
+
+        single, copied = office(once)[1], office(once + tie)[1]
+        self.assertEqual((corners(single)[1], corners(copied)), ((9000, 0), corners(single)))
+        self.assertIn("  repeated line (1-7-1): out by 0 mm of 89 allowed, accepted\n", copied)
+
+
+class MarkerTest(unittest.TestCase):
     def test_a_mistyped_marker_is_only_a_warning(self):
         status, printed = ending(square(33, 99000), "Fields (square meters)")
         self.assertEqual((status, printed[1]), (0, "  9: adjusted, area 9801.00"))
@@ -173,15 +161,23 @@ class OfficeTest(unittest.TestCase):
             (1, ["Untied markers", "  10: observed", "  20: not observed"]),
         )
 
-    def test_the_ring_round_a_field_and_a_pond_does_not_clear_the_pond(self):
-        entries = ["tolerance 30 2000", "marker 1 0 0", "marker 6 0 30000"]
-        entries += [f"line {way} 0 0 1000000" for way in ["1 2 90", "5 6 270"]]
-        entries += [f"line {way} 0 0 30000" for way in ["2 5 0", "6 1 180", "2 3 90", "4 5 270"]]
-        entries += ["line 3 4 0 0 0 31000", "field 41 1 2 5 6", "field 99 1 2 3 4 5 6"]
-        status, report, _ = office("\n".join(entries))
-        self.assertEqual((status, report.count(": sent back"), report.count("area")), (1, 4, 0))
-        self.assertIn("  circuit (3-2-5-4-3): out by 1000 mm of 90 allowed, FAILED\n", report)
+    def test_close_markers_are_tied_though_they_check_little(self):
+        survey = box(501500, 401200) + "marker 5 -10000 0\nline 5 1 90 0 0 10030\n"
+        route = "  between markers (1-5): out by 30 mm of 35 allowed, accepted\n"
+        self.assertIn(route, office(survey)[1])
+        status, printed = ending(survey, "Fields (square meters)")
+        self.assertEqual(status, 0)
+        self.assertEqual(printed[1:], ["  9: adjusted, area 201201.80", "Nothing to measure again"])
 
+    def test_a_field_with_no_marker_is_not_finished(self):
+        survey = BOX.replace("marker 1 0 0\n", "") + "unit 1 1 1000000\nrecord 9 4800 1\n"
+        printed = ["Loops", "  field 9 (1-2-3-4-1): out by 0 mm of 170 allowed, accepted"]
+        printed += ["Corners (mm)", "Corrections (mm)", "Fields (square meters)"]
+        printed += ["  9: it reaches no marker, recorded 4800.00", "Nothing to measure again"]
+        self.assertEqual(ending(survey, "Loops"), (1, printed))
+
+
+class NamedTraverseTest(unittest.TestCase):
     def test_a_traverse_is_only_sent_back_once_it_is_named(self):
         self.assertEqual(office(UNNAMED)[0], 0)
         self.assertEqual(office(TRAVERSE), (1, (HERE / "traverse.report").read_text(), ""))
@@ -209,6 +205,8 @@ class OfficeTest(unittest.TestCase):
             office(TRAVERSE + "traverse 7 1 4 2"), (2, "", "traverse 7 is given twice\n")
         )
 
+
+class DayTest(unittest.TestCase):
     def test_a_held_day_only_holds_up_a_line_that_needs_it(self):
         self.assertEqual(office(DAYS), (1, (HERE / "days.report").read_text(), ""))
         status, report, _ = office(re.sub("line 3 6 .*", "", DAYS))
@@ -270,6 +268,8 @@ class OfficeTest(unittest.TestCase):
             office("tape 0\ntape 0\n"), (2, "", "line 2: the tape limit is given twice\n")
         )
 
+
+class StepTest(unittest.TestCase):
     def test_the_sample_is_rounded_to_its_step_and_judged_as_before(self):
         status, report, _ = office(VILLAGE + "step 100")
         rounded = {
@@ -322,6 +322,35 @@ class OfficeTest(unittest.TestCase):
                 others = [f"  9: adjusted, area {neighbor}", f"  10: adjusted, area {ring}"]
                 self.assertEqual(printed[2:5], others + ["Nothing to measure again"])
 
+    def test_a_bad_step_is_refused(self):
+        for entries, why in [
+            ("step -1", "the step isn't from 1 to 1,000 mm"),
+            ("step 1001", "the step isn't from 1 to 1,000 mm"),
+            ("step 10\nstep 10", "line 2: the step is given twice"),
+            ("step 0\nstep 10", "line 2: the step is given twice"),
+            ("step", "line 1: a number is missing"),
+        ]:
+            with self.subTest(entries):
+                self.assertEqual(office(f"{entries}\n{VILLAGE}"), (2, "", why + "\n"))
+
+
+class RecordTest(unittest.TestCase):
+    def test_another_record_changes_only_the_comparison(self):
+        before = office(REMEASURED)[1].splitlines()
+        after = office(REMEASURED.replace("record 42  1 1", "record 42  9 1"))[1].splitlines()
+        [(old, new)] = [pair for pair in zip(before, after) if pair[0] != pair[1]]
+        self.assertEqual(old.split("recorded")[0], new.split("recorded")[0])
+        self.assertIn("recorded 38040.45", new)
+
+    def test_a_record_for_no_field_is_validated_and_ignored(self):
+        survey, alone = BOX + "unit 1 1 1000000\n", office(BOX)[1]
+        self.assertIn("  9: adjusted, area 4800.00\n", alone)
+        self.assertEqual(office(survey + "record 90 4800 1"), (0, alone, ""))
+        self.assertEqual(
+            office(survey + "record 90 4800 2"),
+            (2, "", "a record uses unit 2, which has no conversion\n"),
+        )
+
     def test_the_printed_difference_is_the_printed_area_less_the_printed_record(self):
         entries = ["tolerance 30 2000", "step 100", "marker 1 0 0", "line 1 2 90 0 0 80100"]
         entries += ["line 2 3 306 52 53 100140", "line 3 1 180 0 0 60100", "field 9 1 2 3"]
@@ -362,181 +391,3 @@ class OfficeTest(unittest.TestCase):
         wrong = [pair for pair in zip(printed[1:], expected) if pair[0] != pair[1]]
         self.assertEqual(len(wrong), 0, wrong[:3])
         self.assertEqual((status, printed[2001]), (0, "Nothing to measure again"))
-
-    def test_a_bad_step_is_refused(self):
-        for entries, why in [
-            ("step -1", "the step isn't from 1 to 1,000 mm"),
-            ("step 1001", "the step isn't from 1 to 1,000 mm"),
-            ("step 10\nstep 10", "line 2: the step is given twice"),
-            ("step 0\nstep 10", "line 2: the step is given twice"),
-            ("step", "line 1: a number is missing"),
-        ]:
-            with self.subTest(entries):
-                self.assertEqual(office(f"{entries}\n{VILLAGE}"), (2, "", why + "\n"))
-
-    def test_close_markers_are_tied_though_they_check_little(self):
-        survey = box(501500, 401200) + "marker 5 -10000 0\nline 5 1 90 0 0 10030\n"
-        route = "  between markers (1-5): out by 30 mm of 35 allowed, accepted\n"
-        self.assertIn(route, office(survey)[1])
-        status, printed = ending(survey, "Fields (square meters)")
-        self.assertEqual(status, 0)
-        self.assertEqual(printed[1:], ["  9: adjusted, area 201201.80", "Nothing to measure again"])
-
-    def test_a_copied_tie_checks_itself(self):
-        tie = "line 7 1 90 0 0 59000\n"
-        once = BOX.replace("marker 1 0 0", "marker 7 -50000 0") + tie
-        for survey, status, to_measure in [
-            (once, 1, ["Measure again", "  1-7: unchecked (loops failed 0, accepted 0)"]),
-            (once + tie, 0, ["Nothing to measure again"]),
-        ]:
-            with self.subTest(status):
-                found, printed = ending(survey, "Fields (square meters)")
-                self.assertEqual((found, printed[1]), (status, "  9: adjusted, area 4800.00"))
-                self.assertEqual(printed[2:], to_measure + ["Untied markers", "  7: observed"])
-
-        single, copied = office(once)[1], office(once + tie)[1]
-        self.assertEqual((corners(single)[1], corners(copied)), ((9000, 0), corners(single)))
-        self.assertIn("  repeated line (1-7-1): out by 0 mm of 89 allowed, accepted\n", copied)
-
-    def test_a_field_with_no_marker_is_not_finished(self):
-        survey = BOX.replace("marker 1 0 0\n", "") + "unit 1 1 1000000\nrecord 9 4800 1\n"
-        printed = ["Loops", "  field 9 (1-2-3-4-1): out by 0 mm of 170 allowed, accepted"]
-        printed += ["Corners (mm)", "Corrections (mm)", "Fields (square meters)"]
-        printed += ["  9: it reaches no marker, recorded 4800.00", "Nothing to measure again"]
-        self.assertEqual(ending(survey, "Loops"), (1, printed))
-
-    def test_a_record_for_no_field_is_validated_and_ignored(self):
-        survey, alone = BOX + "unit 1 1 1000000\n", office(BOX)[1]
-        self.assertIn("  9: adjusted, area 4800.00\n", alone)
-        self.assertEqual(office(survey + "record 90 4800 1"), (0, alone, ""))
-        self.assertEqual(
-            office(survey + "record 90 4800 2"),
-            (2, "", "a record uses unit 2, which has no conversion\n"),
-        )
-
-    def test_a_tolerance_is_all_that_a_file_needs(self):
-        headings = "Loops\nCorners (mm)\nCorrections (mm)\nFields (square meters)\n"
-        self.assertEqual(
-            office("tolerance 30 2000\n"), (0, headings + "Nothing to measure again\n", "")
-        )
-        why = "the tolerance needs a base from 0 to 1,000 km, and a ratio of 1 or more\n"
-        self.assertEqual(office(""), (2, "", why))
-
-    def test_an_unknown_entry_is_refused(self):
-        known = "tolerance, tape, step, marker, line, check, field, traverse, unit or record"
-        self.assertEqual(
-            office("tolerance 30 2000\nplot 9 1 2 3\n"), (2, "", f"line 2: expected {known}\n")
-        )
-
-    def test_a_bad_unit_is_named_before_a_bad_line_and_that_before_a_bad_step(self):
-        survey = BOX
-        for entry, why in [
-            ("step 1001", "the step isn't from 1 to 1,000 mm"),
-            ("line 1 3 53 60 0 100000", "the observation at index 4 has an impossible bearing"),
-            ("unit 1 0 1000000", "unit 1 needs a count and an area of 1 or more"),
-        ]:
-            survey += entry + "\n"
-            self.assertEqual(office(survey), (2, "", why + "\n"))
-
-    def test_a_file_from_another_editor_has_the_same_report(self):
-        for survey in BOX.replace("\n", "\r\n"), BOX.replace("\n", " # seen\n").replace(" ", "\t"):
-            self.assertEqual(office(survey), (0, office(BOX)[1], ""))
-
-    def test_fifty_thousand_days(self):
-        # Each leg of a road has its own day, compass and tape. Day 1 has 200,002 check readings.
-        entries = ["tolerance 0 1000000", "tape 2000", "marker 0 0 0", "marker 99999 0 100000"]
-        for day in range(1, 50001):
-            turn, leg_mm = f"{day % 60} {day % 59}", 49950 + day % 100
-            entries.append(f"line {day - 1} {day} 90 {turn} {leg_mm} {day}")
-            reading = f"{turn} {2 * leg_mm} {day}"
-            checks = [f"check 0 99999 0 {reading}", f"check 99999 0 180 {reading}"]
-            entries += checks * (100001 if day == 1 else 1)
-
-        status, report, _ = office("\n".join(entries + ["marker 50000 2500000000 0"]))
-        self.assertEqual((status, report.count(": accepted, check readings")), (0, 50000))
-        truth = {n: (n * 50000, 0) for n in range(50001)} | {99999: (0, 100000)}
-        self.assertTrue(corners(report) == truth)
-
-    def test_forty_thousand_fields(self):
-        # The tape reads 10 mm long on every 50 m side, and markers around the edge take that out.
-        side = 201
-        truth = {n: (n % side * 50000, n // side * 50000) for n in range(side * side)}
-        entries = ["tolerance 30 2000"]
-        for n, (east, north) in truth.items():
-            row, column = divmod(n, side)
-            if {row, column} & {0, side - 1}:
-                entries.append(f"marker {n} {east} {north}")
-            if column < side - 1:
-                entries.append(f"line {n} {n + 1} 90 0 0 50010")
-            if row < side - 1:
-                entries.append(f"line {n} {n + side} 0 0 0 50010")
-            if max(row, column) < side - 1:
-                entries.append(f"field {n} {n} {n + 1} {n + side + 1} {n + side}")
-
-        status, report, _ = office("\n".join(entries))
-        self.assertEqual((status, report.count("area 2500.00")), (0, 40000))
-        self.assertTrue(corners(report) == truth)
-
-    def test_twenty_thousand_named_traverses(self):
-        # A road has a marker at every tenth corner. Each stretch is named, and so is the whole
-        # road, which passes. Two stretches in a row fail, and untie the marker between them.
-        entries = ["tolerance 30 2000"]
-        entries += [f"marker {n} {n * 50000} 0" for n in range(0, 200001, 10)]
-        for n in range(200000):
-            entries.append(f"line {n} {n + 1} 90 0 0 {51000 if n in (75, 85) else 50000}")
-        routes = [range(n, n + 11) for n in range(0, 200000, 10)] + [range(200001)]
-        entries += [f"traverse {n} {' '.join(map(str, route))}" for n, route in enumerate(routes)]
-
-        status, report, _ = office("\n".join(entries))
-        self.assertEqual((status, report.count("  traverse ")), (1, 20001))
-        failed = re.findall(r"^  (.*) \(.*FAILED$", report, re.MULTILINE)
-        self.assertEqual(failed, ["traverse 7", "traverse 8"])
-        self.assertEqual(report.count("sent back"), 20)
-        self.assertTrue(report.endswith("Untied markers\n  80: observed\n"))
-
-    def test_three_hundred_markers_in_a_careful_village(self):
-        # Each line is within 5 mm and 20 seconds, so the traverses add nothing to the report.
-        side, draw = 101, random.Random(7).random
-        entries = ["tolerance 30 2000"]
-        for n in sorted(range(side * side), key=lambda _: draw())[:300]:
-            entries.append(f"marker {n} {n % side * 50000} {n // side * 50000}")
-        for n in range(side * side):
-            row, column = divmod(n, side)
-            for to, degrees, position in [(n + 1, 90, column), (n + side, 0, row)]:
-                if position < side - 1:
-                    seconds, distance = int(21 * draw()), 49995 + int(11 * draw())
-                    entries.append(f"line {n} {to} {degrees} 0 {seconds} {distance}")
-            if max(row, column) < side - 1:
-                entries.append(f"field {n} {n} {n + 1} {n + side + 1} {n + side}")
-
-        status, report, _ = office("\n".join(entries), seconds=5)
-        self.assertEqual((status, report.count(": adjusted")), (0, 10000))
-
-        # This digest is of the report from a build that checked no traverses.
-        self.assertEqual(hashlib.sha256(report.encode()).hexdigest()[:16], "19c9effd03a8c3f9")
-
-    def test_a_mistyped_station_is_sent_back_within_ten_seconds(self):
-        for block, last in (50, 4), (20, 25):
-            with self.subTest(block):
-                status, report, _ = office(stations(100, block, {1: 10000, last: 0}), seconds=10)
-                failed = re.findall(r"^  (.*) \(.*FAILED$", report, re.MULTILINE)
-                self.assertEqual((status, set(failed)), (1, {"between markers"}))
-                untied = f"Untied markers\n  1: observed\n  {last}: observed\n"
-                self.assertTrue(report.endswith(untied))
-
-    def test_wrong_markers_take_only_a_few_times_as_long_as_right_ones(self):
-        # Some stations and corners are markers. A station is wrong, and so may others be.
-        for seed in range(8):
-            rng = random.Random(seed)
-            block = rng.choice([20, 30])
-            count = (60 // block) ** 2
-            ids = rng.sample(range(1, count + 1), rng.randint(2, count))
-            ids += rng.sample(range(count + 1, count + 61 * 61), rng.choice([0, 3, 30]))
-            wrong_ids = ids[:1] + rng.sample(ids, rng.choice([0, 0, 2]))
-            right = dict.fromkeys(ids, 0)
-            wrong = right | {n: rng.choice([-1, 1]) * rng.randint(2000, 20000) for n in wrong_ids}
-            with self.subTest(seed):
-                right_status, right_seconds = cost(stations(60, block, right))
-                wrong_status, wrong_seconds = cost(stations(60, block, wrong))
-                self.assertEqual((right_status, wrong_status), (0, 1))
-                self.assertLess(wrong_seconds, 6 * right_seconds)
