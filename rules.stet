@@ -1,6 +1,64 @@
-// The rules of NOTES.md, as `close` claims them of every report.
+// The rules of NOTES.md, by number. `close` claims `keeps_rules_for` of every report. Each
+// `pub proof fn` is a rule that follows from its claims, and src/proofs/survey.stet has the lemmas.
 
 part of survey
+
+// The rules that a report keeps, whatever the register says.
+spec fn Report.keeps_rules_for(self, given: FieldBook) -> Bool fails Problem {
+  if not given.is_well_formed() { return false }
+  judged = days.judge_all(given)
+  undated = without_days(given)
+  measured = lines.measure(undated.observations)
+  kept = lines.measure(@kept_from(undated))
+  unrounded = placing.place(given.markers, kept)
+
+  @keeps_map_rules(given, judged, unrounded)
+    and @keeps_loop_rules(given, undated, measured)
+    and ties.are_untied(@untied, given, kept)  // Rule 11.
+    and @days == judged.values()               // Rule 13.
+}
+
+// The rules about corners and fields. `unrounded` has the corners as they were before the step.
+spec fn Report.keeps_map_rules(
+  self,
+  given: FieldBook,
+  judged: days.Days,
+  unrounded: placing.Places,
+) -> Bool {
+  opaque
+  @keeps_markers(given)  // Rule 1.
+    and @shares_corners()                                                // Rule 2.
+    and @has_due_statuses(given, unrounded)                              // Rules 3 and 6.
+    and @has_true_areas(given)                                           // Rule 6.
+    and @uses_kept_lines(given, judged)                                  // Rules 6 and 12.
+    and are_reported(@corners, unrounded, given.markers, given.step_mm)  // Rule 15.
+}
+
+// The rules about loops, and the lines to measure again.
+spec fn Report.keeps_loop_rules(
+  self,
+  given: FieldBook,
+  undated: FieldBook,
+  measured: lines.Measurements,
+) -> Bool {
+  opaque
+  @checks_given_loops(given, measured)  // Rule 3.
+    and @has_true_loops(given.markers_by_id(), measured)           // Rule 3.
+    and @sends_back_failed_loops(given)                            // Rule 3.
+    and screening.kept_traverses_close(@loops, undated, measured)  // Rule 7.
+    and @lists_lines_in_doubt(given, measured)                     // Rule 8.
+    and @lists_held_lines(given, measured)                         // Rule 8.
+}
+
+// Whether a refusal is for a corner, an area or a stretched distance that's too large.
+spec fn is_for_size(problem: Problem, given: FieldBook) -> Bool {
+  match problem {
+    :off_grid(_) | :area_too_large(_) => true
+    :bad_distance(_) =>
+      given.is_well_formed() and days.overstretch(given.observations, days.judge_all(given))
+    else => false
+  }
+}
 
 // The book with its accepted observations corrected and its held ones removed. `days.apply` claims
 // just what that means, and the rules about loops and kept lines are stated of this book.
@@ -62,20 +120,8 @@ pub proof fn sent_back_lines_move_nothing(one: FieldBook, other: FieldBook, regi
 }
 
 // The observations of the lines that aren't sent back.
-spec fn Report.kept_from(self, given: FieldBook) -> [book.Observation] {
+spec fn Report.kept_from(self, given: FieldBook) -> [Observation] {
   given.observations.filter(seen => not loops.is_in_failed_loop(lines.line_of(seen), @loops))
-}
-
-// The corners that these markers and observations give at this step, with nothing else to go on.
-fn corners_from(markers: [Corner], observations: [book.Observation], step_mm: Int) -> List<Corner>
-    fails Problem {
-  proved require book.has_one_place_each(markers)
-  proved require every seen in observations { seen.is_well_formed() }
-  claim if succeeds {
-    are_reported(result, placing.place(markers, lines.measure(observations)), markers, step_mm)
-  }
-
-  in_order(placing.round_all(placing.place(markers, lines.measure(observations)), markers, step_mm))
 }
 
 // Rule 4.
@@ -137,11 +183,6 @@ spec fn Report.has_true_differences(self) -> Bool {
   }
 }
 
-// Rule 7.
-spec fn Report.has_closing_traverses(self, given: FieldBook, measured: lines.Measurements) -> Bool {
-  screening.kept_traverses_close(@loops, given, measured)
-}
-
 // Rule 8. An office signs off when nothing is listed, so no line that's in doubt may be left out.
 spec fn Report.lists_lines_in_doubt(self, given: FieldBook, measured: lines.Measurements) -> Bool {
   every line: lines.Line {
@@ -185,41 +226,6 @@ pub proof fn named_traverses_close_when_signed_off(given: FieldBook, register: R
       loops.accepted_is_sound(checked, traverse, markers, measured, given.tolerance)
     }
   }
-}
-
-// Rule 11. `kept` has the measurements of the lines that aren't sent back.
-spec fn Report.lists_untied_markers(self, given: FieldBook, kept: lines.Measurements) -> Bool {
-  ties.are_untied(@untied, given, kept)
-}
-
-// The loops that a book with no days gives, with nothing else to go on.
-fn loops_from(undated: FieldBook) -> List<Loop> {
-  proved require undated.is_well_formed()
-
-  screening.screen(undated, lines.measure(undated.observations)).loops
-}
-
-// Its fields, given the observations that are kept.
-fn fields_from(undated: FieldBook, kept: [book.Observation]) -> List<Field> fails Problem {
-  proved require undated.is_well_formed(), book.has_one_place_each(undated.markers)
-  proved require every seen in kept { seen.is_well_formed() }
-
-  screened = screening.screen(undated, lines.measure(undated.observations))
-  unrounded = placing.place(undated.markers, lines.measure(kept))
-  fields.draw_all(
-    undated.boundaries,
-    screened,
-    placing.round_all(unrounded, undated.markers, undated.step_mm),
-    unrounded,
-  )
-}
-
-// Its lines to measure again, given the book that still has the held observations.
-fn remeasure_from(given: FieldBook, undated: FieldBook) -> List<Remeasure> {
-  proved require undated.is_well_formed()
-
-  measured = lines.measure(undated.observations)
-  remeasuring.list(given, measured, screening.screen(undated, measured))
 }
 
 // Rule 12. The two books may have any observations and check readings on the days that they hold.
@@ -271,6 +277,12 @@ pub proof fn step_only_rounds_corners(given: FieldBook, register: Register) {
   }
 
   step_keeps_same_lines(given, register)
+  if close(given, register) returns stepped
+      and close(without_step(given), register) returns unstepped {
+    unrounded = placing.place(given.markers, lines.measure(stepped.kept_from(without_days(given))))
+    prove are_reported(unstepped.corners, unrounded, given.markers, 0)
+    prove are_reported(stepped.corners, unrounded, given.markers, given.step_mm)
+  }
 }
 
 // Whether the same corners are placed, and each that isn't a marker is rounded to the step.
@@ -314,28 +326,6 @@ pub proof fn step_judges_nothing(given: FieldBook, register: Register) {
   if given.is_well_formed() { screening_ignores_step(given) }
 }
 
-proof fn step_keeps_same_lines(given: FieldBook, register: Register) {
-  claim if close(given, register) returns stepped
-      and close(without_step(given), register) returns unstepped {
-    stepped.kept_from(without_days(given)) == unstepped.kept_from(without_days(without_step(given)))
-  }
-
-  if given.is_well_formed() { screening_ignores_step(given) }
-}
-
-proof fn screening_ignores_step(given: FieldBook) {
-  require given.is_well_formed()
-  claim if without_days(given) returns a and without_days(without_step(given)) returns b {
-    a.observations == b.observations
-      and loops_from(a) == loops_from(b)
-      and remeasure_from(given, a) == remeasure_from(without_step(given), b)
-  }
-
-  prove if without_days(given) returns a and without_days(without_step(given)) returns b {
-    b == without_step(a)
-  }
-}
-
 // Rule 10. The fuller book may have any number of other fields, in any order.
 pub proof fn more_fields_clear_nothing(given: FieldBook, fuller: FieldBook, register: Register) {
   require fuller == FieldBook { ..given, boundaries: fuller.boundaries }
@@ -354,25 +344,6 @@ pub proof fn more_fields_clear_nothing(given: FieldBook, fuller: FieldBook, regi
   // In both books, a line is sent back just when a loop fails.
   failures_send_back(given, register)
   failures_send_back(fuller, register)
-}
-
-proof fn failures_send_back(given: FieldBook, register: Register) {
-  claim if close(given, register) returns report {
-    report.sends_back_a_line() == screening.has_failure(report.loops)
-  }
-
-  if close(given, register) returns report {
-    (markers, measured) = (given.markers_by_id(), lines.measure(without_days(given).observations))
-    prove every item in report.remeasure {
-      if item.reason is :failed_loop { loops.is_in_failed_loop(item.line, report.loops) }
-    }
-
-    prove every checked in report.loops {
-      if not checked.is_accepted { report.sends_back_a_line() }
-    } by {
-      loops.failed_has_line(checked, markers, measured, given.tolerance)
-    }
-  }
 }
 
 spec fn Report.sends_back_a_line(self) -> Bool {
@@ -409,24 +380,5 @@ pub proof fn inside_out_fields_get_no_area(given: FieldBook, register: Register)
     prove unstepped.has_due_statuses(given, unrounded)
     prove stepped.has_due_statuses(given, unrounded)
     same_way_round(stepped, unstepped, given, unrounded)
-  }
-}
-
-// Without a step, a field's outline is the one that its status was judged against.
-proof fn same_way_round(
-  stepped: Report,
-  unstepped: Report,
-  given: FieldBook,
-  unrounded: placing.Places,
-) {
-  require stepped.has_due_statuses(given, unrounded), stepped.has_true_areas(given)
-  require unstepped.has_due_statuses(given, unrounded), unstepped.has_true_areas(given)
-  require unstepped.shares_corners(), are_reported(unstepped.corners, unrounded, given.markers, 0)
-  claim every i, field in stepped.fields {
-    if field.area_mm2 is not none and unstepped.fields[i].area_mm2 is not none {
-      grid.is_clockwise_ring(field.outline) == grid.is_clockwise_ring(unstepped.fields[i].outline)
-    }
-  } by {
-    prove unstepped.fields[i].outline == fields.outline_in(unrounded, given.boundaries[i])
   }
 }

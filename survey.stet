@@ -1,8 +1,8 @@
 // Closes the loops of a village's field survey, and compares each field with its old record.
 
-part rules
+part rules, src/proofs/survey
 
-import ./src/book { FieldBook }
+import ./src/book { FieldBook, Observation }
 import ./src/days { Day }
 import ./src/fields { Field }
 import ./src/grid { Corner }
@@ -12,7 +12,7 @@ import ./src/placing { Correction }
 import ./src/problem { Problem }
 import ./src/register { Register }
 import ./src/remeasuring { Remeasure }
-import ./src/screening
+import ./src/screening { Screening }
 import ./src/ties { UntiedMarker }
 
 pub data Report {
@@ -31,55 +31,25 @@ pub data Report {
 // register's. It keeps nothing between calls, so call it again with the whole book after
 // remeasuring.
 export fn close(book: FieldBook, register: Register) -> Report fails Problem {
+  // Malformed input is always refused, and other input only for its size.
   claim if succeeds { book.is_well_formed() and register.is_well_formed() }
-  claim if book.is_well_formed() and register.is_well_formed() {
-    succeeds
-      or fails :off_grid(_)
-      or fails :area_too_large(_)
-      or (fails :bad_distance(_) and days.overstretch(book.observations, days.judge_all(book)))
+  claim if book.is_well_formed() and register.is_well_formed() and fails problem {
+    is_for_size(problem, book)
   }
 
-  claim if succeeds { result.days == days.judge_all(book).values() }
-  claim if succeeds { result.loops == loops_from(without_days(book)) }
-  claim if succeeds { result.remeasure == remeasure_from(book, without_days(book)) }
-  claim if succeeds { result.keeps_markers(book) and result.shares_corners() }
-  claim if succeeds {
-    result.sends_back_failed_loops(book) and result.has_true_areas(book)
-  }
+  // rules.stet lists these by number.
+  claim if succeeds { result.keeps_rules_for(book) }
 
-  claim if succeeds {
-    result.corners == corners_from(book.markers, result.kept_from(without_days(book)), book.step_mm)
-  }
+  // Rule 4. The corners and areas are those that are found without the register.
+  claim if succeeds { result.has_same_map(adjust(book)) }
 
-  claim if succeeds {
-    unrounded = placing.place(book.markers, lines.measure(result.kept_from(without_days(book))))
-    are_reported(result.corners, unrounded, book.markers, book.step_mm)
-  }
-
-  claim if succeeds {
-    kept = lines.measure(result.kept_from(without_days(book)))
-    result.lists_untied_markers(book, kept) and result.untied == ties.find_untied(book, kept)
-  }
-
-  claim if succeeds {
-    unrounded = placing.place(book.markers, lines.measure(result.kept_from(without_days(book))))
-    result.has_due_statuses(book, unrounded) and result.uses_kept_lines(book, days.judge_all(book))
-  }
-
-  claim if succeeds {
-    measured = lines.measure(without_days(book).observations)
-    result.has_true_loops(book.markers_by_id(), measured)
-      and result.checks_given_loops(book, measured)
-      and result.has_closing_traverses(without_days(book), measured)
-      and result.lists_lines_in_doubt(book, measured)
-      and result.lists_held_lines(book, measured)
-  }
-
+  // Rule 6, as it applies to the old record.
   claim if succeeds {
     result.has_own_records(register) and result.has_true_differences()
   }
 
-  claim if succeeds { result.has_same_map(adjust(book)) }
+  // The rules that compare two calls are proved from this.
+  claim if succeeds { result.is_built_from(book) }
 
   recorded = register.areas()
   report = adjust(book)
@@ -95,52 +65,9 @@ export fn explain(problem: Problem) -> Text { "{problem}" }
 // Does all but the comparison. It isn't given the register, so no old area can move a corner.
 fn adjust(book: FieldBook) -> Report fails Problem {
   claim if succeeds { book.is_well_formed() }
-  claim if book.is_well_formed() {
-    succeeds
-      or fails :off_grid(_)
-      or fails :area_too_large(_)
-      or (fails :bad_distance(_) and days.overstretch(book.observations, days.judge_all(book)))
-  }
-
-  claim if succeeds { result.days == days.judge_all(book).values() }
-  claim if succeeds { result.loops == loops_from(without_days(book)) }
-  claim if succeeds { result.remeasure == remeasure_from(book, without_days(book)) }
-  claim if succeeds { result.keeps_markers(book) and result.shares_corners() }
-  claim if succeeds {
-    result.sends_back_failed_loops(book) and result.has_true_areas(book)
-  }
-
-  claim if succeeds {
-    result.corners == corners_from(book.markers, result.kept_from(without_days(book)), book.step_mm)
-  }
-
-  claim if succeeds {
-    unrounded = placing.place(book.markers, lines.measure(result.kept_from(without_days(book))))
-    are_reported(result.corners, unrounded, book.markers, book.step_mm)
-  }
-
-  claim if succeeds {
-    kept = lines.measure(result.kept_from(without_days(book)))
-    result.lists_untied_markers(book, kept) and result.untied == ties.find_untied(book, kept)
-  }
-
-  claim if succeeds {
-    unrounded = placing.place(book.markers, lines.measure(result.kept_from(without_days(book))))
-    result.has_due_statuses(book, unrounded) and result.uses_kept_lines(book, days.judge_all(book))
-  }
-
-  claim if succeeds {
-    measured = lines.measure(without_days(book).observations)
-    result.has_true_loops(book.markers_by_id(), measured)
-      and result.checks_given_loops(book, measured)
-      and result.has_closing_traverses(without_days(book), measured)
-      and result.lists_lines_in_doubt(book, measured)
-      and result.lists_held_lines(book, measured)
-  }
-
-  claim if succeeds {
-    result.fields == fields_from(without_days(book), result.kept_from(without_days(book)))
-  }
+  claim if book.is_well_formed() and fails problem { is_for_size(problem, book) }
+  claim if succeeds { result.keeps_rules_for(book) }
+  claim if succeeds { result.is_built_from(book) and result.has_fields_from(book) }
 
   book.validate()
   judged = days.judge_all(book)
@@ -149,13 +76,7 @@ fn adjust(book: FieldBook) -> Report fails Problem {
   screened = screening.screen(undated, measured)
 
   // The corners are placed from a book that has no trace of the lines that were sent back.
-  kept_observations =
-    undated.observations.filter(seen => not screened.sent_back.has(lines.line_of(seen)))
-  proof filter_same(
-    undated.observations,
-    seen => not screened.sent_back.has(lines.line_of(seen)),
-    seen => not loops.is_in_failed_loop(lines.line_of(seen), screened.loops),
-  )
+  kept_observations = without_sent_back(undated.observations, screened)
   kept = if kept_observations == undated.observations {
     copy measured
   } else {
@@ -164,15 +85,8 @@ fn adjust(book: FieldBook) -> Report fails Problem {
 
   unrounded = placing.place(book.markers, kept)
   places = placing.round_all(unrounded, book.markers, book.step_mm)
-  prove every seen in undated.observations {
-    if not loops.is_in_failed_loop(lines.line_of(seen), screened.loops) {
-      kept_observations.has(seen)
-        and kept.has(lines.line_of(seen))
-        and places.has(seen.from) == places.has(seen.to)
-    }
-  }
 
-  Report {
+  report = Report {
     loops: screened.loops,
     corners: in_order(places),
     corrections: placing.corrections(book.observations, judged, kept, places),
@@ -181,6 +95,41 @@ fn adjust(book: FieldBook) -> Report fails Problem {
     untied: ties.find_untied(book, kept),
     days: judged.values(),
   }
+
+  prove without_days(book) == undated
+  prove report.kept_from(undated) == kept_observations
+  prove lines.measure(kept_observations) returns _
+  prove identical(lines.measure(kept_observations), kept)
+  prove every seen in undated.observations {
+    if not loops.is_in_failed_loop(lines.line_of(seen), report.loops) {
+      kept_observations.has(seen)
+        and kept.has(lines.line_of(seen))
+        and places.has(seen.from) == places.has(seen.to)
+    }
+  }
+
+  prove report.uses_kept_lines(book, judged)
+  prove report.keeps_map_rules(book, judged, unrounded)
+  prove report.keeps_loop_rules(book, undated, measured)
+  prove identical(lines.measure(report.kept_from(without_days(book))), kept)
+  prove identical(
+    placing.place(book.markers, lines.measure(report.kept_from(without_days(book)))),
+    unrounded,
+  )
+  prove identical(lines.measure(without_days(book).observations), measured)
+  report
+}
+
+fn without_sent_back(observations: [Observation], screened: Screening) -> List<Observation> {
+  claim result
+    == observations.filter(seen => not loops.is_in_failed_loop(lines.line_of(seen), screened.loops))
+
+  proof filter_same(
+    observations,
+    seen => not screened.sent_back.has(lines.line_of(seen)),
+    seen => not loops.is_in_failed_loop(lines.line_of(seen), screened.loops),
+  )
+  observations.filter(seen => not screened.sent_back.has(lines.line_of(seen)))
 }
 
 fn in_order(places: placing.Places) -> List<Corner> {
