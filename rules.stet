@@ -376,9 +376,6 @@ pub proof fn inside_out_fields_get_no_area(given: FieldBook, register: Register)
   if close(given, register) returns stepped
       and close(without_step(given), register) returns unstepped {
     unrounded = placing.place(given.markers, lines.measure(stepped.kept_from(without_days(given))))
-    prove are_reported(unstepped.corners, unrounded, given.markers, 0)
-    prove unstepped.has_due_statuses(given, unrounded)
-    prove stepped.has_due_statuses(given, unrounded)
     same_way_round(stepped, unstepped, given, unrounded)
   }
 }

@@ -96,10 +96,13 @@ fn adjust(book: FieldBook) -> Report fails Problem {
     days: judged.values(),
   }
 
+  // The rest is proof. The lines that were kept are those that the claims call kept.
   prove without_days(book) == undated
   prove report.kept_from(undated) == kept_observations
   prove lines.measure(kept_observations) returns _
   prove identical(lines.measure(kept_observations), kept)
+
+  // The report keeps the rules, in terms of the values above.
   prove every seen in undated.observations {
     if not loops.is_in_failed_loop(lines.line_of(seen), report.loops) {
       kept_observations.has(seen)
@@ -111,6 +114,8 @@ fn adjust(book: FieldBook) -> Report fails Problem {
   prove report.uses_kept_lines(book, judged)
   prove report.keeps_map_rules(book, judged, unrounded)
   prove report.keeps_loop_rules(book, undated, measured)
+
+  // `keeps_rules_for` works out the same values from the book.
   prove identical(lines.measure(report.kept_from(without_days(book))), kept)
   prove identical(
     placing.place(book.markers, lines.measure(report.kept_from(without_days(book)))),
@@ -124,11 +129,6 @@ fn without_sent_back(observations: [Observation], screened: Screening) -> List<O
   claim result
     == observations.filter(seen => not loops.is_in_failed_loop(lines.line_of(seen), screened.loops))
 
-  proof filter_same(
-    observations,
-    seen => not screened.sent_back.has(lines.line_of(seen)),
-    seen => not loops.is_in_failed_loop(lines.line_of(seen), screened.loops),
-  )
   observations.filter(seen => not screened.sent_back.has(lines.line_of(seen)))
 }
 

@@ -59,6 +59,7 @@ fn shoelace(ring: [Corner]) -> i128 {
 
   var total: i128 = 0
   for i, point in ring {
+    // The total so far is the formula's, over the sides before this one.
     invariant total == doubled_area(ring, i)
 
     next = ring[(i + 1) % ring.size]

@@ -294,7 +294,6 @@ fn shortest_first(
   claim has_failure(result) == round.any_walk_fails(due)
 
   found = due.map(corners => loops.check_route(corners, markers, measured, tolerance))
-  prove has_failure(found) == round.any_walk_fails(due)
   found.sorted_by(precedence)
 }
 

@@ -127,7 +127,6 @@ fn label_parts(kept: Measurements) -> Map<Int, Size> {
   labels = parts.labels(corners.size)
   by_corner =
     Map.of_pairs(List.filled_by(corners.size, node => (corners.key_at(node), labels[node])))
-  prove every node, id in ids { by_corner.get(id) == parts.smallest_in_set(node) }
   proof joined_share_label(by_corner, kept)
   by_corner
 }

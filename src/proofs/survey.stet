@@ -82,10 +82,6 @@ proof fn screening_ignores_step(given: FieldBook) {
       and loops_from(a) == loops_from(b)
       and remeasure_from(given, a) == remeasure_from(without_step(given), b)
   }
-
-  prove if without_days(given) returns a and without_days(without_step(given)) returns b {
-    b == without_step(a)
-  }
 }
 
 proof fn failures_send_back(given: FieldBook, register: Register) {
