@@ -1,21 +1,86 @@
 # survey
 
-A library for a village resurvey's C office program. Give it bearings and distances, fixed markers, field boundaries, the traverses that the team ran, its check readings and the old recorded areas. It corrects each day's compass and tape, checks the loops, spreads the acceptable error, and returns corners to the millimeter or to the land register's step, a correction for each observation that it used, each field's area and difference from the record, the lines to measure again, and the markers that check nothing. Maps and ownership stay with the caller.
+This library closes the loops of a village's field survey. A team measures bearings and distances round the fields, and small errors keep those from fitting together. The office's C program passes the measurements to the library, which checks them, spreads the acceptable error, and gives neighboring fields the same corners. It returns each field's area, its difference from the old village record, and the lines to measure again. Maps and ownership stay with the office.
 
-## Try it
+- A **corner** is a numbered point, and a **line** joins two corners. An **observation** is one measurement of a line. The **book** is all that the team brings back.
+- A **marker** is a corner whose place is already known. It's taken as true and never moves, and the other corners are placed from it.
+- A **loop** is a walk along measured lines whose end is known, because it returns to its start or runs from one marker to another. Its **error** is how far the measurements miss that end, and the **tolerance** is how much error the office allows.
+- A line is **sent back** when it's in a loop that exceeds the tolerance. The team has to measure it again. Until then it places no corner and its fields get no area, but the rest of the village goes ahead. The other measured lines are **kept**.
+
+## Close a survey
+hosts/c/office.c is a small office program. These commands build the library and the program. The first release takes two to five minutes on four cores, since it proves the library's claims.
 ```sh
-stet release --lib c survey.stet -o dist/c              # Its proofs take about a minute at first.
+stet release --lib c survey.stet -o dist/c
 cc -O2 -iquote dist/c hosts/c/office.c dist/c/libsurvey.a -o dist/office
-dist/office < hosts/c/village.txt                       # Field 43 is sent back.
-sed s/65801/64901/ hosts/c/village.txt | dist/office    # With its bad line remeasured, all three close.
-dist/office < hosts/c/traverse.txt                      # Traverse 7 is sent back.
-dist/office < hosts/c/days.txt                          # Day 1 is corrected, and days 2 and 3 are held.
-(cat hosts/c/village.txt; echo step 10) | dist/office   # Corners are given to the centimeter.
 ```
-hosts/c/office.c is a small caller, and those three files explain its input, apart from `step`.
+This survey has one field, of about 80 m by 60 m:
+```sh
+dist/office <<'END'
+tolerance 30 2000          # A loop may be out by 30 mm, plus 1 in 2,000 of its length.
+marker 1 0 0               # Corner 1 is fixed at the origin.
+line 1 2  90 0 0 80028     # Corner 2 was measured due east of it, 80.028 m away.
+line 2 3   0 0 0 60000
+line 3 4 270 0 0 80000
+line 4 1 180 0 0 60000
+field 9 1 2 3 4
+unit 1 25 2529285264       # Unit 1 is the guntha, and 25 of them cover this many mm2.
+record 9 47.5 1            # The old record gives field 9 as 47.5 gunthas.
+END
+```
+The program prints this report, and exits with 0:
+```
+Loops
+  field 9 (1-2-3-4-1): out by 28 mm of 170 allowed, accepted
+Corners (mm)
+  1: E 0 N 0
+  2: E 80020 N 0
+  3: E 80014 N 60000
+  4: E 6 N 60000
+Corrections (mm)
+  1-2: E -8 N +0, distance -8, bearing +0"
+  2-3: E -6 N +0, distance +0, bearing -21"
+  3-4: E -8 N +0, distance +8, bearing +0"
+  4-1: E -6 N +0, distance +0, bearing +21"
+Fields (square meters)
+  9: adjusted, area 4800.84, recorded 4805.64, difference -4.80
+Nothing to measure again
+Untied markers
+  1: observed
+```
+The loop is out by 28 mm, which is allowed, so that error is spread, and the longer sides take more of it. A correction is what to add to an observation to make it agree with the corners. The last two lines warn that no second marker checks the field's scale and direction.
 
-## Call it
-There's one call, `survey_close`. It keeps no state, and only reads what you pass. dist/c/survey.h describes each struct, and lists the claims that were proved. Leave the `capacity` of your own lists at 0.
+If you change 80028 to 80900, the loop fails, its four lines are sent back, and the program exits with 1. When the team has measured such lines again, replace the bad observations and run the whole survey again.
+
+hosts/c has three more surveys, each beside its report. village.txt has three fields and a blunder, traverse.txt names a traverse, and days.txt corrects a day's compass and tape.
+
+### The office program's entries and exit codes
+The program reads one entry from each line of standard input, and `#` begins a comment. Lengths and coordinates are whole millimeters, distances are horizontal, and bearings are clockwise from grid north. Only `tolerance` is required. It may be given only once, as may `tape` and `step`.
+
+| Entry | Meaning |
+|-|-|
+| `tolerance BASE RATIO` | Any loop may be out by BASE, plus its length divided by RATIO. |
+| `marker CORNER EAST NORTH` | This corner is fixed here. |
+| `line FROM TO DEGREES MINUTES SECONDS DISTANCE [DAY]` | This is an observation. With no day, or day 0, it's used as booked. |
+| `field NUMBER CORNER...` | These are a field's corners, in order round it. |
+| `unit NUMBER COUNT AREA` | COUNT of this local unit cover AREA square millimeters. |
+| `record FIELD AMOUNT UNIT...` | The field's old area is the sum of these amounts, each with its unit and up to four decimal places. |
+| `traverse NUMBER CORNER...` | The team ran this route from one marker to another, and wants it checked from end to end. It's called a *named traverse*. |
+| `check FROM TO DEGREES MINUTES SECONDS DISTANCE DAY` | This is a *check reading* between two markers, which tests that day's compass and tape. |
+| `tape LIMIT` | A day's tape may be out either way by this many parts per million, up to 100,000. It's 0 unless it's given. |
+| `step MM` | Each corner that isn't a marker is rounded to this step, of up to 1,000 mm, for a land register that needs one. With 0 or no step, it's 1. |
+
+| Exit code | Meaning |
+|-|-|
+| 0 | Nothing is left to measure, and every field has an area. |
+| 1 | A line has to be measured, or a field has no area. |
+| 2 | The input was refused, or the report couldn't be written. The reason is on standard error. |
+
+A day's check readings give it a *turn* and a *stretch*, which correct its observations before any loop is checked. The day needs two readings of 50 m or more, its readings have to agree, and its stretch has to be within the tape limit. Otherwise it's *held*, and its observations aren't used.
+
+The report lists a line under `Measure again` for one of four reasons. It's `sent back`, or `held` because all its observations are, or `unmeasured` though a field or a named traverse needs it, or `unchecked` because it's in no loop.
+
+### Call the library from C
+The one call, `survey_close`, keeps no state and only reads what you pass. dist/c/survey.h describes each struct. Leave the `capacity` of your own lists at 0, and leave zeroed whatever you don't use. Malformed input fails the call with a `survey_Problem`, but a bad measurement only shows in the report.
 ```c
 #include "survey.h"
 #include <stdio.h>
@@ -57,100 +122,64 @@ int main(void) {
   survey_drop_Report(&result.ok);
 }
 ```
-Bearings are clockwise from grid north, and distances are horizontal. Malformed input fails the call with a `survey_Problem`. A bad measurement doesn't: its loop comes back in the report, and the rest of the village goes ahead. **Until `remeasure` is empty, the corners and areas are provisional.** Replace the bad observations, and call again. Look at each field's `status` too: one that reaches no marker, crosses itself or is turned inside out by the step has no area, even when `remeasure` is empty.
+It prints `0 lines to measure again` and `+22.75 square meters from the record`.
 
-**Look at `untied` before you sign off.** It lists each marker that no route of kept lines joins to another, where kept lines are those that have an observation that isn't held, and weren't sent back. If it `is_observed`, it may carry fields whose scale and direction nothing checks. If not, its number may be mistyped. This is only a warning, since a small survey may have one marker, as this example does.
+A square village of 10,000 fields takes under half a second and about 25 MB. One of 90,000 takes 200 MB and 3 s, or 8 to 13 s with 300 markers. A slower machine can take two or three times as long. Two shapes take time that grows with the square of their size: a station that sights every corner (5 s for 10,000 fields), and one long field that runs north and south (20 s for 80,000 corners).
 
-The whole village is adjusted at once by least squares, which for a single loop is the compass (Bowditch) rule. These are the office program's times, on square villages:
+## Before you sign off
+An exit code of 0 only says that the checks that were made have passed.
 
-| Village | Fields | Markers right | One marker 10 m out |
-|-|-|-|-|
-| A few markers | 10,000 | 0.15 s | 0.15 s |
-| A few markers | 90,000 | 3 s | 3 s |
-| 300 markers, each of which adds a search | 10,000 | 0.3 s | 0.4 s |
-| 300 markers | 90,000 | 8 s | 13 s |
-| Stations that each sight 441 corners, two of them markers | 10,000 | 0.3 s | 0.5 s |
-| The same | 40,000 | 2 s | 3 s |
-| Stations that each sight 2,601 corners, two of them markers | 10,000 | 1.1 s | 2 s |
+**Is the survey finished?**
+- The corners and areas are provisional until nothing is left to measure again.
+- Even then, a field has no area if it reaches no marker, crosses or touches itself, or is turned inside out by the step. Look at each field's status.
+- A file that's cut short, or a book with no fields, can exit with 0. Count the fields in the report.
+- A record whose field number is mistyped is ignored with no message, since the whole register may be passed with part of a survey. See that each field shows its recorded area.
 
-It takes about 25 MB for 10,000 fields, and 200 MB for 90,000. Fields with many corners cost more, as 300 strips with 600 corners each take 1.2 s. Two shapes take time that grows with the square of their size: a station with a line to every corner of the village (0.3 s for 2,500 fields, and 5 s for 10,000), and one long field that runs north and south (1.3 s for 20,000 corners, and 20 s for 80,000).
+**Do the markers check the work?**
+- A marker is listed as *untied* if no kept lines join it to another. If it was observed, it may carry fields whose scale and direction nothing checks. If it wasn't, its number may be mistyped. This is only a warning, and changes no exit code.
+- Two markers that are close together silence that warning, but check little. A tie of 10 m can pass a tape that's 0.3% out, which adds 1,200 m² to a field of 500 m by 400 m.
+- Check readings on a wrong marker turn and stretch the whole day to fit it, and the routes to it then pass. The tape limit bounds the stretch, but nothing bounds the turn. Readings to a third marker can show the mistake.
+- If the routes between two markers still fail after remeasuring, suspect a marker.
 
-## Correcting each day's compass and tape
-Give each observation its `day`, and give each day two or more `check_readings`, which are bearings and distances from one marker to another. **At least two of a day's must be booked at 50,000 mm (50 m) or more,** since over a shorter line, an error that's within the tolerance looks like a bad tape. They're booked in the same struct as observations, but are in no loop, tie no marker and get no correction. Set `tape_limit_ppm` too, since at 0 any stretch holds a day. An observation with day 0 is used as booked, so leave all of this zeroed to correct nothing.
+**Were the loops that matter checked?** The library checks each fully measured field and named traverse, each repeated line, each stretch of a boundary between markers, and enough short routes and circuits that every loop can be made from those. For every two markers it also checks their *traverse*, which is the shortest route of kept lines between them that passes no third marker. It checks no other loop.
+- Two neighboring fields can each pass while the ring round both wouldn't. To check a ring, such as the village's boundary, give it as one more field.
+- A small plot that isn't a field can go unchecked, since the circuit that's checked may go round a neighbor too, and be allowed more error. Give the plot as a field.
+- A longer route between two markers, or one that ties for shortest, can be over the tolerance while their traverse passes. Name it to have it checked.
+- An observation that's entered twice, digit for digit, counts as a check, so its line isn't listed as unchecked. A copied check reading likewise counts toward its day's two.
 
-A day's *turn* and *stretch* are the rotation and change of scale that bring its check readings closest to their markers, by least squares. A reading's *gap* is how far it then ends from its marker. The report's `days` gives those figures, and the first status that applies:
-1. `too_few_readings`: it has under two, and so no figures.
-2. `readings_too_short`: under two of them are booked at 50,000 mm or more. Short readings always count toward a day's figures.
-3. `readings_disagree`: a gap exceeds the tolerance for that reading's booked distance.
-4. `tape_over_limit`: its stretch, either way, exceeds the tape limit.
-5. `accepted`: its observations are turned and stretched before any mean or loop is taken. Their corrections are still what to add to them as booked, so those include the day's share.
-
-Any day that isn't accepted is *held*, and its observations aren't used. A line that has no others is listed in `remeasure` as `held`, and counts as unmeasured.
-
-**Check readings on a wrong marker turn and stretch the whole day.** Markers are taken as true, so if all of a day's readings are between the same two, its work is made to fit them, and the routes between them pass. The tape limit bounds the stretch, but nothing bounds the turn. Readings to a third marker can show the mistake.
-
-## Giving corners to the land register's step
-Set the book's `step_mm` to the step that the register holds coordinates to, from 1 to 1,000 mm. Zero means 1, and any other value is refused with `bad_step`. The office program reads it as `step MM`, at most once.
-
-Once the error is spread, each corner's whole-millimeter east and north go to the nearest multiple of the step, counting from the grid's origin. A half goes east or north, so with a step of 10, 80005 becomes 80010 and -80005 becomes -80000. Coordinates are still given in millimeters. Outlines, areas, differences and corrections all follow from the corners as they're reported, so a correction includes the rounding, and may exceed the tolerance. A narrow field whose rounded outline crosses or touches itself is `crosses_itself`, and has no area. Nor has one that's `inside_out`, where neither the rounded outline nor the unrounded one crosses or touches itself, but they run opposite ways round. Its neighbors keep their areas, and may overlap. Days, loops, lines to measure again and untied markers are as they would be without the step.
-
-**A marker is never rounded, since fixed markers never move.** One that isn't on a multiple of the step is reported exactly as you gave it, and its fields' areas use that place. If you then round it for the register, an area worked out from the register can differ from the report's.
-
-## Which loops are checked
-It checks each fully measured field and named traverse, each repeated line, each stretch of a boundary between markers, and enough short routes and circuits that every loop can be made from those alone. The fields have no say in which those are, and one that's a field's own ring isn't listed again. For every two markers, it also checks their *traverse*: the shortest route between them that passes no third marker and uses no line that was sent back. A traverse that fails is reported as a loop between markers, and one that passes needn't be listed.
-
-To have the route that the team ran checked, name it in the book's `traverses`, with a number and its corners in order. Leave that list zeroed to name none. A *named traverse* begins at one marker, ends at another and has no corner twice. It may pass other markers, and is judged only from end to end. If all its legs were observed, it's always among the report's loops, as a `named_traverse` with its number. Otherwise the missing legs are listed as unmeasured.
-
-**Not every possible loop is checked.** Two neighboring fields can each pass while the ring round both wouldn't. To have a ring checked, such as the village's own boundary, pass it as one more field. That can send back more lines or other ones, but never clears a book. Unless it's named, a longer route between two markers can be over the tolerance while their traverse passes, and where routes tie for shortest, only one is checked. NOTES.md has the finer rules.
-
-**An observation that's entered twice, digit for digit, counts as a check.** The book can't tell a copy from two readings that agree, so a line that's copied by mistake isn't listed as unchecked. In the same way, a copied check reading counts toward its day's two.
+**Will the figures match the land register?**
+- A marker is never rounded to the step. If you round it for the register, an area that's worked out from there can differ from the report's.
+- A corner on exactly half a millimeter may go either way, and an unobserved marker can change which. With a step, that can move it by a whole step.
+- Fields can overlap, before or after the step, and nothing checks for that.
 
 ## What's proved
-The rules are numbered as in NOTES.md, and rules.stet and src/days.stet have their claims. Rules 3 and 6 to 8 are about the observations as they're used: corrected, and without the held ones. Of every report that the call returns:
-- **Markers (1).** Each fixed marker is exactly where you gave it.
-- **Shared corners (2).** A corner has one pair of coordinates, which every field's outline uses. Fields can still overlap, before or after the step, and nothing checks for that.
-- **Loops (3).** Each fully measured field, each fully measured named traverse and each repeated line has a loop. Every reported loop runs along observed lines, and has the length and error that the means of their observations give it. A repeated line's error is the widest gap between two of its observations. A loop fails just when its error exceeds the tolerance, and the lines that are sent back are exactly those of the failed loops.
-- **Lines that are sent back (3).** They move no corner: two books with the same markers, the same step and the same kept observations, in the same order, get the same corners. Such a line gets no correction, and a field that has it as a side gets no outline and no area.
-- **The old record (4).** With any other old record, the corners, outlines and areas are the same.
-- **Areas (6).** A field has an area just when its sides are all measured and kept, its corners are placed, its outline doesn't cross or touch itself, and the step hasn't turned it inside out. Otherwise its status gives the first of those that's lacking. The outline has the boundary's corners, and the area is its shoelace area, to the nearest square millimeter.
-- **Differences (6).** A field has a recorded area just when it has a record, and that's the sum of its own record's parts, each converted by its own unit. Its difference is its area less that.
-- **Traverses (7).** If kept lines join two markers without passing a third, then a shortest such route is within the tolerance.
-- **Signing off (8).** `remeasure` has exactly the lines of the failed loops, the fields' sides and named traverses' legs that weren't observed, the lines with only held observations, and the observed lines that are in no reported loop. So if it's empty, every side was measured and every line is in a loop that passed.
-- **Named traverses (8).** If `remeasure` is empty, every leg of every named traverse was observed, and from end to end it's within the tolerance.
-- **Untied markers (11).** `untied` has exactly the markers that no route of kept lines joins to another, once each and in order of number. One is called observed just when an observation, held or not, begins or ends at it.
-- **Days.** `days` has exactly the days that the book mentions. Each counts its own check readings, and its largest gap and its status follow from those, once they're turned and stretched. None is accepted without two that are booked at 50 m or more (13). Finding the turn and stretch, and measuring a gap, are only tested.
-- **Held days (12).** Two books that differ only in the observations and check readings of the days that they hold get the same corners. A held observation gets no correction, and a line is listed as held just when all of its observations are.
-- **Accepted days (12).** The loops, corners, outlines and areas are what you'd get by removing the held observations and correcting the accepted ones by hand. To correct one, add its day's turn, and stretch its distance to the nearest millimeter, with a half rounded up.
-- **The step (15).** Compare a book's report with the one that it gets without its step. No corner is added or lost. Each that isn't a marker goes to the nearest multiple of the step, with a half going east or north, and no coordinate moves by more than half a step. The days, loops, lines to measure again and untied markers are the same.
-- **Fields turned inside out (6).** A field that has an area both with the step and without it runs the same way round in both, going by the sign of its shoelace sum.
-- **More fields (10).** If a book has a line sent back, the same book with more fields has one too, though it needn't be the same line.
+The compiler proves these of every report that the call returns. The numbers are those of the rules in NOTES.md, and rules.stet has the claims. A loop uses the observations once their days have corrected them, and leaves out the held ones.
+- Each marker is exactly where you gave it (1), and all the fields that share a corner use the same coordinates for it (2).
+- Each fully measured field, each fully measured named traverse and each repeated line has a loop. Every reported loop has the length and error that its observations give it, and fails just when that error exceeds the tolerance. The lines that are sent back are exactly those of the failed loops. They move no corner and get no correction (3).
+- With any other old record, the corners, outlines and areas are the same (4).
+- A field has an area just when its sides are all measured and kept, its corners are placed, its outline doesn't cross or touch itself, and the step hasn't turned it inside out. That's the area inside its reported corners, to the nearest square millimeter, and its difference is that less its own record (6).
+- If kept lines join two markers without passing a third, then a shortest such route is within the tolerance (7).
+- The lines to measure again are exactly those that are sent back, held, unmeasured or unchecked. If there are none, every side was measured, every line is in a loop that passed, and every named traverse is within the tolerance (8).
+- If a book has a line sent back, the same book with more fields has one too, though it needn't be the same line (10).
+- The untied markers are exactly those that no kept lines join to another (11).
+- The loops, corners and areas are what you'd get by removing the held observations and correcting the others by hand. Nothing booked on a held day moves a corner (12).
+- Each day that the book mentions is reported, and its status follows from its own check readings, once they're turned and stretched. None is accepted without two of 50 m or more (13).
+- The step takes each corner that isn't a marker to its nearest multiple, so no coordinate moves by more than half a step. It changes no day, loop, line to measure again or untied marker (15).
 
-A malformed book or register is always refused. A well-formed one can only be refused with `off_grid` or `area_too_large`, or with `bad_distance` if an accepted day stretches an observation beyond 1,000 km. Rounding to the step can take a corner or an area over its limit. It's only tested that `off_grid` and `area_too_large` aren't given within their limits.
+It's also proved that a malformed book or register is always refused. Any other can only be refused with `off_grid` or `area_too_large`, or with `bad_distance` if a day stretches an observation beyond 1,000 km.
 
-Two jobs behind these rules are only tested:
-- **Placing the corners.** An area is proved to match its reported corners, but no proof says that those corners fit the measurements.
-- **Finding routes and circuits.** Their errors are proved, but not that each is a real check. One that went out and back along the same line would always close, and that line wouldn't be listed as unchecked.
+The proofs say nothing of a call that aborts or never ends, or of the code that passes values to and from C. A loop's error is as 64-bit floats work it out, with no bound on their rounding.
 
-The proofs say nothing of a call that aborts or never ends. They start from each observation's east and north offsets. A line's mean is taken to about a nanometer, and a loop's error is as 64-bit floats work it out, with no bound on their rounding. They cover the Stet source, and not the code that passes values to and from C.
-
-## What's checked on every call
-- That a kept line has both ends placed or neither, so each corner that kept lines join to a marker has a place. Each kept observation between placed corners is then proved to get a correction.
-- That the search for traverses and the loop that's reported agree that a traverse has failed.
-- Indexes and sums that aren't proved safe.
-
-If one of these fails, or memory runs out, the process aborts, unless you make the call inside `survey_TRY` (see survey_rt.h).
+Three things are checked on every call instead: that a kept line has both ends placed or neither, that a traverse which failed in the search also fails as a loop, and each index or sum that isn't proved safe. If one of those fails, or memory runs out, the process aborts, unless you make the call inside `survey_TRY` (see survey_rt.h).
 
 ## What's only tested
-- Turning a bearing and a distance, or two markers, into east and north offsets.
-- That a day's turn and stretch are the best fit, and its gaps are right, against cases worked by hand and a plain search. That the days are in order of number.
-- That neither the order of check readings nor the end they're booked from changes the report (14).
-- That the error is spread fairly (5): the least-squares positions, against cases worked by hand and a plain model, and the corrections' values.
-- Finding the stretches of a boundary, and the other routes and circuits. That the shorter of two failing routes is sent back first.
-- That one more field changes no corner or area, if nothing is sent back.
-- That naming a traverse that passes sends back no line, moves no corner and changes no area (9). That named traverses are checked before other routes, and that one with an unobserved leg has no loop.
-- That the book's order changes no corner, and doesn't choose between routes that tie. The same goes for where a boundary begins, its direction, a named traverse's direction, and the end that a line is booked from.
-- That the claims' formula for two sides meeting is right, against a plain model on a small grid.
-- Whether a line in `remeasure` is called unmeasured or unchecked, and that list's counts and order.
-- Which problem and index a malformed input gets.
-- The C caller, on up to 40,000 fields with 800 markers, on 20,000 named traverses, and on 50,000 days. That it takes seconds, and not minutes, with a wrong marker at a station.
-- That the C caller prints each area and record to the nearest hundredth of a square meter, and a difference that's exactly the one less the other.
+- No proof says that the corners fit the measurements, or that the error is spread fairly (5). The whole village is adjusted at once by least squares, which for one loop is the compass (Bowditch) rule. The corners and corrections are tested against a plain model and cases worked by hand.
+- Finding the routes and circuits is only tested, as is the order in which they're checked. Their errors are proved, but one that went out and back along the same line would always close, and check nothing.
+- Tests cover the trigonometry, each day's turn, stretch and gaps, and the formula for whether two sides meet.
+- It's only tested that naming a traverse that passes moves no corner and sends back no line (9), that one with an unobserved leg has no loop, and that one more field moves no corner if nothing is sent back.
+- It's only tested that no corner or line to measure again depends on the book's order, on where a boundary begins, or on the direction in which anything is booked. The same goes for check readings, whose order and direction change nothing (14).
+- Tests cover the order of the days and of the lines to measure again, those lines' counts of loops, and whether each is called unmeasured or unchecked.
+- Tests cover which problem a malformed input gets, and that input within the limits isn't refused for its size.
+- The office program and its speed are only tested, on up to 40,000 fields.
+
+`stet prove --thorough` runs the proofs, and `stet test --thorough --scripts` runs the tests. NOTES.md has the finer rules.
