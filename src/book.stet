@@ -88,7 +88,7 @@ pub spec fn FieldBook.has_markers(self, by_id: Map<Int, Corner>) -> Bool {
     and every marker in @markers { by_id.has(marker.id) }
 }
 
-// The limits here are those of NOTES.md, and are written out so that a slip in a constant shows.
+// The limits of README.md and NOTES.md are written out here, so that a slip in a constant shows.
 pub spec fn FieldBook.is_well_formed(self) -> Bool {
   0 <= @tolerance.base_mm <= 1_000_000_000
     and @tolerance.ratio >= 1
